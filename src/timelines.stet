@@ -1,0 +1,72 @@
+// Turns the widths at which one problem was seen into exact ranges.
+
+// What's known of a problem at one width. An echo is a problem that another one accounts for, as
+// when two labels collide because the cards that hold them do.
+pub data Sighting { severity: Int, related: List<Text> = [], is_echo: Bool = false }
+
+// Consecutive widths with the same problem. It's an echo only if it's one at all of them.
+pub data Run {
+  from: Int,
+  to: Int,
+  worst_width: Int,
+  severity: Int,
+  related: Set<Text>,
+  is_echo: Bool,
+}
+
+pub type Timeline {
+  pub readonly runs: List<Run> = [],
+  // The severity at each width that has been recorded.
+  seen: ProofOnly<SpecMap<Int, Int>> = proof_only(SpecMap()),
+}
+  // The problem was seen at every width of a run, and not at the widths just outside it.
+  claim every run in @runs {
+    every width in run.from..=run.to { @seen.has(width) }
+  }
+  claim every run in @runs { not @seen.has(run.from - 1) and not @seen.has(run.to + 1) }
+
+  // Each width at which it was seen is in exactly one run.
+  claim every width, _ in @seen {
+    any run in @runs { run.from <= width <= run.to }
+  }
+  claim every i in 0..@runs.size {
+    every j in 0..i { @runs[j].to < @runs[i].from }
+  }
+
+  // The worst width is the narrowest at which the severity is greatest.
+  claim every run in @runs {
+    run.from <= run.worst_width <= run.to and @seen.get(run.worst_width) == run.severity
+  }
+  claim every run in @runs {
+    every width, severity in @seen {
+      if run.from <= width <= run.to {
+        severity < run.severity or (severity == run.severity and width >= run.worst_width)
+      }
+    }
+  }
+
+// Widths have to be recorded in rising order.
+pub fn Timeline.record(edit self, width: Size, sighting: Sighting) {
+  require if @runs.last() is some(last) { last.to < width }
+  claim @seen.get(width) == sighting.severity
+  claim every other: Int { other == width or @seen.get(other) == (old @seen).get(other) }
+
+  Sighting { severity, related, is_echo } = sighting
+  if edit @runs.last() is some(run) and run.to == width - 1 {
+    run.to = width
+    if severity > run.severity { (run.worst_width, run.severity) = (width, severity) }
+    run.related.extend(related)
+    run.is_echo = run.is_echo and is_echo
+  } else {
+    @runs.push(Run {
+      from: width,
+      to: width,
+      worst_width: width,
+      severity,
+      related: Set.of(related),
+      is_echo,
+    })
+  }
+
+  @seen = proof_only(@seen.with_entry(width, severity))
+}
