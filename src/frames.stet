@@ -58,6 +58,8 @@ pub fn Frame.new(width: Width, take root: Box) -> Frame {
 }
 
 fn Frame.add(edit self, take box: Box, parent: Size) {
+  claim terminates
+
   Box { name, rect, children, may_overlap, stays_in } = take box
   if rect.width < 0 or rect.height < 0 { fail BadBox { name, width: @width, flaw: :negative_size } }
   edges = edges_of(rect) else fail BadBox { name, width: @width, flaw: :out_of_range }
@@ -68,6 +70,8 @@ fn Frame.add(edit self, take box: Box, parent: Size) {
   }
 
   @nodes.push(Node { name, edges, parent, end: at + 1, may_overlap, stays_in })
+
+  // allow(deep-input): it goes only as deep as the tree that the caller's own code built.
   for child in take children { @add(child, at) }
   @nodes[parent].children.push(at)
   @nodes[parent].end = @nodes.size

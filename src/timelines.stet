@@ -45,6 +45,8 @@ pub type Timeline {
     }
   }
 
+pub fn Timeline.new() -> Timeline { Timeline {} }
+
 // Widths have to be recorded in rising order.
 pub fn Timeline.record(edit self, width: Size, sighting: Sighting) {
   require if @runs.last() is some(last) { last.to < width }

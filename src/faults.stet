@@ -1,0 +1,71 @@
+// What a sweep reports, and the log that builds it from what's seen at each width.
+import ./geometry { Side }
+import ./timelines { Sighting, Timeline }
+
+pub type Problem =
+  // A box, the container that it sticks out of, and the container's side. The severity is the
+  // distance, and the related boxes are the descendants that it carries past that side.
+  | spill(Text, Text, Side)
+
+// A problem that's there at every width from `from` to `to`, and not at a tested width next to
+// them.
+pub data Fault {
+  problem: Problem,
+  from: Int,
+  to: Int,
+  // The narrowest width at which the severity is greatest, and the severity there.
+  worst_width: Int,
+  severity: Int,
+  // The other boxes that are involved at any of these widths, sorted by name.
+  related: List<Text>,
+}
+
+Fault is Shown {
+  fn text(self) -> Text {
+    related = @related.join(", ")
+    (what, how_bad) = match @problem {
+      :spill(box, container, side) => {
+        carrying = if @related.is_empty() { "" } else { ", carrying {related}" }
+        ("{box} spills past the {side.name} of {container}{carrying}", "{@severity} px")
+      }
+    }
+
+    if @from == @to { return "{@from}: {what} ({how_bad})" }
+    "{@from}-{@to}: {what} (worst at {@worst_width}: {how_bad})"
+  }
+}
+
+pub data Finding { problem: Problem, sighting: Sighting }
+
+pub type FaultLog { timelines: Map<Problem, Timeline> = Map() }
+
+pub fn FaultLog.new() -> FaultLog { FaultLog {} }
+
+// Each problem's widths have to be recorded in rising order.
+pub fn FaultLog.record(edit self, width: Size, findings: [Finding]) {
+  for finding in findings {
+    @timelines.get_or_insert(finding.problem, Timeline.new()).record(width, finding.sighting)
+  }
+}
+
+// Echoes are dropped as whole ranges, and not width by width, which would cut a range short while
+// its problem is still there.
+pub fn FaultLog.faults(self) -> List<Fault> {
+  var faults = List<Fault>()
+  for problem, timeline in @timelines {
+    for run in timeline.runs {
+      if run.is_echo { continue }
+      faults.push(Fault {
+        problem,
+        from: run.from,
+        to: run.to,
+        worst_width: run.worst_width,
+        severity: run.severity,
+        related: run.related.keys().sorted(),
+      })
+    }
+  }
+
+  faults.sort_by(fault => (fault.from, fault.to))
+  faults
+}
