@@ -3,6 +3,7 @@
 pub module
 
 import ./src/boxes
+import ./src/collisions
 import ./src/faults
 import ./src/frames { Frame, Width }
 import ./src/geometry
@@ -38,6 +39,7 @@ pub fn find_faults<E>(from: Int, to: Int, layout: fn(Int) -> Box fails E) -> Lis
   (first, last) = checked_range(from, to)
   for width in first..=last {
     frame = Frame(width, layout(width))
+    log.record(width, collisions.find(frame))
     log.record(width, spills.find(frame))
   }
 

@@ -3,6 +3,8 @@ import ./geometry { Side }
 import ./timelines { Sighting, Timeline }
 
 pub type Problem =
+  // Two boxes that overlap, in order of their names. The severity is the area that they share.
+  | collision(Text, Text)
   // A box, the container that it sticks out of, and the container's side. The severity is the
   // distance, and the related boxes are the descendants that it carries past that side.
   | spill(Text, Text, Side)
@@ -24,6 +26,7 @@ Fault is Shown {
   fn text(self) -> Text {
     related = @related.join(", ")
     (what, how_bad) = match @problem {
+      :collision(one, other) => ("{one} collides with {other}", "{@severity} px²")
       :spill(box, container, side) => {
         carrying = if @related.is_empty() { "" } else { ", carrying {related}" }
         ("{box} spills past the {side.name} of {container}{carrying}", "{@severity} px")
