@@ -4,10 +4,11 @@ pub module
 
 import ./src/boxes
 import ./src/collisions
-import ./src/faults
+import ./src/faults { FaultLog }
 import ./src/frames { Frame, Width }
 import ./src/geometry
 import ./src/spills
+import ./src/wraps { WrapFinder }
 
 pub type Box = boxes.Box
 pub type Rect = boxes.Rect
@@ -35,15 +36,16 @@ BadRange is Shown {
 // their ranges.
 pub fn find_faults<E>(from: Int, to: Int, layout: fn(Int) -> Box fails E) -> List<Fault>
     fails E | BadRange | BadBox {
-  var log = faults.FaultLog.new()
   (first, last) = checked_range(from, to)
+  var log = FaultLog(), wrap_finder = WrapFinder()
   for width in first..=last {
     frame = Frame(width, layout(width))
     log.record(width, collisions.find(frame))
     log.record(width, spills.find(frame))
+    log.record(width, wrap_finder.find(frame))
   }
 
-  log.faults()
+  log.faults().filter(fault => not wrap_finder.is_false_alarm(fault))
 }
 
 fn checked_range(from: Int, to: Int) -> (Width, Width) {

@@ -8,6 +8,9 @@ pub type Problem =
   // A box, the container that it sticks out of, and the container's side. The severity is the
   // distance, and the related boxes are the descendants that it carries past that side.
   | spill(Text, Text, Side)
+  // A box that's alone below a row that it's part of at other widths. The related boxes are that
+  // row's, and the severity is how many it has.
+  | lone_wrap(Text)
 
 // A problem that's there at every width from `from` to `to`, and not at a tested width next to
 // them.
@@ -31,6 +34,7 @@ Fault is Shown {
         carrying = if @related.is_empty() { "" } else { ", carrying {related}" }
         ("{box} spills past the {side.name} of {container}{carrying}", "{@severity} px")
       }
+      :lone_wrap(box) => ("{box} wraps alone below {related}", "a row of {@severity}")
     }
 
     if @from == @to { return "{@from}: {what} ({how_bad})" }

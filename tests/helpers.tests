@@ -8,3 +8,12 @@ pub fn page(width: Int, take children: List<Box>) -> Box {
 pub fn report(from: Int, to: Int, layout: fn(Int) -> Box) -> List<Text> {
   layouts.find_faults(from, to, layout).map(fault => "{fault}")
 }
+
+// Boxes of 100 by 20 that fill each line before they start the next.
+pub fn flow(names: [Str], width: Int, left: Int = 0) -> List<Box> {
+  columns = max(1, (width - left) / 100)
+  List.filled_by(
+    names.size,
+    i => Box(names[i], Rect(left + i % columns * 100, i / columns * 20, 100, 20)),
+  )
+}

@@ -1,0 +1,47 @@
+import layouts { Box, Rect }
+import ./helpers { flow, page, report }
+
+test "a box wraps alone, but not when another goes with it or they all stack" {
+  expect report(100, 600, width => page(width, flow(["a", "b", "c", "d", "e"], width))) == [
+    "200-299: e wraps alone below c, d (worst at 200: a row of 2)",
+    "400-499: e wraps alone below a, b, c, d (worst at 400: a row of 4)",
+  ]
+}
+
+test "a range goes on while the box is alone, and is worst below the longest row" {
+  expect report(100, 400, width => page(width, flow(["a", "b", "c", "d", "e", "f", "g"], width)))
+    == ["200-399: g wraps alone below d, e, f (worst at 300: a row of 3)"]
+}
+
+test "a box that was in the row only at narrower widths has wrapped too" {
+  expect report(200, 399, width => page(width, flow(["a", "b", "c", "d"], width)))
+    == ["300-399: d wraps alone below a, b, c (worst at 300: a row of 3)"]
+}
+
+test "a footer that's always below its columns hasn't wrapped" {
+  expect report(100, 400, width => {
+    page(width, flow(["main", "aside"], width) + [Box("footer", Rect(0, 50, width, 20))])
+  }).is_empty()
+}
+
+test "a footer hasn't wrapped from a row that it was never part of" {
+  expect report(200, 400, width => {
+    var boxes = flow(["main", "aside"], width) + [Box("footer", Rect(0, 50, 100, 20))]
+    if width >= 300 { boxes.push(Box("badge", Rect(100, 50, 100, 20))) }
+    page(width, boxes)
+  }).is_empty()
+}
+
+test "boxes of different heights can share a row" {
+  expect report(290, 310, width => {
+    var boxes = flow(["a", "b", "c"], width)
+    boxes[0].rect = Rect(0, 6, 100, 8)
+    page(width, boxes)
+  }) == ["290-299: c wraps alone below a, b (worst at 290: a row of 2)"]
+}
+
+test "a tall sibling or an empty one doesn't hide a wrap" {
+  sibling = Box("sibling", each(Rect(0, 0, 50, 500), Rect(0, 20, 0, 20)))
+  expect report(340, 360, width => page(width, [sibling] + flow(["a", "b", "c"], width, 50)))
+    == ["340-349: c wraps alone below a, b (worst at 340: a row of 2)"]
+}
