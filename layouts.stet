@@ -7,6 +7,7 @@ import ./src/collisions
 import ./src/faults { FaultLog }
 import ./src/frames { Frame, Width }
 import ./src/geometry
+import ./src/jumps { JumpFinder }
 import ./src/spills
 import ./src/wraps { WrapFinder }
 
@@ -33,18 +34,24 @@ BadRange is Shown {
 }
 
 // Calls `layout` once for each whole width from `from` to `to`, and returns the faults in order of
-// their ranges.
-pub fn find_faults<E>(from: Int, to: Int, layout: fn(Int) -> Box fails E) -> List<Fault>
-    fails E | BadRange | BadBox {
+// their ranges. An arrangement is a jump if it lasts for no more than `longest_jump` widths.
+pub fn find_faults<E>(
+  from: Int,
+  to: Int,
+  layout: fn(Int) -> Box fails E,
+  longest_jump: Size = 5,
+) -> List<Fault> fails E | BadRange | BadBox {
   (first, last) = checked_range(from, to)
-  var log = FaultLog(), wrap_finder = WrapFinder()
+  var log = FaultLog(), wrap_finder = WrapFinder(), jump_finder = JumpFinder(longest_jump)
   for width in first..=last {
     frame = Frame(width, layout(width))
     log.record(width, collisions.find(frame))
     log.record(width, spills.find(frame))
     log.record(width, wrap_finder.find(frame))
+    jump_finder.observe(frame)
   }
 
+  for (width, finding) in jump_finder.findings() { log.record(width, [finding]) }
   log.faults().filter(fault => not wrap_finder.is_false_alarm(fault))
 }
 

@@ -11,6 +11,9 @@ pub type Problem =
   // A box that's alone below a row that it's part of at other widths. The related boxes are that
   // row's, and the severity is how many it has.
   | lone_wrap(Text)
+  // A parent whose children are briefly in another arrangement. The related boxes are those that
+  // move, appear or vanish, and the severity is how many there are.
+  | jump(Text)
 
 // A problem that's there at every width from `from` to `to`, and not at a tested width next to
 // them.
@@ -35,6 +38,8 @@ Fault is Shown {
         ("{box} spills past the {side.name} of {container}{carrying}", "{@severity} px")
       }
       :lone_wrap(box) => ("{box} wraps alone below {related}", "a row of {@severity}")
+      :jump(parent) =>
+        ("{parent} briefly rearranges {related}", @severity.with_noun("box", "boxes"))
     }
 
     if @from == @to { return "{@from}: {what} ({how_bad})" }

@@ -1,0 +1,137 @@
+// Finds the arrangements that last for only a few widths.
+//
+// Two things are watched for each parent: which children it shows, and how each pair of them is
+// placed. Pairs are timed separately, so that unrelated changes a few widths apart aren't a jump.
+import ./faults { Finding }
+import ./frames { Frame, Node, Width }
+import ./geometry { Edges }
+import ./timelines { Sighting }
+
+type Placement = above | below | left | right
+
+pub type JumpFinder {
+  longest_jump: Size,
+  // Enough of the latest frames to hold the longest jump and the width before it.
+  recent: Deque<Frame>,
+  // The boxes that are out of place, by width and parent.
+  displaced: Map<(Width, Text), Set<Text>>,
+}
+
+pub fn JumpFinder.new(longest_jump: Size) -> JumpFinder {
+  JumpFinder { longest_jump, recent: Deque(), displaced: Map() }
+}
+
+// A jump is noticed at the width after its last, so frames have to come in order with none left
+// out.
+pub fn JumpFinder.observe(edit self, take frame: Frame) {
+  if @recent.last() is some(previous) {
+    for parent in previous.nodes {
+      for jump in @ended_jumps(previous, parent, frame) {
+        for width in jump.from..=previous.width {
+          @displaced.get_or_insert((width, parent.name), Set()).extend(jump.boxes)
+        }
+      }
+    }
+  }
+
+  @recent.push_back(frame)
+  if @recent.size - 1 > @longest_jump { @recent.pop_front() }
+}
+
+// Returns each finding with its width, narrowest first.
+pub fn JumpFinder.findings(self) -> List<(Width, Finding)> {
+  var findings = @displaced.map(((width, parent), boxes) => {
+    sighting = Sighting { severity: boxes.size, related: boxes.keys() }
+    (width, Finding { problem: :jump(parent), sighting })
+  })
+
+  findings.sort_by_int(((width, _)) => width)
+  findings
+}
+
+data Jump { from: Width, boxes: List<Text> }
+
+// The jumps among one parent's children that are there in `previous` and gone in `next`.
+fn JumpFinder.ended_jumps(self, previous: Frame, parent: Node, next: Frame) -> List<Jump> {
+  var jumps = List<Jump>()
+  if @brief_state(next, frame => shown_children(frame, parent.name)) is some(brief) {
+    changed = brief.neighbors.flat_map(neighbor => {
+      neighbor.difference(brief.state).union(brief.state.difference(neighbor)).keys()
+    })
+
+    jumps.push(Jump { from: brief.from, boxes: changed })
+  }
+
+  children = parent.children.map(at => previous.nodes[at])
+  later = children.map(child => next.child_edges(try next.position(parent.name), child.name))
+  for i, a in children {
+    for j in i + 1..children.size {
+      b = children[j]
+      if later[i] is some(a_later)
+          and later[j] is some(b_later)
+          and placement(a_later, b_later) == placement(a.edges, b.edges) {
+        continue
+      }
+
+      if @brief_state(next, frame => placement_in(frame, parent.name, a.name, b.name))
+          is some(brief) {
+        jumps.push(Jump { from: brief.from, boxes: [a.name, b.name] })
+      }
+    }
+  }
+
+  jumps
+}
+
+// A state that held from `from` to the latest width, and the states on either side of it.
+data BriefState<State: Owned> { from: Width, state: State, neighbors: List<State> }
+
+// Returns the latest frame's state, if it began a few widths ago and doesn't last into `next`. One
+// that reaches the start of the sweep may go on beyond it, so it isn't brief. And there has to be a
+// state on at least one side, or the same jump would be reported for all that a box holds.
+fn JumpFinder.brief_state<State: Equal + Copy + Owned>(
+  self,
+  next: Frame,
+  state_in: fn(Frame) -> State?,
+) -> BriefState<State>? {
+  state = try state_in(try @recent.last())
+  after = state_in(next)
+  if after == state { return none }
+
+  for at in reverse 1..@recent.size {
+    before = state_in(@recent[at - 1])
+    if before == state { continue }
+    neighbors = [before, after].filter_map(neighbor => neighbor)
+    if neighbors.is_empty() { return none }
+    return BriefState { from: @recent[at].width, state, neighbors }
+  }
+
+  none
+}
+
+fn shown_children(frame: Frame, parent: Str) -> Set<Text>? {
+  var names = Set<Text>()
+  for at in frame.nodes[try frame.position(parent)].children {
+    if not frame.nodes[at].edges.is_empty() { names.add(frame.nodes[at].name) }
+  }
+
+  names
+}
+
+fn placement_in(frame: Frame, parent: Str, a: Str, b: Str) -> Placement? {
+  at = try frame.position(parent)
+  placement(try frame.child_edges(at, a), try frame.child_edges(at, b))
+}
+
+// Where `a` is, as seen from `b`. Boxes that overlap have no placement, since that's a collision
+// and not a jump.
+fn placement(a: Edges, b: Edges) -> Placement? {
+  claim (result is none) == (a.is_empty() or b.is_empty() or a.overlaps(b))
+
+  if a.is_empty() or b.is_empty() { return none }
+  if a.bottom <= b.top { return :above }
+  if b.bottom <= a.top { return :below }
+  if a.right <= b.left { return :left }
+  if b.right <= a.left { return :right }
+  none
+}

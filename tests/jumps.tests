@@ -1,0 +1,91 @@
+import layouts { Box, Rect }
+import ./helpers { flow, page, report }
+
+fn pair(width: Int, is_stacked: Bool) -> Box {
+  page(width, flow(["a", "b"], if is_stacked { 100 } else { 200 }))
+}
+
+test "an arrangement that lasts for one width is a jump" {
+  expect report(760, 780, width => pair(width, width == 768))
+    == ["768: page briefly rearranges a, b (2 boxes)"]
+}
+
+test "five widths are brief, and six aren't" {
+  expect report(760, 780, width => pair(width, 765 <= width <= 769))
+    == ["765-769: page briefly rearranges a, b (worst at 765: 2 boxes)"]
+  expect report(760, 780, width => pair(width, 765 <= width <= 770)).is_empty()
+}
+
+test "the caller can say how long a jump may be" {
+  (longest_jump, count) = each((0, 0), (19, 0), (20, 1))
+  faults = layouts.find_faults(700, 800, width => pair(width, 750 <= width < 770), longest_jump)
+  expect faults.size == count
+}
+
+test "an arrangement at the end of the sweep isn't known to be brief" {
+  expect report(760, 780, width => pair(width, width == 760 or width == 780)).is_empty()
+  expect report(760, 780, width => pair(width, width == 761 or width == 779)).size == 2
+}
+
+test "an arrangement that flickers is one fault" {
+  expect report(700, 800, width => pair(width, 740 <= width <= 760 and width % 2 == 0))
+    == ["740-760: page briefly rearranges a, b (worst at 740: 2 boxes)"]
+}
+
+test "two breakpoints that disagree show both boxes, or neither" {
+  (burger_until, links_from) = each((768, 768), (767, 769))
+  expect report(760, 780, width => {
+    var boxes = List<Box>()
+    if width <= burger_until { boxes.push(Box("burger", Rect(0, 0, 40, 40))) }
+    if width >= links_from { boxes.push(Box("links", Rect(40, 0, 400, 40))) }
+    page(width, boxes)
+  }) == ["768: page briefly rearranges burger, links (2 boxes)"]
+}
+
+test "a box that appears briefly is reported without its contents" {
+  ad = Box("ad", Rect(0, 0, 200, 20), flow(["a", "b"], 200))
+  expect report(760, 780, width => page(width, if width == 768 { [ad] } else { [] }))
+    == ["768: page briefly rearranges ad (1 box)"]
+}
+
+test "a box that briefly has no area has vanished" {
+  expect report(760, 780, width => page(width, [
+    Box("ad", Rect(0, 0, 90, min((width - 768).abs(), 20))),
+  ])) == ["768: page briefly rearranges ad (1 box)"]
+}
+
+test "the root can jump too" {
+  expect report(
+    760,
+    780,
+    width => Box(if width == 768 { "print" } else { "page" }, Rect(0, 0, 9, 9)),
+  ) == ["768: the viewport briefly rearranges page, print (2 boxes)"]
+}
+
+test "unrelated changes that are close together aren't a jump" {
+  expect report(760, 780, width => {
+    var lower = flow(["c", "d"], if width < 770 { 100 } else { 200 })
+    for edit box in lower { box.rect.y += 100 }
+    page(width, pair(width, width < 768).children + lower)
+  }).is_empty()
+}
+
+test "a brief overlap is only a collision" {
+  expect report(190, 210, width => {
+    var root = pair(width, width < 198)
+    if width >= 198 { root.children[1].rect.x = width - 100 }
+    root
+  }) == ["198-199: a collides with b (worst at 198: 40 px²)"]
+}
+
+test "a jump is worst where the most boxes are out of place" {
+  expect report(760, 780, width => {
+    names: List<Str> = match width {
+      768 => ["b", "a", "c"]
+      769 => ["c", "b", "a"]
+      else => ["a", "b", "c"]
+    }
+
+    page(width, flow(names, width))
+  }) == ["768-769: page briefly rearranges a, b, c (worst at 769: 3 boxes)"]
+}
