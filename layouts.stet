@@ -8,6 +8,7 @@ import ./src/faults { FaultLog }
 import ./src/frames { Frame, Width }
 import ./src/geometry
 import ./src/jumps { JumpFinder }
+import ./src/relations { RelationTracker }
 import ./src/spills
 import ./src/wraps { WrapFinder }
 
@@ -17,6 +18,9 @@ pub type Bounds = boxes.Bounds
 pub type Side = geometry.Side
 pub type Fault = faults.Fault
 pub type Problem = faults.Problem
+pub type Relation = relations.Relation
+pub type Line = relations.Line
+pub type Span = relations.Span
 pub type BadBox = frames.BadBox
 pub type Flaw = frames.Flaw
 
@@ -53,6 +57,16 @@ pub fn find_faults<E>(
 
   for (width, finding) in jump_finder.findings() { log.record(width, [finding]) }
   log.faults().filter(fault => not wrap_finder.is_false_alarm(fault))
+}
+
+// Calls `layout` once for each whole width from `from` to `to`, and returns each range of widths
+// over which a relation holds, in order of where they start.
+pub fn track_relations<E>(from: Int, to: Int, layout: fn(Int) -> Box fails E) -> List<Span>
+    fails E | BadRange | BadBox {
+  (first, last) = checked_range(from, to)
+  var tracker = RelationTracker()
+  for width in first..=last { tracker.observe(Frame(width, layout(width))) }
+  tracker.finish()
 }
 
 fn checked_range(from: Int, to: Int) -> (Width, Width) {
