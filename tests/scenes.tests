@@ -1,0 +1,117 @@
+// Random layouts for the comparisons with a model. They're a few pixels across, so that boxes often
+// touch, line up and overlap.
+import layouts { Bounds, Box, Rect }
+import random
+
+pub data Item {
+  name: Text,
+  parent: Text,
+  rect: Rect,
+  may_overlap: List<Text> = [],
+  stays_in: Bounds = :parent,
+}
+
+// The boxes at one width, with each parent before its children.
+pub data Scene { width: Int, items: List<Item> }
+
+pub const names: List<Text> = ["root", "f", "b", "g", "a", "e", "c", "d"]
+
+// Returns a scene for each width from 6 to 21. Each is a small change to the one before it, or a
+// return to an earlier one.
+pub fn random_scenes(seed: u32) -> List<Scene> {
+  var rng = random.new(seed)
+  is_grid = rng.chance(0.5)
+  var items = List.filled_by(names.size, at => random_item(edit rng, at, is_grid))
+  var history = List<List<Item>>()
+  for _ in 0..16 {
+    at = rng.below(names.size)
+    match rng.below(8) {
+      0 => items[at] = random_item(edit rng, at, is_grid)
+      1 | 2 => items[at].rect = random_rect(edit rng, is_grid)
+      3 => items[at].rect.x += rng.between(-1, 1)
+      4 => if at > 0 { items[at].parent = "nowhere" }
+      5 => if rng.choice(history) is some(earlier) { items = earlier }
+      else => {}
+    }
+
+    history.push(items)
+  }
+
+  List.filled_by(history.size, at => Scene { width: at + 6, items: attached(history[at]) })
+}
+
+fn random_item(edit rng: random.Rng, at: Size, is_grid: Bool) -> Item {
+  parent = if at == 0 {
+    layouts.viewport
+  } else {
+    names[if is_grid and rng.chance(0.7) { 0 } else { rng.below(at) }][..]
+  }
+
+  Item {
+    name: names[at],
+    parent,
+    rect: random_rect(edit rng, is_grid),
+    may_overlap: rng.sample(names, if rng.chance(0.2) { rng.between(1, 2) } else { 0 }),
+    stays_in: if rng.chance(0.7) { :parent } else { Bounds.all[rng.below(3)] },
+  }
+}
+
+fn random_rect(edit rng: random.Rng, is_grid: Bool) -> Rect {
+  if is_grid and rng.chance(0.85) { return Rect(3 * rng.below(4), 2 * rng.below(4), 3, 2) }
+  Rect(rng.between(-1, 7), rng.between(-1, 5), rng.below(9), rng.below(7))
+}
+
+// Leaves out the items that have no path to the viewport.
+fn attached(items: [Item]) -> List<Item> {
+  var kept = List<Item>()
+  for item in items {
+    if item.parent == layouts.viewport or kept.any(other => other.name == item.parent) {
+      kept.push(item)
+    }
+  }
+
+  kept
+}
+
+pub fn Scene.children(self, parent: Str) -> List<Item> {
+  @items.filter(item => item.parent == parent)
+}
+
+// Children come in reverse at some widths, which should make no difference.
+pub fn Scene.tree(self, item: Item) -> Box {
+  var children = @children(item.name).map(child => @tree(child))
+  if @width % 3 == 0 { children.reverse() }
+  Box {
+    name: item.name,
+    rect: item.rect,
+    children,
+    may_overlap: item.may_overlap,
+    stays_in: item.stays_in,
+  }
+}
+
+pub fn layout_of(scenes: [Scene], width: Int) -> Box {
+  scene = scenes[width - scenes[0].width]
+  scene.tree(scene.items[0])
+}
+
+pub fn Scene.rect(self, name: Str) -> Rect {
+  if name == layouts.viewport { return Rect(0, 0, @width, 1000) }
+  (@items.first_where(item => item.name == name) else panic("no box is named {name}")).rect
+}
+
+pub fn pixels(rect: Rect) -> Set<(Int, Int)> {
+  var all = Set<(Int, Int)>()
+  for x in rect.x..rect.x + rect.width {
+    for y in rect.y..rect.y + rect.height { all.add((x, y)) }
+  }
+
+  all
+}
+
+// The longest stretches of consecutive numbers in a rising list.
+pub fn stretches(widths: [Int]) -> List<(Int, Int)> {
+  starts = widths.filter(width => not widths.has(width - 1))
+  ends = widths.filter(width => not widths.has(width + 1))
+  List.filled_by(starts.size, at => (starts[at], ends[at]))
+}
