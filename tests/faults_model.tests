@@ -1,0 +1,267 @@
+// Compares the reported faults with a slow model, which asks at each width whether each problem is
+// there, and calls none of the package's code.
+import layouts { Fault, Problem, Rect, Side, viewport }
+import ./scenes { Item, Scene, layout_of, pixels, random_scenes, stretches }
+
+data Seen {
+  problem: Problem,
+  width: Int,
+  severity: Int,
+  related: List<Text> = [],
+  is_own: Bool = true,
+}
+
+// A box's name, and then those of the boxes that hold it.
+fn lineage(scene: Scene, name: Str) -> List<Text> {
+  var line: List<Text> = [name]
+  if scene.items.first_where(item => item.name == name) is some(item) {
+    line += lineage(scene, item.parent)
+  }
+
+  line
+}
+
+fn are_kin(scene: Scene, a: Str, b: Str) -> Bool {
+  lineage(scene, a).has(b) or lineage(scene, b).has(a)
+}
+
+fn asks_to_overlap(scene: Scene, a: Str, b: Str) -> Bool {
+  scene.items.any(asker => {
+    lineage(scene, a).has(asker.name)
+      and not lineage(scene, b).has(asker.name)
+      and asker.may_overlap.any(name => are_kin(scene, name, b))
+  })
+}
+
+fn unintended_pixels(scene: Scene, a: Str, b: Str) -> Int {
+  if are_kin(scene, a, b) or asks_to_overlap(scene, a, b) or asks_to_overlap(scene, b, a) {
+    return 0
+  }
+
+  pixels(scene.rect(a)).intersection(pixels(scene.rect(b))).size
+}
+
+fn collisions(scene: Scene) -> List<Seen> {
+  scene.items.flat_map(a => scene.items.filter_map(b => {
+    if a.name >= b.name { return none }
+    severity = unintended_pixels(scene, a.name, b.name)
+    if severity == 0 { return none }
+    is_own =
+      unintended_pixels(scene, a.parent, b.name) + unintended_pixels(scene, a.name, b.parent) == 0
+    Seen { problem: :collision(a.name, b.name), width: scene.width, severity, is_own }
+  }))
+}
+
+// How far a box reaches in one direction.
+fn reach(scene: Scene, name: Str, side: Side) -> Int {
+  rect = scene.rect(name)
+  match side {
+    :left => -rect.x
+    :right => rect.x + rect.width
+    :top => -rect.y
+    :bottom => rect.y + rect.height
+  }
+}
+
+fn spills(scene: Scene, side: Side) -> List<Seen> {
+  scene.items.filter_map(item => {
+    container = if item.stays_in == :viewport { viewport } else { item.parent[..] }
+    (limit, edge) = (reach(scene, container, side), reach(scene, item.name, side))
+    if item.stays_in == :nothing or edge <= limit { return none }
+    carried = scene.items.filter(inner => {
+      lineage(scene, inner.parent).has(item.name)
+        and limit < reach(scene, inner.name, side) <= min(edge, reach(scene, inner.parent, side))
+    })
+
+    Seen {
+      problem: :spill(item.name, container, side),
+      width: scene.width,
+      severity: edge - limit,
+      related: carried.map(inner => inner.name),
+      is_own: edge > reach(scene, item.parent, side),
+    }
+  })
+}
+
+fn shown(scene: Scene, parent: Str) -> List<Item> {
+  scene.children(parent).filter(item => item.rect.width * item.rect.height > 0)
+}
+
+fn is_above(a: Rect, b: Rect) -> Bool { a.y + a.height <= b.y }
+
+fn is_level(a: Rect, b: Rect) -> Bool { not is_above(a, b) and not is_above(b, a) }
+
+// The siblings that aren't level with two rows at once.
+fn in_rows(scene: Scene, parent: Str) -> List<Item> {
+  siblings = shown(scene, parent)
+  siblings.filter(item => {
+    level = siblings.filter(other => is_level(item.rect, other.rect))
+    not level.any(a => level.any(b => is_above(a.rect, b.rect)))
+  })
+}
+
+fn row_of(scene: Scene, item: Item) -> List<Text> {
+  row = in_rows(scene, item.parent)
+    .filter(other => is_level(item.rect, other.rect))
+    .map(other => other.name)
+  if row.has(item.name) { row } else { [] }
+}
+
+fn lone_boxes(scene: Scene) -> List<Seen> {
+  scene.items.filter_map(item => {
+    if row_of(scene, item).size != 1 { return none }
+    higher = in_rows(scene, item.parent).filter(other => is_above(other.rect, item.rect))
+    related = row_of(scene, try higher.max_by(other => other.rect.y))
+    if related.size < 2 { return none }
+    Seen { problem: :lone_wrap(item.name), width: scene.width, severity: related.size, related }
+  })
+}
+
+fn ever_shares_a_row(scenes: [Scene], name: Str, others: [Text]) -> Bool {
+  scenes.any(scene => scene.items.any(item => {
+    item.name == name and row_of(scene, item).any(mate => others.has(mate))
+  }))
+}
+
+// A state is a list of words, or none where there's nothing to describe. If the state at `at` is
+// brief, returns those on either side of it.
+fn around_brief(states: [List<Text>?], at: Int, longest: Int) -> List<List<Text>> {
+  var first = at, last = at
+  while first >= 0 and states[first] == states[at] { first -= 1 }
+  while last < states.size and states[last] == states[at] { last += 1 }
+  if states[at] is none or first < 0 or last == states.size or last - first - 1 > longest {
+    return []
+  }
+
+  [states[first], states[last]].filter_map(state => state)
+}
+
+fn cast(scene: Scene, parent: Str) -> List<Text>? {
+  if parent != viewport and not scene.items.any(item => item.name == parent) { return none }
+  shown(scene, parent).map(item => item.name).sorted()
+}
+
+fn placement(scene: Scene, a: Item, b: Item) -> List<Text>? {
+  siblings = shown(scene, a.parent)
+  one = (try siblings.first_where(item => item.name == a.name)).rect
+  other = (try siblings.first_where(item => item.name == b.name)).rect
+  if pixels(one).has_any(pixels(other)) { return none }
+  if is_level(one, other) { ["across {one.x < other.x}"] } else { ["down {one.y < other.y}"] }
+}
+
+fn jumps(scenes: [Scene], at: Int, longest: Int) -> List<Seen> {
+  scene = scenes[at]
+  var parents = scene.items.map(item => item.name)
+  parents.push(viewport)
+  parents.filter_map(parent => {
+    var boxes = Set<Text>()
+    children = shown(scene, parent)
+    for side in around_brief(scenes.map(each_scene => cast(each_scene, parent)), at, longest) {
+      boxes.extend(side.filter(name => not children.any(child => child.name == name)))
+      boxes.extend(children.map(child => child.name).filter(name => not side.has(name)))
+    }
+
+    for a in children {
+      for b in children {
+        if a.name >= b.name { continue }
+        states = scenes.map(each_scene => placement(each_scene, a, b))
+        if not around_brief(states, at, longest).is_empty() { boxes.extend([a.name, b.name]) }
+      }
+    }
+
+    if boxes.is_empty() { return none }
+    Seen { problem: :jump(parent), width: scene.width, severity: boxes.size, related: boxes.keys() }
+  })
+}
+
+fn expected_faults(scenes: [Scene], longest_jump: Int) -> Set<Fault> {
+  var all = List<Seen>()
+  for at, scene in scenes {
+    all += collisions(scene) + lone_boxes(scene) + jumps(scenes, at, longest_jump)
+    for side in Side.all { all += spills(scene, side) }
+  }
+
+  var faults = Set<Fault>()
+  for problem, sightings in all.group_by(seen => seen.problem) {
+    for (from, to) in stretches(sightings.map(seen => seen.width)) {
+      within = sightings.filter(seen => from <= seen.width <= to)
+      related = Set.of(within.flat_map(seen => seen.related)).keys().sorted()
+      if not within.any(seen => seen.is_own) { continue }
+      if problem is :lone_wrap(name) and not ever_shares_a_row(scenes, name, related) { continue }
+      worst = within.sorted_by(seen => (-seen.severity, seen.width))[0]
+      faults.add(Fault {
+        problem,
+        from,
+        to,
+        worst_width: worst.width,
+        severity: worst.severity,
+        related,
+      })
+    }
+  }
+
+  faults
+}
+
+test "the faults are exactly the model's" (seed: u32) {
+  scenes = random_scenes(seed)
+  longest_jump = Int(seed % 7)
+  faults = layouts.find_faults(6, 21, width => layout_of(scenes, width), longest_jump)
+  expected = expected_faults(scenes, longest_jump)
+  expect Set.of(faults) == expected and faults.size == expected.size
+  expect faults.map(fault => (fault.from, fault.to)).is_sorted()
+}
+
+test "the random layouts have every kind of fault" {
+  var kinds = Set<Str>()
+  for seed in 0..20 {
+    scenes = random_scenes(u32(seed))
+    for fault in layouts.find_faults(6, 21, width => layout_of(scenes, width)) {
+      kinds.add(match fault.problem {
+        :collision(_, _) => "collision"
+        :spill(_, _, _) => if fault.related.is_empty() { "spill" } else { "carrying spill" }
+        :lone_wrap(_) => "wrap"
+        :jump(_) => "jump"
+      })
+    }
+  }
+
+  expect kinds.size == 5
+}
+
+// The two tests below are about what a user would miss, and don't depend on how faults are grouped.
+
+fn is_reported(faults: [Fault], width: Int, matches: fn(Fault) -> Bool) -> Bool {
+  faults.any(fault => fault.from <= width <= fault.to and matches(fault))
+}
+
+test "every unintended overlap is reported, for its own boxes or ones that hold them" (seed: u32) {
+  scenes = random_scenes(seed)
+  faults = layouts.find_faults(6, 21, width => layout_of(scenes, width))
+  for scene in scenes {
+    for seen in collisions(scene) {
+      :collision(a, b) = seen.problem else continue
+      holders = lineage(scene, a) + lineage(scene, b)
+      expect is_reported(faults, scene.width, fault => {
+        fault.problem is :collision(one, other) and holders.has(one) and holders.has(other)
+      })
+    }
+  }
+}
+
+test "every box that's off the screen is named by a spill, unless something may scroll" (
+  seed: u32,
+) {
+  scenes = random_scenes(seed)
+  faults = layouts.find_faults(6, 21, width => layout_of(scenes, width))
+  for scene in scenes {
+    for item in scene.items {
+      line = lineage(scene, item.name)
+      if scene.items.any(outer => outer.stays_in == :nothing and line.has(outer.name)) { continue }
+      if item.rect.x >= 0 and item.rect.x + item.rect.width <= scene.width { continue }
+      expect is_reported(faults, scene.width, fault => {
+        fault.problem is :spill(box, _, _) and (box == item.name or fault.related.has(item.name))
+      })
+    }
+  }
+}
