@@ -98,8 +98,8 @@ pub fn Frame.position(self, name: Str) -> Size? { try @positions.get(name) }
 // Whether `inner` is `outer` or one of its descendants.
 pub fn Frame.holds(self, outer: Size, inner: Size) -> Bool { outer <= inner < @nodes[outer].end }
 
-// The edges of the box with this name, if it's a child of the one at `parent`.
-pub fn Frame.child_edges(self, parent: Size, name: Str) -> Edges? {
+// The edges of the box with this name, if it has an area and is a child of the one at `parent`.
+pub fn Frame.shown_child(self, parent: Size, name: Str) -> Edges? {
   node = @nodes[try @position(name)]
-  if node.parent == parent { node.edges } else { none }
+  if node.parent == parent and not node.edges.is_empty() { node.edges } else { none }
 }

@@ -51,10 +51,25 @@ pub fn JumpFinder.findings(self) -> List<(Width, Finding)> {
 
 data Jump { from: Width, boxes: List<Text> }
 
+// A child that's shown in one frame, and its edges in the next if it's still shown there.
+data Move { name: Str, before: Edges, after: Edges? }
+
 // The jumps among one parent's children that are there in `previous` and gone in `next`.
 fn JumpFinder.ended_jumps(self, previous: Frame, parent: Node, next: Frame) -> List<Jump> {
+  next_parent = next.position(parent.name)
+  var moves = parent.children.filter_map(at => {
+    child = previous.nodes[at]
+    if child.edges.is_empty() { return none }
+    after = if next_parent is some(holder) { next.shown_child(holder, child.name) } else { none }
+    Move { name: child.name, before: child.edges, after }
+  })
+
   var jumps = List<Jump>()
-  if @brief_state(next, frame => shown_children(frame, parent.name)) is some(brief) {
+  is_same_cast = next_parent is some(holder)
+    and next.nodes[holder].children.size == moves.size
+    and moves.all(move => move.after is not none)
+  if not is_same_cast
+      and @brief_state(next, frame => shown_children(frame, parent.name)) is some(brief) {
     changed = brief.neighbors.flat_map(neighbor => {
       neighbor.difference(brief.state).union(brief.state.difference(neighbor)).keys()
     })
@@ -62,25 +77,39 @@ fn JumpFinder.ended_jumps(self, previous: Frame, parent: Node, next: Frame) -> L
     jumps.push(Jump { from: brief.from, boxes: changed })
   }
 
-  children = parent.children.map(at => previous.nodes[at])
-  later = children.map(child => next.child_edges(try next.position(parent.name), child.name))
-  for i, a in children {
-    for j in i + 1..children.size {
-      b = children[j]
-      if later[i] is some(a_later)
-          and later[j] is some(b_later)
-          and placement(a_later, b_later) == placement(a.edges, b.edges) {
-        continue
-      }
-
-      if @brief_state(next, frame => placement_in(frame, parent.name, a.name, b.name))
-          is some(brief) {
-        jumps.push(Jump { from: brief.from, boxes: [a.name, b.name] })
-      }
-    }
-  }
+  each_rearranged_pair(edit moves, (a, b) => {
+    brief = @brief_state(next, frame => placement_in(frame, parent.name, a, b)) else return
+    jumps.push(Jump { from: brief.from, boxes: [a, b] })
+  })
 
   jumps
+}
+
+// Most pairs in a long list are one above the other in both frames. Going down the page lets those
+// be skipped together, so that the time doesn't grow with the square of the list's length.
+fn each_rearranged_pair(edit moves: [Move], visit: fn(Str, Str)) {
+  if moves.size < 2 { return }
+  moves.sort_by_int(move => move.before.top)
+
+  // The highest that any box from each position on is in the next frame. One that's gone from it
+  // counts as highest of all, so that it's never skipped.
+  var highest: List<Int> = moves.map(move => move.after?.top else Int.min_value())
+  for at in reverse 1..highest.size { highest[at - 1] = min(highest[at - 1], highest[at]) }
+
+  for first, a in moves {
+    for second in first + 1..moves.size {
+      b = moves[second]
+      if a.after is some(a_after) {
+        if a.before.bottom <= b.before.top and a_after.bottom <= highest[second] { break }
+        if b.after is some(b_after)
+            and placement(a_after, b_after) == placement(a.before, b.before) {
+          continue
+        }
+      }
+
+      visit(a.name, b.name)
+    }
+  }
 }
 
 // A state that held from `from` to the latest width, and the states on either side of it.
@@ -120,15 +149,14 @@ fn shown_children(frame: Frame, parent: Str) -> Set<Text>? {
 
 fn placement_in(frame: Frame, parent: Str, a: Str, b: Str) -> Placement? {
   at = try frame.position(parent)
-  placement(try frame.child_edges(at, a), try frame.child_edges(at, b))
+  placement(try frame.shown_child(at, a), try frame.shown_child(at, b))
 }
 
 // Where `a` is, as seen from `b`. Boxes that overlap have no placement, since that's a collision
 // and not a jump.
 fn placement(a: Edges, b: Edges) -> Placement? {
-  claim (result is none) == (a.is_empty() or b.is_empty() or a.overlaps(b))
+  claim if not a.is_empty() and not b.is_empty() { (result is none) == a.overlaps(b) }
 
-  if a.is_empty() or b.is_empty() { return none }
   if a.bottom <= b.top { return :above }
   if b.bottom <= a.top { return :below }
   if a.right <= b.left { return :left }
