@@ -4,6 +4,15 @@ import ./frames { Frame }
 import ./timelines { Sighting }
 
 pub fn find(frame: Frame) -> List<Finding> {
+  // Each collision names two boxes that share a pixel, so never two that only touch.
+  claim every finding in result {
+    finding.problem is :collision(first, second) and any one in frame.nodes {
+      any other in frame.nodes {
+        one.name == first and other.name == second and one.edges.overlaps(other.edges)
+      }
+    }
+  }
+
   pairs = colliding_pairs(frame)
   pairs.map(((a, b)) => {
     one = frame.nodes[a]
@@ -25,13 +34,19 @@ pub fn find(frame: Frame) -> List<Finding> {
 // Each pair has its earlier position first. The boxes are visited from the top of the page down, so
 // each is only compared with those that start before it ends.
 fn colliding_pairs(frame: Frame) -> Set<(Size, Size)> {
+  claim all_overlap(frame, result)
+
   var order: List<Size> = List.filled_by(frame.nodes.size - 1, at => at + 1)
   order.sort_by_int(at => frame.nodes[at].edges.top)
 
   var pairs = Set<(Size, Size)>()
   for rank, upper in order {
+    invariant all_overlap(frame, pairs)
+
     edges = frame.nodes[upper].edges
     for lower in order[rank + 1..] {
+      invariant all_overlap(frame, pairs)
+
       if frame.nodes[lower].edges.top >= edges.bottom { break }
       if collide(frame, upper, lower) { pairs.add((min(upper, lower), max(upper, lower))) }
     }
@@ -64,4 +79,12 @@ fn may_overlap(frame: Frame, box: Size, other: Size) -> Bool {
   }
 
   false
+}
+
+spec fn all_overlap(frame: Frame, pairs: Set<(Size, Size)>) -> Bool {
+  every pair in pairs {
+    pair.0 < frame.nodes.size
+      and pair.1 < frame.nodes.size
+      and frame.nodes[pair.0].edges.overlaps(frame.nodes[pair.1].edges)
+  }
 }

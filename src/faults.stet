@@ -1,6 +1,6 @@
 // What a sweep reports, and the log that builds it from what's seen at each width.
 import ./geometry { Side }
-import ./timelines { Sighting, Timeline }
+import ./timelines { Run, Sighting, Timeline }
 
 pub type Problem =
   // Two boxes that overlap, in order of their names. The severity is the area that they share.
@@ -63,6 +63,17 @@ pub fn FaultLog.record(edit self, width: Size, findings: [Finding]) {
 // Echoes are dropped as whole ranges, and not width by width, which would cut a range short while
 // its problem is still there.
 pub fn FaultLog.faults(self) -> List<Fault> {
+  claim every fault in result {
+    @timelines.get(fault.problem) is some(timeline)
+      and any run in timeline.runs { not run.is_echo and reports(fault, run) }
+  }
+
+  claim every problem, timeline in @timelines {
+    every run in timeline.runs {
+      run.is_echo or any fault in result { fault.problem == problem and reports(fault, run) }
+    }
+  }
+
   var faults = List<Fault>()
   for problem, timeline in @timelines {
     for run in timeline.runs {
@@ -80,4 +91,11 @@ pub fn FaultLog.faults(self) -> List<Fault> {
 
   faults.sort_by(fault => (fault.from, fault.to))
   faults
+}
+
+spec fn reports(fault: Fault, run: Run) -> Bool {
+  fault.from == run.from
+    and fault.to == run.to
+    and fault.worst_width == run.worst_width
+    and fault.severity == run.severity
 }

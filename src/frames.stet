@@ -41,6 +41,7 @@ pub type Frame {
   pub readonly nodes: List<Node>,
   positions: Map<Text, Size>,
 }
+  claim every node in @nodes { node.parent < @nodes.size }
 
 // A frame with nothing but the viewport.
 pub fn Frame.blank(width: Width) -> Frame {
@@ -58,6 +59,8 @@ pub fn Frame.new(width: Width, take root: Box) -> Frame {
 }
 
 fn Frame.add(edit self, take box: Box, parent: Size) {
+  require parent < @nodes.size
+  claim @nodes.size >= old @nodes.size
   claim terminates
 
   Box { name, rect, children, may_overlap, stays_in } = take box

@@ -28,6 +28,27 @@ fn container_of(frame: Frame, node: Node) -> read Node? {
 }
 
 fn spill(frame: Frame, at: Size, container: Node, side: Side) -> Finding? {
+  spec box = frame.nodes[at]
+  spec limit = reach(container, side)
+
+  claim (result is not none) == (reach(box, side) > limit)
+  claim if result is some(found) {
+    found.problem == :spill(box.name, container.name, side)
+      and found.sighting.severity == reach(box, side) - limit
+      and found.sighting.is_echo == (reach(box, side) <= reach(frame.nodes[box.parent], side))
+  }
+
+  // What it carries past the container is listed.
+  claim if result is some(found) {
+    every inner in frame.nodes[at + 1..box.end] {
+      if limit
+          < reach(inner, side)
+          <= min(reach(box, side), reach(frame.nodes[inner.parent], side)) {
+        found.sighting.related.has(inner.name)
+      }
+    }
+  }
+
   node = frame.nodes[at]
   severity = node.edges.overhang(container.edges, side)
   if severity <= 0 { return none }
@@ -51,4 +72,14 @@ fn spill(frame: Frame, at: Size, container: Node, side: Side) -> Finding? {
 
 fn fits_parent(frame: Frame, node: Node, side: Side) -> Bool {
   node.edges.overhang(frame.nodes[node.parent].edges, side) <= 0
+}
+
+// How far out a box goes in one direction.
+spec fn reach(node: Node, side: Side) -> Int {
+  match side {
+    :left => -node.edges.left
+    :right => node.edges.right
+    :top => -node.edges.top
+    :bottom => node.edges.bottom
+  }
 }
