@@ -21,6 +21,7 @@ pub type Problem = faults.Problem
 pub type Relation = relations.Relation
 pub type Line = relations.Line
 pub type Span = relations.Span
+pub type BadEdge = boxes.BadEdge
 pub type BadBox = frames.BadBox
 pub type Flaw = frames.Flaw
 
