@@ -1,0 +1,34 @@
+import layouts { BadBox, BadRange, Box, Rect }
+import ./helpers { page, report }
+
+const limit = 1_000_000_000
+
+test "the widest sweep and the largest boxes don't overflow" {
+  everything = Rect(-limit, -limit, 2 * limit, 2 * limit)
+  root = Box("a", Rect(-limit, -limit, 0, 0), [Box("b", everything), Box("c", everything)])
+  faults = layouts.find_faults(limit - 1, limit, _ => root, longest_jump: 1 << 56)
+  expect faults.map(fault => fault.severity).max() == 4 * limit * limit
+  expect layouts.track_relations(limit - 1, limit, _ => root).size == 7
+}
+
+test "a spill carries a chain of thousands of boxes" {
+  var root = Box("0", Rect(0, 0, 100, 10))
+  for depth in 1..2000 { root = Box("{depth}", root.rect, [root]) }
+  [fault] = layouts.find_faults(99, 100, _ => root) else panic("there should be one fault")
+  expect fault.problem == :spill("1999", layouts.viewport, :right) and fault.related.size == 1999
+}
+
+test "a jump is found at the end of a long list" {
+  expect report(760, 770, width => {
+    var rows = List.filled_by(5000, at => Box("{at}", Rect(0, at * 20, 100, 20)))
+    if width == 768 { rows[4999].rect = Rect(100, 4998 * 20, 100, 20) }
+    Box("list", Rect(0, 0, width, 100_000), rows)
+  }) == ["768: list briefly rearranges 4998, 4999 (2 boxes)"]
+}
+
+test "a refusal says what the limit is" {
+  expect "{BadRange { from: 5, to: 4 }}"
+    == "can't sweep from 5 to 4: widths have to rise, and be between 0 and 1,000,000,000"
+  expect "{BadBox { name: "ad", width: 9, flaw: :out_of_range }}"
+    == "at width 9, ad has an edge more than 1,000,000,000 px from the origin"
+}
