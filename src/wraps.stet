@@ -1,4 +1,5 @@
 // Finds the boxes that have dropped out of a row, and sit alone below it.
+import ./collisions
 import ./faults { Fault, Finding }
 import ./frames { Frame, Node }
 import ./timelines { Sighting }
@@ -15,7 +16,8 @@ pub fn WrapFinder.find(edit self, frame: Frame) -> List<Finding> {
   var findings = List<Finding>()
   for parent in frame.nodes {
     if parent.children.size < 2 { continue }
-    rows = rows_of(parent.children.map(at => frame.nodes[at]))
+    in_flow = parent.children.filter(at => not is_overlay(frame, at))
+    rows = rows_of(in_flow.map(at => frame.nodes[at]))
     for at, row in rows {
       if row.size < 2 { continue }
       @rows.add(row)
@@ -35,6 +37,14 @@ pub fn WrapFinder.is_false_alarm(self, fault: Fault) -> Bool {
   :lone_wrap(lone) = fault.problem else return false
   above = Set.of(fault.related)
   not @rows.any(row => row.has(lone) and row.any(name => above.has(name)))
+}
+
+// Whether a box lies over a sibling on purpose. A sticker on a card doesn't make a row of two.
+fn is_overlay(frame: Frame, at: Size) -> Bool {
+  node = frame.nodes[at]
+  not node.may_overlap.is_empty() and frame.nodes[node.parent].children.any(sibling => {
+    node.edges.overlaps(frame.nodes[sibling].edges) and collisions.may_overlap(frame, at, sibling)
+  })
 }
 
 // Groups siblings into rows, from the top down. A box that's level with two rows, as a sidebar or a

@@ -91,9 +91,16 @@ fn is_above(a: Rect, b: Rect) -> Bool { a.y + a.height <= b.y }
 
 fn is_level(a: Rect, b: Rect) -> Bool { not is_above(a, b) and not is_above(b, a) }
 
-// The siblings that aren't level with two rows at once.
+// The siblings that don't lie over another on purpose, and aren't level with two rows at once.
 fn in_rows(scene: Scene, parent: Str) -> List<Item> {
-  siblings = shown(scene, parent)
+  all = shown(scene, parent)
+  siblings = all.filter(item => {
+    not all.any(
+      under => asks_to_overlap(scene, item.name, under.name)
+        and pixels(item.rect).has_any(pixels(under.rect))
+    )
+  })
+
   siblings.filter(item => {
     level = siblings.filter(other => is_level(item.rect, other.rect))
     not level.any(a => level.any(b => is_above(a.rect, b.rect)))

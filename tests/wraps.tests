@@ -45,3 +45,12 @@ test "a tall sibling or an empty one doesn't hide a wrap" {
   expect report(340, 360, width => page(width, [sibling] + flow(["a", "b", "c"], width, 50)))
     == ["340-349: c wraps alone below a, b (worst at 340: a row of 2)"]
 }
+
+test "a sticker on a card neither makes a row nor hides a wrap" {
+  card = each(0, 1, 2)
+  expect report(100, 310, width => {
+    cards = flow(["a", "b", "c"], width)
+    rect = Rect { ..cards[card].rect, width: 9, height: 9 }
+    page(width, cards + [Box { name: "sticker", rect, may_overlap: [cards[card].name] }])
+  }) == ["200-299: c wraps alone below a, b (worst at 200: a row of 2)"]
+}
