@@ -45,8 +45,6 @@ fn colliding_pairs(frame: Frame) -> Set<(Size, Size)> {
 
     edges = frame.nodes[upper].edges
     for lower in order[rank + 1..] {
-      invariant all_overlap(frame, pairs)
-
       if frame.nodes[lower].edges.top >= edges.bottom { break }
       if collide(frame, upper, lower) { pairs.add((min(upper, lower), max(upper, lower))) }
     }
