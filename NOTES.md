@@ -20,3 +20,22 @@ SPEC.md is a brief, so these were decided without the owner.
    get its own.
 5. An overlap that I said was intended isn't a fault, and doesn't hide any other.
 6. The worst width is inside the range, and the fault is no worse anywhere else in it.
+
+## Other rules
+- A box's sides spill separately, so one that's too wide and centered has two faults.
+- A descendant is listed under a spill if it's past that side of the container, no further out than
+  the spilling box, and within its own parent on that side.
+- `related` has every box that's involved anywhere in the range, and not just at the worst width.
+- Naming a box in `may_overlap` also excuses the boxes that hold it, but not their other contents. It
+  never excuses a collision among the asker's own contents. A name that isn't in the tree does
+  nothing.
+- A box that's covered by another fault for only part of its range is reported with its whole range.
+- A box with no area can spill, but it collides with nothing, is in no row and has no relations. For
+  jumps, it has vanished.
+- A row is a group of siblings that are level with each other. It leaves out a box that's level with
+  two rows, such as a sidebar, and one that lies over a sibling by its own `may_overlap`.
+- An arrangement that reaches either end of the sweep isn't a jump, since it may go on beyond it.
+- Jumps at consecutive widths in one parent are one fault, which can be longer than `longest_jump`.
+- A brief overlap is a collision, and not a jump.
+- Centers that are half a pixel apart are aligned. Nothing is aligned with the viewport.
+- `Rect.rounded` rounds halves up, and fails with `BadEdge` for an edge that's out of range or NaN.
