@@ -65,8 +65,10 @@ fn are_nested(frame: Frame, a: Size, b: Size) -> Bool { frame.holds(a, b) or fra
 // Whether `box`, or one that holds it, asks to overlap `other`. A box that holds them both has no
 // say, or a dialog that may cover the page would excuse collisions among its own contents.
 pub fn may_overlap(frame: Frame, box: Size, other: Size) -> Bool {
+  claim terminates
+
   var at = box
-  while not frame.holds(at, other) {
+  while at > 0 and not frame.holds(at, other) {
     decreases at
 
     for name in frame.nodes[at].may_overlap {

@@ -42,6 +42,7 @@ pub type Frame {
   positions: Map<Text, Size>,
 }
   claim every node in @nodes { node.parent < @nodes.size }
+  claim every at, node in @nodes { at == 0 or node.parent < at }
 
 // A frame with nothing but the viewport.
 pub fn Frame.blank(width: Width) -> Frame {
