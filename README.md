@@ -68,7 +68,7 @@ Over 1,600 widths, finding the faults takes about 0.3 s for a page of 1,000 boxe
 - A collision is only found between boxes that share a pixel, and boxes that only touch share none.
 - Given the widths at which a problem was seen, its ranges are exact: it was seen at every width inside one and at neither width just outside, and each sighting is in exactly one range. The worst width is the narrowest with the greatest severity.
 - Each of those ranges goes into the list of faults unchanged, unless another fault was marked as accounting for it at every width. Which collisions get that mark, and the later step that drops lone boxes which never wrapped, are only tested.
-- For a given box, container and side, a spill is found exactly when the box passes that side, and by the right distance. It's marked as another's doing exactly when the box is within its parent on that side. Every descendant that it carries past that side is listed under it.
+- For a given box, container and side, a spill is found exactly when the box passes that side, and by the right distance. Every descendant that it carries past that side is listed under it.
 
 ## What's only tested
 Flattening the tree, trying every box and pair, intended overlaps, wraps, jumps and relations are compared with slow models on random layouts, and have examples. Rounding and the wording of reports have examples. Indexes into the flattened tree are checked at run time.

@@ -63,22 +63,37 @@ fn reach(scene: Scene, name: Str, side: Side) -> Int {
   }
 }
 
+fn container_of(item: Item) -> Text {
+  if item.stays_in == :viewport { viewport } else { item.parent }
+}
+
+fn carries(scene: Scene, outer: Item, inner: Item, side: Side) -> Bool {
+  outer.stays_in != :nothing
+    and lineage(scene, inner.parent).has(outer.name)
+    and reach(scene, container_of(outer), side)
+      < reach(scene, inner.name, side)
+      <= min(reach(scene, outer.name, side), reach(scene, inner.parent, side))
+}
+
+// A spill is a box's own unless a box whose spill is its own carries it.
+fn is_own_spill(scene: Scene, item: Item, side: Side) -> Bool {
+  not scene.items.any(
+    outer => carries(scene, outer, item, side) and is_own_spill(scene, outer, side)
+  )
+}
+
 fn spills(scene: Scene, side: Side) -> List<Seen> {
   scene.items.filter_map(item => {
-    container = if item.stays_in == :viewport { viewport } else { item.parent[..] }
+    container = container_of(item)
     (limit, edge) = (reach(scene, container, side), reach(scene, item.name, side))
     if item.stays_in == :nothing or edge <= limit { return none }
-    carried = scene.items.filter(inner => {
-      lineage(scene, inner.parent).has(item.name)
-        and limit < reach(scene, inner.name, side) <= min(edge, reach(scene, inner.parent, side))
-    })
-
+    carried = scene.items.filter(inner => carries(scene, item, inner, side))
     Seen {
       problem: :spill(item.name, container, side),
       width: scene.width,
       severity: edge - limit,
       related: carried.map(inner => inner.name),
-      is_own: edge > reach(scene, item.parent, side),
+      is_own: is_own_spill(scene, item, side),
     }
   })
 }
@@ -256,15 +271,14 @@ test "every unintended overlap is reported, for its own boxes or ones that hold 
   }
 }
 
-test "every box that's off the screen is named by a spill, unless something may scroll" (
-  seed: u32,
-) {
+test "every box that's off the screen is named by a spill, unless it may scroll there" (seed: u32) {
   scenes = random_scenes(seed)
   faults = layouts.find_faults(6, 21, width => layout_of(scenes, width))
   for scene in scenes {
     for item in scene.items {
       line = lineage(scene, item.name)
-      if scene.items.any(outer => outer.stays_in == :nothing and line.has(outer.name)) { continue }
+      may_scroll = scene.items.any(outer => outer.stays_in == :nothing and line.has(outer.name))
+      if may_scroll and item.stays_in != :viewport { continue }
       if item.rect.x >= 0 and item.rect.x + item.rect.width <= scene.width { continue }
       expect is_reported(faults, scene.width, fault => {
         fault.problem is :spill(box, _, _) and (box == item.name or fault.related.has(item.name))

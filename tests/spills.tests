@@ -49,9 +49,54 @@ test "a box that's held to the viewport is still carried by its parent" {
     == ["300-359: page spills past the right of the viewport, carrying menu (worst at 300: 60 px)"]
 }
 
+fn strip(take children: List<Box>) -> Box {
+  Box { name: "strip", rect: Rect(0, 0, 1000, 100), children, stays_in: :nothing }
+}
+
 test "a strip that scrolls may spill, but its slides have to stay in it" {
   slides = [Box("one", Rect(0, 0, 500, 90)), Box("two", Rect(500, 0, 500, 101))]
-  strip = Box { name: "strip", rect: Rect(0, 0, 1000, 100), children: slides, stays_in: :nothing }
-  expect report(300, 400, width => page(width, [strip]))
+  expect report(300, 400, width => page(width, [strip(slides)]))
     == ["300-400: two spills past the bottom of strip (worst at 300: 1 px)"]
+}
+
+fn on_screen(take name: Text, rect: Rect, take children: List<Box> = []) -> Box {
+  Box { name, rect, children, stays_in: :viewport }
+}
+
+test "a tip that's off the screen has its own fault when the strip that holds it has none" {
+  tip = on_screen("tip", Rect(300, 0, 100, 50))
+  expect report(320, 1440, width => page(width, [strip([tip])]))
+    == ["320-399: tip spills past the right of the viewport (worst at 320: 80 px)"]
+}
+
+test "a tip in a strip carries its own contents" {
+  tip = on_screen("tip", Rect(300, 0, 100, 50), [on_screen("arrow", Rect(340, 0, 10, 10))])
+  expect report(320, 1440, width => page(width, [strip([tip])]))
+    == ["320-399: tip spills past the right of the viewport, carrying arrow (worst at 320: 80 px)"]
+}
+
+test "a tip in a strip is listed under the page's fault, unless it reaches further than the page" {
+  tips = [on_screen("near", Rect(300, 0, 100, 50)), on_screen("far", Rect(301, 50, 100, 50))]
+  expect report(320, 1440, _ => page(400, [strip(tips)])) == [
+    "320-399: page spills past the right of the viewport, carrying near (worst at 320: 80 px)",
+    "320-400: far spills past the right of the viewport (worst at 320: 81 px)",
+  ]
+}
+
+test "a box isn't left to be listed under a holder that has no fault of its own either" {
+  tip = on_screen("tip", Rect(0, 0, 1050, 50), [on_screen("arrow", Rect(340, 0, 10, 10))])
+  slide = Box("slide", Rect(0, 0, 1100, 100), [tip])
+  expect report(320, 400, width => page(width, [strip([slide])])) == [
+    "320-349: arrow spills past the right of the viewport (worst at 320: 30 px)",
+    "320-400: slide spills past the right of strip, carrying tip (worst at 320: 100 px)",
+  ]
+}
+
+test "being carried past one side doesn't account for a spill past another" {
+  tip = on_screen("tip", Rect(-10, 0, 410, 50))
+  wide = Box { ..strip([tip]), rect: Rect(-20, 0, 1000, 100) }
+  expect report(320, 320, _ => page(400, [wide])) == [
+    "320: page spills past the right of the viewport, carrying tip (80 px)",
+    "320: tip spills past the left of the viewport (10 px)",
+  ]
 }
