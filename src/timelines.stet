@@ -16,8 +16,8 @@ pub data Run {
 
 pub type Timeline {
   pub readonly runs: List<Run> = [],
-  // The severity at each width that has been recorded.
-  seen: ProofOnly<SpecMap<Int, Int>> = proof_only(SpecMap()),
+  // What has been recorded at each width.
+  pub readonly seen: ProofOnly<SpecMap<Int, Sighting>> = proof_only(SpecMap()),
 }
   // The problem was seen at every width of a run, and not at the widths just outside it.
   claim every run in @runs {
@@ -35,13 +35,37 @@ pub type Timeline {
 
   // The worst width is the narrowest at which the severity is greatest.
   claim every run in @runs {
-    run.from <= run.worst_width <= run.to and @seen.get(run.worst_width) == run.severity
+    run.from <= run.worst_width <= run.to
+      and @seen.get(run.worst_width) is some(worst)
+      and worst.severity == run.severity
   }
   claim every run in @runs {
-    every width, severity in @seen {
+    every width, sighting in @seen {
       if run.from <= width <= run.to {
-        severity < run.severity or (severity == run.severity and width >= run.worst_width)
+        sighting.severity < run.severity
+          or (sighting.severity == run.severity and width >= run.worst_width)
       }
+    }
+  }
+
+  // A run has the boxes that were related at any of its widths, and no others.
+  claim every run in @runs {
+    every width, sighting in @seen {
+      if run.from <= width <= run.to {
+        every name in sighting.related { run.related.has(name) }
+      }
+    }
+  }
+  claim every run in @runs {
+    every name in run.related {
+      any width, sighting in @seen { run.from <= width <= run.to and sighting.related.has(name) }
+    }
+  }
+
+  // A run is an echo exactly when it was one at all of its widths.
+  claim every run in @runs {
+    run.is_echo == every width, sighting in @seen {
+      if run.from <= width <= run.to { sighting.is_echo }
     }
   }
 
@@ -50,7 +74,7 @@ pub fn Timeline.new() -> Timeline { Timeline {} }
 // Widths have to be recorded in rising order.
 pub fn Timeline.record(edit self, width: Size, sighting: Sighting) {
   require if @runs.last() is some(last) { last.to < width }
-  claim @seen.get(width) == sighting.severity
+  claim not (old @seen).has(width) and @seen.get(width) == sighting
   claim every other: Int { other == width or @seen.get(other) == (old @seen).get(other) }
 
   Sighting { severity, related, is_echo } = sighting
@@ -70,5 +94,5 @@ pub fn Timeline.record(edit self, width: Size, sighting: Sighting) {
     })
   }
 
-  @seen = proof_only(@seen.with_entry(width, severity))
+  @seen = proof_only(@seen.with_entry(width, sighting))
 }
