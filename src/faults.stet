@@ -1,4 +1,6 @@
 // What a sweep reports, and the log that builds it from what's seen at each width.
+part proofs/faults
+
 import ./geometry { Side }
 import ./timelines { Run, Sighting, Timeline }
 
@@ -28,6 +30,13 @@ pub data Fault {
   related: List<Text>,
 }
 
+pub spec fn Fault.covers(self, width: Int) -> Bool { @from <= width <= @to }
+
+// Whether this severity at this width leaves the fault's worst width as the narrowest of the worst.
+pub spec fn Fault.is_no_worse(self, width: Int, severity: Int) -> Bool {
+  severity < @severity or (severity == @severity and width >= @worst_width)
+}
+
 Fault is Shown {
   fn text(self) -> Text {
     related = @related.join(", ")
@@ -51,41 +60,74 @@ pub data Finding { problem: Problem, sighting: Sighting }
 
 pub type FaultLog { timelines: Map<Problem, Timeline> = Map() }
 
-pub fn FaultLog.new() -> FaultLog { FaultLog {} }
+pub fn FaultLog.new() -> FaultLog {
+  claim every problem: Problem, width: Int { result.seen(problem, width) is none }
+
+  FaultLog {}
+}
+
+// What has been recorded of a problem at one width.
+pub spec fn FaultLog.seen(self, problem: Problem, width: Int) -> Sighting? {
+  if @timelines.get(problem) is some(timeline) { timeline.seen.get(width) } else { none }
+}
 
 // Each problem's widths have to be recorded in rising order.
 pub fn FaultLog.record(edit self, width: Size, findings: [Finding]) {
-  for finding in findings {
+  claim @adds_to(old self, width, findings)
+
+  for done, finding in findings {
+    invariant @adds_to(old self, width, findings[..done])
+
     @timelines.get_or_insert(finding.problem, Timeline.new()).record(width, finding.sighting)
   }
+}
+
+// Whether this log has all that `before` has, and these findings at this width, and nothing else.
+pub spec fn FaultLog.adds_to(self, before: FaultLog, width: Int, findings: [Finding]) -> Bool {
+  (every finding in findings { @seen(finding.problem, width) == finding.sighting })
+    and every problem: Problem, other: Int {
+      @seen(problem, other) == before.seen(problem, other)
+        or (other == width and any finding in findings { finding.problem == problem })
+    }
 }
 
 // Echoes are dropped as whole ranges, and not width by width, which would cut a range short while
 // its problem is still there.
 pub fn FaultLog.faults(self) -> List<Fault> {
-  claim every fault in result {
-    @timelines.get(fault.problem) is some(timeline)
-      and any run in timeline.runs { not run.is_echo and reports(fault, run) }
-  }
+  claim every fault in result { @bears_out(fault) }
 
-  claim every problem, timeline in @timelines {
-    every run in timeline.runs {
-      run.is_echo or any fault in result { fault.problem == problem and reports(fault, run) }
+  // Only an echo can be left out.
+  claim every problem: Problem, width: Int {
+    if @seen(problem, width) is some(sighting) and not sighting.is_echo {
+      any fault in result { fault.problem == problem and fault.covers(width) }
     }
   }
 
+  claim has_no_repeats(result) and is_in_order(result)
+
   var faults = List<Fault>()
   for problem, timeline in @timelines {
-    for run in timeline.runs {
+    invariant every fault in faults { @bears_out(fault) and not _rest.has(fault.problem) }
+    invariant has_no_repeats(faults)
+    invariant every done, earlier in @timelines {
+      _rest.has(done) or has_runs(faults, done, earlier.runs)
+    }
+
+    spec before = faults
+    for at, run in timeline.runs {
+      invariant before.is_prefix_of(faults)
+      invariant every fault in faults { @bears_out(fault) }
+      invariant every fault in faults[before.size..] {
+        fault.problem == problem and at > 0 and fault.from <= timeline.runs[at - 1].to
+      }
+
+      invariant has_no_repeats(faults)
+      invariant has_runs(faults, problem, timeline.runs[..at])
+
       if run.is_echo { continue }
-      faults.push(Fault {
-        problem,
-        from: run.from,
-        to: run.to,
-        worst_width: run.worst_width,
-        severity: run.severity,
-        related: run.related.keys().sorted(),
-      })
+      fault = fault_of(problem, run)
+      proof a_run_is_borne_out(self, timeline, at, fault)
+      faults.push(fault)
     }
   }
 
@@ -93,9 +135,65 @@ pub fn FaultLog.faults(self) -> List<Fault> {
   faults
 }
 
+fn fault_of(problem: Problem, run: Run) -> Fault {
+  claim result.problem == problem and reports(result, run)
+
+  Fault {
+    problem,
+    from: run.from,
+    to: run.to,
+    worst_width: run.worst_width,
+    severity: run.severity,
+    related: run.related.keys().sorted(),
+  }
+}
+
 spec fn reports(fault: Fault, run: Run) -> Bool {
   fault.from == run.from
     and fault.to == run.to
     and fault.worst_width == run.worst_width
     and fault.severity == run.severity
+    and (every name in fault.related { run.related.has(name) })
+    and (every name in run.related { fault.related.has(name) })
+}
+
+pub spec fn has_no_repeats(faults: [Fault]) -> Bool {
+  every j in 0..faults.size {
+    every i in 0..j {
+      faults[i].problem != faults[j].problem or faults[i].from != faults[j].from
+    }
+  }
+}
+
+pub spec fn is_in_order(faults: [Fault]) -> Bool {
+  every j in 0..faults.size {
+    every i in 0..j {
+      faults[i].from < faults[j].from
+        or (faults[i].from == faults[j].from and faults[i].to <= faults[j].to)
+    }
+  }
+}
+
+// Whether a fault says just what was recorded of its problem, over a whole range of widths.
+pub spec fn FaultLog.bears_out(self, fault: Fault) -> Bool {
+  opaque
+
+  Fault { problem, from, to, worst_width, severity, related } = fault
+  @seen(problem, from - 1) is none
+    and @seen(problem, to + 1) is none
+    and fault.covers(worst_width)
+    and @seen(problem, worst_width)?.severity == severity
+    and (every width in from..=to {
+      @seen(problem, width) is some(sighting)
+        and fault.is_no_worse(width, sighting.severity)
+        and every name in sighting.related { related.has(name) }
+    })
+    and (every name in related {
+      any width in from..=to {
+        @seen(problem, width) is some(sighting) and sighting.related.has(name)
+      }
+    })
+    and (any width in from..=to {
+      @seen(problem, width) is some(sighting) and not sighting.is_echo
+    })
 }
