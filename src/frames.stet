@@ -41,28 +41,76 @@ pub type Frame {
   pub readonly nodes: List<Node>,
   positions: Map<Text, Size>,
 }
+  claim @nodes.first() is some(outermost) and is_viewport(outermost, @width)
   claim every node in @nodes { node.parent < @nodes.size }
   claim every at, node in @nodes { at == 0 or node.parent < at }
+  claim every at, node in @nodes { at < node.end <= @nodes.size }
+
+  // A node holds itself and all that its children hold, and nothing else.
+  claim every outer in 0..@nodes.size {
+    every inner in 1..@nodes.size {
+      (outer < inner < @nodes[outer].end) == (outer <= @nodes[inner].parent < @nodes[outer].end)
+    }
+  }
+
+  // No two nodes have the same name.
+  claim is_indexed(@nodes, @positions)
+
+spec fn is_viewport(node: Node, width: Width) -> Bool {
+  node.name == viewport
+    and node.edges == Edges { left: 0, top: 0, right: width, bottom: max_coordinate }
+    and node.parent == 0
+    and node.stays_in == :nothing
+}
+
+spec fn is_indexed(nodes: [Node], positions: Map<Text, Size>) -> Bool {
+  (every at, node in nodes { positions.get(node.name) == at })
+    and every name, at in positions { at < nodes.size and nodes[at].name == name }
+}
 
 // A frame with nothing but the viewport.
 pub fn Frame.blank(width: Width) -> Frame {
-  edges = Edges { left: 0, top: 0, right: width, bottom: max_coordinate }
-  var frame = Frame { width, nodes: [], positions: Map() }
-  frame.nodes.push(Node { name: viewport, edges, parent: 0, end: 1 })
-  frame.positions[viewport] = 0
-  frame
+  Draft { nodes, positions, .. } = take Draft(width)
+  Frame { width, nodes, positions }
 }
 
 pub fn Frame.new(width: Width, take root: Box) -> Frame {
-  var frame = Frame.blank(width)
-  frame.add(root, 0)
-  frame
+  claim if succeeds { result.width == width }
+
+  var draft = Draft(width)
+  draft.add(root, 0)
+  spec added = draft.nodes
+  draft.nodes[0].children.push(1)
+  draft.nodes[0].end = draft.nodes.size
+  prove are_nested(draft.nodes, 0)
+  Frame { width, nodes: draft.nodes, positions: draft.positions }
 }
 
-fn Frame.add(edit self, take box: Box, parent: Size) {
-  require parent < @nodes.size
-  claim @nodes.size >= old @nodes.size
+// A frame that's being built, in which a node's `end` isn't known until its descendants are added.
+type Draft { width: Width, nodes: List<Node>, positions: Map<Text, Size> }
+
+fn Draft.new(width: Width) -> Draft {
+  edges = Edges { left: 0, top: 0, right: width, bottom: max_coordinate }
+  var draft = Draft { width, nodes: [], positions: Map() }
+  draft.nodes.push(Node { name: viewport, edges, parent: 0, end: 1 })
+  draft.positions[viewport] = 0
+  draft
+}
+
+// Appends a box and its descendants, and leaves it to the caller to update the parent.
+fn Draft.add(edit self, take box: Box, parent: Size) {
+  spec first = old @nodes.size
+
+  proved require is_indexed(@nodes, @positions)
   claim terminates
+  claim if succeeds {
+    is_indexed(@nodes, @positions)
+      and first < @nodes.size
+      and (every at in 0..first { identical(@nodes[at], (old @nodes)[at]) })
+      and @nodes[first].parent == parent
+      and @nodes[first].end == @nodes.size
+      and are_nested(@nodes, first)
+  }
 
   Box { name, rect, children, may_overlap, stays_in } = take box
   if rect.width < 0 or rect.height < 0 { fail BadBox { name, width: @width, flaw: :negative_size } }
@@ -75,10 +123,36 @@ fn Frame.add(edit self, take box: Box, parent: Size) {
 
   @nodes.push(Node { name, edges, parent, end: at + 1, may_overlap, stays_in })
 
-  // allow(deep-input): it goes only as deep as the tree that the caller's own code built.
-  for child in take children { @add(child, at) }
-  @nodes[parent].children.push(at)
-  @nodes[parent].end = @nodes.size
+  spec opened = @nodes
+  var child_positions = List<Size>()
+  for child in take children {
+    invariant is_indexed(@nodes, @positions) and at < @nodes.size
+    invariant every earlier in 0..=at { identical(@nodes[earlier], opened[earlier]) }
+    invariant are_nested(@nodes, at + 1)
+    invariant every inner in at + 1..@nodes.size {
+      at <= @nodes[inner].parent < inner
+        and (@nodes[inner].parent == at or inner < @nodes[@nodes[inner].parent].end)
+    }
+
+    child_positions.push(@nodes.size)
+
+    // allow(deep-input): it goes only as deep as the tree that the caller's own code built.
+    @add(child, at)
+  }
+
+  @nodes[at].children = child_positions
+  @nodes[at].end = @nodes.size
+}
+
+// Whether each node from `first` on is followed by just its descendants, up to its `end`.
+spec fn are_nested(nodes: [Node], first: Size) -> Bool {
+  (every outer in first..nodes.size { outer < nodes[outer].end <= nodes.size })
+    and every outer in first..nodes.size {
+      every inner in outer + 1..nodes[outer].end {
+        outer <= nodes[inner].parent < inner < nodes[nodes[inner].parent].end
+          and nodes[inner].end <= nodes[outer].end
+      }
+    }
 }
 
 fn edges_of(rect: Rect) -> Edges? {
