@@ -34,6 +34,8 @@ pub data Node {
   children: List<Size> = [],
   may_overlap: List<Text> = [],
   stays_in: Bounds = :nothing,
+  // The box that it was made from. The viewport has none.
+  source: ProofOnly<Box?> = proof_only(none),
 }
 
 pub type Frame {
@@ -75,7 +77,7 @@ pub fn Frame.blank(width: Width) -> Frame {
 }
 
 pub fn Frame.new(width: Width, take root: Box) -> Frame {
-  claim if succeeds { result.width == width }
+  claim if succeeds { result.width == width and result.is_made_from(old root) }
 
   var draft = Draft(width)
   draft.add(root, 0)
@@ -84,6 +86,48 @@ pub fn Frame.new(width: Width, take root: Box) -> Frame {
   draft.nodes[0].end = draft.nodes.size
   prove are_nested(draft.nodes, 0)
   Frame { width, nodes: draft.nodes, positions: draft.positions }
+}
+
+// Whether the nodes are the viewport and then the boxes of this tree, with none added or left out.
+pub spec fn Frame.is_made_from(self, root: Box) -> Bool {
+  @nodes.size > 1
+    and @nodes[0].children == [1]
+    and @nodes[1].parent == 0
+    and is_from(@nodes[1], root)
+    and (every at in 1..@nodes.size { mirrors_its_box(@nodes, at) })
+    and every at in 1..@nodes.size { @nodes[@nodes[at].parent].children.has(at) }
+}
+
+spec fn is_from(node: Node, box: Box) -> Bool {
+  node.source is some(source) and identical(source, box)
+}
+
+// Whether a node says what its box does, and has a child for each of that box's, in order.
+spec fn mirrors_its_box(nodes: [Node], at: Size) -> Bool {
+  nodes.get(at) is some(node)
+    and node.source is some(box)
+    and is_copy_of(node, box)
+    and node.children.size == box.children.size
+    and are_children(nodes, at, node.children, box.children)
+}
+
+spec fn is_copy_of(node: Node, box: Box) -> Bool {
+  node.name == box.name
+    and node.edges.left == box.rect.x
+    and node.edges.top == box.rect.y
+    and node.edges.right == box.rect.x + box.rect.width
+    and node.edges.bottom == box.rect.y + box.rect.height
+    and node.may_overlap == box.may_overlap
+    and node.stays_in == box.stays_in
+}
+
+spec fn are_children(nodes: [Node], parent: Size, positions: [Size], boxes: [Box]) -> Bool {
+  positions.size <= boxes.size and every rank, at in positions {
+    parent < at < nodes.size
+      and nodes[at].parent == parent
+      and is_from(nodes[at], boxes[rank])
+      and (rank == 0 or positions[rank - 1] < at)
+  }
 }
 
 // A frame that's being built, in which a node's `end` isn't known until its descendants are added.
@@ -112,7 +156,15 @@ fn Draft.add(edit self, take box: Box, parent: Size) {
       and are_nested(@nodes, first)
   }
 
+  claim if succeeds {
+    is_from(@nodes[first], old box)
+      and (every at in first..@nodes.size { mirrors_its_box(@nodes, at) })
+      and every at in first + 1..@nodes.size { @nodes[@nodes[at].parent].children.has(at) }
+  }
+
+  source: ProofOnly<Box?> = proof_only(box)
   Box { name, rect, children, may_overlap, stays_in } = take box
+  spec boxes = children
   if rect.width < 0 or rect.height < 0 { fail BadBox { name, width: @width, flaw: :negative_size } }
   edges = edges_of(rect) else fail BadBox { name, width: @width, flaw: :out_of_range }
 
@@ -121,17 +173,27 @@ fn Draft.add(edit self, take box: Box, parent: Size) {
     fail BadBox { name, width: @width, flaw: :repeated_name }
   }
 
-  @nodes.push(Node { name, edges, parent, end: at + 1, may_overlap, stays_in })
+  @nodes.push(Node { name, edges, parent, end: at + 1, may_overlap, stays_in, source })
 
   spec opened = @nodes
   var child_positions = List<Size>()
-  for child in take children {
+  for rank, child in take children {
     invariant is_indexed(@nodes, @positions) and at < @nodes.size
     invariant every earlier in 0..=at { identical(@nodes[earlier], opened[earlier]) }
     invariant are_nested(@nodes, at + 1)
     invariant every inner in at + 1..@nodes.size {
       at <= @nodes[inner].parent < inner
         and (@nodes[inner].parent == at or inner < @nodes[@nodes[inner].parent].end)
+    }
+
+    invariant child_positions.size == rank and are_children(@nodes, at, child_positions, boxes)
+    invariant every inner in at + 1..@nodes.size { mirrors_its_box(@nodes, inner) }
+    invariant every inner in at + 1..@nodes.size {
+      if @nodes[inner].parent == at {
+        child_positions.has(inner)
+      } else {
+        @nodes[@nodes[inner].parent].children.has(inner)
+      }
     }
 
     child_positions.push(@nodes.size)
