@@ -1,6 +1,7 @@
 // Finds the boxes that overlap without meaning to.
-import ./faults { Finding }
+import ./faults { Finding, Problem }
 import ./frames { Frame }
+import ./rules
 import ./timelines { Sighting }
 
 pub fn find(frame: Frame) -> List<Finding> {
@@ -13,40 +14,78 @@ pub fn find(frame: Frame) -> List<Finding> {
     }
   }
 
-  pairs = colliding_pairs(frame)
-  pairs.map(((a, b)) => {
-    one = frame.nodes[a]
-    other = frame.nodes[b]
+  claim every finding in result { rules.is_as_seen(frame, finding.problem, finding.sighting) }
 
-    // If the box that holds one of them collides with the other, that's the fault to mend.
-    is_echo = pairs.has((one.parent, b)) or pairs.has((a, other.parent))
-    Finding {
-      problem: if one.name < other.name {
-        :collision(one.name, other.name)
-      } else {
-        :collision(other.name, one.name)
-      },
-      sighting: Sighting { severity: one.edges.shared_area(other.edges), is_echo },
+  // No collision is missed.
+  claim every problem: Problem {
+    if problem is :collision(_, _) and rules.severity(frame, problem) > 0 {
+      any finding in result { finding.problem == problem }
     }
-  })
+  }
+
+  pairs = colliding_pairs(frame)
+  pairs.map(((a, b)) => finding_for(frame, pairs, a, b))
+}
+
+fn finding_for(frame: Frame, pairs: Set<(Size, Size)>, a: Size, b: Size) -> Finding {
+  proved require are_all_collisions(frame, pairs) and pairs.has((a, b))
+  claim rules.is_as_seen(frame, result.problem, result.sighting)
+  claim result.problem is :collision(first, second)
+    and ((first == frame.nodes[a].name and second == frame.nodes[b].name)
+      or (first == frame.nodes[b].name and second == frame.nodes[a].name))
+
+  one = frame.nodes[a]
+  other = frame.nodes[b]
+
+  // If the box that holds one of them collides with the other, that's the fault to mend.
+  is_echo = pairs.has((one.parent, b)) or pairs.has((a, other.parent))
+  Finding {
+    problem: if one.name < other.name {
+      :collision(one.name, other.name)
+    } else {
+      :collision(other.name, one.name)
+    },
+    sighting: Sighting { severity: one.edges.shared_area(other.edges), is_echo },
+  }
 }
 
 // Each pair has its earlier position first. The boxes are visited from the top of the page down, so
 // each is only compared with those that start before it ends.
 fn colliding_pairs(frame: Frame) -> Set<(Size, Size)> {
-  claim all_overlap(frame, result)
+  claim are_all_collisions(frame, result)
 
   var order: List<Size> = List.filled_by(frame.nodes.size - 1, at => at + 1)
   order.sort_by_int(at => frame.nodes[at].edges.top)
 
+  prove every at in 1..frame.nodes.size { order.has(at) }
   var pairs = Set<(Size, Size)>()
   for rank, upper in order {
-    invariant all_overlap(frame, pairs)
+    invariant all_collide(frame, pairs)
+    invariant every done in 0..rank {
+      every later in done + 1..order.size { is_noted(frame, pairs, order[done], order[later]) }
+    }
 
     edges = frame.nodes[upper].edges
-    for lower in order[rank + 1..] {
+    for gap, lower in order[rank + 1..] {
+      invariant all_collide(frame, pairs)
+      invariant every done in 0..rank {
+        every later in done + 1..order.size { is_noted(frame, pairs, order[done], order[later]) }
+      }
+
+      invariant every later in rank + 1..rank + 1 + gap {
+        is_noted(frame, pairs, upper, order[later])
+      }
+
       if frame.nodes[lower].edges.top >= edges.bottom { break }
       if collide(frame, upper, lower) { pairs.add((min(upper, lower), max(upper, lower))) }
+    }
+  }
+
+  prove every b in 1..frame.nodes.size {
+    every a in 1..b { is_noted(frame, pairs, a, b) }
+  } by {
+    if order.find(a) is some(i) and order.find(b) is some(j) {
+      prove is_noted(frame, pairs, order[min(i, j)], order[max(i, j)])
     }
   }
 
@@ -54,6 +93,8 @@ fn colliding_pairs(frame: Frame) -> Set<(Size, Size)> {
 }
 
 fn collide(frame: Frame, a: Size, b: Size) -> Bool {
+  claim result == rules.collides(frame, a, b)
+
   frame.nodes[a].edges.overlaps(frame.nodes[b].edges)
     and not are_nested(frame, a, b)
     and not may_overlap(frame, a, b)
@@ -66,10 +107,18 @@ fn are_nested(frame: Frame, a: Size, b: Size) -> Bool { frame.holds(a, b) or fra
 // say, or a dialog that may cover the page would excuse collisions among its own contents.
 pub fn may_overlap(frame: Frame, box: Size, other: Size) -> Bool {
   claim terminates
+  claim if box < frame.nodes.size and other < frame.nodes.size {
+    result == rules.asks_to_overlap(frame, box, other)
+  }
 
   var at = box
   while at > 0 and not frame.holds(at, other) {
     decreases at
+    invariant if box < frame.nodes.size and other < frame.nodes.size {
+      at < frame.nodes.size and frame.holds(at, box) and every asker in at + 1..frame.nodes.size {
+        if frame.holds(asker, box) { not rules.names_kin_of(frame, asker, other) }
+      }
+    }
 
     for name in frame.nodes[at].may_overlap {
       if frame.position(name) is some(named) and are_nested(frame, named, other) { return true }
@@ -81,10 +130,18 @@ pub fn may_overlap(frame: Frame, box: Size, other: Size) -> Bool {
   false
 }
 
-spec fn all_overlap(frame: Frame, pairs: Set<(Size, Size)>) -> Bool {
-  every pair in pairs {
-    pair.0 < frame.nodes.size
-      and pair.1 < frame.nodes.size
-      and frame.nodes[pair.0].edges.overlaps(frame.nodes[pair.1].edges)
+spec fn are_all_collisions(frame: Frame, pairs: Set<(Size, Size)>) -> Bool {
+  all_collide(frame, pairs) and every b in 0..frame.nodes.size {
+    every a in 0..b {
+      if rules.collides(frame, a, b) { pairs.has((a, b)) }
+    }
   }
+}
+
+spec fn all_collide(frame: Frame, pairs: Set<(Size, Size)>) -> Bool {
+  every pair in pairs { pair.0 < pair.1 and rules.collides(frame, pair.0, pair.1) }
+}
+
+spec fn is_noted(frame: Frame, pairs: Set<(Size, Size)>, a: Size, b: Size) -> Bool {
+  not rules.collides(frame, a, b) or pairs.has((min(a, b), max(a, b)))
 }

@@ -1,4 +1,6 @@
 // A layout at one width, checked and flattened so that boxes can be found by position or by name.
+part proofs/frames
+
 import ./boxes { Bounds, Box, Rect }
 import ./geometry { Coordinate, Edges, max_coordinate }
 
@@ -54,6 +56,8 @@ pub type Frame {
       (outer < inner < @nodes[outer].end) == (outer <= @nodes[inner].parent < @nodes[outer].end)
     }
   }
+
+  claim @nodes[0].end == @nodes.size and are_nested(@nodes, 0)
 
   // No two nodes have the same name.
   claim is_indexed(@nodes, @positions)
@@ -233,10 +237,29 @@ fn edges_of(rect: Rect) -> Edges? {
   }
 }
 
-pub fn Frame.position(self, name: Str) -> Size? { try @positions.get(name) }
+pub fn Frame.position(self, name: Str) -> Size? {
+  claim if result is some(at) { at < @nodes.size and @nodes[at].name == name }
+  claim every at, node in @nodes {
+    if node.name == name { result == at }
+  }
+
+  try @positions.get(name)
+}
 
 // Whether `inner` is `outer` or one of its descendants.
-pub fn Frame.holds(self, outer: Size, inner: Size) -> Bool { outer <= inner < @nodes[outer].end }
+pub fn Frame.holds(self, outer: Size, inner: Size) -> Bool {
+  claim if outer < @nodes.size and inner < @nodes.size { result == @leads_up_to(inner, outer) }
+
+  proof if outer < @nodes.size and inner < @nodes.size { descendants_come_next(self, outer, inner) }
+  outer <= inner < @nodes[outer].end
+}
+
+// Whether going from child to parent any number of times leads from `inner` to `outer`.
+spec fn Frame.leads_up_to(self, inner: Size, outer: Size) -> Bool {
+  decreases inner
+
+  inner == outer or (0 < inner < @nodes.size and @leads_up_to(@nodes[inner].parent, outer))
+}
 
 // The edges of the box with this name, if it has an area and is a child of the one at `parent`.
 pub fn Frame.shown_child(self, parent: Size, name: Str) -> Edges? {

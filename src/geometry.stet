@@ -16,6 +16,11 @@ pub fn Edges.is_empty(self) -> Bool { @left >= @right or @top >= @bottom }
 // The number of pixels that are in both rectangles.
 pub fn Edges.shared_area(self, other: Edges) -> Int {
   claim result >= 0 and (result > 0) == @overlaps(other)
+  claim if @overlaps(other) {
+    result
+      == (min(@right, other.right) - max(@left, other.left))
+        * (min(@bottom, other.bottom) - max(@top, other.top))
+  }
 
   across = min(@right, other.right) - max(@left, other.left)
   down = min(@bottom, other.bottom) - max(@top, other.top)
