@@ -1,7 +1,8 @@
-// What counts as a collision at one width, in the words that the claims use. Nothing here runs, so
-// keep it plain, and apart from the code that it judges.
+// What counts as a collision or a spill at one width, in the words that the claims use. Nothing
+// here runs, so keep it plain, and apart from the code that it judges.
 import ./faults { Problem }
-import ./frames { Frame }
+import ./frames { Frame, Node }
+import ./geometry { Side }
 import ./timelines { Sighting }
 
 // Whether two boxes share a pixel, when neither holds the other or asks to overlap it.
@@ -33,6 +34,53 @@ spec fn are_kin(frame: Frame, a: Size, b: Size) -> Bool {
   a < frame.nodes.size and b < frame.nodes.size and (frame.holds(a, b) or frame.holds(b, a))
 }
 
+// How far out a box goes in one direction.
+pub spec fn reach(node: Node, side: Side) -> Int {
+  match side {
+    :left => -node.edges.left
+    :right => node.edges.right
+    :top => -node.edges.top
+    :bottom => node.edges.bottom
+  }
+}
+
+// The position of what a box has to stay in.
+pub spec fn container(frame: Frame, at: Size) -> Size? {
+  node = try frame.nodes.get(at)
+  match node.stays_in {
+    :parent => node.parent
+    :viewport => 0
+    :nothing => none
+  }
+}
+
+// How far a box sticks out of one side of its container, which is 0 if it doesn't.
+pub spec fn distance(frame: Frame, at: Size, side: Side) -> Int {
+  around = container(frame, at) else return 0
+  max(0, reach(frame.nodes[at], side) - reach(frame.nodes[around], side))
+}
+
+// Whether `inner` is a descendant that's past one side of `outer`'s container, no further out than
+// `outer`, and within its own parent on that side.
+pub spec fn carries(frame: Frame, outer: Size, inner: Size, side: Side) -> Bool {
+  around = container(frame, outer) else return false
+  node = frame.nodes.get(inner) else return false
+  outer != inner
+    and frame.holds(outer, inner)
+    and reach(node, side) > reach(frame.nodes[around], side)
+    and reach(node, side) <= reach(frame.nodes[outer], side)
+    and reach(node, side) <= reach(frame.nodes[node.parent], side)
+}
+
+// Whether a box is carried past one side by a holder whose spill is its own doing.
+pub spec fn is_carried(frame: Frame, at: Size, side: Side) -> Bool {
+  decreases at
+
+  any outer in 0..at {
+    carries(frame, outer, at, side) and not is_carried(frame, outer, side)
+  }
+}
+
 // How bad a problem is in this frame, which is 0 if it isn't there.
 pub spec fn severity(frame: Frame, problem: Problem) -> Int {
   match problem {
@@ -44,6 +92,11 @@ pub spec fn severity(frame: Frame, problem: Problem) -> Int {
       } else {
         0
       }
+    }
+    :spill(box, container_name, side) => {
+      at = frame.position(box) else return 0
+      around = container(frame, at) else return 0
+      if frame.nodes[around].name == container_name { distance(frame, at, side) } else { 0 }
     }
     else => 0
   }
@@ -57,8 +110,17 @@ pub spec fn is_echo(frame: Frame, problem: Problem) -> Bool {
       b = frame.position(other) else return false
       collides(frame, frame.nodes[a].parent, b) or collides(frame, a, frame.nodes[b].parent)
     }
+    :spill(box, _, side) => frame.position(box) is some(at) and is_carried(frame, at, side)
     else => false
   }
+}
+
+// Whether a problem in this frame involves a box that it doesn't name.
+pub spec fn is_related(frame: Frame, problem: Problem, name: Str) -> Bool {
+  problem is :spill(box, _, side)
+    and frame.position(box) is some(outer)
+    and frame.position(name) is some(inner)
+    and carries(frame, outer, inner, side)
 }
 
 // Whether a problem is in this frame, and is just as the sighting says.
@@ -66,5 +128,8 @@ pub spec fn is_as_seen(frame: Frame, problem: Problem, sighting: Sighting) -> Bo
   0 < sighting.severity
     and sighting.severity == severity(frame, problem)
     and sighting.is_echo == is_echo(frame, problem)
-    and sighting.related.is_empty()
+    and (every name in sighting.related { is_related(frame, problem, name) })
+    and every node in frame.nodes {
+      if is_related(frame, problem, node.name) { sighting.related.has(node.name) }
+    }
 }

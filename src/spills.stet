@@ -1,16 +1,46 @@
 // Finds the boxes that stick out of their parent or the viewport.
-import ./faults { Finding }
+import ./faults { Finding, Problem }
 import ./frames { Frame, Node }
 import ./geometry { Side }
+import ./rules
 import ./timelines { Sighting }
 
 pub fn find(frame: Frame) -> List<Finding> {
+  claim are_spills(frame, result)
+
+  // No spill is missed.
+  claim every problem: Problem {
+    if problem is :spill(_, _, _) and rules.severity(frame, problem) > 0 {
+      any finding in result { finding.problem == problem }
+    }
+  }
+
   // Holders come before their contents, so a box is in `listed` by the time that it's reached.
   var findings = List<Finding>(), listed = Set<(Size, Side)>()
   for at, node in frame.nodes {
+    invariant are_spills(frame, findings)
+    invariant every done in 0..at {
+      every side: Side { is_noted(frame, findings, done, side) }
+    }
+
+    invariant every side: Side { lists_up_to(frame, listed, at, side) }
+
     container = container_of(frame, node) else continue
     if node.edges.is_inside(container.edges) { continue }
-    for side in Side.all {
+    for rank, side in Side.all {
+      invariant are_spills(frame, findings)
+      invariant every done in 0..at {
+        every each: Side { is_noted(frame, findings, done, each) }
+      }
+
+      invariant every each: Side {
+        if Int(each) < rank { is_noted(frame, findings, at, each) }
+      }
+
+      invariant every each: Side {
+        lists_up_to(frame, listed, if Int(each) < rank { at + 1 } else { at }, each)
+      }
+
       findings.push(spill(frame, at, container, side, edit listed) else continue)
     }
   }
@@ -37,26 +67,19 @@ fn spill(
   side: Side,
   edit listed: Set<(Size, Side)>,
 ) -> Finding? {
-  spec box = frame.nodes[at]
-  spec limit = reach(container, side)
+  proved require rules.container(frame, at) is some(around)
+    and identical(container, frame.nodes[around])
+  proved require lists_up_to(frame, listed, at, side)
 
-  claim (result is not none) == (reach(box, side) > limit)
+  claim (result is not none) == (rules.distance(frame, at, side) > 0)
   claim if result is some(found) {
-    found.problem == :spill(box.name, container.name, side)
-      and found.sighting.severity == reach(box, side) - limit
-      and found.sighting.is_echo == (old listed).has((at, side))
+    found.problem == :spill(frame.nodes[at].name, container.name, side)
+      and rules.is_as_seen(frame, found.problem, found.sighting)
   }
 
-  // What it carries past the container is listed.
-  claim if result is some(found) {
-    every inner_at, inner in frame.nodes {
-      if at < inner_at < box.end
-          and limit
-            < reach(inner, side)
-            <= min(reach(box, side), reach(frame.nodes[inner.parent], side)) {
-        found.sighting.related.has(inner.name)
-      }
-    }
+  claim lists_up_to(frame, listed, at + 1, side)
+  claim every inner: Size, other: Side {
+    other == side or listed.has((inner, other)) == (old listed).has((inner, other))
   }
 
   node = frame.nodes[at]
@@ -64,8 +87,26 @@ fn spill(
   if severity <= 0 { return none }
 
   is_echo = listed.has((at, side))
+  prove is_echo == rules.is_carried(frame, at, side)
   var related = List<Text>()
   for inner_at in at + 1..node.end {
+    invariant every name in related {
+      frame.position(name) is some(inner) and rules.carries(frame, at, inner, side)
+    }
+
+    invariant every done in 0..inner_at {
+      if rules.carries(frame, at, done, side) { related.has(frame.nodes[done].name) }
+    }
+
+    invariant every each: Size, other: Side {
+      listed.has((each, other))
+        == ((old listed).has((each, other))
+          or (other == side
+            and not is_echo
+            and each < inner_at
+            and rules.carries(frame, at, each, side)))
+    }
+
     // A descendant that reaches further out than this box is some inner box's doing.
     inner = frame.nodes[inner_at]
     overhang = inner.edges.overhang(container.edges, side)
@@ -84,12 +125,25 @@ fn fits_parent(frame: Frame, node: Node, side: Side) -> Bool {
   node.edges.overhang(frame.nodes[node.parent].edges, side) <= 0
 }
 
-// How far out a box goes in one direction.
-spec fn reach(node: Node, side: Side) -> Int {
-  match side {
-    :left => -node.edges.left
-    :right => node.edges.right
-    :top => -node.edges.top
-    :bottom => node.edges.bottom
+spec fn are_spills(frame: Frame, findings: [Finding]) -> Bool {
+  every finding in findings {
+    finding.problem is :spill(_, _, _)
+      and rules.is_as_seen(frame, finding.problem, finding.sighting)
+  }
+}
+
+spec fn is_noted(frame: Frame, findings: [Finding], at: Size, side: Side) -> Bool {
+  around = rules.container(frame, at) else return true
+  rules.distance(frame, at, side) == 0 or any finding in findings {
+    finding.problem == :spill(frame.nodes[at].name, frame.nodes[around].name, side)
+  }
+}
+
+// Whether `listed` has just the boxes that the faults of those before `end` carry past one side.
+spec fn lists_up_to(frame: Frame, listed: Set<(Size, Side)>, end: Size, side: Side) -> Bool {
+  every inner in 0..frame.nodes.size {
+    listed.has((inner, side)) == any outer in 0..end {
+      rules.carries(frame, outer, inner, side) and not rules.is_carried(frame, outer, side)
+    }
   }
 }
