@@ -3,14 +3,12 @@
 pub module
 
 import ./src/boxes
-import ./src/collisions
-import ./src/faults { FaultLog }
+import ./src/faults
 import ./src/frames { Frame, Width }
 import ./src/geometry
-import ./src/jumps { JumpFinder }
 import ./src/relations { RelationTracker }
-import ./src/spills
-import ./src/wraps { WrapFinder }
+import ./src/reports
+import ./src/sweeps { Sweep }
 
 pub type Box = boxes.Box
 pub type Rect = boxes.Rect
@@ -46,18 +44,31 @@ pub fn find_faults<E>(
   layout: fn(Int) -> Box fails E,
   longest_jump: Size = 5,
 ) -> List<Fault> fails E | BadRange | BadBox {
-  (first, last) = checked_range(from, to)
-  var log = FaultLog(), wrap_finder = WrapFinder(), jump_finder = JumpFinder(longest_jump)
-  for width in first..=last {
-    frame = Frame(width, layout(width))
-    log.record(width, collisions.find(frame))
-    log.record(width, spills.find(frame))
-    log.record(width, wrap_finder.find(frame))
-    jump_finder.observe(frame)
+  // The collisions and spills are exactly those of the trees that `layout` returned.
+  claim if succeeds {
+    any pages: List<Frame> {
+      pages.size == to - from + 1
+        and (every at, page in pages {
+          page.width == from + at and page.is_made_from(layout(from + at))
+        })
+        and reports.is_report_of(result, pages)
+    }
   }
 
-  for (width, finding) in jump_finder.findings() { log.record(width, [finding]) }
-  log.faults().filter(fault => not wrap_finder.is_false_alarm(fault))
+  (first, last) = checked_range(from, to)
+  var sweep = Sweep(longest_jump)
+  for width in first..=last {
+    invariant sweep.frames.size == width - first
+    invariant every at, page in sweep.frames {
+      page.width == first + at
+        and layout(first + at) returns _
+        and page.is_made_from(layout(first + at))
+    }
+
+    sweep.observe(Frame(width, layout(width)))
+  }
+
+  sweep.finish()
 }
 
 // Calls `layout` once for each whole width from `from` to `to`, and returns each range of widths

@@ -94,6 +94,8 @@ pub fn Frame.new(width: Width, take root: Box) -> Frame {
 
 // Whether the nodes are the viewport and then the boxes of this tree, with none added or left out.
 pub spec fn Frame.is_made_from(self, root: Box) -> Bool {
+  opaque
+
   @nodes.size > 1
     and @nodes[0].children == [1]
     and @nodes[1].parent == 0

@@ -40,6 +40,8 @@ pub fn JumpFinder.observe(edit self, take frame: Frame) {
 
 // Returns each finding with its width, narrowest first.
 pub fn JumpFinder.findings(self) -> List<(Width, Finding)> {
+  claim every found in result { found.1.problem is :jump(_) }
+
   var findings = @displaced.map(((width, parent), boxes) => {
     sighting = Sighting { severity: boxes.size, related: boxes.keys() }
     (width, Finding { problem: :jump(parent), sighting })

@@ -13,6 +13,8 @@ pub fn WrapFinder.new() -> WrapFinder { WrapFinder { rows: Set() } }
 // Finds each box that's alone below a row. Once the sweep is over, `is_false_alarm` says which of
 // them never wrapped.
 pub fn WrapFinder.find(edit self, frame: Frame) -> List<Finding> {
+  claim every finding in result { finding.problem is :lone_wrap(_) }
+
   var findings = List<Finding>()
   for parent in frame.nodes {
     if parent.children.size < 2 { continue }
@@ -34,6 +36,8 @@ pub fn WrapFinder.find(edit self, frame: Frame) -> List<Finding> {
 }
 
 pub fn WrapFinder.is_false_alarm(self, fault: Fault) -> Bool {
+  claim if result { fault.problem is :lone_wrap(_) }
+
   :lone_wrap(lone) = fault.problem else return false
   above = Set.of(fault.related)
   not @rows.any(row => row.has(lone) and row.any(name => above.has(name)))

@@ -1,0 +1,83 @@
+// Takes a frame at each width in turn, and turns what the finders see in them into faults.
+part proofs/sweeps
+
+import ./collisions
+import ./faults { Fault, FaultLog, Problem }
+import ./frames { Frame }
+import ./jumps { JumpFinder }
+import ./reports
+import ./rules
+import ./spills
+import ./wraps { WrapFinder }
+
+pub type Sweep {
+  log: FaultLog,
+  wrap_finder: WrapFinder,
+  jump_finder: JumpFinder,
+  pub readonly frames: ProofOnly<List<Frame>> = proof_only([]),
+}
+  claim is_log_of(@log, @frames)
+
+pub fn Sweep.new(longest_jump: Size) -> Sweep {
+  claim result.frames.is_empty()
+
+  Sweep { log: FaultLog(), wrap_finder: WrapFinder(), jump_finder: JumpFinder(longest_jump) }
+}
+
+pub fn Sweep.observe(edit self, take frame: Frame) {
+  proved require if @frames.last() is some(previous) { frame.width == previous.width + 1 }
+  claim identical(@frames, old @frames + [old frame])
+
+  spec before = @log
+  @log.record(frame.width, collisions.find(frame))
+  @log.record(frame.width, spills.find(frame))
+  @log.record(frame.width, @wrap_finder.find(frame))
+  prove has_logged(@log, frame)
+  prove every problem: Problem, width: Int {
+    width == frame.width or @log.seen(problem, width) == before.seen(problem, width)
+  }
+
+  prove every earlier in @frames { earlier.width < frame.width and has_logged(@log, earlier) }
+  @frames = proof_only(@frames + [frame])
+  @jump_finder.observe(frame)
+}
+
+pub fn Sweep.finish(take self) -> List<Fault> {
+  claim reports.is_report_of(result, (old self).frames)
+
+  spec frames = @frames
+  var log = @log
+  for (width, finding) in @jump_finder.findings() {
+    invariant is_log_of(log, frames)
+
+    log.record(width, [finding])
+  }
+
+  kept = log.faults().filter(fault => not @wrap_finder.is_false_alarm(fault))
+  proof the_log_gives_a_report(log, frames, kept)
+  kept
+}
+
+// Whether a log has just the collisions and spills of these frames, whose widths are consecutive.
+spec fn is_log_of(log: FaultLog, frames: [Frame]) -> Bool {
+  (every at, frame in frames {
+    frame.width == frames[0].width + at and has_logged(log, frame)
+  })
+    and every problem: Problem, width: Int {
+      if reports.is_collision_or_spill(problem) and log.seen(problem, width) is not none {
+        frames.size > 0 and frames[0].width <= width < frames[0].width + frames.size
+      }
+    }
+}
+
+spec fn has_logged(log: FaultLog, frame: Frame) -> Bool {
+  every problem: Problem {
+    if reports.is_collision_or_spill(problem) {
+      if log.seen(problem, frame.width) is some(sighting) {
+        rules.is_as_seen(frame, problem, sighting)
+      } else {
+        rules.severity(frame, problem) == 0
+      }
+    }
+  }
+}
