@@ -2,6 +2,7 @@
 // use. It covers collisions and spills, which are the problems that src/rules.stet defines.
 import ./faults { Fault, Problem, has_no_repeats, is_in_order }
 import ./frames { Frame }
+import ./geometry { Edges, Side }
 import ./rules
 
 // `frames` has one for each tested width.
@@ -14,6 +15,10 @@ pub spec fn is_report_of(faults: [Fault], frames: [Frame]) -> Bool {
     }
   })
     and (every frame in frames { misses_nothing(faults, frame) })
+    and (every frame in frames {
+      shows_every_overlap(faults, frame) and names_every_spill(faults, frame)
+    })
+    and (every frame in frames { spares_touching_boxes(faults, frame) })
     and has_no_repeats(faults)
     and is_in_order(faults)
 }
@@ -22,25 +27,27 @@ pub spec fn is_collision_or_spill(problem: Problem) -> Bool {
   problem is :collision(_, _) | :spill(_, _, _)
 }
 
-// The problem is there at every width of the range, and not at a tested width next to it. It's no
-// worse anywhere than at the worst width, and each box that it involves is listed.
+// The range has only tested widths, including the worst, and agrees with every frame.
 pub spec fn is_exact(fault: Fault, frames: [Frame]) -> Bool {
   fault.covers(fault.worst_width)
     and (every width in fault.from..=fault.to {
       any frame in frames { frame.width == width }
     })
-    and every frame in frames {
-      severity = rules.severity(frame, fault.problem)
-      if fault.covers(frame.width) {
-        severity > 0
-          and fault.is_no_worse(frame.width, severity)
-          and (frame.width != fault.worst_width or severity == fault.severity)
-          and every node in frame.nodes {
-            if rules.is_related(frame, fault.problem, node.name) { fault.related.has(node.name) }
-          }
-      } else {
-        severity == 0 or (frame.width != fault.from - 1 and frame.width != fault.to + 1)
-      }
+    and every frame in frames { agrees_with(fault, frame) }
+}
+
+// The problem is there if the width is in the range, and isn't if the width is next to it. It's no
+// worse than at the worst width, and each box that it involves is listed.
+pub spec fn agrees_with(fault: Fault, frame: Frame) -> Bool {
+  severity = rules.severity(frame, fault.problem)
+  if frame.width == fault.from - 1 or frame.width == fault.to + 1 { return severity == 0 }
+  if not fault.covers(frame.width) { return true }
+
+  severity > 0
+    and fault.is_no_worse(frame.width, severity)
+    and (frame.width != fault.worst_width or severity == fault.severity)
+    and every node in frame.nodes {
+      if rules.is_related(frame, fault.problem, node.name) { fault.related.has(node.name) }
     }
 }
 
@@ -63,4 +70,58 @@ pub spec fn misses_nothing(faults: [Fault], frame: Frame) -> Bool {
       any fault in faults { fault.problem == problem and fault.covers(frame.width) }
     }
   }
+}
+
+// The rest is about what would mislead a user, whichever problems are taken for another's doing.
+
+// Each overlap that nobody asked for has a fault, for its own two boxes or for ones that hold them.
+pub spec fn shows_every_overlap(faults: [Fault], frame: Frame) -> Bool {
+  every a in 0..frame.nodes.size {
+    every b in 0..frame.nodes.size {
+      if rules.collides(frame, a, b) { shows_overlap(faults, frame, a, b) }
+    }
+  }
+}
+
+pub spec fn shows_overlap(faults: [Fault], frame: Frame, a: Size, b: Size) -> Bool {
+  any fault in faults {
+    fault.covers(frame.width)
+      and fault.problem is :collision(one, other)
+      and frame.position(one) is some(x)
+      and frame.position(other) is some(y)
+      and ((frame.holds(x, a) and frame.holds(y, b)) or (frame.holds(x, b) and frame.holds(y, a)))
+  }
+}
+
+// Each box that sticks out of its container has a fault for that side, or is listed under one.
+pub spec fn names_every_spill(faults: [Fault], frame: Frame) -> Bool {
+  every at, node in frame.nodes {
+    every side: Side {
+      if rules.distance(frame, at, side) > 0 { names_spill(faults, frame.width, node.name, side) }
+    }
+  }
+}
+
+pub spec fn names_spill(faults: [Fault], width: Int, name: Text, side: Side) -> Bool {
+  any fault in faults {
+    fault.covers(width)
+      and fault.problem is :spill(box, _, past)
+      and past == side
+      and (box == name or fault.related.has(name))
+  }
+}
+
+// Two boxes that are said to collide are both there, and each starts before the other ends.
+pub spec fn spares_touching_boxes(faults: [Fault], frame: Frame) -> Bool {
+  every fault in faults {
+    if fault.covers(frame.width) and fault.problem is :collision(one, other) {
+      frame.position(one) is some(x)
+        and frame.position(other) is some(y)
+        and cut_into_each_other(frame.nodes[x].edges, frame.nodes[y].edges)
+    }
+  }
+}
+
+spec fn cut_into_each_other(a: Edges, b: Edges) -> Bool {
+  a.left < b.right and b.left < a.right and a.top < b.bottom and b.top < a.bottom
 }

@@ -4,6 +4,7 @@ part proofs/sweeps
 import ./collisions
 import ./faults { Fault, FaultLog, Problem }
 import ./frames { Frame }
+import ./geometry { Side }
 import ./jumps { JumpFinder }
 import ./reports
 import ./rules

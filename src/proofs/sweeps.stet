@@ -24,6 +24,21 @@ proof fn the_log_gives_a_report(log: FaultLog, frames: [Frame], kept: [Fault]) {
 
   prove every frame in frames { reports.misses_nothing(kept, frame) }
 
+  prove every frame in frames { reports.shows_every_overlap(kept, frame) } by {
+    every_overlap_is_shown(kept, frame)
+  }
+
+  prove every frame in frames {
+    reports.names_every_spill(kept, frame) and reports.spares_touching_boxes(kept, frame)
+  } by {
+    prove every fault in kept {
+      if reports.is_collision_or_spill(fault.problem) { reports.agrees_with(fault, frame) }
+    }
+
+    every_spill_is_named(kept, frame)
+    touching_boxes_are_spared(kept, frame)
+  }
+
   unfold reports.is_report_of(kept, frames)
 }
 
@@ -42,4 +57,74 @@ proof fn what_is_borne_out_is_true(log: FaultLog, frames: [Frame], fault: Fault)
       and log.seen(fault.problem, width) is some(sighting)
       and rules.is_as_seen(frames[width - first], fault.problem, sighting)
   }
+}
+
+proof fn every_overlap_is_shown(kept: [Fault], frame: Frame) {
+  require reports.misses_nothing(kept, frame)
+  claim reports.shows_every_overlap(kept, frame)
+
+  prove every a in 0..frame.nodes.size {
+    every b in 0..frame.nodes.size {
+      if rules.collides(frame, a, b) { reports.shows_overlap(kept, frame, a, b) }
+    }
+  } by {
+    an_overlap_is_shown(kept, frame, a, b)
+  }
+}
+
+// Going up from an echo to the pair that accounts for it has to end at a pair that isn't one.
+proof fn an_overlap_is_shown(kept: [Fault], frame: Frame, a: Size, b: Size) {
+  require reports.misses_nothing(kept, frame) and rules.collides(frame, a, b)
+  decreases a + b
+  claim reports.shows_overlap(kept, frame, a, b)
+
+  (one, other) = (frame.nodes[a], frame.nodes[b])
+  if rules.collides(frame, one.parent, b) {
+    an_overlap_is_shown(kept, frame, one.parent, b)
+  } else if rules.collides(frame, a, other.parent) {
+    an_overlap_is_shown(kept, frame, a, other.parent)
+  } else {
+    problem = if one.name < other.name {
+      Problem.collision(one.name, other.name)
+    } else {
+      Problem.collision(other.name, one.name)
+    }
+
+    prove rules.severity(frame, problem) > 0 and not rules.is_echo(frame, problem)
+  }
+}
+
+proof fn every_spill_is_named(kept: [Fault], frame: Frame) {
+  require reports.misses_nothing(kept, frame)
+  require every fault in kept {
+    if reports.is_collision_or_spill(fault.problem) { reports.agrees_with(fault, frame) }
+  }
+
+  claim reports.names_every_spill(kept, frame)
+
+  prove every at, node in frame.nodes {
+    every side: Side {
+      if rules.distance(frame, at, side) > 0 {
+        reports.names_spill(kept, frame.width, node.name, side)
+      }
+    }
+  } by {
+    // The fault is that of the holder that carries the box, or else the box's own.
+    outer = range_list(0, at).first_where(
+      holder => rules.carries(frame, holder, at, side) and not rules.is_carried(frame, holder, side)
+    ) else at
+    if rules.container(frame, outer) is some(around) {
+      problem = Problem.spill(frame.nodes[outer].name, frame.nodes[around].name, side)
+      prove rules.severity(frame, problem) > 0 and not rules.is_echo(frame, problem)
+      prove outer == at or rules.is_related(frame, problem, node.name)
+    }
+  }
+}
+
+proof fn touching_boxes_are_spared(kept: [Fault], frame: Frame) {
+  require every fault in kept {
+    if reports.is_collision_or_spill(fault.problem) { reports.agrees_with(fault, frame) }
+  }
+
+  claim reports.spares_touching_boxes(kept, frame)
 }
