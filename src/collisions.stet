@@ -24,7 +24,9 @@ pub fn find(frame: Frame) -> List<Finding> {
   }
 
   pairs = colliding_pairs(frame)
-  pairs.map(((a, b)) => finding_for(frame, pairs, a, b))
+  var findings = List<Finding>()
+  for (a, b) in pairs { findings.push(finding_for(frame, pairs, a, b)) }
+  findings
 }
 
 fn finding_for(frame: Frame, pairs: Set<(Size, Size)>, a: Size, b: Size) -> Finding {
