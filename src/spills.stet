@@ -58,8 +58,8 @@ fn container_of(frame: Frame, node: Node) -> read Node? {
   }
 }
 
-// `listed` has the boxes that are already listed under a fault, and on which side. It isn't enough
-// that a box is within its parent, since a parent that may scroll has no fault to list it under.
+// `listed` has the spills that are already listed under a fault. It isn't enough that a box is
+// within its parent, since a parent that may scroll has no fault to list it under.
 fn spill(
   frame: Frame,
   at: Size,
@@ -104,7 +104,8 @@ fn spill(
           or (other == side
             and not is_echo
             and each < inner_at
-            and rules.carries(frame, at, each, side)))
+            and rules.carries(frame, at, each, side)
+            and frame.nodes[each].stays_in == :viewport))
     }
 
     // A descendant that reaches further out than this box is some inner box's doing.
@@ -112,7 +113,9 @@ fn spill(
     overhang = inner.edges.overhang(container.edges, side)
     if not (0 < overhang <= severity and fits_parent(frame, inner, side)) { continue }
     related.push(inner.name)
-    if not is_echo { listed.add((inner_at, side)) }
+
+    // Any other box that's within its parent has no spill of its own.
+    if not is_echo and inner.stays_in == :viewport { listed.add((inner_at, side)) }
   }
 
   Finding {
@@ -139,11 +142,13 @@ spec fn is_noted(frame: Frame, findings: [Finding], at: Size, side: Side) -> Boo
   }
 }
 
-// Whether `listed` has just the boxes that the faults of those before `end` carry past one side.
+// Whether `listed` has just the boxes that stay in the viewport, and that the faults of those
+// before `end` carry past one side.
 spec fn lists_up_to(frame: Frame, listed: Set<(Size, Side)>, end: Size, side: Side) -> Bool {
-  every inner in 0..frame.nodes.size {
-    listed.has((inner, side)) == any outer in 0..end {
-      rules.carries(frame, outer, inner, side) and not rules.is_carried(frame, outer, side)
-    }
+  every inner, node in frame.nodes {
+    listed.has((inner, side))
+      == (node.stays_in == :viewport and any outer in 0..end {
+        rules.carries(frame, outer, inner, side) and not rules.is_carried(frame, outer, side)
+      })
   }
 }
