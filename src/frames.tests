@@ -32,4 +32,6 @@ test "an edge can be at the limit, but not past it" {
 test "a refusal names the box and the width" {
   expect "{BadBox { name: "logo", width: 12, flaw: :negative_size }}"
     == "at width 12, logo has a negative size"
+  expect "{BadBox { name: "logo", width: 12, flaw: :repeated_name }}"
+    == "at width 12, logo has a name that's already in use"
 }

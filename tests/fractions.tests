@@ -19,6 +19,17 @@ test "fractional columns that touch never collide or spill" {
   expect faults.is_empty()
 }
 
+test "neighbors meet exactly, even when their shared edge is worked out in two ways" {
+  columns = each(2..=16)
+  for width in 320..=1000 {
+    step = F64(width) / F64(columns)
+    for at in 1..columns {
+      left = Rect.rounded(F64(at - 1) * step, 0.0, step, 1.0)
+      expect left.x + left.width == Rect.rounded(F64(at) * step, 0.0, step, 1.0).x
+    }
+  }
+}
+
 test "an edge that can't be rounded is refused" {
   value = each(0.0 / 0.0, F64.infinity(), 1e10, -1e300)
   expect Rect.rounded(0.0, 0.0, value, 1.0) fails BadEdge { .. }

@@ -1,5 +1,6 @@
-import layouts { Box, Rect }
+import layouts { Box, Fault, Rect }
 import ./helpers { flow, page, report }
+import ./scenes { Scene, random_scenes }
 
 fn pair(width: Int, is_stacked: Bool) -> Box {
   page(width, flow(["a", "b"], if is_stacked { 100 } else { 200 }))
@@ -88,4 +89,27 @@ test "a jump is worst where the most boxes are out of place" {
 
     page(width, flow(names, width))
   }) == ["768-769: page briefly rearranges a, b, c (worst at 769: 3 boxes)"]
+}
+
+test "a tall box that's briefly beside the top of a list is a jump" {
+  expect report(760, 780, width => {
+    aside = Box("aside", Rect(100, if width == 768 { 0 } else { 20 }, 100, 500))
+    page(width, flow(["a", "b"], 100) + [aside])
+  }) == ["768: page briefly rearranges a, aside (2 boxes)"]
+}
+
+test "any box that's missing at just one width is reported there" (seed: u32) {
+  scene = random_scenes(seed)[0]
+  for item in scene.items[1..] {
+    if item.rect.width * item.rect.height == 0 { continue }
+    without = Scene { ..scene, items: scene.items.filter(other => other.name != item.name) }
+    faults = layouts.find_faults(20, 40, width => {
+      if width == 30 { without.tree(scene.items[0]) } else { scene.tree(scene.items[0]) }
+    })
+
+    jump = layouts.Problem.jump(item.parent)
+    expect faults.filter(fault => fault.problem is :jump(_)) == [
+      Fault { problem: jump, from: 30, to: 30, worst_width: 30, severity: 1, related: [item.name] },
+    ]
+  }
 }

@@ -63,3 +63,8 @@ test "a relation carries on when its boxes move within the tree" {
     })
   }) == [(90, 300)]
 }
+
+test "an overlap is worded with its boxes in order of their names" {
+  expect layouts.track_relations(190, 210, squeezed)
+    .any(span => "{span}" == "190-199: a overlaps b")
+}

@@ -30,3 +30,20 @@ test "the layout's own failure reaches the caller" {
     page(width, [])
   }) fails NoFont { width: 4 }
 }
+
+test "tracking relations calls the layout, and fails, as finding faults does" {
+  var widths = List<Int>()
+  expect layouts.track_relations(0, 9, width => {
+    widths.push(width)
+    if width == 3 { fail NoFont { width } }
+    page(width, [])
+  }) fails NoFont { width: 3 }
+
+  expect widths == [0, 1, 2, 3]
+  expect layouts.track_relations(5, 4, width => page(width, [])) fails BadRange { from: 5, to: 4 }
+  expect layouts.track_relations(4, 5, width => page(width, [page(width, [])])) fails BadBox {
+    name: "page",
+    width: 4,
+    flaw: :repeated_name,
+  }
+}

@@ -54,3 +54,21 @@ test "a sticker on a card neither makes a row nor hides a wrap" {
     page(width, cards + [Box { name: "sticker", rect, may_overlap: [cards[card].name] }])
   }) == ["200-299: c wraps alone below a, b (worst at 200: a row of 2)"]
 }
+
+test "a row counts as one even at widths where its parent has nothing else" {
+  expect report(200, 400, width => {
+    page(width, flow(["a", "b", "c"], width).filter(box => width < 300 or box.name != "b"))
+  }) == ["200-299: c wraps alone below a, b (worst at 200: a row of 2)"]
+}
+
+test "a flow of equal boxes has a wrap at just the widths where one is left over" {
+  count = each(2..=9)
+  names: List<Str> = ["a", "b", "c", "d", "e", "f", "g", "h", "i"]
+  faults = layouts.find_faults(100, 900, width => page(width, flow(names[..count], width)))
+  expect faults.all(fault => fault.problem == :lone_wrap(names[count - 1]))
+  for width in 100..=900 {
+    columns = width / 100
+    is_left_over = count > columns and count % columns == 1
+    expect faults.count(fault => fault.from <= width <= fault.to) == Int(is_left_over)
+  }
+}
