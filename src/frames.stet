@@ -85,7 +85,6 @@ pub fn Frame.new(width: Width, take root: Box) -> Frame {
 
   var draft = Draft(width)
   draft.add(root, 0)
-  spec added = draft.nodes
   draft.nodes[0].children.push(1)
   draft.nodes[0].end = draft.nodes.size
   prove are_nested(draft.nodes, 0)
