@@ -69,7 +69,6 @@ fn colliding_pairs(frame: Frame) -> Set<(Size, Size)> {
 
     edges = frame.nodes[upper].edges
     for gap, lower in order[rank + 1..] {
-      invariant all_collide(frame, pairs)
       invariant every done in 0..rank {
         every later in done + 1..order.size { is_noted(frame, pairs, order[done], order[later]) }
       }

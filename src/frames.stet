@@ -87,7 +87,6 @@ pub fn Frame.new(width: Width, take root: Box) -> Frame {
   draft.add(root, 0)
   draft.nodes[0].children.push(1)
   draft.nodes[0].end = draft.nodes.size
-  prove are_nested(draft.nodes, 0)
   Frame { width, nodes: draft.nodes, positions: draft.positions }
 }
 
@@ -180,26 +179,12 @@ fn Draft.add(edit self, take box: Box, parent: Size) {
 
   @nodes.push(Node { name, edges, parent, end: at + 1, may_overlap, stays_in, source })
 
-  spec opened = @nodes
   var child_positions = List<Size>()
   for rank, child in take children {
-    invariant is_indexed(@nodes, @positions) and at < @nodes.size
-    invariant every earlier in 0..=at { identical(@nodes[earlier], opened[earlier]) }
+    // The children so far are finished, though this node isn't.
     invariant are_nested(@nodes, at + 1)
-    invariant every inner in at + 1..@nodes.size {
-      at <= @nodes[inner].parent < inner
-        and (@nodes[inner].parent == at or inner < @nodes[@nodes[inner].parent].end)
-    }
-
     invariant child_positions.size == rank and are_children(@nodes, at, child_positions, boxes)
     invariant every inner in at + 1..@nodes.size { mirrors_its_box(@nodes, inner) }
-    invariant every inner in at + 1..@nodes.size {
-      if @nodes[inner].parent == at {
-        child_positions.has(inner)
-      } else {
-        @nodes[@nodes[inner].parent].children.has(inner)
-      }
-    }
 
     child_positions.push(@nodes.size)
 

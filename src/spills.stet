@@ -15,20 +15,14 @@ pub fn find(frame: Frame) -> List<Finding> {
     }
   }
 
-  // Holders come before their contents, so a box is in `listed` by the time that it's reached.
   var findings = List<Finding>(), listed = Set<(Size, Side)>()
   for at, node in frame.nodes {
-    invariant are_spills(frame, findings)
-    invariant every done in 0..at {
-      every side: Side { is_noted(frame, findings, done, side) }
-    }
-
+    // Holders come before their contents, so a box is in `listed` by the time that it's reached.
     invariant every side: Side { lists_up_to(frame, listed, at, side) }
 
     container = container_of(frame, node) else continue
     if node.edges.is_inside(container.edges) { continue }
     for rank, side in Side.all {
-      invariant are_spills(frame, findings)
       invariant every done in 0..at {
         every each: Side { is_noted(frame, findings, done, each) }
       }

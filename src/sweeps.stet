@@ -29,15 +29,10 @@ pub fn Sweep.observe(edit self, take frame: Frame) {
   proved require if @frames.last() is some(previous) { frame.width == previous.width + 1 }
   claim identical(@frames, old @frames + [old frame])
 
-  spec before = @log
   @log.record(frame.width, collisions.find(frame))
   @log.record(frame.width, spills.find(frame))
   @log.record(frame.width, @wrap_finder.find(frame))
   prove has_logged(@log, frame)
-  prove every problem: Problem, width: Int {
-    width == frame.width or @log.seen(problem, width) == before.seen(problem, width)
-  }
-
   prove every earlier in @frames { earlier.width < frame.width and has_logged(@log, earlier) }
   @frames = proof_only(@frames + [frame])
   @jump_finder.observe(frame)

@@ -31,15 +31,9 @@ proof fn the_log_gives_a_report(log: FaultLog, frames: [Frame], kept: [Fault]) {
   prove every frame in frames {
     reports.names_every_spill(kept, frame) and reports.spares_touching_boxes(kept, frame)
   } by {
-    prove every fault in kept {
-      if reports.is_collision_or_spill(fault.problem) { reports.agrees_with(fault, frame) }
-    }
-
     every_spill_is_named(kept, frame)
     touching_boxes_are_spared(kept, frame)
   }
-
-  unfold reports.is_report_of(kept, frames)
 }
 
 proof fn what_is_borne_out_is_true(log: FaultLog, frames: [Frame], fault: Fault) {
@@ -48,9 +42,9 @@ proof fn what_is_borne_out_is_true(log: FaultLog, frames: [Frame], fault: Fault)
     and reports.is_collision_or_spill(fault.problem)
   claim reports.is_exact(fault, frames) and reports.is_deserved(fault, frames)
 
-  unfold log.bears_out(fault)
   prove log.seen(fault.problem, fault.from) is not none
     and log.seen(fault.problem, fault.to) is not none
+
   first = frames[0].width
   prove every width in fault.from..=fault.to {
     frames[width - first].width == width
