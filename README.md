@@ -44,7 +44,7 @@ The root's parent is `layouts.viewport`, which is as wide as the tested width an
 | `:lone_wrap(box)` | A box is alone below a row of siblings that it's part of at some other tested width. | The row's length | That row |
 | `:jump(parent)` | Its children appear, vanish or change sides for five widths or fewer. Pass `longest_jump:` for another number. | How many are involved | Those children |
 
-When two boxes collide, their contents aren't reported again, unless they also collide at a width where those boxes don't.
+When two boxes collide, their contents aren't reported again, unless they also collide at a width where those boxes don't. Likewise, a box that spills has no fault of its own unless there's a width where no other fault lists it.
 
 ## Relations
 `track_relations(from, to, layout)` returns a list of `Span`. Each has a `relation`, and the range `from` and `to` over which it holds.
@@ -65,10 +65,23 @@ Both calls pass on your layout's own failure. They fail with `BadRange` for an e
 Over 1,600 widths, finding the faults takes about 0.3 s for a page of 1,000 boxes and 4 s for one of 10,000 (bench/main.stet). Every pair of siblings has relations, so tracking those takes 2 s for a list of 250, and 35 s and 500 MB for a list of 1,000.
 
 ## What's proved
-- A collision is only found between boxes that share a pixel, and boxes that only touch share none.
-- Given the widths at which a problem was seen, its ranges are exact: it was seen at every width inside one and at neither width just outside, and each sighting is in exactly one range. The worst width is the narrowest with the greatest severity.
-- Each of those ranges goes into the list of faults unchanged, unless another fault was marked as accounting for it at every width. Which collisions get that mark, and the later step that drops lone boxes which never wrapped, are only tested.
-- For a given box, container and side, a spill is found exactly when the box passes that side, and by the right distance. Every descendant that it carries past that side is listed under it.
+For collisions and spills, the proof runs from the trees that your function returns to the list that `find_faults` gives you. src/rules.stet defines the two problems, and src/reports.stet has these statements in full.
+
+- Each range is exact. The problem is there at every width inside it, and not at a tested width just outside.
+- The worst width is the narrowest with the greatest severity, and that severity is the shared area or the distance there.
+- No broken width is missed. Every overlap that wasn't intended has a fault at that width, for its own two boxes or for ones that hold them. Every box that sticks out of its container has a fault for that side, or is listed under one.
+- Boxes that only touch are never said to collide. Nor are two whose overlap is intended, and that hides no other overlap.
+- A spill lists just the descendants that it carries somewhere in its range. A box has no fault of its own if another fault carries it for the whole range, and nor does a collision that's accounted for by the boxes' parents throughout.
+
+For all four kinds, the faults are in order of their ranges, and none is given twice.
+
+For wraps and jumps, the proof covers only the step from the widths at which one was recorded to its ranges, worst widths and related boxes. Finding them, and dropping the lone boxes that never wrapped, are only tested.
+
+The proof is about calls that return a list, and about a layout function that has no side effects. It doesn't say that a call succeeds, or that it can't panic.
 
 ## What's only tested
-Flattening the tree, trying every box and pair, intended overlaps, wraps, jumps and relations are compared with slow models on random layouts, and have examples. Rounding and the wording of reports have examples. Indexes into the flattened tree are checked at run time.
+- Wraps, jumps and everything about `track_relations` are compared with slow models on random layouts, and have examples. So are collisions and spills, as a check on their definitions.
+- Which trees are refused, passing on your layout's failure, calling it once for each width, `Rect.rounded` and the wording of reports have examples. That `related` is sorted and has no repeats is compared with the model.
+- test/importer.sh proves and runs a separate program that imports the package.
+
+Indexes into the flattened tree are checked at run time, and so is the rule that each problem is recorded once at a width, in rising order.
