@@ -72,3 +72,11 @@ test "a flow of equal boxes has a wrap at just the widths where one is left over
     expect faults.count(fault => fault.from <= width <= fault.to) == Int(is_left_over)
   }
 }
+
+test "a wrap's range stops where the box is below a row that it's never part of" {
+  expect report(100, 400, width => {
+    if width >= 200 { return page(width, flow(["a", "b", "c"], width)) }
+    icons = List.filled_by(3, at => Box("icon {at}", Rect(at * 30, 40, 30, 20)))
+    page(width, flow(["a", "b"], width) + icons + [Box("c", Rect(0, 60, 100, 20))])
+  }) == ["200-299: c wraps alone below a, b (worst at 200: a row of 2)"]
+}
