@@ -1,7 +1,7 @@
 // Compares the reported faults with a slow model, which asks at each width whether each problem is
 // there, and calls none of the package's code.
 import layouts { Fault, Problem, Rect, Side, viewport }
-import ./scenes { Item, Scene, layout_of, pixels, random_scenes, stretches }
+import ./scenes { Item, Scene, layout_of, pixels, random_rows, random_scenes, stretches }
 
 data Seen {
   problem: Problem,
@@ -139,10 +139,11 @@ fn lone_boxes(scene: Scene) -> List<Seen> {
   })
 }
 
-fn ever_shares_a_row(scenes: [Scene], name: Str, others: [Text]) -> Bool {
-  scenes.any(scene => scene.items.any(item => {
-    item.name == name and row_of(scene, item).any(mate => others.has(mate))
-  }))
+fn wraps(scenes: [Scene], at: Int) -> List<Seen> {
+  lone_boxes(scenes[at]).filter(seen => scenes.any(scene => scene.items.any(item => {
+    seen.problem == :lone_wrap(item.name)
+      and row_of(scene, item).any(mate => seen.related.has(mate))
+  })))
 }
 
 // A state is a list of words, or none where there's nothing to describe. If the state at `at` is
@@ -199,7 +200,7 @@ fn jumps(scenes: [Scene], at: Int, longest: Int) -> List<Seen> {
 fn expected_faults(scenes: [Scene], longest_jump: Int) -> Set<Fault> {
   var all = List<Seen>()
   for at, scene in scenes {
-    all += collisions(scene) + lone_boxes(scene) + jumps(scenes, at, longest_jump)
+    all += collisions(scene) + wraps(scenes, at) + jumps(scenes, at, longest_jump)
     for side in Side.all { all += spills(scene, side) }
   }
 
@@ -209,7 +210,6 @@ fn expected_faults(scenes: [Scene], longest_jump: Int) -> Set<Fault> {
       within = sightings.filter(seen => from <= seen.width <= to)
       related = Set.of(within.flat_map(seen => seen.related)).keys().sorted()
       if not within.any(seen => seen.is_own) { continue }
-      if problem is :lone_wrap(name) and not ever_shares_a_row(scenes, name, related) { continue }
       worst = within.sorted_by(seen => (-seen.severity, seen.width))[0]
       faults.add(Fault {
         problem,
@@ -232,6 +232,12 @@ test "the faults are exactly the model's" (seed: u32) {
   expected = expected_faults(scenes, longest_jump)
   expect Set.of(faults) == expected and faults.size == expected.size
   expect faults.map(fault => (fault.from, fault.to)).is_sorted()
+}
+
+test "the faults are exactly the model's when boxes keep changing rows" (seed: u32) {
+  scenes = random_rows(seed)
+  faults = layouts.find_faults(6, 21, width => layout_of(scenes, width), longest_jump: 0)
+  expect Set.of(faults) == expected_faults(scenes, 0)
 }
 
 test "the random layouts have every kind of fault" {

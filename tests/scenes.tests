@@ -40,6 +40,20 @@ pub fn random_scenes(seed: u32) -> List<Scene> {
   List.filled_by(history.size, at => Scene { width: at + 6, items: attached(history[at]) })
 }
 
+// Returns a scene for each width from 6 to 21, in which one of the root's children has moved to
+// another row since the last. Wraps are common in these, and the row above a box often changes.
+pub fn random_rows(seed: u32) -> List<Scene> {
+  var rng = random.new(seed)
+  var items = [Item { name: "root", parent: layouts.viewport, rect: Rect(0, 0, 6, 5) }]
+    + List.filled_by(6, at => {
+      Item { name: names[at + 1], parent: "root", rect: Rect(at, rng.below(5), 1, 1) }
+    })
+  List.filled_by(16, at => {
+    items[rng.between(1, 6)].rect.y = rng.below(5)
+    Scene { width: at + 6, items }
+  })
+}
+
 fn random_item(edit rng: random.Rng, at: Size, is_grid: Bool) -> Item {
   parent = if at == 0 {
     layouts.viewport
