@@ -36,6 +36,7 @@ SPEC.md is a brief, so these were decided without the owner.
   jumps, it has vanished.
 - A row is a group of siblings that are level with each other. It leaves out a box that's level with
   two rows, such as a sidebar, and one that lies over a sibling by its own `may_overlap`.
+- Whether a lone box has wrapped is decided at each width, by the row that's above it there.
 - An arrangement that reaches either end of the sweep isn't a jump, since it may go on beyond it.
 - Jumps at consecutive widths in one parent are one fault, which can be longer than `longest_jump`.
 - A brief overlap is a collision, and not a jump.

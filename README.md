@@ -75,7 +75,7 @@ For collisions and spills, the proof runs from the trees that your function retu
 
 For all four kinds, the faults are in order of their ranges, and none is given twice.
 
-For wraps and jumps, the proof covers only the step from the widths at which one was recorded to its ranges, worst widths and related boxes. Finding them, and dropping the lone boxes that never wrapped, are only tested.
+For wraps and jumps, the proof covers only the step from the widths at which one was recorded to its ranges, worst widths and related boxes. Finding them is only tested.
 
 The proof is about calls that return a list, and about a layout function that has no side effects. It doesn't say that a call succeeds, or that it can't panic.
 

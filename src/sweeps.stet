@@ -31,10 +31,10 @@ pub fn Sweep.observe(edit self, take frame: Frame) {
 
   @log.record(frame.width, collisions.find(frame))
   @log.record(frame.width, spills.find(frame))
-  @log.record(frame.width, @wrap_finder.find(frame))
   prove has_logged(@log, frame)
   prove every earlier in @frames { earlier.width < frame.width and has_logged(@log, earlier) }
   @frames = proof_only(@frames + [frame])
+  @wrap_finder.observe(frame)
   @jump_finder.observe(frame)
 }
 
@@ -43,15 +43,23 @@ pub fn Sweep.finish(take self) -> List<Fault> {
 
   spec frames = @frames
   var log = @log
+  for wrap in @wrap_finder.wraps() {
+    for width in wrap.from..wrap.to + 1 {
+      invariant is_log_of(log, frames)
+
+      log.record(width, [wrap.finding])
+    }
+  }
+
   for (width, finding) in @jump_finder.findings() {
     invariant is_log_of(log, frames)
 
     log.record(width, [finding])
   }
 
-  kept = log.faults().filter(fault => not @wrap_finder.is_false_alarm(fault))
-  proof the_log_gives_a_report(log, frames, kept)
-  kept
+  found = log.faults()
+  proof the_log_gives_a_report(log, frames, found)
+  found
 }
 
 // Whether a log has just the collisions and spills of these frames, whose widths are consecutive.

@@ -1,21 +1,27 @@
 // Finds the boxes that have dropped out of a row, and sit alone below it.
 import ./collisions
-import ./faults { Fault, Finding }
-import ./frames { Frame, Node }
+import ./faults { Finding }
+import ./frames { Frame, Node, Width }
 import ./timelines { Sighting }
 
-// Remembers every row of two or more boxes, which is how a box that has wrapped is told from a
-// footer that was always meant to be alone.
-pub type WrapFinder { rows: Set<List<Text>> }
+pub type WrapFinder {
+  // Every row of two or more boxes, which is how a box that has wrapped is told from a footer that
+  // was always meant to be alone.
+  rows: Set<List<Text>>,
+  // Where each box has been alone below a row, narrowest first.
+  stretches: Map<Text, List<Stretch>>,
+}
 
-pub fn WrapFinder.new() -> WrapFinder { WrapFinder { rows: Set() } }
+// Consecutive widths at which a box is alone below the same row.
+data Stretch { from: Width, to: Width, row: List<Text> }
 
-// Finds each box that's alone below a row. Once the sweep is over, `is_false_alarm` says which of
-// them never wrapped.
-pub fn WrapFinder.find(edit self, frame: Frame) -> List<Finding> {
-  claim every finding in result { finding.problem is :lone_wrap(_) }
+// What's found at every width from `from` to `to`.
+pub data Wrap { from: Width, to: Width, finding: Finding }
 
-  var findings = List<Finding>()
+pub fn WrapFinder.new() -> WrapFinder { WrapFinder { rows: Set(), stretches: Map() } }
+
+// Frames have to come in order.
+pub fn WrapFinder.observe(edit self, frame: Frame) {
   for parent in frame.nodes {
     if parent.children.size < 2 { continue }
     in_flow = parent.children.filter(at => not is_overlay(frame, at))
@@ -23,24 +29,44 @@ pub fn WrapFinder.find(edit self, frame: Frame) -> List<Finding> {
     for at, row in rows {
       if row.size < 2 { continue }
       @rows.add(row)
-      if rows.get(at + 1) is some([lone]) {
-        findings.push(Finding {
-          problem: :lone_wrap(lone),
-          sighting: Sighting { severity: row.size, related: row },
-        })
-      }
+      if rows.get(at + 1) is some([lone]) { @note_alone(lone, row, frame.width) }
+    }
+  }
+}
+
+fn WrapFinder.note_alone(edit self, lone: Str, row: [Text], width: Width) {
+  edit stretches = @stretches.get_or_insert(lone, [])
+  if edit stretches.last() is some(last) and last.to == width - 1 and last.row == row {
+    last.to = width
+  } else {
+    stretches.push(Stretch { from: width, to: width, row })
+  }
+}
+
+// A box has wrapped only where it's below one that it shares a row with at some other width, which
+// isn't known until the sweep is over. Each box's wraps come narrowest first.
+pub fn WrapFinder.wraps(self) -> List<Wrap> {
+  claim every wrap in result { wrap.finding.problem is :lone_wrap(_) }
+
+  var row_mates = Map<Text, Set<Text>>()
+  for row in @rows {
+    for name in row {
+      if @stretches.has(name) { row_mates.get_or_insert(name, Set()).extend(row) }
     }
   }
 
-  findings
-}
+  var wraps = List<Wrap>()
+  for lone, stretches in @stretches {
+    mates = row_mates.get(lone) else continue
+    for stretch in stretches {
+      if not stretch.row.any(name => mates.has(name)) { continue }
+      sighting = Sighting { severity: stretch.row.size, related: stretch.row }
+      finding = Finding { problem: :lone_wrap(lone), sighting }
+      wraps.push(Wrap { from: stretch.from, to: stretch.to, finding })
+    }
+  }
 
-pub fn WrapFinder.is_false_alarm(self, fault: Fault) -> Bool {
-  claim if result { fault.problem is :lone_wrap(_) }
-
-  :lone_wrap(lone) = fault.problem else return false
-  above = Set.of(fault.related)
-  not @rows.any(row => row.has(lone) and row.any(name => above.has(name)))
+  wraps
 }
 
 // Whether a box lies over a sibling on purpose. A sticker on a card doesn't make a row of two.

@@ -48,6 +48,7 @@ pub fn random_rows(seed: u32) -> List<Scene> {
     + List.filled_by(6, at => {
       Item { name: names[at + 1], parent: "root", rect: Rect(at, rng.below(5), 1, 1) }
     })
+
   List.filled_by(16, at => {
     items[rng.between(1, 6)].rect.y = rng.below(5)
     Scene { width: at + 6, items }

@@ -1,20 +1,20 @@
 part of sweeps
 
-proof fn the_log_gives_a_report(log: FaultLog, frames: [Frame], kept: [Fault]) {
+proof fn the_log_gives_a_report(log: FaultLog, frames: [Frame], found: [Fault]) {
   require is_log_of(log, frames)
-  require every fault in kept { log.bears_out(fault) }
+  require every fault in found { log.bears_out(fault) }
   require every problem: Problem, width: Int {
     if reports.is_collision_or_spill(problem)
         and log.seen(problem, width) is some(sighting)
         and not sighting.is_echo {
-      any fault in kept { fault.problem == problem and fault.covers(width) }
+      any fault in found { fault.problem == problem and fault.covers(width) }
     }
   }
 
-  require faults.has_no_repeats(kept) and faults.is_in_order(kept)
-  claim reports.is_report_of(kept, frames)
+  require faults.has_no_repeats(found) and faults.is_in_order(found)
+  claim reports.is_report_of(found, frames)
 
-  prove every fault in kept {
+  prove every fault in found {
     if reports.is_collision_or_spill(fault.problem) {
       reports.is_exact(fault, frames) and reports.is_deserved(fault, frames)
     }
@@ -22,17 +22,17 @@ proof fn the_log_gives_a_report(log: FaultLog, frames: [Frame], kept: [Fault]) {
     what_is_borne_out_is_true(log, frames, fault)
   }
 
-  prove every frame in frames { reports.misses_nothing(kept, frame) }
+  prove every frame in frames { reports.misses_nothing(found, frame) }
 
-  prove every frame in frames { reports.shows_every_overlap(kept, frame) } by {
-    every_overlap_is_shown(kept, frame)
+  prove every frame in frames { reports.shows_every_overlap(found, frame) } by {
+    every_overlap_is_shown(found, frame)
   }
 
   prove every frame in frames {
-    reports.names_every_spill(kept, frame) and reports.spares_touching_boxes(kept, frame)
+    reports.names_every_spill(found, frame) and reports.spares_touching_boxes(found, frame)
   } by {
-    every_spill_is_named(kept, frame)
-    touching_boxes_are_spared(kept, frame)
+    every_spill_is_named(found, frame)
+    touching_boxes_are_spared(found, frame)
   }
 }
 
@@ -53,30 +53,30 @@ proof fn what_is_borne_out_is_true(log: FaultLog, frames: [Frame], fault: Fault)
   }
 }
 
-proof fn every_overlap_is_shown(kept: [Fault], frame: Frame) {
-  require reports.misses_nothing(kept, frame)
-  claim reports.shows_every_overlap(kept, frame)
+proof fn every_overlap_is_shown(found: [Fault], frame: Frame) {
+  require reports.misses_nothing(found, frame)
+  claim reports.shows_every_overlap(found, frame)
 
   prove every a in 0..frame.nodes.size {
     every b in 0..frame.nodes.size {
-      if rules.collides(frame, a, b) { reports.shows_overlap(kept, frame, a, b) }
+      if rules.collides(frame, a, b) { reports.shows_overlap(found, frame, a, b) }
     }
   } by {
-    an_overlap_is_shown(kept, frame, a, b)
+    an_overlap_is_shown(found, frame, a, b)
   }
 }
 
 // Going up from an echo to the pair that accounts for it has to end at a pair that isn't one.
-proof fn an_overlap_is_shown(kept: [Fault], frame: Frame, a: Size, b: Size) {
-  require reports.misses_nothing(kept, frame) and rules.collides(frame, a, b)
+proof fn an_overlap_is_shown(found: [Fault], frame: Frame, a: Size, b: Size) {
+  require reports.misses_nothing(found, frame) and rules.collides(frame, a, b)
   decreases a + b
-  claim reports.shows_overlap(kept, frame, a, b)
+  claim reports.shows_overlap(found, frame, a, b)
 
   (one, other) = (frame.nodes[a], frame.nodes[b])
   if rules.collides(frame, one.parent, b) {
-    an_overlap_is_shown(kept, frame, one.parent, b)
+    an_overlap_is_shown(found, frame, one.parent, b)
   } else if rules.collides(frame, a, other.parent) {
-    an_overlap_is_shown(kept, frame, a, other.parent)
+    an_overlap_is_shown(found, frame, a, other.parent)
   } else {
     problem = if one.name < other.name {
       Problem.collision(one.name, other.name)
@@ -88,18 +88,18 @@ proof fn an_overlap_is_shown(kept: [Fault], frame: Frame, a: Size, b: Size) {
   }
 }
 
-proof fn every_spill_is_named(kept: [Fault], frame: Frame) {
-  require reports.misses_nothing(kept, frame)
-  require every fault in kept {
+proof fn every_spill_is_named(found: [Fault], frame: Frame) {
+  require reports.misses_nothing(found, frame)
+  require every fault in found {
     if reports.is_collision_or_spill(fault.problem) { reports.agrees_with(fault, frame) }
   }
 
-  claim reports.names_every_spill(kept, frame)
+  claim reports.names_every_spill(found, frame)
 
   prove every at, node in frame.nodes {
     every side: Side {
       if rules.distance(frame, at, side) > 0 {
-        reports.names_spill(kept, frame.width, node.name, side)
+        reports.names_spill(found, frame.width, node.name, side)
       }
     }
   } by {
@@ -115,10 +115,10 @@ proof fn every_spill_is_named(kept: [Fault], frame: Frame) {
   }
 }
 
-proof fn touching_boxes_are_spared(kept: [Fault], frame: Frame) {
-  require every fault in kept {
+proof fn touching_boxes_are_spared(found: [Fault], frame: Frame) {
+  require every fault in found {
     if reports.is_collision_or_spill(fault.problem) { reports.agrees_with(fault, frame) }
   }
 
-  claim reports.spares_touching_boxes(kept, frame)
+  claim reports.spares_touching_boxes(found, frame)
 }
