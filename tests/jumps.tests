@@ -113,3 +113,15 @@ test "any box that's missing at just one width is reported there" (seed: u32) {
     ]
   }
 }
+
+test "two columns of squares don't jump when an odd width makes one a pixel taller" {
+  expect report(320, 1440, width => {
+    (left, right) = (width / 2, width - width / 2)
+    Box("gallery", Rect(0, 0, width, 2 * right), [
+      Box("a", Rect(0, 0, left, left)),
+      Box("b", Rect(left, 0, right, right)),
+      Box("c", Rect(0, left, left, left)),
+      Box("d", Rect(left, right, right, right)),
+    ])
+  }).is_empty()
+}
