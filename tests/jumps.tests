@@ -1,4 +1,5 @@
 import layouts { Box, Fault, Rect }
+import random
 import ./helpers { flow, page, report }
 import ./scenes { Scene, random_scenes }
 
@@ -124,4 +125,27 @@ test "two columns of squares don't jump when an odd width makes one a pixel tall
       Box("d", Rect(left, right, right, right)),
     ])
   }).is_empty()
+}
+
+// Each photo keeps its shape and its place in its column, so its edges only drift past the others'.
+test "columns of photos that grow with the width never jump" (seed: u32) {
+  var rng = random.new(seed)
+  (columns, gap) = (rng.between(2, 4), 8 * rng.below(3))
+  shapes = List.filled_by(columns, _ => List.filled_by(4, _ => rng.between(10, 14)))
+  faults = layouts.find_faults(600, 800, width => {
+    var photos = List<Box>()
+    for column, heights in shapes {
+      left = column * width / columns
+      across = (column + 1) * width / columns - left - gap
+      var top = 0
+      for twelfths in heights {
+        photos.push(Box("{photos.size}", Rect(left, top, across, across * twelfths / 12)))
+        top += across * twelfths / 12 + gap
+      }
+    }
+
+    Box("gallery", Rect(0, 0, width, 9000), photos)
+  })
+
+  expect faults == []
 }
