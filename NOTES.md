@@ -7,6 +7,9 @@ SPEC.md is a brief, so these were decided without the owner.
 - **Is a brief change of alignment a jump?** No. Edges line up by chance as one passes another, and
   rounding makes them flicker. A jump is a change in which boxes are shown, or in which side of each
   other they're on. Alignment is still tracked as a relation.
+- **When has a box changed sides?** Not when one edge only drifts past another, as in two columns of
+  photos. Each placement has to be within a nudge of the other for that, and a nudge is a quarter of
+  the smaller box, or a pixel. So a box that briefly hops less than that in its column is missed.
 - **When has a lone box "wrapped"?** When it shares a row, at some tested width, with a box from the
   row above it. Otherwise every footer under two columns would be a fault.
 - **Are coordinates whole numbers?** Yes, so that "only touch" has an exact meaning.

@@ -71,7 +71,8 @@ fn JumpFinder.ended_jumps(self, previous: Frame, parent: Node, next: Frame) -> L
     and next.nodes[holder].children.size == moves.size
     and moves.all(move => move.after is not none)
   if not is_same_cast
-      and @brief_state(next, frame => shown_children(frame, parent.name)) is some(brief) {
+      and @brief_state(next, frame => shown_children(frame, parent.name), (a, b) => a == b)
+        is some(brief) {
     changed = brief.neighbors.flat_map(neighbor => {
       neighbor.difference(brief.state).union(brief.state.difference(neighbor)).keys()
     })
@@ -80,7 +81,8 @@ fn JumpFinder.ended_jumps(self, previous: Frame, parent: Node, next: Frame) -> L
   }
 
   each_rearranged_pair(edit moves, (a, b) => {
-    brief = @brief_state(next, frame => placement_in(frame, parent.name, a, b)) else return
+    brief = @brief_state(next, frame => pair_in(frame, parent.name, a, b), is_same_arrangement)
+      else return
     jumps.push(Jump { from: brief.from, boxes: [a, b] })
   })
 
@@ -120,18 +122,25 @@ data BriefState<State: Owned> { from: Width, state: State, neighbors: List<State
 // Returns the latest frame's state, if it began a few widths ago and doesn't last into `next`. One
 // that reaches the start of the sweep may go on beyond it, so it isn't brief. And there has to be a
 // state on at least one side, or the same jump would be reported for all that a box holds.
-fn JumpFinder.brief_state<State: Equal + Copy + Owned>(
+// `carries_on` compares the states at two consecutive widths.
+fn JumpFinder.brief_state<State: Copy + Owned>(
   self,
   next: Frame,
   state_in: fn(Frame) -> State?,
+  carries_on: fn(State, State) -> Bool,
 ) -> BriefState<State>? {
   state = try state_in(try @recent.last())
   after = state_in(next)
-  if after == state { return none }
+  if after is some(later) and carries_on(state, later) { return none }
 
+  var earliest = state
   for at in reverse 1..@recent.size {
     before = state_in(@recent[at - 1])
-    if before == state { continue }
+    if before is some(earlier) and carries_on(earlier, earliest) {
+      earliest = earlier
+      continue
+    }
+
     neighbors = [before, after].filter_map(neighbor => neighbor)
     if neighbors.is_empty() { return none }
     return BriefState { from: @recent[at].width, state, neighbors }
@@ -149,10 +158,36 @@ fn shown_children(frame: Frame, parent: Str) -> Set<Text>? {
   names
 }
 
-fn placement_in(frame: Frame, parent: Str, a: Str, b: Str) -> Placement? {
+// Two siblings at one width, and where `a` is as seen from `b`.
+data Pair { a: Edges, b: Edges, placement: Placement }
+
+fn pair_in(frame: Frame, parent: Str, first: Str, second: Str) -> Pair? {
   at = try frame.position(parent)
-  placement(try frame.shown_child(at, a), try frame.shown_child(at, b))
+  (a, b) = (try frame.shown_child(at, first), try frame.shown_child(at, second))
+  Pair { a, b, placement: try placement(a, b) }
 }
+
+// A box that's diagonally across from another goes from above it to beside it when one edge drifts
+// past another, and rounding can send it back and forth. That's all one arrangement.
+fn is_same_arrangement(one: Pair, other: Pair) -> Bool {
+  one.placement == other.placement
+    or (one.is_nearly(other.placement) and other.is_nearly(one.placement))
+}
+
+fn Pair.is_nearly(self, placement: Placement) -> Bool {
+  down = slack(@a.bottom - @a.top, @b.bottom - @b.top)
+  across = slack(@a.right - @a.left, @b.right - @b.left)
+  match placement {
+    :above => @a.bottom <= @b.top + down
+    :below => @b.bottom <= @a.top + down
+    :left => @a.right <= @b.left + across
+    :right => @b.right <= @a.left + across
+  }
+}
+
+// How far an edge may drift past another. It's more than a pixel, since rounding adds up down a
+// column.
+fn slack(one_size: Int, other_size: Int) -> Int { max(1, min(one_size, other_size) / 4) }
 
 // Where `a` is, as seen from `b`. Boxes that overlap have no placement, since that's a collision
 // and not a jump.

@@ -164,12 +164,49 @@ fn cast(scene: Scene, parent: Str) -> List<Text>? {
   shown(scene, parent).map(item => item.name).sorted()
 }
 
-fn placement(scene: Scene, a: Item, b: Item) -> List<Text>? {
+// Each side of `b` that `a` is on, once it's moved this far in that direction.
+fn sides(a: Rect, b: Rect, across: Int = 0, down: Int = 0) -> List<Text> {
+  var found = List<Text>()
+  if is_above(Rect { ..a, y: a.y - down }, b) { found.push("above") }
+  if is_above(b, Rect { ..a, y: a.y + down }) { found.push("below") }
+  if a.x - across + a.width <= b.x { found.push("left") }
+  if a.x + across >= b.x + b.width { found.push("right") }
+  found
+}
+
+// Where one sibling is, and everywhere that it would be after a nudge.
+data Placement { exactly: Text, nearly: List<Text> }
+
+fn placement(scene: Scene, a: Item, b: Item) -> Placement? {
   siblings = shown(scene, a.parent)
   one = (try siblings.first_where(item => item.name == a.name)).rect
   other = (try siblings.first_where(item => item.name == b.name)).rect
-  if pixels(one).has_any(pixels(other)) { return none }
-  if is_level(one, other) { ["across {one.x < other.x}"] } else { ["down {one.y < other.y}"] }
+  across = max(4, min(one.width, other.width)) / 4
+  down = max(4, min(one.height, other.height)) / 4
+  Placement { exactly: try sides(one, other).first(), nearly: sides(one, other, across, down) }
+}
+
+// Names a pair's arrangement in each scene by the width at which it began.
+fn arrangements(scenes: [Scene], a: Item, b: Item) -> List<List<Text>?> {
+  placements = scenes.map(scene => placement(scene, a, b))
+  var states = List<List<Text>?>()
+  for at, scene in scenes {
+    now = placements[at] else {
+      states.push(none)
+      continue
+    }
+
+    if at > 0
+        and placements[at - 1] is some(before)
+        and now.nearly.has(before.exactly)
+        and before.nearly.has(now.exactly) {
+      states.push(states[at - 1])
+    } else {
+      states.push(["since {scene.width}"])
+    }
+  }
+
+  states
 }
 
 fn jumps(scenes: [Scene], at: Int, longest: Int) -> List<Seen> {
@@ -187,7 +224,7 @@ fn jumps(scenes: [Scene], at: Int, longest: Int) -> List<Seen> {
     for a in children {
       for b in children {
         if a.name >= b.name { continue }
-        states = scenes.map(each_scene => placement(each_scene, a, b))
+        states = arrangements(scenes, a, b)
         if not around_brief(states, at, longest).is_empty() { boxes.extend([a.name, b.name]) }
       }
     }

@@ -149,3 +149,18 @@ test "columns of photos that grow with the width never jump" (seed: u32) {
 
   expect faults == []
 }
+
+test "a box in the next column has jumped once it's level with more than a quarter of its neighbor" {
+  (rise, count) = each((25, 0), (26, 1))
+  expect report(760, 780, width => page(width, [
+    Box("intro", Rect(0, 0, 100, 100)),
+    Box("ad", Rect(100, if width == 768 { 100 - rise } else { 100 }, 100, 400)),
+  ])).size == count
+}
+
+test "a button that briefly drops below its title has jumped, though it stays on the right" {
+  expect report(760, 780, width => page(width, [
+    Box("title", Rect(0, 0, 300, 40)),
+    Box("button", Rect(width - 100, if width == 768 { 40 } else { 0 }, 100, 40)),
+  ])) == ["768: page briefly rearranges button, title (2 boxes)"]
+}
