@@ -164,3 +164,11 @@ test "a button that briefly drops below its title has jumped, though it stays on
     Box("button", Rect(width - 100, if width == 768 { 40 } else { 0 }, 100, 40)),
   ])) == ["768: page briefly rearranges button, title (2 boxes)"]
 }
+
+test "a caption that's meant to lie on its photo, and briefly drops off it, has jumped" {
+  expect report(760, 780, width => {
+    rect = Rect(0, if width == 768 { 300 } else { 200 }, 200, 50)
+    caption = Box { name: "caption", rect, may_overlap: ["photo"] }
+    page(width, [Box("photo", Rect(0, 0, width, 300)), caption])
+  }) == ["768: page briefly rearranges caption, photo (2 boxes)"]
+}
