@@ -172,3 +172,26 @@ test "a caption that's meant to lie on its photo, and briefly drops off it, has 
     page(width, [Box("photo", Rect(0, 0, width, 300)), caption])
   }) == ["768: page briefly rearranges caption, photo (2 boxes)"]
 }
+
+test "a box that briefly goes to another side of a sibling, or on or off it, is always reported" {
+  places = [(200, 200), (100, 200), (300, 200), (200, 100), (200, 300)]
+  (usual, brief) = (each(0..5), each(0..5))
+  if usual == brief { return }
+  asker = each(0, 1, 2)
+  faults = layouts.find_faults(760, 780, width => {
+    (x, y) = places[if width == 768 { brief } else { usual }]
+    var boxes: List<Box> = [Box("a", Rect(200, 200, 100, 100)), Box("b", Rect(x, y, 100, 100))]
+    if asker < 2 { boxes[asker].may_overlap = [boxes[1 - asker].name] }
+    page(width, boxes)
+  })
+
+  found = faults.map(fault => (fault.problem, fault.from, fault.to))
+  collision = layouts.Problem.collision("a", "b")
+  if asker == 2 and usual == 0 {
+    expect found == [(collision, 760, 767), (collision, 769, 780)]
+  } else if asker == 2 and brief == 0 {
+    expect found == [(collision, 768, 768)]
+  } else {
+    expect found == [(:jump("page"), 768, 768)]
+  }
+}
