@@ -42,6 +42,7 @@ SPEC.md is a brief, so these were decided without the owner.
 - Whether a lone box has wrapped is decided at each width, by the row that's above it there.
 - An arrangement that reaches either end of the sweep isn't a jump, since it may go on beyond it.
 - Jumps at consecutive widths in one parent are one fault, which can be longer than `longest_jump`.
-- A brief overlap is a collision, and not a jump.
+- A brief collision isn't also a jump. Briefly going on or off a sibling is one if the overlap is
+  intended.
 - Centers that are half a pixel apart are aligned. Nothing is aligned with the viewport.
 - `Rect.rounded` rounds halves up, and fails with `BadEdge` for an edge that's out of range or NaN.

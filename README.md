@@ -42,7 +42,7 @@ The root's parent is `layouts.viewport`, which is as wide as the tested width an
 | `:collision(a, b)` | Two boxes share a pixel, and neither holds the other. | The shared area | None |
 | `:spill(box, container, side)` | A box sticks out of its parent or the viewport. | The distance | The descendants that it carries out with it |
 | `:lone_wrap(box)` | A box is alone below a row of siblings that it's part of at some other tested width. | The row's length | That row |
-| `:jump(parent)` | Its children appear, vanish or change sides for five widths or fewer. Pass `longest_jump:` for another number. | How many are involved | Those children |
+| `:jump(parent)` | Its children appear, vanish, change sides, or go in or out of an intended overlap, for five widths or fewer. Pass `longest_jump:` for another number. | How many are involved | Those children |
 
 When two boxes collide, their contents aren't reported again, unless they also collide at a width where those boxes don't. Likewise, a box that spills has no fault of its own unless there's a width where no other fault lists it.
 

@@ -93,7 +93,7 @@ fn colliding_pairs(frame: Frame) -> Set<(Size, Size)> {
   pairs
 }
 
-fn collide(frame: Frame, a: Size, b: Size) -> Bool {
+pub fn collide(frame: Frame, a: Size, b: Size) -> Bool {
   claim result == rules.collides(frame, a, b)
 
   frame.nodes[a].edges.overlaps(frame.nodes[b].edges)

@@ -247,8 +247,8 @@ spec fn Frame.leads_up_to(self, inner: Size, outer: Size) -> Bool {
   inner == outer or (0 < inner < @nodes.size and @leads_up_to(@nodes[inner].parent, outer))
 }
 
-// The edges of the box with this name, if it has an area and is a child of the one at `parent`.
-pub fn Frame.shown_child(self, parent: Size, name: Str) -> Edges? {
-  node = @nodes[try @position(name)]
-  if node.parent == parent and not node.edges.is_empty() { node.edges } else { none }
+// The position of the box with this name, if it has an area and is a child of the one at `parent`.
+pub fn Frame.shown_child(self, parent: Size, name: Str) -> Size? {
+  at = try @position(name)
+  if @nodes[at].parent == parent and not @nodes[at].edges.is_empty() { at } else { none }
 }

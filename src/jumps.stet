@@ -2,12 +2,13 @@
 //
 // Two things are watched for each parent: which children it shows, and how each pair of them is
 // placed. Pairs are timed separately, so that unrelated changes a few widths apart aren't a jump.
+import ./collisions
 import ./faults { Finding }
 import ./frames { Frame, Node, Width }
 import ./geometry { Edges }
 import ./timelines { Sighting }
 
-type Placement = above | below | left | right
+type Placement = above | below | left | right | over
 
 pub type JumpFinder {
   longest_jump: Size,
@@ -62,8 +63,8 @@ fn JumpFinder.ended_jumps(self, previous: Frame, parent: Node, next: Frame) -> L
   var moves = parent.children.filter_map(at => {
     child = previous.nodes[at]
     if child.edges.is_empty() { return none }
-    after = if next_parent is some(holder) { next.shown_child(holder, child.name) } else { none }
-    Move { name: child.name, before: child.edges, after }
+    next_at = if next_parent is some(holder) { next.shown_child(holder, child.name) } else { none }
+    Move { name: child.name, before: child.edges, after: next_at.map(to => next.nodes[to].edges) }
   })
 
   var jumps = List<Jump>()
@@ -105,8 +106,10 @@ fn each_rearranged_pair(edit moves: [Move], visit: fn(Str, Str)) {
       b = moves[second]
       if a.after is some(a_after) {
         if a.before.bottom <= b.before.top and a_after.bottom <= highest[second] { break }
-        if b.after is some(b_after)
-            and placement(a_after, b_after) == placement(a.before, b.before) {
+
+        // An overlap that lasts can still stop being intended.
+        before = placement(a.before, b.before)
+        if before != :over and b.after is some(b_after) and placement(a_after, b_after) == before {
           continue
         }
       }
@@ -161,10 +164,13 @@ fn shown_children(frame: Frame, parent: Str) -> Set<Text>? {
 // Two siblings at one width, and where `a` is as seen from `b`.
 data Pair { a: Edges, b: Edges, placement: Placement }
 
+// Boxes that collide are in no arrangement, since that's a fault of its own.
 fn pair_in(frame: Frame, parent: Str, first: Str, second: Str) -> Pair? {
   at = try frame.position(parent)
-  (a, b) = (try frame.shown_child(at, first), try frame.shown_child(at, second))
-  Pair { a, b, placement: try placement(a, b) }
+  (one, other) = (try frame.shown_child(at, first), try frame.shown_child(at, second))
+  if collisions.collide(frame, one, other) { return none }
+  (a, b) = (frame.nodes[one].edges, frame.nodes[other].edges)
+  Pair { a, b, placement: placement(a, b) }
 }
 
 // A box that's diagonally across from another goes from above it to beside it when one edge drifts
@@ -182,6 +188,7 @@ fn Pair.is_nearly(self, placement: Placement) -> Bool {
     :below => @b.bottom <= @a.top + down
     :left => @a.right <= @b.left + across
     :right => @b.right <= @a.left + across
+    :over => true
   }
 }
 
@@ -189,14 +196,13 @@ fn Pair.is_nearly(self, placement: Placement) -> Bool {
 // column.
 fn slack(one_size: Int, other_size: Int) -> Int { max(1, min(one_size, other_size) / 4) }
 
-// Where `a` is, as seen from `b`. Boxes that overlap have no placement, since that's a collision
-// and not a jump.
-fn placement(a: Edges, b: Edges) -> Placement? {
-  claim if not a.is_empty() and not b.is_empty() { (result is none) == a.overlaps(b) }
+// Where `a` is, as seen from `b`.
+fn placement(a: Edges, b: Edges) -> Placement {
+  claim if not a.is_empty() and not b.is_empty() { (result == :over) == a.overlaps(b) }
 
   if a.bottom <= b.top { return :above }
   if b.bottom <= a.top { return :below }
   if a.right <= b.left { return :left }
   if b.right <= a.left { return :right }
-  none
+  :over
 }

@@ -181,9 +181,13 @@ fn placement(scene: Scene, a: Item, b: Item) -> Placement? {
   siblings = shown(scene, a.parent)
   one = (try siblings.first_where(item => item.name == a.name)).rect
   other = (try siblings.first_where(item => item.name == b.name)).rect
+  if unintended_pixels(scene, a.name, b.name) > 0 { return none }
   across = max(4, min(one.width, other.width)) / 4
   down = max(4, min(one.height, other.height)) / 4
-  Placement { exactly: try sides(one, other).first(), nearly: sides(one, other, across, down) }
+  Placement {
+    exactly: sides(one, other).first() else "over",
+    nearly: sides(one, other, across, down) + ["over"],
+  }
 }
 
 // Names a pair's arrangement in each scene by the width at which it began.

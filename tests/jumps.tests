@@ -195,3 +195,10 @@ test "a box that briefly goes to another side of a sibling, or on or off it, is 
     expect found == [(:jump("page"), 768, 768)]
   }
 }
+
+test "an intended overlap that comes and goes with rounding isn't a jump" {
+  expect report(760, 780, width => page(width, [
+    Box("a", Rect(0, 0, width.ceil_div(2), 50)),
+    Box { name: "b", rect: Rect(width / 2, 0, width / 2, 50), may_overlap: ["a"] },
+  ])).is_empty()
+}
