@@ -80,3 +80,18 @@ test "a wrap's range stops where the box is below a row that it's never part of"
     page(width, flow(["a", "b"], width) + icons + [Box("c", Rect(0, 60, 100, 20))])
   }) == ["200-299: c wraps alone below a, b (worst at 200: a row of 2)"]
 }
+
+test "cards that lie over a backdrop still wrap" {
+  expect report(200, 400, width => {
+    cards = flow(["a", "b", "c"], width).map(card => Box { ..card, may_overlap: ["backdrop"] })
+    page(width, [Box("backdrop", Rect(0, 0, width, 300))] + cards)
+  }) == ["200-299: c wraps alone below a, b (worst at 200: a row of 2)"]
+}
+
+test "avatars that each tuck under the next still wrap" {
+  expect report(200, 400, width => {
+    var avatars = flow(["a", "b", "c"], width).map(box => Box { ..box, may_overlap: ["page"] })
+    for edit avatar in avatars { avatar.rect.x -= avatar.rect.x / 5 }
+    page(width, avatars)
+  }) == ["200-299: c wraps alone below a, b (worst at 200: a row of 2)"]
+}
