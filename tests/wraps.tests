@@ -95,3 +95,32 @@ test "avatars that each tuck under the next still wrap" {
     page(width, avatars)
   }) == ["200-299: c wraps alone below a, b (worst at 200: a row of 2)"]
 }
+
+test "a flow has the same faults when it's given a backdrop, stickers or a tuck" {
+  count = each(3, 4, 7)
+  (has_backdrop, has_stickers, tuck) = (each(false, true), each(false, true), each(0, 1, 30))
+  does_backdrop_ask = each(false, true)
+  names: List<Str> = ["a", "b", "c", "d", "e", "f", "g"]
+  plain = report(290, 410, width => page(width, flow(names[..count], width)))
+  expect not plain.is_empty()
+  expect plain == report(290, 410, width => {
+    var cards = flow(names[..count], width), extras = List<Box>()
+    under: List<Text> = if does_backdrop_ask { [] } else { ["backdrop"] }
+    for at, edit card in cards {
+      card.rect.x -= card.rect.x / 100 * tuck
+      card.may_overlap = under
+      if at > 0 { card.may_overlap.push(names[at - 1]) }
+      if has_stickers and at % 3 != 1 {
+        rect = Rect(card.rect.x + 40, card.rect.y + 5, 9, 9)
+        extras.push(Box { name: "sticker {at}", rect, may_overlap: under + [card.name] })
+      }
+    }
+
+    if has_backdrop {
+      may_overlap: List<Text> = if does_backdrop_ask { ["page"] } else { [] }
+      extras.push(Box { name: "backdrop", rect: Rect(0, 0, width, 300), may_overlap })
+    }
+
+    page(width, cards + extras)
+  })
+}
