@@ -38,7 +38,9 @@ SPEC.md is a brief, so these were decided without the owner.
 - A box with no area can spill, but it collides with nothing, is in no row and has no relations. For
   jumps, it has vanished.
 - A row is a group of siblings that are level with each other. It leaves out a box that's level with
-  two rows, such as a sidebar, and one that lies over a sibling by its own `may_overlap`.
+  two rows, such as a sidebar.
+- A box that lies over siblings by its own `may_overlap` is in rows only with those that lie over the
+  same ones. Two with the same top and bottom that overlap at one end are side by side.
 - Whether a lone box has wrapped is decided at each width, by the row that's above it there.
 - An arrangement that reaches either end of the sweep isn't a jump, since it may go on beyond it.
 - Jumps at consecutive widths in one parent are one fault, which can be longer than `longest_jump`.

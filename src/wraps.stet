@@ -24,12 +24,13 @@ pub fn WrapFinder.new() -> WrapFinder { WrapFinder { rows: Set(), stretches: Map
 pub fn WrapFinder.observe(edit self, frame: Frame) {
   for parent in frame.nodes {
     if parent.children.size < 2 { continue }
-    in_flow = parent.children.filter(at => not is_overlay(frame, at))
-    rows = rows_of(in_flow.map(at => frame.nodes[at]))
-    for at, row in rows {
-      if row.size < 2 { continue }
-      @rows.add(row)
-      if rows.get(at + 1) is some([lone]) { @note_alone(lone, row, frame.width) }
+    for layer in layers_of(frame, parent.children) {
+      rows = rows_of(layer.map(at => frame.nodes[at]))
+      for at, row in rows {
+        if row.size < 2 { continue }
+        @rows.add(row)
+        if rows.get(at + 1) is some([lone]) { @note_alone(lone, row, frame.width) }
+      }
     }
   }
 }
@@ -69,12 +70,19 @@ pub fn WrapFinder.wraps(self) -> List<Wrap> {
   wraps
 }
 
-// Whether a box lies over a sibling on purpose. A sticker on a card doesn't make a row of two.
-fn is_overlay(frame: Frame, at: Size) -> Bool {
-  node = frame.nodes[at]
-  not node.may_overlap.is_empty() and frame.nodes[node.parent].children.any(sibling => {
-    node.edges.overlaps(frame.nodes[sibling].edges) and collisions.may_overlap(frame, at, sibling)
-  })
+// Groups siblings by which of the others they lie over. Cards on a backdrop make rows with each
+// other, but a sticker on a card doesn't make a row of two.
+fn layers_of(frame: Frame, siblings: [Size]) -> List<List<Size>> {
+  if siblings.all(at => frame.nodes[at].may_overlap.is_empty()) { return [siblings] }
+  siblings.group_by(at => siblings.filter(other => lies_over(frame, at, other))).values()
+}
+
+// Whether a box overlaps a sibling on purpose, and isn't just tucked against it in the same row.
+fn lies_over(frame: Frame, box: Size, sibling: Size) -> Bool {
+  (a, b) = (frame.nodes[box].edges, frame.nodes[sibling].edges)
+  is_staggered = (a.left < b.left and a.right < b.right) or (b.left < a.left and b.right < a.right)
+  is_tucked = is_staggered and a.top == b.top and a.bottom == b.bottom
+  a.overlaps(b) and not is_tucked and collisions.may_overlap(frame, box, sibling)
 }
 
 // Groups siblings into rows, from the top down. A box that's level with two rows, as a sidebar or a

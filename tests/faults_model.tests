@@ -106,16 +106,25 @@ fn is_above(a: Rect, b: Rect) -> Bool { a.y + a.height <= b.y }
 
 fn is_level(a: Rect, b: Rect) -> Bool { not is_above(a, b) and not is_above(b, a) }
 
-// The siblings that don't lie over another on purpose, and aren't level with two rows at once.
-fn in_rows(scene: Scene, parent: Str) -> List<Item> {
-  all = shown(scene, parent)
-  siblings = all.filter(item => {
-    not all.any(
-      under => asks_to_overlap(scene, item.name, under.name)
-        and pixels(item.rect).has_any(pixels(under.rect))
-    )
+// Whether two boxes have the same top and bottom, and each reaches further than the other one way.
+fn are_tucked(a: Rect, b: Rect) -> Bool {
+  (a.y, a.height) == (b.y, b.height) and (a.x - b.x) * (a.x + a.width - b.x - b.width) > 0
+}
+
+fn beneath(scene: Scene, item: Item) -> List<Text> {
+  under = shown(scene, item.parent).filter(other => {
+    asks_to_overlap(scene, item.name, other.name)
+      and pixels(item.rect).has_any(pixels(other.rect))
+      and not are_tucked(item.rect, other.rect)
   })
 
+  under.map(other => other.name)
+}
+
+// The siblings that lie over the same ones as `box`, and aren't level with two rows of those.
+fn in_rows(scene: Scene, box: Item) -> List<Item> {
+  under = beneath(scene, box)
+  siblings = shown(scene, box.parent).filter(item => beneath(scene, item) == under)
   siblings.filter(item => {
     level = siblings.filter(other => is_level(item.rect, other.rect))
     not level.any(a => level.any(b => is_above(a.rect, b.rect)))
@@ -123,7 +132,7 @@ fn in_rows(scene: Scene, parent: Str) -> List<Item> {
 }
 
 fn row_of(scene: Scene, item: Item) -> List<Text> {
-  row = in_rows(scene, item.parent)
+  row = in_rows(scene, item)
     .filter(other => is_level(item.rect, other.rect))
     .map(other => other.name)
   if row.has(item.name) { row } else { [] }
@@ -132,7 +141,7 @@ fn row_of(scene: Scene, item: Item) -> List<Text> {
 fn lone_boxes(scene: Scene) -> List<Seen> {
   scene.items.filter_map(item => {
     if row_of(scene, item).size != 1 { return none }
-    higher = in_rows(scene, item.parent).filter(other => is_above(other.rect, item.rect))
+    higher = in_rows(scene, item).filter(other => is_above(other.rect, item.rect))
     related = row_of(scene, try higher.max_by(other => other.rect.y))
     if related.size < 2 { return none }
     Seen { problem: :lone_wrap(item.name), width: scene.width, severity: related.size, related }
