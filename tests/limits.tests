@@ -32,3 +32,20 @@ test "a refusal says what the limit is" {
   expect "{BadBox { name: "ad", width: 9, flaw: :out_of_range }}"
     == "at width 9, ad has an edge more than 1,000,000,000 px from the origin"
 }
+
+// The tests below run out of steps if every pair of boxes is compared at each width.
+
+test "a strip of thousands of slides is as quick as a list" {
+  slides = List.filled_by(40_000, at => Box("{at}", Rect(at * 100, 0, 100, 20)))
+  strip = Box { name: "strip", rect: Rect(0, 0, limit, 20), children: slides, stays_in: :nothing }
+  expect report(760, 779, _ => strip).is_empty()
+}
+
+test "a sticker on each of thousands of cards doesn't slow the sweep" {
+  boxes = List.filled_by(20_000, at => Box("{at}", Rect(0, at * 20, 100, 20))).flat_map(card => {
+    rect = Rect { ..card.rect, width: 9, height: 9 }
+    [card, Box { name: "on {card.name}", rect, may_overlap: [card.name] }]
+  })
+
+  expect report(760, 779, width => Box("list", Rect(0, 0, width, limit), boxes)).is_empty()
+}
