@@ -49,3 +49,23 @@ test "a sticker on each of thousands of cards doesn't slow the sweep" {
 
   expect report(760, 779, width => Box("list", Rect(0, 0, width, limit), boxes)).is_empty()
 }
+
+test "many boxes are quick to sweep in any shape, and a fault among them is still found" {
+  (columns, unevenness, has_stickers) = (each(1, 20, 30_000), each(0, 9), each(false, true))
+  faults = report(760, 775, width => {
+    var boxes = List<Box>()
+    for at in 0..30_000 {
+      slot = if width == 768 and at < 2 { 1 - at } else { at }
+      (size, dip) = (width / 8, slot * 7 % (unevenness + 1))
+      rect = Rect(slot % columns * size, slot / columns * 40 + dip, size, 40 - dip)
+      boxes.push(Box("{at}", rect))
+      if has_stickers and at % 2 == 0 and at > 10 {
+        boxes.push(Box { name: "on {at}", rect, may_overlap: ["{at}"] })
+      }
+    }
+
+    Box { name: "all", rect: Rect(0, 0, limit, limit), children: boxes, stays_in: :nothing }
+  })
+
+  expect faults == ["768: all briefly rearranges 0, 1 (2 boxes)"]
+}
