@@ -1,6 +1,7 @@
 // Finds the boxes that overlap without meaning to.
 import ./faults { Finding, Problem }
 import ./frames { Frame }
+import ./overlaps
 import ./rules
 import ./timelines { Sighting }
 
@@ -51,43 +52,13 @@ fn finding_for(frame: Frame, pairs: Set<(Size, Size)>, a: Size, b: Size) -> Find
   }
 }
 
-// Each pair has its earlier position first. The boxes are visited from the top of the page down, so
-// each is only compared with those that start before it ends.
+// Each pair has its earlier position first.
 fn colliding_pairs(frame: Frame) -> Set<(Size, Size)> {
   claim are_all_collisions(frame, result)
 
-  var order: List<Size> = List.filled_by(frame.nodes.size - 1, at => at + 1)
-  order.sort_by_int(at => frame.nodes[at].edges.top)
-
-  prove every at in 1..frame.nodes.size { order.has(at) }
   var pairs = Set<(Size, Size)>()
-  for rank, upper in order {
-    invariant all_collide(frame, pairs)
-    invariant every done in 0..rank {
-      every later in done + 1..order.size { is_noted(frame, pairs, order[done], order[later]) }
-    }
-
-    edges = frame.nodes[upper].edges
-    for gap, lower in order[rank + 1..] {
-      invariant every done in 0..rank {
-        every later in done + 1..order.size { is_noted(frame, pairs, order[done], order[later]) }
-      }
-
-      invariant every later in rank + 1..rank + 1 + gap {
-        is_noted(frame, pairs, upper, order[later])
-      }
-
-      if frame.nodes[lower].edges.top >= edges.bottom { break }
-      if collide(frame, upper, lower) { pairs.add((min(upper, lower), max(upper, lower))) }
-    }
-  }
-
-  prove every b in 1..frame.nodes.size {
-    every a in 1..b { is_noted(frame, pairs, a, b) }
-  } by {
-    if order.find(a) is some(i) and order.find(b) is some(j) {
-      prove is_noted(frame, pairs, order[min(i, j)], order[max(i, j)])
-    }
+  for (a, b) in overlaps.pairs_in(frame.nodes.map(node => node.edges)) {
+    if collide(frame, a, b) { pairs.add((a, b)) }
   }
 
   pairs
@@ -141,8 +112,4 @@ spec fn are_all_collisions(frame: Frame, pairs: Set<(Size, Size)>) -> Bool {
 
 spec fn all_collide(frame: Frame, pairs: Set<(Size, Size)>) -> Bool {
   every pair in pairs { pair.0 < pair.1 and rules.collides(frame, pair.0, pair.1) }
-}
-
-spec fn is_noted(frame: Frame, pairs: Set<(Size, Size)>, a: Size, b: Size) -> Bool {
-  not rules.collides(frame, a, b) or pairs.has((min(a, b), max(a, b)))
 }

@@ -13,6 +13,11 @@ pub data Edges { left: Coordinate, top: Coordinate, right: Coordinate, bottom: C
 
 pub fn Edges.is_empty(self) -> Bool { @left >= @right or @top >= @bottom }
 
+// Swaps across for down, which turns a row into a column.
+pub fn Edges.transposed(self) -> Edges {
+  Edges { left: @top, top: @left, right: @bottom, bottom: @right }
+}
+
 // The number of pixels that are in both rectangles.
 pub fn Edges.shared_area(self, other: Edges) -> Int {
   claim result >= 0 and (result > 0) == @overlaps(other)

@@ -94,6 +94,15 @@ fn JumpFinder.ended_jumps(self, previous: Frame, parent: Node, next: Frame) -> L
 // be skipped together, so that the time doesn't grow with the square of the list's length.
 fn each_rearranged_pair(edit moves: [Move], visit: fn(Str, Str)) {
   if moves.size < 2 { return }
+
+  // A long row is skipped in the same way, once it's turned into a column.
+  if are_level(moves.map(move => move.before)) and are_level(moves.filter_map(move => move.after)) {
+    for edit move in moves {
+      move.before = move.before.transposed()
+      move.after = move.after.map(edges => edges.transposed())
+    }
+  }
+
   moves.sort_by_int(move => move.before.top)
 
   // The highest that any box from each position on is in the next frame. One that's gone from it
@@ -117,6 +126,12 @@ fn each_rearranged_pair(edit moves: [Move], visit: fn(Str, Str)) {
       visit(a.name, b.name)
     }
   }
+}
+
+// Whether one horizontal line passes through all of these.
+fn are_level(boxes: [Edges]) -> Bool {
+  lowest = boxes.max_by(box => box.top) else return true
+  boxes.all(box => box.bottom > lowest.top)
 }
 
 // A state that held from `from` to the latest width, and the states on either side of it.

@@ -51,10 +51,10 @@ test "a sticker on each of thousands of cards doesn't slow the sweep" {
 }
 
 test "many boxes are quick to sweep in any shape, and a fault among them is still found" {
-  (columns, unevenness, has_stickers) = (each(1, 20, 30_000), each(0, 9), each(false, true))
-  faults = report(760, 775, width => {
+  (columns, unevenness, has_stickers) = (each(1, 20, 60_000), each(0, 9), each(false, true))
+  faults = report(767, 769, width => {
     var boxes = List<Box>()
-    for at in 0..30_000 {
+    for at in 0..60_000 {
       slot = if width == 768 and at < 2 { 1 - at } else { at }
       (size, dip) = (width / 8, slot * 7 % (unevenness + 1))
       rect = Rect(slot % columns * size, slot / columns * 40 + dip, size, 40 - dip)
