@@ -100,3 +100,11 @@ test "being carried past one side doesn't account for a spill past another" {
     "320: tip spills past the left of the viewport (10 px)",
   ]
 }
+
+test "a tip that's off the screen isn't passed off as a slide's spill from a strip that scrolls" {
+  slide = Box("slide", Rect(0, 0, 1001, 100), [on_screen("tip", Rect(901, 0, 100, 50))])
+  expect report(320, 1440, width => page(width, [strip([slide])])) == [
+    "320-1000: tip spills past the right of the viewport (worst at 320: 681 px)",
+    "320-1440: slide spills past the right of strip, carrying tip (worst at 320: 1 px)",
+  ]
+}
