@@ -29,7 +29,7 @@ SPEC.md is a brief, so these were decided without the owner.
 - A descendant is listed under a spill if it's past that side of the container, no further out than
   the spilling box, and within its own parent on that side.
 - A box that stays in the viewport is named by a spill whenever it's off the screen, even inside a
-  strip that scrolls. If no holder's fault lists it, it gets its own.
+  strip that scrolls. It gets its own fault unless mending its holders' would bring it back.
 - `related` has every box that's involved anywhere in the range, and not just at the worst width.
 - Naming a box in `may_overlap` also excuses the boxes that hold it, but not their other contents. It
   never excuses a collision among the asker's own contents. A name that isn't in the tree does

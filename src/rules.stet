@@ -72,12 +72,27 @@ pub spec fn carries(frame: Frame, outer: Size, inner: Size, side: Side) -> Bool 
     and reach(node, side) <= reach(frame.nodes[node.parent], side)
 }
 
-// Whether a box is carried past one side by a holder whose spill is its own doing.
+// Whether a box is off one side of the screen, and could still be if nothing spilled.
+pub spec fn scrolls_off(frame: Frame, at: Size, side: Side) -> Bool {
+  decreases at
+
+  node = frame.nodes.get(at) else return false
+  at > 0 and reach(node, side) > reach(frame.nodes[0], side) and match node.stays_in {
+    :parent => scrolls_off(frame, node.parent, side)
+    :viewport => false
+    :nothing => true
+  }
+}
+
+// Whether a box is carried past one side by a holder whose spill is its own doing, and that would
+// bring it back onto the screen.
 pub spec fn is_carried(frame: Frame, at: Size, side: Side) -> Bool {
   decreases at
 
   any outer in 0..at {
-    carries(frame, outer, at, side) and not is_carried(frame, outer, side)
+    carries(frame, outer, at, side)
+      and not is_carried(frame, outer, side)
+      and not scrolls_off(frame, outer, side)
   }
 }
 

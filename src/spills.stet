@@ -52,8 +52,8 @@ fn container_of(frame: Frame, node: Node) -> read Node? {
   }
 }
 
-// `listed` has the spills that are already listed under a fault. It isn't enough that a box is
-// within its parent, since a parent that may scroll has no fault to list it under.
+// `listed` has the spills that another fault already accounts for. It isn't enough that a box is
+// within its parent, since mending a parent that may scroll doesn't bring it onto the screen.
 fn spill(
   frame: Frame,
   at: Size,
@@ -82,6 +82,7 @@ fn spill(
 
   is_echo = listed.has((at, side))
   prove is_echo == rules.is_carried(frame, at, side)
+  is_cause = not is_echo and not scrolls_off(frame, at, side)
   var related = List<Text>()
   for inner_at in at + 1..node.end {
     invariant every name in related {
@@ -96,7 +97,7 @@ fn spill(
       listed.has((each, other))
         == ((old listed).has((each, other))
           or (other == side
-            and not is_echo
+            and is_cause
             and each < inner_at
             and rules.carries(frame, at, each, side)
             and frame.nodes[each].stays_in == :viewport))
@@ -109,13 +110,35 @@ fn spill(
     related.push(inner.name)
 
     // Any other box that's within its parent has no spill of its own.
-    if not is_echo and inner.stays_in == :viewport { listed.add((inner_at, side)) }
+    if is_cause and inner.stays_in == :viewport { listed.add((inner_at, side)) }
   }
 
   Finding {
     problem: :spill(node.name, container.name, side),
     sighting: Sighting { severity, related, is_echo },
   }
+}
+
+// Whether a box is off the screen as part of something that's allowed to be.
+fn scrolls_off(frame: Frame, box: Size, side: Side) -> Bool {
+  proved require box < frame.nodes.size
+  claim terminates
+  claim result == rules.scrolls_off(frame, box, side)
+
+  var at = box
+  while frame.nodes[at].edges.overhang(frame.nodes[0].edges, side) > 0 {
+    decreases at
+    invariant at < frame.nodes.size
+    invariant rules.scrolls_off(frame, at, side) == rules.scrolls_off(frame, box, side)
+
+    match frame.nodes[at].stays_in {
+      :parent => at = frame.nodes[at].parent
+      :viewport => return false
+      :nothing => return true
+    }
+  }
+
+  false
 }
 
 fn fits_parent(frame: Frame, node: Node, side: Side) -> Bool {
@@ -137,12 +160,14 @@ spec fn is_noted(frame: Frame, findings: [Finding], at: Size, side: Side) -> Boo
 }
 
 // Whether `listed` has just the boxes that stay in the viewport, and that the faults of those
-// before `end` carry past one side.
+// before `end` account for on one side.
 spec fn lists_up_to(frame: Frame, listed: Set<(Size, Side)>, end: Size, side: Side) -> Bool {
   every inner, node in frame.nodes {
     listed.has((inner, side))
       == (node.stays_in == :viewport and any outer in 0..end {
-        rules.carries(frame, outer, inner, side) and not rules.is_carried(frame, outer, side)
+        rules.carries(frame, outer, inner, side)
+          and not rules.is_carried(frame, outer, side)
+          and not rules.scrolls_off(frame, outer, side)
       })
   }
 }

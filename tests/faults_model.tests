@@ -75,11 +75,21 @@ fn carries(scene: Scene, outer: Item, inner: Item, side: Side) -> Bool {
       <= min(reach(scene, outer.name, side), reach(scene, inner.parent, side))
 }
 
-// A spill is a box's own unless a box whose spill is its own carries it.
+// How far out a box could be if it and its holders were all within their containers.
+fn mended_reach(scene: Scene, name: Str, side: Side) -> Int {
+  item = scene.items.first_where(other => other.name == name) else return reach(scene, name, side)
+  if item.stays_in == :nothing { return reach(scene, name, side) }
+  min(reach(scene, name, side), mended_reach(scene, container_of(item), side))
+}
+
+// A spill is a box's own unless it's carried by a box whose spill is its own, and that would end up
+// on the screen.
 fn is_own_spill(scene: Scene, item: Item, side: Side) -> Bool {
-  not scene.items.any(
-    outer => carries(scene, outer, item, side) and is_own_spill(scene, outer, side)
-  )
+  not scene.items.any(outer => {
+    carries(scene, outer, item, side)
+      and is_own_spill(scene, outer, side)
+      and mended_reach(scene, outer.name, side) <= reach(scene, viewport, side)
+  })
 }
 
 fn spills(scene: Scene, side: Side) -> List<Seen> {

@@ -83,12 +83,12 @@ test "a tip in a strip is listed under the page's fault, unless it reaches furth
   ]
 }
 
-test "a box isn't left to be listed under a holder that has no fault of its own either" {
+test "a tip in a slide that spills carries its own contents off the screen" {
   tip = on_screen("tip", Rect(0, 0, 1050, 50), [on_screen("arrow", Rect(340, 0, 10, 10))])
   slide = Box("slide", Rect(0, 0, 1100, 100), [tip])
   expect report(320, 400, width => page(width, [strip([slide])])) == [
-    "320-349: arrow spills past the right of the viewport (worst at 320: 30 px)",
     "320-400: slide spills past the right of strip, carrying tip (worst at 320: 100 px)",
+    "320-400: tip spills past the right of the viewport, carrying arrow (worst at 320: 730 px)",
   ]
 }
 
