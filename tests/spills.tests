@@ -108,3 +108,9 @@ test "a tip that's off the screen isn't passed off as a slide's spill from a str
     "320-1440: slide spills past the right of strip, carrying tip (worst at 320: 1 px)",
   ]
 }
+
+test "a badge that hangs off its button is listed under the bar that takes both off the screen" {
+  button = Box("button", Rect(340, 10, 40, 30), [on_screen("badge", Rect(372, 2, 16, 16))])
+  expect report(320, 500, width => page(width, [Box("bar", Rect(0, 0, 400, 50), [button])]))
+    == ["320-399: bar spills past the right of page, carrying badge, button (worst at 320: 80 px)"]
+}
