@@ -49,3 +49,25 @@ test "mending the faults brings back every box that has to stay in the viewport"
 
   expect left_off_screen is none
 }
+
+test "a box that has to stay in the viewport isn't blamed for what takes it off the screen" {
+  side = each(Side.left, Side.right)
+  all = chains(4)
+  blamed = all.first_where(chain => {
+    faults = layouts.find_faults(screen, screen, _ => tree(chain, side))
+    [1, 2, 3].any(at => {
+      is_taken_off = chain[at].stays_in == :viewport and faults.any(fault => {
+        fault.problem is :spill(holder, container, _)
+          and holder < "{at}"
+          and reach_of(chain, container) == 0
+          and 0 < chain[at].reach <= reach_of(chain, holder)
+      })
+
+      is_listed = faults.any(fault => fault.related.has("{at}"))
+      has_fault = faults.any(fault => fault.problem == :spill("{at}", viewport, side))
+      is_taken_off and (has_fault or not is_listed)
+    })
+  })
+
+  expect blamed is none
+}
