@@ -27,7 +27,7 @@ SPEC.md is a brief, so these were decided without the owner.
 ## Other rules
 - A box's sides spill separately, so one that's too wide and centered has two faults.
 - A descendant is listed under a spill if it's past that side of the container, no further out than
-  the spilling box, and within its own parent on that side.
+  the spilling box, and either within its own parent on that side or held only to the viewport.
 - A box that stays in the viewport is named by a spill whenever it's off the screen, even inside a
   strip that scrolls. It gets its own fault unless mending its holders' would bring it back.
 - `related` has every box that's involved anywhere in the range, and not just at the worst width.

@@ -61,7 +61,7 @@ pub spec fn distance(frame: Frame, at: Size, side: Side) -> Int {
 }
 
 // Whether `inner` is a descendant that's past one side of `outer`'s container, no further out than
-// `outer`, and within its own parent on that side.
+// `outer`, and within its own parent on that side unless it only has to stay in the viewport.
 pub spec fn carries(frame: Frame, outer: Size, inner: Size, side: Side) -> Bool {
   around = container(frame, outer) else return false
   node = frame.nodes.get(inner) else return false
@@ -69,7 +69,7 @@ pub spec fn carries(frame: Frame, outer: Size, inner: Size, side: Side) -> Bool 
     and frame.holds(outer, inner)
     and reach(node, side) > reach(frame.nodes[around], side)
     and reach(node, side) <= reach(frame.nodes[outer], side)
-    and reach(node, side) <= reach(frame.nodes[node.parent], side)
+    and (node.stays_in == :viewport or reach(node, side) <= reach(frame.nodes[node.parent], side))
 }
 
 // Whether a box is off one side of the screen, and could still be if nothing spilled.

@@ -106,7 +106,8 @@ fn spill(
     // A descendant that reaches further out than this box is some inner box's doing.
     inner = frame.nodes[inner_at]
     overhang = inner.edges.overhang(container.edges, side)
-    if not (0 < overhang <= severity and fits_parent(frame, inner, side)) { continue }
+    if not 0 < overhang <= severity { continue }
+    if inner.stays_in != :viewport and not fits_parent(frame, inner, side) { continue }
     related.push(inner.name)
 
     // Any other box that's within its parent has no spill of its own.

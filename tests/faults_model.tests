@@ -72,7 +72,9 @@ fn carries(scene: Scene, outer: Item, inner: Item, side: Side) -> Bool {
     and lineage(scene, inner.parent).has(outer.name)
     and reach(scene, container_of(outer), side)
       < reach(scene, inner.name, side)
-      <= min(reach(scene, outer.name, side), reach(scene, inner.parent, side))
+      <= reach(scene, outer.name, side)
+    and (inner.stays_in == :viewport
+      or reach(scene, inner.name, side) <= reach(scene, inner.parent, side))
 }
 
 // How far out a box could be if it and its holders were all within their containers.
