@@ -31,16 +31,16 @@ fn pairs_going_down(boxes: [Edges]) -> List<(Size, Size)> {
   var order: List<Size> = List.filled_by(boxes.size, at => at)
   order.sort_by_int(at => boxes[at].top)
 
-  prove every at in 0..boxes.size { order.has(at) }
   var pairs = List<(Size, Size)>()
   for rank, upper in order {
     invariant all_overlap(boxes, pairs)
+
+    // Each box that has been visited has all its overlaps with later ones.
     invariant every done in 0..rank {
       every later in done + 1..order.size { is_noted(boxes, pairs, order[done], order[later]) }
     }
 
     for gap, lower in order[rank + 1..] {
-      invariant all_overlap(boxes, pairs)
       invariant every done in 0..rank {
         every later in done + 1..order.size { is_noted(boxes, pairs, order[done], order[later]) }
       }

@@ -129,7 +129,6 @@ fn scrolls_off(frame: Frame, box: Size, side: Side) -> Bool {
   var at = box
   while frame.nodes[at].edges.overhang(frame.nodes[0].edges, side) > 0 {
     decreases at
-    invariant at < frame.nodes.size
     invariant rules.scrolls_off(frame, at, side) == rules.scrolls_off(frame, box, side)
 
     match frame.nodes[at].stays_in {

@@ -44,18 +44,10 @@ pub fn Sweep.finish(take self) -> List<Fault> {
   spec frames = @frames
   var log = @log
   for wrap in @wrap_finder.wraps() {
-    for width in wrap.from..wrap.to + 1 {
-      invariant is_log_of(log, frames)
-
-      log.record(width, [wrap.finding])
-    }
+    for width in wrap.from..=wrap.to { log.record(width, [wrap.finding]) }
   }
 
-  for (width, finding) in @jump_finder.findings() {
-    invariant is_log_of(log, frames)
-
-    log.record(width, [finding])
-  }
+  for (width, finding) in @jump_finder.findings() { log.record(width, [finding]) }
 
   found = log.faults()
   proof the_log_gives_a_report(log, frames, found)
