@@ -11,7 +11,17 @@ SPEC.md is a brief, so these were decided without the owner.
   photos. Each placement has to be within a nudge of the other for that, and a nudge is a quarter of
   the smaller box, or a pixel. So a box that briefly hops less than that in its column is missed.
 - **When has a lone box "wrapped"?** When it shares a row, at some tested width, with a box from the
-  row above it. Otherwise every footer under two columns would be a fault.
+  row above it. Otherwise every footer under two columns would be a fault. So the last of 13 cards
+  is never reported if the sweep has only two to four columns. Its place in the tree, or a flag on
+  its parent, could say that it belongs to the row instead.
+- **Should naming a box excuse its holders everywhere?** It does now. A tip that may overlap a link
+  can cover any of that link's paragraph, even when it's nowhere near the link, which strains rule 5.
+  The holder could be excused only while the named box is overlapped, at the cost of more faults.
+- **Should the asker's holders be excused too?** They aren't. If the link names the tip, the tip
+  still collides with the paragraph.
+- **Which of two overlapping siblings is in the row?** The one that doesn't ask. If a card names its
+  sticker, the sticker is said to wrap. And cards that name a backdrop make separate rows on it and
+  off it, so a wrap across its edge is missed. Going by size would be the other way.
 - **Are coordinates whole numbers?** Yes, so that "only touch" has an exact meaning.
 
 ## Rules that must always hold
@@ -42,6 +52,7 @@ SPEC.md is a brief, so these were decided without the owner.
 - A box that lies over siblings by its own `may_overlap` is in rows only with those that lie over the
   same ones. Two with the same top and bottom that overlap at one end are side by side.
 - Whether a lone box has wrapped is decided at each width, by the row that's above it there.
+- A box that briefly collapses along with its contents gives a jump for each level of them.
 - An arrangement that reaches either end of the sweep isn't a jump, since it may go on beyond it.
 - Jumps at consecutive widths in one parent are one fault, which can be longer than `longest_jump`.
 - A brief collision isn't also a jump. Briefly going on or off a sibling is one if the overlap is

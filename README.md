@@ -29,7 +29,7 @@ demo/main.stet has a page with one fault of each kind. Build it with `stet build
 
 Two more fields say what's intended, as in `Box { name: "menu", rect, may_overlap: ["main"], stays_in: :viewport }`:
 
-- `may_overlap` names the boxes that this one and its contents may lie over. A name covers that box's contents too, so a dialog can name the root.
+- `may_overlap` names the boxes that this one and its contents may lie over. A name covers that box's contents too, so a dialog can name the root. It also covers the boxes that hold the named one, wherever the overlap is, but not their other contents. Put it on the box that's on top, such as a sticker and not its card, since that decides which of them is in the row.
 - `stays_in` is `:parent` by default. Use `:viewport` for a badge or a menu that hangs off its parent, and `:nothing` for a strip that scrolls.
 
 The root's parent is `layouts.viewport`, which is as wide as the tested width and has no bottom.
@@ -44,7 +44,9 @@ The root's parent is `layouts.viewport`, which is as wide as the tested width an
 | `:lone_wrap(box)` | A box is alone below a row of siblings that it's part of at some other tested width. | The row's length | That row |
 | `:jump(parent)` | Its children appear, vanish, change sides, or go in or out of an intended overlap, for five widths or fewer. Pass `longest_jump:` for another number. | How many are involved | Those children |
 
-When two boxes collide, their contents aren't reported again, unless they also collide at a width where those boxes don't. Likewise, a box that spills has no fault of its own unless there's a width where no other fault lists it.
+When two boxes collide, their contents aren't reported again, unless they also collide at a width where those boxes don't. Likewise, a box that spills has no fault of its own unless there's a width where no other fault lists it. A spill inside a strip that scrolls off the screen doesn't count for that, since mending it wouldn't bring the box back.
+
+Sweep widely enough for a row to fill. A box that's alone at every tested width is taken for a footer, and not for a wrap.
 
 ## Relations
 `track_relations(from, to, layout)` returns a list of `Span`. Each has a `relation`, and the range `from` and `to` over which it holds.
@@ -70,8 +72,8 @@ For collisions and spills, the proof runs from the trees that your function retu
 - Each range is exact. The problem is there at every width inside it, and not at a tested width just outside.
 - The worst width is the narrowest with the greatest severity, and that severity is the shared area or the distance there.
 - No broken width is missed. Every overlap that wasn't intended has a fault at that width, for its own two boxes or for ones that hold them. Every box that sticks out of its container has a fault for that side, or is listed under one.
-- Boxes that only touch are never said to collide. Nor are two whose overlap is intended, and that hides no other overlap.
-- A spill lists just the descendants that it carries somewhere in its range. A box has no fault of its own if another fault carries it for the whole range, and nor does a collision that's accounted for by the boxes' parents throughout.
+- Boxes that only touch are never said to collide. Nor are two whose overlap `may_overlap` covers, and every overlap that it doesn't cover is still found.
+- A spill lists just the descendants that it carries somewhere in its range. A box or a collision that another fault accounts for throughout, as described under Faults, has no fault of its own.
 
 For all four kinds, the faults are in order of their ranges, and none is given twice.
 
@@ -81,6 +83,8 @@ The proof is about calls that return a list, and about a layout function that ha
 
 ## What's only tested
 - Wraps, jumps and everything about `track_relations` are compared with slow models on random layouts, and have examples. So are collisions and spills, as a check on their definitions.
+- Chains of four nested boxes check the rule for carrying: mending the faults brings each box that stays in the viewport back into it, and none is blamed for a holder's spill.
+- Long lists, grids and rows are swept within a limit on steps.
 - Which trees are refused, passing on your layout's failure, calling it once for each width, `Rect.rounded` and the wording of reports have examples. That `related` is sorted and has no repeats is compared with the model.
 - test/importer.sh proves and runs a separate program that imports the package.
 
