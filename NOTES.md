@@ -3,26 +3,9 @@
 ## Open questions
 SPEC.md is a brief, so these were decided without the owner.
 
-- **How short is "briefly"?** Five widths or fewer, unless the caller chooses another number.
-- **Is a brief change of alignment a jump?** No. Edges line up by chance as one passes another, and
-  rounding makes them flicker. A jump is a change in which boxes are shown, or in which side of each
-  other they're on. Alignment is still tracked as a relation.
-- **When has a box changed sides?** Not when one edge only drifts past another, as in two columns of
-  photos. Each placement has to be within a nudge of the other for that, and a nudge is a quarter of
-  the smaller box, or a pixel. So a box that briefly hops less than that in its column is missed.
-- **When has a lone box "wrapped"?** When it shares a row, at some tested width, with a box from the
-  row above it. Otherwise every footer under two columns would be a fault. So the last of 13 cards
-  is never reported if the sweep has only two to four columns. Its place in the tree, or a flag on
-  its parent, could say that it belongs to the row instead.
 - **Should naming a box excuse its holders everywhere?** It does now. A tip that may overlap a link
   can cover any of that link's paragraph, even when it's nowhere near the link, which strains rule 5.
   The holder could be excused only while the named box is overlapped, at the cost of more faults.
-- **Should the asker's holders be excused too?** They aren't. If the link names the tip, the tip
-  still collides with the paragraph.
-- **Which of two overlapping siblings is in the row?** The one that doesn't ask. If a card names its
-  sticker, the sticker is said to wrap. And cards that name a backdrop make separate rows on it and
-  off it, so a wrap across its edge is missed. Going by size would be the other way.
-- **Are coordinates whole numbers?** Yes, so that "only touch" has an exact meaning.
 
 ## Rules that must always hold
 1. The fault is there at every width of the range that I'm given, and isn't at the tested widths
@@ -35,6 +18,7 @@ SPEC.md is a brief, so these were decided without the owner.
 6. The worst width is inside the range, and the fault is no worse anywhere else in it.
 
 ## Other rules
+- Coordinates are whole pixels, within a billion of the origin, so "only touch" has an exact meaning.
 - A box's sides spill separately, so one that's too wide and centered has two faults.
 - A descendant is listed under a spill if it's past that side of the container, no further out than
   the spilling box, and either within its own parent on that side or held only to the viewport.
@@ -44,6 +28,8 @@ SPEC.md is a brief, so these were decided without the owner.
 - Naming a box in `may_overlap` also excuses the boxes that hold it, but not their other contents. It
   never excuses a collision among the asker's own contents. A name that isn't in the tree does
   nothing.
+- The asker's holders aren't excused. If a link names a tip, the tip still collides with the link's
+  paragraph.
 - A box that's covered by another fault for only part of its range is reported with its whole range.
 - A box with no area can spill, but it collides with nothing, is in no row and has no relations. For
   jumps, it has vanished.
@@ -51,7 +37,14 @@ SPEC.md is a brief, so these were decided without the owner.
   two rows, such as a sidebar.
 - A box that lies over siblings by its own `may_overlap` is in rows only with those that lie over the
   same ones. Two with the same top and bottom that overlap at one end are side by side.
-- Whether a lone box has wrapped is decided at each width, by the row that's above it there.
+- When only one of two overlapping siblings asks, it's the one on top, whatever its size. So if a card
+  names its sticker and isn't named back, the sticker is in the row.
+- A lone box has wrapped where the row above it has a box that it shares a row with at some tested
+  width. One that's alone at every tested width hasn't, like the last of 13 cards in two to four
+  columns.
+- A jump lasts five widths or fewer by default. A change of alignment alone is no jump.
+- Nor is a drift, where each placement is within a nudge of the other. A nudge is a quarter of the
+  smaller box, or a pixel.
 - A box that briefly collapses along with its contents gives a jump for each level of them.
 - An arrangement that reaches either end of the sweep isn't a jump, since it may go on beyond it.
 - Jumps at consecutive widths in one parent are one fault, which can be longer than `longest_jump`.
