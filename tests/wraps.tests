@@ -124,3 +124,31 @@ test "a flow has the same faults when it's given a backdrop, stickers or a tuck"
     page(width, cards + extras)
   })
 }
+
+// Cards of 200 by 100 that fill rows from `top`, and all name the same boxes.
+fn cards_from(top: Int, count: Size, width: Int, may_overlap: [Text] = []) -> List<Box> {
+  columns = width / 200
+  List.filled_by(count, at => {
+    rect = Rect(at % columns * 200, top + at / columns * 100, 200, 100)
+    Box { name: "abcdefg"[at..at + 1], rect, may_overlap }
+  })
+}
+
+test "a card that drops clear of the hero that its row hangs over has wrapped" {
+  expect report(320, 700, width => {
+    page(width, [Box("hero", Rect(0, 0, width, 300))] + cards_from(250, 3, width, ["hero"]))
+  }) == ["400-599: c wraps alone below a, b (worst at 400: a row of 2)"]
+}
+
+test "a band behind some of the columns neither hides a wrap nor makes one up" {
+  expect report(600, 1100, width => {
+    page(width, [Box("band", Rect(250, 0, width - 250, 300))] + cards_from(0, 5, width, ["band"]))
+  }) == ["800-999: e wraps alone below a, b, c, d (worst at 800: a row of 4)"]
+}
+
+test "cards that name a hero's photo wrap across the hero's edge" {
+  expect report(320, 700, width => {
+    rect = Rect(0, 0, width, 300)
+    page(width, [Box("hero", rect, [Box("photo", rect)])] + cards_from(250, 3, width, ["photo"]))
+  }) == ["400-599: c wraps alone below a, b (worst at 400: a row of 2)"]
+}
