@@ -1,4 +1,5 @@
 import layouts { Box, Rect }
+import random
 import ./helpers { flow, page, report }
 
 test "a box wraps alone, but not when another goes with it or they all stack" {
@@ -151,4 +152,28 @@ test "cards that name a hero's photo wrap across the hero's edge" {
     rect = Rect(0, 0, width, 300)
     page(width, [Box("hero", rect, [Box("photo", rect)])] + cards_from(250, 3, width, ["photo"]))
   }) == ["400-599: c wraps alone below a, b (worst at 400: a row of 2)"]
+}
+
+test "cards that name a wider backdrop have the wraps that they'd have without it" (seed: u32) {
+  var rng = random.new(seed)
+  for count in [3, 4, 5, 7] {
+    // Its sides are between cards whenever it's as tall as one, so that none is tucked against it.
+    height = 50 * rng.between(1, 4)
+    step = if height == 100 { 200 } else { 50 }
+    rect =
+      Rect(step * rng.below(400 / step), 50 * rng.below(2), 200 + step * rng.between(1, 3), height)
+    backdrop = Box { name: "backdrop", rect, children: [Box("photo", rect)], stays_in: :nothing }
+    choices: List<Text> = ["backdrop", "photo", "page", layouts.viewport]
+    names = List.filled_by(count, _ => rng.sample(choices, rng.between(1, 2)))
+    place = rng.between(0, count)
+
+    plain = report(590, 810, width => page(width, cards_from(0, count, width)))
+    expect not plain.is_empty()
+    expect plain == report(590, 810, width => {
+      var boxes = cards_from(0, count, width)
+      for at, edit card in boxes { card.may_overlap = names[at] }
+      boxes.insert(place, backdrop)
+      page(width, boxes)
+    })
+  }
 }
