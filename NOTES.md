@@ -37,6 +37,8 @@ SPEC.md is a brief, so these were decided without the owner.
   two rows, such as a sidebar.
 - A box that lies over siblings by its own `may_overlap` is in rows only with those that lie over the
   same ones. Two with the same top and bottom that overlap at one end are side by side.
+- A backdrop is found afresh at each width, and takes a narrower sibling that really lies over it. A
+  box that's beside a backdrop, or only touches it, is off it and isn't tucked against it.
 - When only one of two overlapping siblings asks, it's the one on top, whatever its size. So if a card
   names its sticker and isn't named back, the sticker is in the row.
 - A lone box has wrapped where the row above it has a box that it shares a row with at some tested

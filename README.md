@@ -48,6 +48,18 @@ When two boxes collide, their contents aren't reported again, unless they also c
 
 Sweep widely enough for a row to fill. A box that's alone at every tested width is taken for a footer, and not for a wrap.
 
+### Rows and intended overlaps
+A box that lies over siblings on purpose is in rows only with those that lie over the same ones, so a sticker doesn't make a row with its card. Two boxes with the same top and bottom that overlap at one end are *tucked*, and neither lies over the other.
+
+At each width, a box is a *backdrop* if a narrower sibling lies over it. Every narrower sibling that names it, a holder of it or something in it then counts as lying over it, whether it's on it or off it, unless it's tucked against it. So cards that name a hero make the same rows on both sides of its edge.
+
+That rule can't tell a backdrop from a card, since a card with a sticker on it is a backdrop too:
+
+- A narrower card that names that card, or the page, is taken for another sticker. It leaves the row, so a wrap can be missed or made up.
+- Stickers that name the page all lie over each other's cards. They make rows of their own, and one can be said to wrap along with its card.
+
+To avoid both, make a sticker a child of its card, or have each box name only what it's meant to cover.
+
 ## Relations
 `track_relations(from, to, layout)` returns a list of `Span`. Each has a `relation`, and the range `from` and `to` over which it holds.
 

@@ -11,6 +11,8 @@ pub type Side = left | right | top | bottom
 // and bottom ones.
 pub data Edges { left: Coordinate, top: Coordinate, right: Coordinate, bottom: Coordinate }
 
+pub fn Edges.width(self) -> Int { @right - @left }
+
 pub fn Edges.is_empty(self) -> Bool { @left >= @right or @top >= @bottom }
 
 // Swaps across for down, which turns a row into a column.

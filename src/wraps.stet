@@ -1,8 +1,7 @@
 // Finds the boxes that have dropped out of a row, and sit alone below it.
-import ./collisions
 import ./faults { Finding }
 import ./frames { Frame, Node, Width }
-import ./overlaps
+import ./layers
 import ./timelines { Sighting }
 
 pub type WrapFinder {
@@ -25,7 +24,7 @@ pub fn WrapFinder.new() -> WrapFinder { WrapFinder { rows: Set(), stretches: Map
 pub fn WrapFinder.observe(edit self, frame: Frame) {
   for parent in frame.nodes {
     if parent.children.size < 2 { continue }
-    for layer in layers_of(frame, parent.children) {
+    for layer in layers.among(frame, parent.children) {
       if layer.size < 2 { continue }
       rows = rows_of(layer.map(at => frame.nodes[at]))
       for at, row in rows {
@@ -70,28 +69,6 @@ pub fn WrapFinder.wraps(self) -> List<Wrap> {
   }
 
   wraps
-}
-
-// Groups siblings by which of the others they lie over. Cards on a backdrop make rows with each
-// other, but a sticker on a card doesn't make a row of two.
-fn layers_of(frame: Frame, siblings: [Size]) -> List<List<Size>> {
-  if siblings.all(at => frame.nodes[at].may_overlap.is_empty()) { return [siblings] }
-  var beneath = Map.of(siblings, at => (at, List<Size>()))
-  for (first, second) in overlaps.pairs_in(siblings.map(at => frame.nodes[at].edges)) {
-    (a, b) = (siblings[first], siblings[second])
-    if lies_over(frame, a, b) { beneath[a].push(b) }
-    if lies_over(frame, b, a) { beneath[b].push(a) }
-  }
-
-  siblings.group_by(at => beneath[at].sorted()).values()
-}
-
-// Whether a box means to overlap this sibling, and isn't just tucked against it in the same row.
-fn lies_over(frame: Frame, box: Size, sibling: Size) -> Bool {
-  (a, b) = (frame.nodes[box].edges, frame.nodes[sibling].edges)
-  is_staggered = (a.left < b.left and a.right < b.right) or (b.left < a.left and b.right < a.right)
-  is_tucked = is_staggered and a.top == b.top and a.bottom == b.bottom
-  not is_tucked and collisions.may_overlap(frame, box, sibling)
 }
 
 // Groups siblings into rows, from the top down. A box that's level with two rows, as a sidebar or a

@@ -1,7 +1,9 @@
 // Compares the reported faults with a slow model, which asks at each width whether each problem is
 // there, and calls none of the package's code.
 import layouts { Fault, Problem, Rect, Side, viewport }
-import ./scenes { Item, Scene, layout_of, pixels, random_rows, random_scenes, stretches }
+import ./scenes {
+  Item, Scene, layout_of, pixels, random_piles, random_rows, random_scenes, stretches,
+}
 
 data Seen {
   problem: Problem,
@@ -24,6 +26,8 @@ fn lineage(scene: Scene, name: Str) -> List<Text> {
 fn are_kin(scene: Scene, a: Str, b: Str) -> Bool {
   lineage(scene, a).has(b) or lineage(scene, b).has(a)
 }
+
+fn share_a_pixel(a: Rect, b: Rect) -> Bool { pixels(a).has_any(pixels(b)) }
 
 fn asks_to_overlap(scene: Scene, a: Str, b: Str) -> Bool {
   scene.items.any(asker => {
@@ -118,19 +122,35 @@ fn is_above(a: Rect, b: Rect) -> Bool { a.y + a.height <= b.y }
 
 fn is_level(a: Rect, b: Rect) -> Bool { not is_above(a, b) and not is_above(b, a) }
 
-// Whether two boxes have the same top and bottom, and each reaches further than the other one way.
+// Whether two boxes with the same top and bottom overlap, and each reaches further one way.
 fn are_tucked(a: Rect, b: Rect) -> Bool {
-  (a.y, a.height) == (b.y, b.height) and (a.x - b.x) * (a.x + a.width - b.x - b.width) > 0
+  (a.y, a.height) == (b.y, b.height)
+    and (a.x - b.x) * (a.x + a.width - b.x - b.width) > 0
+    and share_a_pixel(a, b)
+}
+
+fn lies_over(scene: Scene, item: Item, other: Item) -> Bool {
+  asks_to_overlap(scene, item.name, other.name)
+    and share_a_pixel(item.rect, other.rect)
+    and not are_tucked(item.rect, other.rect)
+}
+
+fn is_backdrop(scene: Scene, item: Item) -> Bool {
+  shown(scene, item.parent)
+    .any(other => other.rect.width < item.rect.width and lies_over(scene, other, item))
+}
+
+fn has_as_backdrop(scene: Scene, item: Item, other: Item) -> Bool {
+  item.rect.width < other.rect.width
+    and item.may_overlap.any(name => are_kin(scene, name, other.name))
+    and not are_tucked(item.rect, other.rect)
+    and is_backdrop(scene, other)
 }
 
 fn beneath(scene: Scene, item: Item) -> List<Text> {
-  under = shown(scene, item.parent).filter(other => {
-    asks_to_overlap(scene, item.name, other.name)
-      and pixels(item.rect).has_any(pixels(other.rect))
-      and not are_tucked(item.rect, other.rect)
-  })
-
-  under.map(other => other.name)
+  shown(scene, item.parent)
+    .filter(other => lies_over(scene, item, other) or has_as_backdrop(scene, item, other))
+    .map(other => other.name)
 }
 
 // The siblings that lie over the same ones as `box`, and aren't level with two rows of those.
@@ -300,6 +320,12 @@ test "the faults are exactly the model's when boxes keep changing rows" (seed: u
   scenes = random_rows(seed)
   faults = layouts.find_faults(6, 21, width => layout_of(scenes, width), longest_jump: 0)
   expect Set.of(faults) == expected_faults(scenes, 0)
+}
+
+test "the faults are exactly the model's when many boxes name each other" (seed: u32) {
+  scenes = random_piles(seed)
+  faults = layouts.find_faults(6, 13, width => layout_of(scenes, width), longest_jump: 1)
+  expect Set.of(faults) == expected_faults(scenes, 1)
 }
 
 test "the random layouts have every kind of fault" {

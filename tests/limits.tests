@@ -50,6 +50,18 @@ test "a sticker on each of thousands of cards doesn't slow the sweep" {
   expect report(760, 779, width => Box("list", Rect(0, 0, width, limit), boxes)).is_empty()
 }
 
+test "thousands of stickers that each name the whole list don't slow the sweep" {
+  boxes = List
+    .filled_by(20_000, at => Box("{at}", Rect(0, at * 20, 100 + at, 20)))
+    .flat_map(card => {
+      rect = Rect { ..card.rect, width: card.rect.width - 50, height: 9 }
+      [card, Box { name: "on {card.name}", rect, may_overlap: ["list"] }]
+    })
+
+  list = Box { name: "list", rect: Rect(0, 0, limit, limit), children: boxes, stays_in: :nothing }
+  expect report(760, 769, _ => list).is_empty()
+}
+
 test "many boxes are quick to sweep in any shape, and a fault among them is still found" {
   (columns, unevenness, has_stickers) = (each(1, 20, 60_000), each(0, 9), each(false, true))
   faults = report(767, 769, width => {

@@ -55,6 +55,29 @@ pub fn random_rows(seed: u32) -> List<Scene> {
   })
 }
 
+// Returns a scene for each width from 6 to 13, in which six siblings of mixed widths move about two
+// or three rows, and most name other boxes. Backdrops and tucks are common in these. The last box
+// is inside one of the six.
+pub fn random_piles(seed: u32) -> List<Scene> {
+  var rng = random.new(seed)
+  var items = [Item { name: "root", parent: layouts.viewport, rect: Rect(0, 0, 6, 3) }]
+    + names[1..].map(name => Item {
+      name,
+      parent: if name == names[7] { names[rng.between(1, 6)] } else { names[0] },
+      rect: random_tile(edit rng),
+      may_overlap: rng.sample(names, rng.below(4)),
+    })
+
+  List.filled_by(8, at => {
+    for _ in 0..2 { items[rng.between(1, 7)].rect = random_tile(edit rng) }
+    Scene { width: at + 6, items }
+  })
+}
+
+fn random_tile(edit rng: random.Rng) -> Rect {
+  Rect(rng.below(4), rng.below(2), rng.between(1, 3), if rng.chance(0.2) { 2 } else { 1 })
+}
+
 fn random_item(edit rng: random.Rng, at: Size, is_grid: Bool) -> Item {
   parent = if at == 0 {
     layouts.viewport

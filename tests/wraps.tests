@@ -177,3 +177,43 @@ test "cards that name a wider backdrop have the wraps that they'd have without i
     })
   }
 }
+
+test "a card that's tucked against a wider one with a sticker stays in its row" {
+  name = each("a", "page")
+  expect report(400, 700, width => {
+    var cards = cards_from(0, 3, width)
+    cards[0].rect.width = 220
+    cards[1].may_overlap = [name]
+    page(width, cards + [Box { name: "sticker", rect: Rect(10, 10, 20, 20), may_overlap: ["a"] }])
+  }) == ["400-599: c wraps alone below a, b (worst at 400: a row of 2)"]
+}
+
+test "a card that's wider than the backdrop that it's on shares a row with narrower ones" {
+  expect report(400, 700, width => {
+    var cards = cards_from(0, 3, width, ["band"])
+    cards[0].rect = Rect(-600, 0, 800, 100)
+    cards[0].stays_in = :nothing
+    page(width, [Box("band", Rect(0, 0, width, 300))] + cards)
+  }) == ["400-599: c wraps alone below a, b (worst at 400: a row of 2)"]
+}
+
+// The next two are the limits that README.md gives.
+
+test "a narrower card that names one with a sticker is taken for another sticker" {
+  expect report(400, 700, width => {
+    var cards = cards_from(0, 3, width, ["a"])
+    cards[2].rect.width = 199
+    page(width, cards + [Box { name: "sticker", rect: Rect(10, 10, 20, 20), may_overlap: ["a"] }])
+  }).is_empty()
+}
+
+test "stickers that name the page wrap along with their cards" {
+  expect report(400, 700, width => page(width, cards_from(0, 3, width).flat_map(card => {
+    rect = Rect { ..card.rect, width: 20, height: 20 }
+    [card, Box { name: "on {card.name}", rect, may_overlap: ["page"] }]
+  })))
+    == [
+      "400-599: c wraps alone below a, b (worst at 400: a row of 2)",
+      "400-599: on c wraps alone below on a, on b (worst at 400: a row of 2)",
+    ]
+}

@@ -1,0 +1,122 @@
+// Groups siblings by which of the others they lie over. Cards on a backdrop make rows with each
+// other, but a sticker on a card doesn't make a row of two.
+import ./collisions
+import ./frames { Frame }
+import ./geometry { Edges }
+import ./overlaps
+
+pub fn among(frame: Frame, siblings: [Size]) -> List<List<Size>> {
+  if siblings.all(at => frame.nodes[at].may_overlap.is_empty()) { return [siblings] }
+
+  edges = siblings.map(at => frame.nodes[at].edges)
+  var overlapped = List.filled(siblings.size, Overlapped {}), under_narrower = Set<Size>()
+  for (first, second) in overlaps.pairs_in(edges) {
+    for (one, other) in [(first, second), (second, first)] {
+      if are_tucked(edges[one], edges[other]) {
+        overlapped[one].tucked.push(siblings[other])
+      } else if collisions.may_overlap(frame, siblings[one], siblings[other]) {
+        if edges[one].width() < edges[other].width() {
+          under_narrower.add(siblings[other])
+        } else {
+          overlapped[one].covered.push(siblings[other])
+        }
+      }
+    }
+  }
+
+  backdrops = Backdrops(frame, under_narrower.keys())
+  var layers = Map<List<Run>, List<Size>>()
+  for index, at in siblings {
+    Overlapped { tucked, covered } = overlapped[index]
+    var beneath = backdrops.named_by(frame, at, tucked)
+    for sibling in covered { beneath.push(Run.only(backdrops.rank(sibling))) }
+    layers.get_or_insert(merged(beneath), []).push(at)
+  }
+
+  layers.values()
+}
+
+// The siblings that a box is tucked against, and those that it lies over and is at least as wide
+// as.
+data Overlapped { tucked: List<Size> = [], covered: List<Size> = [] }
+
+// Whether two boxes that overlap are side by side in one row, and so neither lies over the other.
+fn are_tucked(a: Edges, b: Edges) -> Bool {
+  is_staggered = (a.left < b.left and a.right < b.right) or (b.left < a.left and b.right < a.right)
+  is_staggered and a.top == b.top and a.bottom == b.bottom
+}
+
+// The siblings that a narrower one lies over, ranked from the widest down.
+type Backdrops {
+  // In the frame's order.
+  positions: List<Size>,
+  rank_at: Map<Size, Size>,
+  widths_by_rank: List<Int>,
+}
+
+fn Backdrops.new(frame: Frame, positions: [Size]) -> Backdrops {
+  ranked = positions.sorted_by(at => -frame.nodes[at].edges.width())
+  var rank_at = Map<Size, Size>()
+  for rank, at in ranked { rank_at[at] = rank }
+  Backdrops {
+    positions: positions.sorted(),
+    rank_at,
+    widths_by_rank: ranked.map(at => frame.nodes[at].edges.width()),
+  }
+}
+
+// A sibling that isn't a backdrop is ranked after all those that are.
+fn Backdrops.rank(self, sibling: Size) -> Size {
+  @rank_at.get(sibling) else (@positions.size + sibling)
+}
+
+// The backdrops that a box counts as lying over, whether it's on them or off them: the wider ones
+// that it names and isn't tucked against.
+fn Backdrops.named_by(self, frame: Frame, box: Size, tucked: [Size]) -> List<Run> {
+  node = frame.nodes[box]
+  wider = @widths_by_rank.partition_point(width => width > node.edges.width())
+  named = node.may_overlap.filter_map(name => frame.position(name))
+  gaps = tucked.map(at => @rank(at)).filter(rank => rank < wider)
+  if named.any(at => frame.holds(at, node.parent)) { return runs_around(gaps, wider) }
+  named.filter_map(at => {
+    rank = @rank(try @holding(frame, at))
+    if rank < wider and not gaps.has(rank) { Run.only(rank) } else { none }
+  })
+}
+
+// The backdrop that is this box, or holds it.
+fn Backdrops.holding(self, frame: Frame, box: Size) -> Size? {
+  nearest = try @positions.get(@positions.partition_point(at => at <= box) - 1)
+  if frame.holds(nearest, box) { nearest } else { none }
+}
+
+// The siblings whose ranks go from `from` up to, but not including, `to`. Each of thousands of
+// stickers that name the page lies over thousands of cards, which would be too many to list.
+data Run { from: Size, to: Size }
+
+fn Run.only(rank: Size) -> Run { Run { from: rank, to: rank + 1 } }
+
+// The runs that have every rank below `end` except these.
+fn runs_around(gaps: [Size], end: Size) -> List<Run> {
+  var runs = List<Run>(), from = 0
+  for gap in gaps.sorted() + [end] {
+    if from < gap { runs.push(Run { from, to: gap }) }
+    from = gap + 1
+  }
+
+  runs
+}
+
+// Sorts runs and joins those that meet, so that the same siblings always give the same list.
+fn merged(runs: [Run]) -> List<Run> {
+  var joined = List<Run>()
+  for run in runs.sorted_by(run => run.from) {
+    if edit joined.last() is some(last) and run.from <= last.to {
+      last.to = max(last.to, run.to)
+    } else {
+      joined.push(run)
+    }
+  }
+
+  joined
+}
