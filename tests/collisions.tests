@@ -99,3 +99,36 @@ test "a dialog that may cover the page is still checked inside" {
   expect report(100, 100, width => page(width, [Box("text", Rect(0, 0, 100, 100)), dialog]))
     == ["100: cancel collides with ok (10 px²)"]
 }
+
+// A tip that names a link slides across the link's paragraph as the page narrows.
+fn paragraph(width: Int, tip_top: Int, take in_tip: List<Box> = []) -> Box {
+  rect = Rect(width - 100, tip_top, 100, 40)
+  page(width, [
+    Box("text", Rect(0, 0, 300, 200), [Box("link", Rect(0, 0, 250, 20))]),
+    Box { name: "tip", rect, children: in_tip, may_overlap: ["link"] },
+  ])
+}
+
+test "a tip that's nowhere near its link collides with the link's paragraph" {
+  expect report(320, 500, width => paragraph(width, 150))
+    == ["320-399: text collides with tip (worst at 320: 3200 px²)"]
+}
+
+test "a tip collides with the paragraph from the width where it only touches its link" {
+  expect report(320, 500, width => paragraph(width, 10))
+    == ["350-399: text collides with tip (worst at 350: 2000 px²)"]
+}
+
+test "it's enough for a tip's arrow to reach its link" {
+  expect report(320, 500, width => {
+    arrow = Box { name: "arrow", rect: Rect(width - 100, 15, 10, 10), stays_in: :viewport }
+    paragraph(width, 25, [arrow])
+  }) == ["350-399: text collides with tip (worst at 350: 2000 px²)"]
+}
+
+test "briefly going onto the paragraph is a jump if the tip reaches its link, or else a collision" {
+  expect report(320, 340, width => paragraph(width, if width == 330 { 10 } else { 300 }))
+    == ["330: page briefly rearranges text, tip (2 boxes)"]
+  expect report(320, 340, width => paragraph(width, if width == 330 { 100 } else { 300 }))
+    == ["330: text collides with tip (2800 px²)"]
+}
