@@ -78,17 +78,18 @@ fn are_nested(frame: Frame, a: Size, b: Size) -> Bool { frame.holds(a, b) or fra
 // Whether `box`, or one that holds it, asks to overlap `other`. A box that holds them both has no
 // say, or a dialog that may cover the page would excuse collisions among its own contents.
 pub fn may_overlap(frame: Frame, box: Size, other: Size) -> Bool {
+  spec are_unrelated =
+    box < frame.nodes.size and other < frame.nodes.size and not are_nested(frame, box, other)
+
   claim terminates
-  claim if box < frame.nodes.size and other < frame.nodes.size {
-    result == rules.asks_to_overlap(frame, box, other)
-  }
+  claim if are_unrelated { result == rules.asks_to_overlap(frame, box, other) }
 
   var at = box
   while at > 0 and not frame.holds(at, other) {
     decreases at
-    invariant if box < frame.nodes.size and other < frame.nodes.size {
+    invariant if are_unrelated {
       at < frame.nodes.size and frame.holds(at, box) and every asker in at + 1..frame.nodes.size {
-        if frame.holds(asker, box) { not rules.names_kin_of(frame, asker, other) }
+        if frame.holds(asker, box) { not rules.excuses(frame, asker, other) }
       }
     }
 

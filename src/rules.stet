@@ -15,18 +15,32 @@ pub spec fn collides(frame: Frame, a: Size, b: Size) -> Bool {
     and not asks_to_overlap(frame, b, a)
 }
 
-// Whether `box`, or a holder of it that doesn't also hold `other`, names `other` or its kin.
+// Whether `box`, or a holder of it that doesn't also hold `other`, has a name that excuses `other`.
 pub spec fn asks_to_overlap(frame: Frame, box: Size, other: Size) -> Bool {
   any asker in 0..frame.nodes.size {
-    frame.holds(asker, box) and not frame.holds(asker, other) and names_kin_of(frame, asker, other)
+    frame.holds(asker, box) and not frame.holds(asker, other) and excuses(frame, asker, other)
   }
 }
 
-pub spec fn names_kin_of(frame: Frame, asker: Size, other: Size) -> Bool {
+// A name always excuses its box and that box's contents. It excuses its holders once it's reached.
+pub spec fn excuses(frame: Frame, asker: Size, other: Size) -> Bool {
   require asker < frame.nodes.size
 
-  any name in frame.nodes[asker].may_overlap {
-    frame.position(name) is some(named) and are_kin(frame, named, other)
+  other < frame.nodes.size and any name in frame.nodes[asker].may_overlap {
+    frame.position(name) is some(named)
+      and (frame.holds(named, other)
+        or (frame.holds(other, named) and reaches(frame, asker, named)))
+  }
+}
+
+// Whether `asker` or something in it shares a pixel with `named` or something in it.
+pub spec fn reaches(frame: Frame, asker: Size, named: Size) -> Bool {
+  asker < frame.nodes.size and named < frame.nodes.size and any a in 0..frame.nodes.size {
+    any b in 0..frame.nodes.size {
+      frame.holds(asker, a)
+        and frame.holds(named, b)
+        and frame.nodes[a].edges.overlaps(frame.nodes[b].edges)
+    }
   }
 }
 

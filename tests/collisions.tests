@@ -132,3 +132,21 @@ test "briefly going onto the paragraph is a jump if the tip reaches its link, or
   expect report(320, 340, width => paragraph(width, if width == 330 { 100 } else { 300 }))
     == ["330: text collides with tip (2800 px²)"]
 }
+
+// Squares in consecutive places touch.
+fn square(name: Str, place: Int) -> Box {
+  Box { name, rect: Rect(10 * place, 0, 10, 10), stays_in: :nothing }
+}
+
+test "a name changes nothing unless its box is reached, and then excuses every holder" {
+  (tip, arrow) = (square("tip", each(0..4)), square("arrow", each(0..4)))
+  (link, icon) = (square("link", each(0..4)), square("icon", each(0..4)))
+  text = Box("text", Rect(0, 0, 30, 10), [Box { ..link, children: [icon] }])
+  var root = page(100, [Box { ..tip, children: [arrow] }, Box("article", text.rect, [text])])
+  unnamed = report(100, 100, _ => root)
+  root.children[0].may_overlap = ["link"]
+  if each(false, true) { root.children.reverse() }
+
+  is_reached = [tip.rect, arrow.rect].any(rect => rect == link.rect or rect == icon.rect)
+  expect report(100, 100, _ => root).sorted() == if is_reached { [] } else { unnamed.sorted() }
+}
