@@ -1,11 +1,9 @@
 # Notes
 
 ## Open questions
-SPEC.md is a brief, so these were decided without the owner.
-
-- **Should naming a box excuse its holders everywhere?** It does now. A tip that may overlap a link
-  can cover any of that link's paragraph, even when it's nowhere near the link, which strains rule 5.
-  The holder could be excused only while the named box is overlapped, at the cost of more faults.
+- **Does a box lie over a sibling that it collides with, if it names something in it that it doesn't
+  reach?** No. That's taken as an ordinary collision for rows too, so the two can share a row, and it
+  doesn't make the sibling a backdrop.
 
 ## Rules that must always hold
 1. The fault is there at every width of the range that I'm given, and isn't at the tested widths
@@ -25,9 +23,9 @@ SPEC.md is a brief, so these were decided without the owner.
 - A box that stays in the viewport is named by a spill whenever it's off the screen, even inside a
   strip that scrolls. It gets its own fault unless mending its holders' would bring it back.
 - `related` has every box that's involved anywhere in the range, and not just at the worst width.
-- Naming a box in `may_overlap` also excuses the boxes that hold it, but not their other contents. It
-  never excuses a collision among the asker's own contents. A name that isn't in the tree does
-  nothing.
+- Naming a box in `may_overlap` excuses its holders only at widths where the asker or something in it
+  shares a pixel with that box or something in it. It never excuses their other contents, or a
+  collision among the asker's own. A name that isn't in the tree does nothing.
 - The asker's holders aren't excused. If a link names a tip, the tip still collides with the link's
   paragraph.
 - A box that's covered by another fault for only part of its range is reported with its whole range.

@@ -38,7 +38,8 @@ pub data Box {
   rect: Rect,
   children: List<Box> = [],
   // The names of the boxes that this one and its contents are meant to overlap. A name also covers
-  // what's inside that box, and the boxes that hold it, but not their other contents.
+  // what's inside that box. At widths where the two or their contents share a pixel, it covers the
+  // boxes that hold it too, but not their other contents.
   may_overlap: List<Text> = [],
   stays_in: Bounds = :parent,
 }

@@ -1,11 +1,13 @@
 // Finds the boxes that overlap without meaning to.
+import ./contacts { Contacts, are_all_contacts }
 import ./faults { Finding, Problem }
 import ./frames { Frame }
-import ./overlaps
 import ./rules
 import ./timelines { Sighting }
 
-pub fn find(frame: Frame) -> List<Finding> {
+pub fn find(frame: Frame, overlapping: [(Size, Size)], contacts: Contacts) -> List<Finding> {
+  proved require frame.has_just_these_overlaps(overlapping) and are_all_contacts(frame, contacts)
+
   // Each collision names two boxes that share a pixel, so never two that only touch.
   claim every finding in result {
     finding.problem is :collision(first, second) and any one in frame.nodes {
@@ -24,7 +26,7 @@ pub fn find(frame: Frame) -> List<Finding> {
     }
   }
 
-  pairs = colliding_pairs(frame)
+  pairs = colliding_pairs(frame, overlapping, contacts)
   var findings = List<Finding>()
   for (a, b) in pairs { findings.push(finding_for(frame, pairs, a, b)) }
   findings
@@ -53,48 +55,60 @@ fn finding_for(frame: Frame, pairs: Set<(Size, Size)>, a: Size, b: Size) -> Find
 }
 
 // Each pair has its earlier position first.
-fn colliding_pairs(frame: Frame) -> Set<(Size, Size)> {
+fn colliding_pairs(
+  frame: Frame,
+  overlapping: [(Size, Size)],
+  contacts: Contacts,
+) -> Set<(Size, Size)> {
+  proved require frame.has_just_these_overlaps(overlapping) and are_all_contacts(frame, contacts)
   claim are_all_collisions(frame, result)
 
   var pairs = Set<(Size, Size)>()
-  for (a, b) in overlaps.pairs_in(frame.nodes.map(node => node.edges)) {
-    if collide(frame, a, b) { pairs.add((a, b)) }
+  for done, (a, b) in overlapping {
+    invariant all_collide(frame, pairs)
+    invariant every pair in overlapping[..done] {
+      if rules.collides(frame, pair.0, pair.1) { pairs.has(pair) }
+    }
+
+    if collide(frame, contacts, a, b) { pairs.add((a, b)) }
   }
 
   pairs
 }
 
-pub fn collide(frame: Frame, a: Size, b: Size) -> Bool {
-  claim result == rules.collides(frame, a, b)
+pub fn collide(frame: Frame, contacts: Contacts, a: Size, b: Size) -> Bool {
+  claim if are_all_contacts(frame, contacts) { result == rules.collides(frame, a, b) }
 
   frame.nodes[a].edges.overlaps(frame.nodes[b].edges)
-    and not are_nested(frame, a, b)
-    and not may_overlap(frame, a, b)
-    and not may_overlap(frame, b, a)
+    and not frame.are_kin(a, b)
+    and not may_overlap(frame, contacts, a, b)
+    and not may_overlap(frame, contacts, b, a)
 }
-
-fn are_nested(frame: Frame, a: Size, b: Size) -> Bool { frame.holds(a, b) or frame.holds(b, a) }
 
 // Whether `box`, or one that holds it, asks to overlap `other`. A box that holds them both has no
 // say, or a dialog that may cover the page would excuse collisions among its own contents.
-pub fn may_overlap(frame: Frame, box: Size, other: Size) -> Bool {
+pub fn may_overlap(frame: Frame, contacts: Contacts, box: Size, other: Size) -> Bool {
   spec are_unrelated =
-    box < frame.nodes.size and other < frame.nodes.size and not are_nested(frame, box, other)
+    box < frame.nodes.size and other < frame.nodes.size and not frame.are_kin(box, other)
 
   claim terminates
-  claim if are_unrelated { result == rules.asks_to_overlap(frame, box, other) }
+  claim if are_unrelated and are_all_contacts(frame, contacts) {
+    result == rules.asks_to_overlap(frame, box, other)
+  }
 
   var at = box
   while at > 0 and not frame.holds(at, other) {
     decreases at
-    invariant if are_unrelated {
+    invariant if are_unrelated and are_all_contacts(frame, contacts) {
       at < frame.nodes.size and frame.holds(at, box) and every asker in at + 1..frame.nodes.size {
         if frame.holds(asker, box) { not rules.excuses(frame, asker, other) }
       }
     }
 
     for name in frame.nodes[at].may_overlap {
-      if frame.position(name) is some(named) and are_nested(frame, named, other) { return true }
+      named = frame.position(name) else continue
+      if frame.holds(named, other) { return true }
+      if frame.holds(other, named) and contacts.has((at, named)) { return true }
     }
 
     at = frame.nodes[at].parent

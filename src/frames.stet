@@ -3,6 +3,7 @@ part proofs/frames
 
 import ./boxes { Bounds, Box, Rect }
 import ./geometry { Coordinate, Edges, max_coordinate }
+import ./overlaps
 
 // The name of the root's parent, which is as wide as the tested width and has no bottom.
 pub const viewport = "the viewport"
@@ -240,6 +241,9 @@ pub fn Frame.holds(self, outer: Size, inner: Size) -> Bool {
   outer <= inner < @nodes[outer].end
 }
 
+// Whether one of these holds the other.
+pub fn Frame.are_kin(self, a: Size, b: Size) -> Bool { @holds(a, b) or @holds(b, a) }
+
 // Whether going from child to parent any number of times leads from `inner` to `outer`.
 spec fn Frame.leads_up_to(self, inner: Size, outer: Size) -> Bool {
   decreases inner
@@ -251,4 +255,22 @@ spec fn Frame.leads_up_to(self, inner: Size, outer: Size) -> Bool {
 pub fn Frame.shown_child(self, parent: Size, name: Str) -> Size? {
   at = try @position(name)
   if @nodes[at].parent == parent and not @nodes[at].edges.is_empty() { at } else { none }
+}
+
+// The positions of each two boxes that share a pixel, with the earlier position first.
+pub fn Frame.overlapping_pairs(self) -> List<(Size, Size)> {
+  claim @has_just_these_overlaps(result)
+
+  overlaps.pairs_in(@nodes.map(node => node.edges))
+}
+
+pub spec fn Frame.has_just_these_overlaps(self, pairs: [(Size, Size)]) -> Bool {
+  (every pair in pairs {
+    pair.0 <= pair.1 < @nodes.size and @nodes[pair.0].edges.overlaps(@nodes[pair.1].edges)
+  })
+    and every b in 0..@nodes.size {
+      every a in 0..b {
+        if @nodes[a].edges.overlaps(@nodes[b].edges) { pairs.has((a, b)) }
+      }
+    }
 }

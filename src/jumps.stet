@@ -3,6 +3,7 @@
 // Two things are watched for each parent: which children it shows, and how each pair of them is
 // placed. Pairs are timed separately, so that unrelated changes a few widths apart aren't a jump.
 import ./collisions
+import ./contacts { Contacts }
 import ./faults { Finding }
 import ./frames { Frame, Node, Width }
 import ./geometry { Edges }
@@ -10,10 +11,13 @@ import ./timelines { Sighting }
 
 type Placement = above | below | left | right | over
 
+// A frame is kept with its contacts, which it takes to tell whether two of its boxes collide.
+data Snapshot { frame: Frame, contacts: Contacts }
+
 pub type JumpFinder {
   longest_jump: Size,
   // Enough of the latest frames to hold the longest jump and the width before it.
-  recent: Deque<Frame>,
+  recent: Deque<Snapshot>,
   // The boxes that are out of place, by width and parent.
   displaced: Map<(Width, Text), Set<Text>>,
 }
@@ -24,10 +28,11 @@ pub fn JumpFinder.new(longest_jump: Size) -> JumpFinder {
 
 // A jump is noticed at the width after its last, so frames have to come in order with none left
 // out.
-pub fn JumpFinder.observe(edit self, take frame: Frame) {
-  if @recent.last() is some(previous) {
+pub fn JumpFinder.observe(edit self, take frame: Frame, take contacts: Contacts) {
+  next = Snapshot { frame, contacts }
+  if @recent.last() is some(Snapshot { frame: previous, .. }) {
     for parent in previous.nodes {
-      for jump in @ended_jumps(previous, parent, frame) {
+      for jump in @ended_jumps(previous, parent, next) {
         for width in jump.from..=previous.width {
           @displaced.get_or_insert((width, parent.name), Set()).extend(jump.boxes)
         }
@@ -35,7 +40,7 @@ pub fn JumpFinder.observe(edit self, take frame: Frame) {
     }
   }
 
-  @recent.push_back(frame)
+  @recent.push_back(next)
   if @recent.size - 1 > @longest_jump { @recent.pop_front() }
 }
 
@@ -58,21 +63,30 @@ data Jump { from: Width, boxes: List<Text> }
 data Move { name: Str, before: Edges, after: Edges? }
 
 // The jumps among one parent's children that are there in `previous` and gone in `next`.
-fn JumpFinder.ended_jumps(self, previous: Frame, parent: Node, next: Frame) -> List<Jump> {
-  next_parent = next.position(parent.name)
+fn JumpFinder.ended_jumps(self, previous: Frame, parent: Node, next: Snapshot) -> List<Jump> {
+  next_parent = next.frame.position(parent.name)
   var moves = parent.children.filter_map(at => {
     child = previous.nodes[at]
     if child.edges.is_empty() { return none }
-    next_at = if next_parent is some(holder) { next.shown_child(holder, child.name) } else { none }
-    Move { name: child.name, before: child.edges, after: next_at.map(to => next.nodes[to].edges) }
+    next_at = if next_parent is some(holder) {
+      next.frame.shown_child(holder, child.name)
+    } else {
+      none
+    }
+
+    Move {
+      name: child.name,
+      before: child.edges,
+      after: next_at.map(to => next.frame.nodes[to].edges),
+    }
   })
 
   var jumps = List<Jump>()
   is_same_cast = next_parent is some(holder)
-    and next.nodes[holder].children.size == moves.size
+    and next.frame.nodes[holder].children.size == moves.size
     and moves.all(move => move.after is not none)
   if not is_same_cast
-      and @brief_state(next, frame => shown_children(frame, parent.name), (a, b) => a == b)
+      and @brief_state(next, seen => shown_children(seen.frame, parent.name), (a, b) => a == b)
         is some(brief) {
     changed = brief.neighbors.flat_map(neighbor => {
       neighbor.difference(brief.state).union(brief.state.difference(neighbor)).keys()
@@ -82,8 +96,8 @@ fn JumpFinder.ended_jumps(self, previous: Frame, parent: Node, next: Frame) -> L
   }
 
   each_rearranged_pair(edit moves, (a, b) => {
-    brief = @brief_state(next, frame => pair_in(frame, parent.name, a, b), is_same_arrangement)
-      else return
+    brief =
+      @brief_state(next, seen => pair_in(seen, parent.name, a, b), is_same_arrangement) else return
     jumps.push(Jump { from: brief.from, boxes: [a, b] })
   })
 
@@ -143,8 +157,8 @@ data BriefState<State: Owned> { from: Width, state: State, neighbors: List<State
 // `carries_on` compares the states at two consecutive widths.
 fn JumpFinder.brief_state<State: Copy + Owned>(
   self,
-  next: Frame,
-  state_in: fn(Frame) -> State?,
+  next: Snapshot,
+  state_in: fn(Snapshot) -> State?,
   carries_on: fn(State, State) -> Bool,
 ) -> BriefState<State>? {
   state = try state_in(try @recent.last())
@@ -161,7 +175,7 @@ fn JumpFinder.brief_state<State: Copy + Owned>(
 
     neighbors = [before, after].filter_map(neighbor => neighbor)
     if neighbors.is_empty() { return none }
-    return BriefState { from: @recent[at].width, state, neighbors }
+    return BriefState { from: @recent[at].frame.width, state, neighbors }
   }
 
   none
@@ -180,10 +194,11 @@ fn shown_children(frame: Frame, parent: Str) -> Set<Text>? {
 data Pair { a: Edges, b: Edges, placement: Placement }
 
 // Boxes that collide are in no arrangement, since that's a fault of its own.
-fn pair_in(frame: Frame, parent: Str, first: Str, second: Str) -> Pair? {
+fn pair_in(snapshot: Snapshot, parent: Str, first: Str, second: Str) -> Pair? {
+  Snapshot { frame, contacts } = snapshot
   at = try frame.position(parent)
   (one, other) = (try frame.shown_child(at, first), try frame.shown_child(at, second))
-  if collisions.collide(frame, one, other) { return none }
+  if collisions.collide(frame, contacts, one, other) { return none }
   (a, b) = (frame.nodes[one].edges, frame.nodes[other].edges)
   Pair { a, b, placement: placement(a, b) }
 }

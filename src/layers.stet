@@ -1,11 +1,12 @@
 // Groups siblings by which of the others they lie over. Cards on a backdrop make rows with each
 // other, but a sticker on a card doesn't make a row of two.
 import ./collisions
+import ./contacts { Contacts }
 import ./frames { Frame }
 import ./geometry { Edges }
 import ./overlaps
 
-pub fn among(frame: Frame, siblings: [Size]) -> List<List<Size>> {
+pub fn among(frame: Frame, contacts: Contacts, siblings: [Size]) -> List<List<Size>> {
   if siblings.all(at => frame.nodes[at].may_overlap.is_empty()) { return [siblings] }
 
   edges = siblings.map(at => frame.nodes[at].edges)
@@ -14,7 +15,7 @@ pub fn among(frame: Frame, siblings: [Size]) -> List<List<Size>> {
     for (one, other) in [(first, second), (second, first)] {
       if are_tucked(edges[one], edges[other]) {
         overlapped[one].tucked.push(siblings[other])
-      } else if collisions.may_overlap(frame, siblings[one], siblings[other]) {
+      } else if collisions.may_overlap(frame, contacts, siblings[one], siblings[other]) {
         if edges[one].width() < edges[other].width() {
           under_narrower.add(siblings[other])
         } else {

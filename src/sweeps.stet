@@ -2,6 +2,7 @@
 part proofs/sweeps
 
 import ./collisions
+import ./contacts { find_contacts }
 import ./faults { Fault, FaultLog, Problem }
 import ./frames { Frame }
 import ./geometry { Side }
@@ -29,13 +30,15 @@ pub fn Sweep.observe(edit self, take frame: Frame) {
   proved require if @frames.last() is some(previous) { frame.width == previous.width + 1 }
   claim identical(@frames, old @frames + [old frame])
 
-  @log.record(frame.width, collisions.find(frame))
+  overlapping = frame.overlapping_pairs()
+  contacts = find_contacts(frame, overlapping)
+  @log.record(frame.width, collisions.find(frame, overlapping, contacts))
   @log.record(frame.width, spills.find(frame))
   prove has_logged(@log, frame)
   prove every earlier in @frames { earlier.width < frame.width and has_logged(@log, earlier) }
   @frames = proof_only(@frames + [frame])
-  @wrap_finder.observe(frame)
-  @jump_finder.observe(frame)
+  @wrap_finder.observe(frame, contacts)
+  @jump_finder.observe(frame, contacts)
 }
 
 pub fn Sweep.finish(take self) -> List<Fault> {

@@ -1,4 +1,5 @@
 // Finds the boxes that have dropped out of a row, and sit alone below it.
+import ./contacts { Contacts }
 import ./faults { Finding }
 import ./frames { Frame, Node, Width }
 import ./layers
@@ -21,10 +22,10 @@ pub data Wrap { from: Width, to: Width, finding: Finding }
 pub fn WrapFinder.new() -> WrapFinder { WrapFinder { rows: Set(), stretches: Map() } }
 
 // Frames have to come in order.
-pub fn WrapFinder.observe(edit self, frame: Frame) {
+pub fn WrapFinder.observe(edit self, frame: Frame, contacts: Contacts) {
   for parent in frame.nodes {
     if parent.children.size < 2 { continue }
-    for layer in layers.among(frame, parent.children) {
+    for layer in layers.among(frame, contacts, parent.children) {
       if layer.size < 2 { continue }
       rows = rows_of(layer.map(at => frame.nodes[at]))
       for at, row in rows {

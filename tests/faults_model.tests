@@ -29,11 +29,23 @@ fn are_kin(scene: Scene, a: Str, b: Str) -> Bool {
 
 fn share_a_pixel(a: Rect, b: Rect) -> Bool { pixels(a).has_any(pixels(b)) }
 
+fn with_contents(scene: Scene, name: Str) -> List<Item> {
+  scene.items.filter(item => lineage(scene, item.name).has(name))
+}
+
+fn reaches(scene: Scene, asker: Str, named: Str) -> Bool {
+  targets = with_contents(scene, named)
+  with_contents(scene, asker).any(a => targets.any(b => share_a_pixel(a.rect, b.rect)))
+}
+
 fn asks_to_overlap(scene: Scene, a: Str, b: Str) -> Bool {
   scene.items.any(asker => {
     lineage(scene, a).has(asker.name)
       and not lineage(scene, b).has(asker.name)
-      and asker.may_overlap.any(name => are_kin(scene, name, b))
+      and asker.may_overlap.any(name => {
+        lineage(scene, b).has(name)
+          or (lineage(scene, name).has(b) and reaches(scene, asker.name, name))
+      })
   })
 }
 

@@ -62,6 +62,16 @@ test "thousands of stickers that each name the whole list don't slow the sweep" 
   expect report(760, 769, _ => list).is_empty()
 }
 
+test "a long menu that never reaches the long list that it names doesn't slow the sweep" {
+  (left, right) = (Rect(0, 0, 100, 400_000), Rect(100, 0, 100, 400_000))
+  rows = List.filled_by(20_000, at => Box("row {at}", Rect(0, at * 20, 100, 20)))
+  items = List.filled_by(20_000, at => Box("item {at}", Rect(100, at * 20, 100, 20)))
+  panel = Box("panel", Rect { ..left, width: 200 }, [Box("list", left, rows)])
+  menu = Box { name: "menu", rect: right, children: items, may_overlap: ["list"] }
+  expect report(760, 764, _ => Box("page", panel.rect, [panel, menu]))
+    == ["760-764: menu collides with panel (worst at 760: 40000000 px²)"]
+}
+
 test "many boxes are quick to sweep in any shape, and a fault among them is still found" {
   (columns, unevenness, has_stickers) = (each(1, 20, 60_000), each(0, 9), each(false, true))
   faults = report(767, 769, width => {

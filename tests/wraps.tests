@@ -197,6 +197,19 @@ test "a card that's wider than the backdrop that it's on shares a row with narro
   }) == ["400-599: c wraps alone below a, b (worst at 400: a row of 2)"]
 }
 
+test "a card that collides with its neighbor stays in the row, though it names a link there" {
+  expect report(400, 700, width => {
+    var cards = cards_from(0, 3, width)
+    cards[0].children = [Box("link", Rect(0, 0, 50, 20))]
+    cards[1] = Box { name: "b", rect: Rect(190, 0, 200, 90), may_overlap: ["link"] }
+    page(width, cards)
+  })
+    == [
+      "400-599: c wraps alone below a, b (worst at 400: a row of 2)",
+      "400-700: a collides with b (worst at 400: 900 px²)",
+    ]
+}
+
 // The next two are the limits that README.md gives.
 
 test "a narrower card that names one with a sticker is taken for another sticker" {
