@@ -210,6 +210,15 @@ test "a card that collides with its neighbor stays in the row, though it names a
     ]
 }
 
+test "a card still wraps when it and its sticker name each other" {
+  expect report(320, 700, width => {
+    var cards = cards_from(0, 3, width)
+    cards[2].may_overlap = ["sticker"]
+    rect = Rect(cards[2].rect.x + 10, cards[2].rect.y + 10, 20, 20)
+    page(width, cards + [Box { name: "sticker", rect, may_overlap: ["c"] }])
+  }) == ["400-599: c wraps alone below a, b (worst at 400: a row of 2)"]
+}
+
 // The next two are the limits that README.md gives.
 
 test "a narrower card that names one with a sticker is taken for another sticker" {
