@@ -219,6 +219,50 @@ test "a card still wraps when it and its sticker name each other" {
   }) == ["400-599: c wraps alone below a, b (worst at 400: a row of 2)"]
 }
 
+test "it changes no wraps when a box names back the narrower ones that lie over it" {
+  (stickered, sticker_width) = (each(0..3), each(20, 199))
+  (card_answer, band_answer) = (each("", "sticker", "star"), each("", "a", "c", "page"))
+  is_reversed = each(false, true)
+  plain = report(590, 610, width => page(width, cards_from(0, 3, width)))
+  expect not plain.is_empty()
+  expect plain == report(590, 610, width => {
+    var boxes = cards_from(0, 3, width, ["band", card_answer])
+    rect = Rect { ..boxes[stickered].rect, width: sticker_width }
+    may_overlap: List<Text> = ["band", boxes[stickered].name]
+    boxes.push(Box { name: "sticker", rect, children: [Box("star", rect)], may_overlap })
+    boxes.push(Box { name: "band", rect: Rect(0, 0, width, 50), may_overlap: [band_answer] })
+    if is_reversed { boxes.reverse() }
+    page(width, boxes)
+  })
+}
+
+test "of two boxes in one place in a row, just the one underneath wraps" {
+  (does_card_ask, does_cover_ask, cover_width, wrapped) = each(
+    (false, true, 199, "c"),
+    (false, true, 201, "c"),
+    (true, false, 199, "cover"),
+    (true, false, 201, "cover"),
+    (true, true, 199, "c"),
+    (true, true, 200, ""),
+    (true, true, 201, "cover"),
+  )
+
+  faults = report(590, 610, width => {
+    var boxes = cards_from(0, 3, width)
+    rect = Rect { ..boxes[2].rect, width: cover_width }
+    boxes.push(Box { name: "cover", rect, stays_in: :nothing })
+    if does_card_ask { boxes[2].may_overlap = ["cover"] }
+    if does_cover_ask { boxes[3].may_overlap = ["c"] }
+    page(width, boxes)
+  })
+
+  if wrapped.is_empty() {
+    expect faults.is_empty()
+  } else {
+    expect faults == ["590-599: {wrapped} wraps alone below a, b (worst at 590: a row of 2)"]
+  }
+}
+
 // The next two are the limits that README.md gives.
 
 test "a narrower card that names one with a sticker is taken for another sticker" {
