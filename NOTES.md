@@ -39,6 +39,8 @@
   box that's beside a backdrop, or only touches it, is off it and isn't tucked against it.
 - When only one of two overlapping siblings asks, it's the one on top, whatever its size. So if a card
   names its sticker and isn't named back, the sticker is in the row.
+- When each may overlap the other, only the narrower one lies over the other. At equal widths both
+  do, so both leave the row.
 - A lone box has wrapped where the row above it has a box that it shares a row with at some tested
   width. One that's alone at every tested width hasn't, like the last of 13 cards in two to four
   columns.

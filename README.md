@@ -29,7 +29,7 @@ demo/main.stet has a page with one fault of each kind. Build it with `stet build
 
 Two more fields say what's intended, as in `Box { name: "menu", rect, may_overlap: ["main"], stays_in: :viewport }`:
 
-- `may_overlap` names the boxes that this one and its contents may lie over. A name covers that box's contents too, so a dialog can name the root. It covers the boxes that hold the named one only at widths where this box, or something in it, shares a pixel with the named box or something in it. Touching isn't enough, and the holders' other contents are never covered. Put it on the box that's on top, such as a sticker and not its card, since that decides which of them is in the row.
+- `may_overlap` names the boxes that this one and its contents may lie over. A name covers that box's contents too, so a dialog can name the root. It covers the boxes that hold the named one only at widths where this box, or something in it, shares a pixel with the named box or something in it. Touching isn't enough, and the holders' other contents are never covered. Put it on the box that's on top, such as a sticker and not its card, since that decides which of them is in the row. If each of two siblings may overlap the other, the narrower one is on top.
 - `stays_in` is `:parent` by default. Use `:viewport` for a badge or a menu that hangs off its parent, and `:nothing` for a strip that scrolls.
 
 The root's parent is `layouts.viewport`, which is as wide as the tested width and has no bottom.

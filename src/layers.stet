@@ -15,7 +15,7 @@ pub fn among(frame: Frame, contacts: Contacts, siblings: [Size]) -> List<List<Si
     for (one, other) in [(first, second), (second, first)] {
       if are_tucked(edges[one], edges[other]) {
         overlapped[one].tucked.push(siblings[other])
-      } else if collisions.may_overlap(frame, contacts, siblings[one], siblings[other]) {
+      } else if is_on_top(frame, contacts, siblings[one], siblings[other]) {
         if edges[one].width() < edges[other].width() {
           under_narrower.add(siblings[other])
         } else {
@@ -40,6 +40,13 @@ pub fn among(frame: Frame, contacts: Contacts, siblings: [Size]) -> List<List<Si
 // The siblings that a box is tucked against, and those that it lies over and is at least as wide
 // as.
 data Overlapped { tucked: List<Size> = [], covered: List<Size> = [] }
+
+// Of two siblings that overlap, the one that asks is on top. If they both ask, the wider one isn't.
+fn is_on_top(frame: Frame, contacts: Contacts, box: Size, sibling: Size) -> Bool {
+  is_wider = frame.nodes[box].edges.width() > frame.nodes[sibling].edges.width()
+  collisions.may_overlap(frame, contacts, box, sibling)
+    and not (is_wider and collisions.may_overlap(frame, contacts, sibling, box))
+}
 
 // Whether two boxes that overlap are side by side in one row, and so neither lies over the other.
 fn are_tucked(a: Edges, b: Edges) -> Bool {

@@ -145,6 +145,7 @@ fn lies_over(scene: Scene, item: Item, other: Item) -> Bool {
   asks_to_overlap(scene, item.name, other.name)
     and share_a_pixel(item.rect, other.rect)
     and not are_tucked(item.rect, other.rect)
+    and (item.rect.width <= other.rect.width or not asks_to_overlap(scene, other.name, item.name))
 }
 
 fn is_backdrop(scene: Scene, item: Item) -> Bool {
