@@ -62,15 +62,13 @@ type Backdrops {
   widths_by_rank: List<Int>,
 }
 
-fn Backdrops.new(frame: Frame, positions: [Size]) -> Backdrops {
-  ranked = positions.sorted_by(at => -frame.nodes[at].edges.width())
+fn Backdrops.new(frame: Frame, take positions: List<Size>) -> Backdrops {
+  positions.sort_by_int(at => at)
+  var ranked = copy positions
+  ranked.sort_by_int(at => -frame.nodes[at].edges.width())
   var rank_at = Map<Size, Size>()
   for rank, at in ranked { rank_at[at] = rank }
-  Backdrops {
-    positions: positions.sorted(),
-    rank_at,
-    widths_by_rank: ranked.map(at => frame.nodes[at].edges.width()),
-  }
+  Backdrops { positions, rank_at, widths_by_rank: ranked.map(at => frame.nodes[at].edges.width()) }
 }
 
 // A sibling that isn't a backdrop is ranked after all those that are.
@@ -83,6 +81,8 @@ fn Backdrops.rank(self, sibling: Size) -> Size {
 fn Backdrops.named_by(self, frame: Frame, box: Size, tucked: [Size]) -> List<Run> {
   node = frame.nodes[box]
   wider = @widths_by_rank.partition_point(width => width > node.edges.width())
+  if wider == 0 { return [] }
+
   named = node.may_overlap.filter_map(name => frame.position(name))
   gaps = tucked.map(at => @rank(at)).filter(rank => rank < wider)
   if named.any(at => frame.holds(at, node.parent)) { return runs_around(gaps, wider) }
@@ -116,7 +116,8 @@ fn runs_around(gaps: [Size], end: Size) -> List<Run> {
 }
 
 // Sorts runs and joins those that meet, so that the same siblings always give the same list.
-fn merged(runs: [Run]) -> List<Run> {
+fn merged(take runs: List<Run>) -> List<Run> {
+  if runs.size < 2 { return runs }
   var joined = List<Run>()
   for run in runs.sorted_by(run => run.from) {
     if edit joined.last() is some(last) and run.from <= last.to {
