@@ -27,7 +27,10 @@ fn are_kin(scene: Scene, a: Str, b: Str) -> Bool {
   lineage(scene, a).has(b) or lineage(scene, b).has(a)
 }
 
-fn share_a_pixel(a: Rect, b: Rect) -> Bool { pixels(a).has_any(pixels(b)) }
+fn share_a_pixel(a: Rect, b: Rect) -> Bool {
+  (any x in a.x..a.x + a.width { b.x <= x < b.x + b.width })
+    and any y in a.y..a.y + a.height { b.y <= y < b.y + b.height }
+}
 
 fn with_contents(scene: Scene, name: Str) -> List<Item> {
   scene.items.filter(item => lineage(scene, item.name).has(name))
@@ -142,8 +145,8 @@ fn are_tucked(a: Rect, b: Rect) -> Bool {
 }
 
 fn lies_over(scene: Scene, item: Item, other: Item) -> Bool {
-  asks_to_overlap(scene, item.name, other.name)
-    and share_a_pixel(item.rect, other.rect)
+  share_a_pixel(item.rect, other.rect)
+    and asks_to_overlap(scene, item.name, other.name)
     and not are_tucked(item.rect, other.rect)
     and (item.rect.width <= other.rect.width or not asks_to_overlap(scene, other.name, item.name))
 }
