@@ -84,7 +84,7 @@ For collisions and spills, the proof runs from the trees that your function retu
 - Each range is exact. The problem is there at every width inside it, and not at a tested width just outside.
 - The worst width is the narrowest with the greatest severity, and that severity is the shared area or the distance there.
 - No broken width is missed. Every overlap that wasn't intended has a fault at that width, for its own two boxes or for ones that hold them. Every box that sticks out of its container has a fault for that side, or is listed under one.
-- Boxes that only touch are never said to collide. Nor are two whose overlap `may_overlap` covers, and every overlap that it doesn't cover is still found.
+- Boxes that only touch are never said to collide. Nor are two whose overlap `may_overlap` covers, and every overlap that it doesn't cover is still found. That includes one with a named box's holder, at a width where the named box isn't reached.
 - A spill lists just the descendants that it carries somewhere in its range. A box or a collision that another fault accounts for throughout, as described under Faults, has no fault of its own.
 
 For all four kinds, the faults are in order of their ranges, and none is given twice.
@@ -96,7 +96,8 @@ The proof is about calls that return a list, and about a layout function that ha
 ## What's only tested
 - Wraps, jumps and everything about `track_relations` are compared with slow models on random layouts, and have examples. So are collisions and spills, as a check on their definitions.
 - Chains of four nested boxes check the rule for carrying: mending the faults brings each box that stays in the viewport back into it, and none is blamed for a holder's spill.
-- Long lists, grids and rows are swept within a limit on steps.
+- Cards that name a wider backdrop, on it or off it, are compared with the same cards alone. So are cards where they and a sticker or a backdrop name each other.
+- Long lists, grids, rows, stickers and menus are swept within a limit on steps.
 - Which trees are refused, passing on your layout's failure, calling it once for each width, `Rect.rounded` and the wording of reports have examples. That `related` is sorted and has no repeats is compared with the model.
 - test/importer.sh proves and runs a separate program that imports the package.
 
