@@ -54,6 +54,7 @@ fn pairs_going_down(boxes: [Edges]) -> List<(Size, Size)> {
     }
   }
 
+  // Any two boxes are both in the order, so an overlap was noted when the earlier one was visited.
   prove every b in 0..boxes.size {
     every a in 0..b { is_noted(boxes, pairs, a, b) }
   } by {
