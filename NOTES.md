@@ -1,9 +1,9 @@
 # Notes
 
 ## Open questions
-- **Does a box lie over a sibling that it collides with, if it names something in it that it doesn't
-  reach?** No. That's taken as an ordinary collision for rows too, so the two can share a row, and it
-  doesn't make the sibling a backdrop.
+- **Is a box with no width "cut away entirely" by a cutter across, or one with no height by a cutter
+  down?** Only if it's beyond the cutter's edges. Between them or on one, it loses nothing, so it's
+  listed as it would be with no cutter.
 
 ## Rules that must always hold
 1. The fault is there at every width of the range that I'm given, and isn't at the tested widths
@@ -14,14 +14,30 @@
    get its own.
 5. An overlap that I said was intended isn't a fault, and doesn't hide any other.
 6. The worst width is inside the range, and the fault is no worse anywhere else in it.
+7. Nothing is cut off without my being told. A box that's past a side of its nearest cutter, where
+   nobody can scroll, is named or listed by a fault for that side at that width, unless it or a
+   holder inside that cutter stays in nothing.
+8. What a cutter hides never collides with a box that the cutter doesn't hold.
 
 ## Other rules
 - Coordinates are whole pixels, within a billion of the origin, so "only touch" has an exact meaning.
 - A box's sides spill separately, so one that's too wide and centered has two faults.
-- A descendant is listed under a spill if it's past that side of the container, no further out than
-  the spilling box, and either within its own parent on that side or held only to the viewport.
-- A box that stays in the viewport is named by a spill whenever it's off the screen, even inside a
-  strip that scrolls. It gets its own fault unless mending its holders' would bring it back.
+- A descendant is listed under a spill or a cut-off if what's left of it is past that side of the
+  container, no further out than the faulty box, and either within its own parent on that side or
+  held only to the viewport. It's cut on that axis alone, by the faulty box and the holders between
+  them, and isn't listed if that cuts it away entirely.
+- Being listed spares a box its own fault only if none of those boxes is a cutter on that axis.
+- On each axis, a box's screen is the nearest cutter that holds it, or else the viewport. A cutter
+  isn't its own screen.
+- A box that stays in the viewport is named by a fault whenever it's off its screen where nobody can
+  scroll, even inside a strip that stays in nothing. It gets its own fault unless mending its
+  holders' would bring it back.
+- A box that sticks out of a container that's a cutter on that axis is cut off, and doesn't spill.
+  Past the right or bottom of one that scrolls, it has no fault, and so lists nothing.
+- A cut-off at the left or top is one fault while its container changes between clipping and
+  scrolling. A change between a spill and a cut-off starts a new fault.
+- For a collision, its area and reaching a named box, each of two boxes is first cut by the cutters
+  that hold it and not the other. Rows, jumps and relations go by whole rectangles.
 - `related` has every box that's involved anywhere in the range, and not just at the worst width.
 - Naming a box in `may_overlap` excuses its holders only at widths where the asker or something in it
   shares a pixel with that box or something in it. It never excuses their other contents, or a
@@ -35,6 +51,8 @@
   two rows, such as a sidebar.
 - A box that lies over siblings by its own `may_overlap` is in rows only with those that lie over the
   same ones. Two with the same top and bottom that overlap at one end are side by side.
+- A box doesn't lie over a sibling by naming something in it that it doesn't reach. That's an
+  ordinary collision, so the two can share a row, and the sibling isn't made a backdrop.
 - A backdrop is found afresh at each width, and takes a narrower sibling that really lies over it. A
   box that's beside a backdrop, or only touches it, is off it and isn't tucked against it.
 - When only one of two overlapping siblings asks, it's the one on top, whatever its size. So if a card
