@@ -13,6 +13,7 @@ import ./src/sweeps { Sweep }
 pub type Box = boxes.Box
 pub type Rect = boxes.Rect
 pub type Bounds = boxes.Bounds
+pub type Overflow = boxes.Overflow
 pub type Side = geometry.Side
 pub type Fault = faults.Fault
 pub type Problem = faults.Problem
@@ -44,7 +45,7 @@ pub fn find_faults<E>(
   layout: fn(Int) -> Box fails E,
   longest_jump: Size = 5,
 ) -> List<Fault> fails E | BadRange | BadBox {
-  // The collisions and spills are exactly those of the trees that `layout` returned.
+  // The collisions, spills and cut-offs are exactly those of the trees that `layout` returned.
   claim if succeeds {
     any pages: List<Frame> {
       pages.size == to - from + 1

@@ -29,8 +29,12 @@ fn nearest_pixel(value: F64) -> Int {
 }
 
 // What a box has to stay in. A badge or a menu that hangs off its parent stays in the :viewport,
-// and a strip that scrolls or a drawer that's parked off the screen stays in :nothing.
+// and a photo that's cropped on purpose or a drawer that's parked off the screen stays in :nothing.
 pub type Bounds = parent | viewport | nothing
+
+// What a box does with whatever sticks out of it on one axis. One that clips or scrolls is a cutter
+// on that axis, and cuts everything inside it at its own two edges.
+pub type Overflow = shows | clips | scrolls
 
 pub data Box {
   // Identifies the box from one width to the next, so no other box in the tree may have it.
@@ -42,6 +46,8 @@ pub data Box {
   // boxes that hold it too, but not their other contents.
   may_overlap: List<Text> = [],
   stays_in: Bounds = :parent,
+  across: Overflow = :shows,
+  down: Overflow = :shows,
 }
 
 pub fn Box.new(take name: Text, rect: Rect, take children: List<Box> = []) -> Box {

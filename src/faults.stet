@@ -10,6 +10,8 @@ pub type Problem =
   // A box, the container that it sticks out of, and the container's side. The severity is the
   // distance, and the related boxes are the descendants that it carries past that side.
   | spill(Text, Text, Side)
+  // The same, where the container hides what sticks out of that side, and nobody can scroll to it.
+  | cut_off(Text, Text, Side)
   // A box that's alone below a row that it's part of at other widths. The related boxes are that
   // row's, and the severity is how many it has.
   | lone_wrap(Text)
@@ -40,12 +42,13 @@ pub spec fn Fault.is_no_worse(self, width: Int, severity: Int) -> Bool {
 Fault is Shown {
   fn text(self) -> Text {
     related = @related.join(", ")
+    carrying = if @related.is_empty() { "" } else { ", carrying {related}" }
     (what, how_bad) = match @problem {
       :collision(one, other) => ("{one} collides with {other}", "{@severity} px²")
-      :spill(box, container, side) => {
-        carrying = if @related.is_empty() { "" } else { ", carrying {related}" }
+      :spill(box, container, side) =>
         ("{box} spills past the {side.name} of {container}{carrying}", "{@severity} px")
-      }
+      :cut_off(box, container, side) =>
+        ("{box} is cut off at the {side.name} of {container}{carrying}", "{@severity} px")
       :lone_wrap(box) => ("{box} wraps alone below {related}", "a row of {@severity}")
       :jump(parent) =>
         ("{parent} briefly rearranges {related}", @severity.with_noun("box", "boxes"))

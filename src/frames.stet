@@ -1,8 +1,8 @@
 // A layout at one width, checked and flattened so that boxes can be found by position or by name.
 part proofs/frames
 
-import ./boxes { Bounds, Box, Rect }
-import ./geometry { Coordinate, Edges, max_coordinate }
+import ./boxes { Bounds, Box, Overflow, Rect }
+import ./geometry { Coordinate, Edges, Side, max_coordinate }
 import ./overlaps
 
 // The name of the root's parent, which is as wide as the tested width and has no bottom.
@@ -37,8 +37,18 @@ pub data Node {
   children: List<Size> = [],
   may_overlap: List<Text> = [],
   stays_in: Bounds = :nothing,
+  across: Overflow = :shows,
+  down: Overflow = :shows,
   // The box that it was made from. The viewport has none.
   source: ProofOnly<Box?> = proof_only(none),
+}
+
+// What this box does with whatever sticks out of one side.
+pub fn Node.overflow(self, side: Side) -> Overflow {
+  match side {
+    :left | :right => @across
+    :top | :bottom => @down
+  }
 }
 
 pub type Frame {
@@ -68,6 +78,8 @@ spec fn is_viewport(node: Node, width: Width) -> Bool {
     and node.edges == Edges { left: 0, top: 0, right: width, bottom: max_coordinate }
     and node.parent == 0
     and node.stays_in == :nothing
+    and node.across == :shows
+    and node.down == :shows
 }
 
 spec fn is_indexed(nodes: [Node], positions: Map<Text, Size>) -> Bool {
@@ -124,6 +136,8 @@ spec fn is_copy_of(node: Node, box: Box) -> Bool {
     and node.edges.bottom == box.rect.y + box.rect.height
     and node.may_overlap == box.may_overlap
     and node.stays_in == box.stays_in
+    and node.across == box.across
+    and node.down == box.down
 }
 
 spec fn are_children(nodes: [Node], parent: Size, positions: [Size], boxes: [Box]) -> Bool {
@@ -168,7 +182,7 @@ fn Draft.add(edit self, take box: Box, parent: Size) {
   }
 
   source: ProofOnly<Box?> = proof_only(box)
-  Box { name, rect, children, may_overlap, stays_in } = take box
+  Box { name, rect, children, may_overlap, stays_in, across, down } = take box
   spec boxes = children
   if rect.width < 0 or rect.height < 0 { fail BadBox { name, width: @width, flaw: :negative_size } }
   edges = edges_of(rect) else fail BadBox { name, width: @width, flaw: :out_of_range }
@@ -178,7 +192,17 @@ fn Draft.add(edit self, take box: Box, parent: Size) {
     fail BadBox { name, width: @width, flaw: :repeated_name }
   }
 
-  @nodes.push(Node { name, edges, parent, end: at + 1, may_overlap, stays_in, source })
+  @nodes.push(Node {
+    name,
+    edges,
+    parent,
+    end: at + 1,
+    may_overlap,
+    stays_in,
+    across,
+    down,
+    source,
+  })
 
   var child_positions = List<Size>()
   for rank, child in take children {

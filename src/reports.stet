@@ -1,5 +1,5 @@
 // What a list of faults has to say about the frames that were swept, in the words that the claims
-// use. It covers collisions and spills, which are the problems that src/rules.stet defines.
+// use. It covers collisions, spills and cut-offs, which are what src/rules.stet defines.
 import ./faults { Fault, Problem, has_no_repeats, is_in_order }
 import ./frames { Frame }
 import ./geometry { Edges, Side }
@@ -10,9 +10,7 @@ pub spec fn is_report_of(faults: [Fault], frames: [Frame]) -> Bool {
   opaque
 
   (every fault in faults {
-    if is_collision_or_spill(fault.problem) {
-      is_exact(fault, frames) and is_deserved(fault, frames)
-    }
+    if is_defined(fault.problem) { is_exact(fault, frames) and is_deserved(fault, frames) }
   })
     and (every frame in frames { misses_nothing(faults, frame) })
     and (every frame in frames {
@@ -23,8 +21,9 @@ pub spec fn is_report_of(faults: [Fault], frames: [Frame]) -> Bool {
     and is_in_order(faults)
 }
 
-pub spec fn is_collision_or_spill(problem: Problem) -> Bool {
-  problem is :collision(_, _) | :spill(_, _, _)
+// Whether src/rules.stet defines this kind of problem.
+pub spec fn is_defined(problem: Problem) -> Bool {
+  problem is :collision(_, _) | :spill(_, _, _) | :cut_off(_, _, _)
 }
 
 // The range has only tested widths, including the worst, and agrees with every frame.
@@ -93,7 +92,8 @@ pub spec fn shows_overlap(faults: [Fault], frame: Frame, a: Size, b: Size) -> Bo
   }
 }
 
-// Each box that sticks out of its container has a fault for that side, or is listed under one.
+// Each box that sticks out of its container, where nobody can scroll, has a fault for that side or
+// is listed under one.
 pub spec fn names_every_spill(faults: [Fault], frame: Frame) -> Bool {
   every at, node in frame.nodes {
     every side: Side {
@@ -105,7 +105,7 @@ pub spec fn names_every_spill(faults: [Fault], frame: Frame) -> Bool {
 pub spec fn names_spill(faults: [Fault], width: Int, name: Text, side: Side) -> Bool {
   any fault in faults {
     fault.covers(width)
-      and fault.problem is :spill(box, _, past)
+      and fault.problem is :spill(box, _, past) | :cut_off(box, _, past)
       and past == side
       and (box == name or fault.related.has(name))
   }

@@ -1,5 +1,6 @@
-// What counts as a collision or a spill at one width, in the words that the claims use. Nothing
-// here runs, so keep it plain, and apart from the code that it judges.
+// What counts as a collision, a spill or a cut-off at one width, in the words that the claims use.
+// Nothing here runs, so keep it plain, and apart from the code that it judges.
+import ./boxes { Overflow }
 import ./faults { Problem }
 import ./frames { Frame, Node }
 import ./geometry { Side }
@@ -58,6 +59,13 @@ pub spec fn reach(node: Node, side: Side) -> Int {
   }
 }
 
+// What a box does on the axis that a side is on.
+pub spec fn overflow(node: Node, side: Side) -> Overflow {
+  if side is :left | :right { node.across } else { node.down }
+}
+
+pub spec fn cuts(node: Node, side: Side) -> Bool { overflow(node, side) != :shows }
+
 // The position of what a box has to stay in.
 pub spec fn container(frame: Frame, at: Size) -> Size? {
   node = try frame.nodes.get(at)
@@ -68,10 +76,21 @@ pub spec fn container(frame: Frame, at: Size) -> Size? {
   }
 }
 
-// How far a box sticks out of one side of its container, which is 0 if it doesn't.
+// How far a box sticks out of one side of its container. It's 0 if it doesn't, or if the container
+// can be scrolled that way.
 pub spec fn distance(frame: Frame, at: Size, side: Side) -> Int {
   around = container(frame, at) else return 0
+  if overflow(frame.nodes[around], side) == :scrolls and side is :right | :bottom { return 0 }
   max(0, reach(frame.nodes[at], side) - reach(frame.nodes[around], side))
+}
+
+// What it's called when a box is some distance out of its container.
+pub spec fn sticking_out(box: Node, around: Node, side: Side) -> Problem {
+  if cuts(around, side) {
+    :cut_off(box.name, around.name, side)
+  } else {
+    :spill(box.name, around.name, side)
+  }
 }
 
 // Whether `inner` is a descendant that's past one side of `outer`'s container, no further out than
@@ -122,10 +141,11 @@ pub spec fn severity(frame: Frame, problem: Problem) -> Int {
         0
       }
     }
-    :spill(box, container_name, side) => {
+    :spill(box, _, side) | :cut_off(box, _, side) => {
       at = frame.position(box) else return 0
       around = container(frame, at) else return 0
-      if frame.nodes[around].name == container_name { distance(frame, at, side) } else { 0 }
+      is_so_called = problem == sticking_out(frame.nodes[at], frame.nodes[around], side)
+      if is_so_called { distance(frame, at, side) } else { 0 }
     }
     else => 0
   }
@@ -139,14 +159,15 @@ pub spec fn is_echo(frame: Frame, problem: Problem) -> Bool {
       b = frame.position(other) else return false
       collides(frame, frame.nodes[a].parent, b) or collides(frame, a, frame.nodes[b].parent)
     }
-    :spill(box, _, side) => frame.position(box) is some(at) and is_carried(frame, at, side)
+    :spill(box, _, side) | :cut_off(box, _, side) =>
+      frame.position(box) is some(at) and is_carried(frame, at, side)
     else => false
   }
 }
 
 // Whether a problem in this frame involves a box that it doesn't name.
 pub spec fn is_related(frame: Frame, problem: Problem, name: Str) -> Bool {
-  problem is :spill(box, _, side)
+  problem is :spill(box, _, side) | :cut_off(box, _, side)
     and frame.position(box) is some(outer)
     and frame.position(name) is some(inner)
     and carries(frame, outer, inner, side)

@@ -1,4 +1,4 @@
-// Finds the boxes that stick out of their parent or the viewport.
+// Finds the boxes that stick out of what they have to stay in, and so spill or are cut off.
 import ./faults { Finding, Problem }
 import ./frames { Frame, Node }
 import ./geometry { Side }
@@ -8,9 +8,9 @@ import ./timelines { Sighting }
 pub fn find(frame: Frame) -> List<Finding> {
   claim are_spills(frame, result)
 
-  // No spill is missed.
+  // No spill or cut-off is missed.
   claim every problem: Problem {
-    if problem is :spill(_, _, _) and rules.severity(frame, problem) > 0 {
+    if problem is :spill(_, _, _) | :cut_off(_, _, _) and rules.severity(frame, problem) > 0 {
       any finding in result { finding.problem == problem }
     }
   }
@@ -67,7 +67,7 @@ fn spill(
 
   claim (result is not none) == (rules.distance(frame, at, side) > 0)
   claim if result is some(found) {
-    found.problem == :spill(frame.nodes[at].name, container.name, side)
+    found.problem == rules.sticking_out(frame.nodes[at], container, side)
       and rules.is_as_seen(frame, found.problem, found.sighting)
   }
 
@@ -79,6 +79,11 @@ fn spill(
   node = frame.nodes[at]
   severity = node.edges.overhang(container.edges, side)
   if severity <= 0 { return none }
+  problem: Problem = match (container.overflow(side), side) {
+    (:shows, _) => :spill(node.name, container.name, side)
+    (:clips, _) | (:scrolls, :left | :top) => :cut_off(node.name, container.name, side)
+    (:scrolls, :right | :bottom) => return none
+  }
 
   is_echo = listed.has((at, side))
   prove is_echo == rules.is_carried(frame, at, side)
@@ -114,10 +119,7 @@ fn spill(
     if is_cause and inner.stays_in == :viewport { listed.add((inner_at, side)) }
   }
 
-  Finding {
-    problem: :spill(node.name, container.name, side),
-    sighting: Sighting { severity, related, is_echo },
-  }
+  Finding { problem, sighting: Sighting { severity, related, is_echo } }
 }
 
 // Whether a box is off the screen as part of something that's allowed to be.
@@ -147,7 +149,7 @@ fn fits_parent(frame: Frame, node: Node, side: Side) -> Bool {
 
 spec fn are_spills(frame: Frame, findings: [Finding]) -> Bool {
   every finding in findings {
-    finding.problem is :spill(_, _, _)
+    finding.problem is :spill(_, _, _) | :cut_off(_, _, _)
       and rules.is_as_seen(frame, finding.problem, finding.sighting)
   }
 }
@@ -155,7 +157,7 @@ spec fn are_spills(frame: Frame, findings: [Finding]) -> Bool {
 spec fn is_noted(frame: Frame, findings: [Finding], at: Size, side: Side) -> Bool {
   around = rules.container(frame, at) else return true
   rules.distance(frame, at, side) == 0 or any finding in findings {
-    finding.problem == :spill(frame.nodes[at].name, frame.nodes[around].name, side)
+    finding.problem == rules.sticking_out(frame.nodes[at], frame.nodes[around], side)
   }
 }
 

@@ -57,13 +57,14 @@ pub fn Sweep.finish(take self) -> List<Fault> {
   found
 }
 
-// Whether a log has just the collisions and spills of these frames, whose widths are consecutive.
+// Whether a log has just the collisions, spills and cut-offs of these frames, whose widths are
+// consecutive.
 spec fn is_log_of(log: FaultLog, frames: [Frame]) -> Bool {
   (every at, frame in frames {
     frame.width == frames[0].width + at and has_logged(log, frame)
   })
     and every problem: Problem, width: Int {
-      if reports.is_collision_or_spill(problem) and log.seen(problem, width) is not none {
+      if reports.is_defined(problem) and log.seen(problem, width) is not none {
         frames.size > 0 and frames[0].width <= width < frames[0].width + frames.size
       }
     }
@@ -71,7 +72,7 @@ spec fn is_log_of(log: FaultLog, frames: [Frame]) -> Bool {
 
 spec fn has_logged(log: FaultLog, frame: Frame) -> Bool {
   every problem: Problem {
-    if reports.is_collision_or_spill(problem) {
+    if reports.is_defined(problem) {
       if log.seen(problem, frame.width) is some(sighting) {
         rules.is_as_seen(frame, problem, sighting)
       } else {

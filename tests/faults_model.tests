@@ -1,8 +1,9 @@
 // Compares the reported faults with a slow model, which asks at each width whether each problem is
 // there, and calls none of the package's code.
-import layouts { Fault, Problem, Rect, Side, viewport }
+import layouts { Fault, Overflow, Problem, Rect, Side, viewport }
 import ./scenes {
-  Item, Scene, layout_of, pixels, random_piles, random_rows, random_scenes, stretches,
+  Item, Scene, layout_of, pixels, random_cutters, random_piles, random_rows, random_scenes,
+  stretches,
 }
 
 data Seen {
@@ -82,12 +83,24 @@ fn reach(scene: Scene, name: Str, side: Side) -> Int {
   }
 }
 
+fn is_across(side: Side) -> Bool { side == :left or side == :right }
+
+fn overflow(scene: Scene, name: Str, side: Side) -> Overflow {
+  item = scene.items.first_where(other => other.name == name) else return :shows
+  if is_across(side) { item.across } else { item.down }
+}
+
+fn can_scroll_past(scene: Scene, name: Str, side: Side) -> Bool {
+  overflow(scene, name, side) == :scrolls and (side == :right or side == :bottom)
+}
+
 fn container_of(item: Item) -> Text {
   if item.stays_in == :viewport { viewport } else { item.parent }
 }
 
 fn carries(scene: Scene, outer: Item, inner: Item, side: Side) -> Bool {
   outer.stays_in != :nothing
+    and not can_scroll_past(scene, container_of(outer), side)
     and lineage(scene, inner.parent).has(outer.name)
     and reach(scene, container_of(outer), side)
       < reach(scene, inner.name, side)
@@ -118,9 +131,14 @@ fn spills(scene: Scene, side: Side) -> List<Seen> {
     container = container_of(item)
     (limit, edge) = (reach(scene, container, side), reach(scene, item.name, side))
     if item.stays_in == :nothing or edge <= limit { return none }
+    if can_scroll_past(scene, container, side) { return none }
     carried = scene.items.filter(inner => carries(scene, item, inner, side))
     Seen {
-      problem: :spill(item.name, container, side),
+      problem: if overflow(scene, container, side) == :shows {
+        :spill(item.name, container, side)
+      } else {
+        :cut_off(item.name, container, side)
+      },
       width: scene.width,
       severity: edge - limit,
       related: carried.map(inner => inner.name),
@@ -344,21 +362,36 @@ test "the faults are exactly the model's when many boxes name each other" (seed:
   expect Set.of(faults) == expected_faults(scenes, 1)
 }
 
+test "the faults are exactly the model's when boxes clip and scroll" (seed: u32) {
+  scenes = random_cutters(seed)
+  faults = layouts.find_faults(6, 13, width => layout_of(scenes, width), longest_jump: 1)
+  expect Set.of(faults) == expected_faults(scenes, 1)
+}
+
 test "the random layouts have every kind of fault" {
-  var kinds = Set<Str>()
+  var kinds = Set<Text>()
   for seed in 0..20 {
-    scenes = random_scenes(u32(seed))
-    for fault in layouts.find_faults(6, 21, width => layout_of(scenes, width)) {
-      kinds.add(match fault.problem {
-        :collision(_, _) => "collision"
-        :spill(_, _, _) => if fault.related.is_empty() { "spill" } else { "carrying spill" }
-        :lone_wrap(_) => "wrap"
-        :jump(_) => "jump"
-      })
+    (plain, cutting) = (random_scenes(u32(seed)), random_cutters(u32(seed)))
+    for fault in layouts.find_faults(6, 21, width => layout_of(plain, width)) {
+      kinds.add(kind_of(fault))
+    }
+
+    for fault in layouts.find_faults(6, 13, width => layout_of(cutting, width)) {
+      if fault.problem is :cut_off(_, _, _) { kinds.add(kind_of(fault)) }
     }
   }
 
-  expect kinds.size == 5
+  expect kinds.size == 7
+}
+
+fn kind_of(fault: Fault) -> Text {
+  match fault.problem {
+    :collision(_, _) => "collision"
+    :spill(_, _, _) => if fault.related.is_empty() { "spill" } else { "carrying spill" }
+    :cut_off(_, _, _) => if fault.related.is_empty() { "cut-off" } else { "carrying cut-off" }
+    :lone_wrap(_) => "wrap"
+    :jump(_) => "jump"
+  }
 }
 
 // The two tests below are about what a user would miss, and don't depend on how faults are grouped.

@@ -1,6 +1,6 @@
 // Random layouts for the comparisons with a model. They're a few pixels across, so that boxes often
 // touch, line up and overlap.
-import layouts { Bounds, Box, Rect }
+import layouts { Bounds, Box, Overflow, Rect }
 import random
 
 pub data Item {
@@ -9,6 +9,8 @@ pub data Item {
   rect: Rect,
   may_overlap: List<Text> = [],
   stays_in: Bounds = :parent,
+  across: Overflow = :shows,
+  down: Overflow = :shows,
 }
 
 // The boxes at one width, with each parent before its children.
@@ -74,6 +76,42 @@ pub fn random_piles(seed: u32) -> List<Scene> {
   })
 }
 
+// Returns a scene for each width from 6 to 13, in which the boxes are nested deeply, and many clip
+// or scroll.
+pub fn random_cutters(seed: u32) -> List<Scene> {
+  var rng = random.new(seed)
+  var items = List.filled_by(names.size, at => random_nested_item(edit rng, at))
+  List.filled_by(8, step => {
+    at = rng.below(names.size)
+    items[at] = random_nested_item(edit rng, at)
+    items[rng.below(names.size)].across = random_overflow(edit rng)
+    items[rng.below(names.size)].down = random_overflow(edit rng)
+    Scene { width: step + 6, items }
+  })
+}
+
+fn random_nested_item(edit rng: random.Rng, at: Size) -> Item {
+  Item {
+    name: names[at],
+    parent: if at == 0 { layouts.viewport } else { names[rng.between(max(0, at - 3), at - 1)][..] },
+    rect: Rect(rng.between(-1, 4), rng.between(-1, 3), rng.below(7), rng.below(6)),
+    may_overlap: rng.sample(names, rng.below(2)),
+    stays_in: if rng.chance(0.15) {
+      :nothing
+    } else if rng.chance(0.5) {
+      :viewport
+    } else {
+      :parent
+    },
+    across: random_overflow(edit rng),
+    down: random_overflow(edit rng),
+  }
+}
+
+fn random_overflow(edit rng: random.Rng) -> Overflow {
+  if rng.chance(0.5) { :shows } else { Overflow.all[rng.below(3)] }
+}
+
 fn random_tile(edit rng: random.Rng) -> Rect {
   Rect(rng.below(4), rng.below(2), rng.between(1, 3), if rng.chance(0.2) { 2 } else { 1 })
 }
@@ -125,6 +163,8 @@ pub fn Scene.tree(self, item: Item) -> Box {
     children,
     may_overlap: item.may_overlap,
     stays_in: item.stays_in,
+    across: item.across,
+    down: item.down,
   }
 }
 

@@ -4,7 +4,7 @@ proof fn the_log_gives_a_report(log: FaultLog, frames: [Frame], found: [Fault]) 
   require is_log_of(log, frames)
   require every fault in found { log.bears_out(fault) }
   require every problem: Problem, width: Int {
-    if reports.is_collision_or_spill(problem)
+    if reports.is_defined(problem)
         and log.seen(problem, width) is some(sighting)
         and not sighting.is_echo {
       any fault in found { fault.problem == problem and fault.covers(width) }
@@ -15,7 +15,7 @@ proof fn the_log_gives_a_report(log: FaultLog, frames: [Frame], found: [Fault]) 
   claim reports.is_report_of(found, frames)
 
   prove every fault in found {
-    if reports.is_collision_or_spill(fault.problem) {
+    if reports.is_defined(fault.problem) {
       reports.is_exact(fault, frames) and reports.is_deserved(fault, frames)
     }
   } by {
@@ -37,9 +37,7 @@ proof fn the_log_gives_a_report(log: FaultLog, frames: [Frame], found: [Fault]) 
 }
 
 proof fn what_is_borne_out_is_true(log: FaultLog, frames: [Frame], fault: Fault) {
-  require is_log_of(log, frames)
-    and log.bears_out(fault)
-    and reports.is_collision_or_spill(fault.problem)
+  require is_log_of(log, frames) and log.bears_out(fault) and reports.is_defined(fault.problem)
   claim reports.is_exact(fault, frames) and reports.is_deserved(fault, frames)
 
   prove log.seen(fault.problem, fault.from) is not none
@@ -91,7 +89,7 @@ proof fn an_overlap_is_shown(found: [Fault], frame: Frame, a: Size, b: Size) {
 proof fn every_spill_is_named(found: [Fault], frame: Frame) {
   require reports.misses_nothing(found, frame)
   require every fault in found {
-    if reports.is_collision_or_spill(fault.problem) { reports.agrees_with(fault, frame) }
+    if reports.is_defined(fault.problem) { reports.agrees_with(fault, frame) }
   }
 
   claim reports.names_every_spill(found, frame)
@@ -108,7 +106,7 @@ proof fn every_spill_is_named(found: [Fault], frame: Frame) {
       holder => rules.carries(frame, holder, at, side) and not rules.is_carried(frame, holder, side)
     ) else at
     if rules.container(frame, outer) is some(around) {
-      problem = Problem.spill(frame.nodes[outer].name, frame.nodes[around].name, side)
+      problem = rules.sticking_out(frame.nodes[outer], frame.nodes[around], side)
       prove rules.severity(frame, problem) > 0 and not rules.is_echo(frame, problem)
       prove outer == at or rules.is_related(frame, problem, node.name)
     }
@@ -117,7 +115,7 @@ proof fn every_spill_is_named(found: [Fault], frame: Frame) {
 
 proof fn touching_boxes_are_spared(found: [Fault], frame: Frame) {
   require every fault in found {
-    if reports.is_collision_or_spill(fault.problem) { reports.agrees_with(fault, frame) }
+    if reports.is_defined(fault.problem) { reports.agrees_with(fault, frame) }
   }
 
   claim reports.spares_touching_boxes(found, frame)
