@@ -30,6 +30,7 @@ fn nearest_pixel(value: F64) -> Int {
 
 // What a box has to stay in. A badge or a menu that hangs off its parent stays in the :viewport,
 // and a photo that's cropped on purpose or a drawer that's parked off the screen stays in :nothing.
+// On each axis, the nearest cutter that holds a box takes the viewport's place.
 pub type Bounds = parent | viewport | nothing
 
 // What a box does with whatever sticks out of it on one axis. One that clips or scrolls is a cutter

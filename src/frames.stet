@@ -51,10 +51,14 @@ pub fn Node.overflow(self, side: Side) -> Overflow {
   }
 }
 
+pub fn Node.is_cutter(self) -> Bool { @across != :shows or @down != :shows }
+
 pub type Frame {
   pub readonly width: Width,
   pub readonly nodes: List<Node>,
   positions: Map<Text, Size>,
+  // The nearest cutter around each node, so that a search for cutters can skip all other holders.
+  cutters: List<Size>,
 }
   claim @nodes.first() is some(outermost) and is_viewport(outermost, @width)
   claim every node in @nodes { node.parent < @nodes.size }
@@ -72,6 +76,7 @@ pub type Frame {
 
   // No two nodes have the same name.
   claim is_indexed(@nodes, @positions)
+  claim are_nearest_cutters(@nodes, @cutters)
 
 spec fn is_viewport(node: Node, width: Width) -> Bool {
   node.name == viewport
@@ -87,10 +92,39 @@ spec fn is_indexed(nodes: [Node], positions: Map<Text, Size>) -> Bool {
     and every name, at in positions { at < nodes.size and nodes[at].name == name }
 }
 
+spec fn are_nearest_cutters(nodes: [Node], cutters: [Size]) -> Bool {
+  opaque
+
+  cutters.size == nodes.size and every at, cutter in cutters { cutter == nearest_cutter(nodes, at) }
+}
+
+spec fn nearest_cutter(nodes: [Node], at: Size) -> Size {
+  decreases at
+
+  parent = nodes.get(at)?.parent else return 0
+  if parent >= at { return 0 }
+  if nodes[parent].is_cutter() { parent } else { nearest_cutter(nodes, parent) }
+}
+
+fn nearest_cutters(nodes: [Node]) -> List<Size> {
+  proved require every at, node in nodes { at == 0 or node.parent < at }
+  claim are_nearest_cutters(nodes, result)
+
+  var cutters: List<Size> = [0]
+  for node in nodes[1..] {
+    invariant every at, cutter in cutters { cutter == nearest_cutter(nodes, at) }
+
+    cutters.push(if nodes[node.parent].is_cutter() { node.parent } else { cutters[node.parent] })
+  }
+
+  cutters
+}
+
 // A frame with nothing but the viewport.
 pub fn Frame.blank(width: Width) -> Frame {
   Draft { nodes, positions, .. } = take Draft(width)
-  Frame { width, nodes, positions }
+  cutters = nearest_cutters(nodes)
+  Frame { width, nodes, positions, cutters }
 }
 
 pub fn Frame.new(width: Width, take root: Box) -> Frame {
@@ -100,7 +134,8 @@ pub fn Frame.new(width: Width, take root: Box) -> Frame {
   draft.add(root, 0)
   draft.nodes[0].children.push(1)
   draft.nodes[0].end = draft.nodes.size
-  Frame { width, nodes: draft.nodes, positions: draft.positions }
+  cutters = nearest_cutters(draft.nodes)
+  Frame { width, nodes: draft.nodes, positions: draft.positions, cutters }
 }
 
 // Whether the nodes are the viewport and then the boxes of this tree, with none added or left out.
@@ -273,6 +308,17 @@ spec fn Frame.leads_up_to(self, inner: Size, outer: Size) -> Bool {
   decreases inner
 
   inner == outer or (0 < inner < @nodes.size and @leads_up_to(@nodes[inner].parent, outer))
+}
+
+// The nearest other box that holds this one and cuts on either axis, or else the viewport.
+pub fn Frame.cutter_around(self, at: Size) -> Size {
+  claim at < @nodes.size and (result < at or result == 0) and @holds(result, at)
+  claim every between in result + 1..at {
+    if @holds(between, at) { not @nodes[between].is_cutter() }
+  }
+
+  proof if at < @nodes.size { no_cutter_is_nearer(self, at) }
+  @cutters[at]
 }
 
 // The position of the box with this name, if it has an area and is a child of the one at `parent`.

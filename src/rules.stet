@@ -66,12 +66,28 @@ pub spec fn overflow(node: Node, side: Side) -> Overflow {
 
 pub spec fn cuts(node: Node, side: Side) -> Bool { overflow(node, side) != :shows }
 
-// The position of what a box has to stay in.
-pub spec fn container(frame: Frame, at: Size) -> Size? {
+// The position of the nearest cutter on one axis that holds a box, or else of the viewport.
+pub spec fn screen(frame: Frame, at: Size, side: Side) -> Size {
+  decreases at
+  claim result == 0
+    or (result < at < frame.nodes.size
+      and frame.holds(result, at)
+      and cuts(frame.nodes[result], side))
+  claim every between in result + 1..at {
+    if at < frame.nodes.size and frame.holds(between, at) { not cuts(frame.nodes[between], side) }
+  }
+
+  if not 0 < at < frame.nodes.size { return 0 }
+  parent = frame.nodes[at].parent
+  if cuts(frame.nodes[parent], side) { parent } else { screen(frame, parent, side) }
+}
+
+// The position of what a box has to stay in on one side.
+pub spec fn container(frame: Frame, at: Size, side: Side) -> Size? {
   node = try frame.nodes.get(at)
   match node.stays_in {
     :parent => node.parent
-    :viewport => 0
+    :viewport => screen(frame, at, side)
     :nothing => none
   }
 }
@@ -79,7 +95,7 @@ pub spec fn container(frame: Frame, at: Size) -> Size? {
 // How far a box sticks out of one side of its container. It's 0 if it doesn't, or if the container
 // can be scrolled that way.
 pub spec fn distance(frame: Frame, at: Size, side: Side) -> Int {
-  around = container(frame, at) else return 0
+  around = container(frame, at, side) else return 0
   if overflow(frame.nodes[around], side) == :scrolls and side is :right | :bottom { return 0 }
   max(0, reach(frame.nodes[at], side) - reach(frame.nodes[around], side))
 }
@@ -96,7 +112,7 @@ pub spec fn sticking_out(box: Node, around: Node, side: Side) -> Problem {
 // Whether `inner` is a descendant that's past one side of `outer`'s container, no further out than
 // `outer`, and within its own parent on that side unless it only has to stay in the viewport.
 pub spec fn carries(frame: Frame, outer: Size, inner: Size, side: Side) -> Bool {
-  around = container(frame, outer) else return false
+  around = container(frame, outer, side) else return false
   node = frame.nodes.get(inner) else return false
   outer != inner
     and frame.holds(outer, inner)
@@ -105,25 +121,28 @@ pub spec fn carries(frame: Frame, outer: Size, inner: Size, side: Side) -> Bool 
     and (node.stays_in == :viewport or reach(node, side) <= reach(frame.nodes[node.parent], side))
 }
 
-// Whether a box is off one side of the screen, and could still be if nothing spilled.
+// Whether a box is off one side of its screen, and could still be if nothing spilled.
 pub spec fn scrolls_off(frame: Frame, at: Size, side: Side) -> Bool {
   decreases at
 
   node = frame.nodes.get(at) else return false
-  at > 0 and reach(node, side) > reach(frame.nodes[0], side) and match node.stays_in {
-    :parent => scrolls_off(frame, node.parent, side)
+  around = screen(frame, at, side)
+  at > 0 and reach(node, side) > reach(frame.nodes[around], side) and match node.stays_in {
+    :parent => node.parent != around and scrolls_off(frame, node.parent, side)
     :viewport => false
     :nothing => true
   }
 }
 
 // Whether a box is carried past one side by a holder whose spill is its own doing, and that would
-// bring it back onto the screen.
+// bring it back onto its screen. That takes a holder inside the same screen, since moving a cutter
+// doesn't mend what's wrong in it.
 pub spec fn is_carried(frame: Frame, at: Size, side: Side) -> Bool {
   decreases at
 
   any outer in 0..at {
     carries(frame, outer, at, side)
+      and screen(frame, at, side) < outer
       and not is_carried(frame, outer, side)
       and not scrolls_off(frame, outer, side)
   }
@@ -143,7 +162,7 @@ pub spec fn severity(frame: Frame, problem: Problem) -> Int {
     }
     :spill(box, _, side) | :cut_off(box, _, side) => {
       at = frame.position(box) else return 0
-      around = container(frame, at) else return 0
+      around = container(frame, at, side) else return 0
       is_so_called = problem == sticking_out(frame.nodes[at], frame.nodes[around], side)
       if is_so_called { distance(frame, at, side) } else { 0 }
     }

@@ -1,4 +1,5 @@
 // Finds the boxes that stick out of what they have to stay in, and so spill or are cut off.
+import ./cutters
 import ./faults { Finding, Problem }
 import ./frames { Frame, Node }
 import ./geometry { Side }
@@ -20,8 +21,10 @@ pub fn find(frame: Frame) -> List<Finding> {
     // Holders come before their contents, so a box is in `listed` by the time that it's reached.
     invariant every side: Side { lists_up_to(frame, listed, at, side) }
 
-    container = container_of(frame, node) else continue
-    if node.edges.is_inside(container.edges) { continue }
+    if node.stays_in == :parent and node.edges.is_inside(frame.nodes[node.parent].edges) {
+      continue
+    }
+
     for rank, side in Side.all {
       invariant every done in 0..at {
         every each: Side { is_noted(frame, findings, done, each) }
@@ -35,6 +38,7 @@ pub fn find(frame: Frame) -> List<Finding> {
         lists_up_to(frame, listed, if Int(each) < rank { at + 1 } else { at }, each)
       }
 
+      container = container_of(frame, at, side) else continue
       findings.push(spill(frame, at, container, side, edit listed) else continue)
     }
   }
@@ -42,12 +46,13 @@ pub fn find(frame: Frame) -> List<Finding> {
   findings
 }
 
-fn container_of(frame: Frame, node: Node) -> read Node? {
+fn container_of(frame: Frame, at: Size, side: Side) -> read Node? {
   from frame
 
+  node = frame.nodes[at]
   match node.stays_in {
     :parent => frame.nodes[node.parent]
-    :viewport => frame.nodes[0]
+    :viewport => frame.nodes[cutters.screen_of(frame, at, side)]
     :nothing => none
   }
 }
@@ -61,7 +66,7 @@ fn spill(
   side: Side,
   edit listed: Set<(Size, Side)>,
 ) -> Finding? {
-  proved require rules.container(frame, at) is some(around)
+  proved require rules.container(frame, at, side) is some(around)
     and identical(container, frame.nodes[around])
   proved require lists_up_to(frame, listed, at, side)
 
@@ -105,6 +110,7 @@ fn spill(
             and is_cause
             and each < inner_at
             and rules.carries(frame, at, each, side)
+            and rules.screen(frame, each, side) < at
             and frame.nodes[each].stays_in == :viewport))
     }
 
@@ -115,23 +121,29 @@ fn spill(
     if inner.stays_in != :viewport and not fits_parent(frame, inner, side) { continue }
     related.push(inner.name)
 
-    // Any other box that's within its parent has no spill of its own.
-    if is_cause and inner.stays_in == :viewport { listed.add((inner_at, side)) }
+    // Any other box that's within its parent has no spill of its own. And moving a cutter doesn't
+    // mend what's wrong inside it.
+    if is_cause and inner.stays_in == :viewport and cutters.screen_of(frame, inner_at, side) < at {
+      listed.add((inner_at, side))
+    }
   }
 
   Finding { problem, sighting: Sighting { severity, related, is_echo } }
 }
 
-// Whether a box is off the screen as part of something that's allowed to be.
+// Whether a box is off its screen as part of something that's allowed to be.
 fn scrolls_off(frame: Frame, box: Size, side: Side) -> Bool {
   proved require box < frame.nodes.size
   claim terminates
   claim result == rules.scrolls_off(frame, box, side)
 
+  screen = cutters.screen_of(frame, box, side)
   var at = box
-  while frame.nodes[at].edges.overhang(frame.nodes[0].edges, side) > 0 {
+  while frame.nodes[at].edges.overhang(frame.nodes[screen].edges, side) > 0 {
     decreases at
-    invariant rules.scrolls_off(frame, at, side) == rules.scrolls_off(frame, box, side)
+    invariant at < frame.nodes.size and (at == screen or rules.screen(frame, at, side) == screen)
+    invariant (at != screen and rules.scrolls_off(frame, at, side))
+      == rules.scrolls_off(frame, box, side)
 
     match frame.nodes[at].stays_in {
       :parent => at = frame.nodes[at].parent
@@ -155,7 +167,7 @@ spec fn are_spills(frame: Frame, findings: [Finding]) -> Bool {
 }
 
 spec fn is_noted(frame: Frame, findings: [Finding], at: Size, side: Side) -> Bool {
-  around = rules.container(frame, at) else return true
+  around = rules.container(frame, at, side) else return true
   rules.distance(frame, at, side) == 0 or any finding in findings {
     finding.problem == rules.sticking_out(frame.nodes[at], frame.nodes[around], side)
   }
@@ -168,6 +180,7 @@ spec fn lists_up_to(frame: Frame, listed: Set<(Size, Side)>, end: Size, side: Si
     listed.has((inner, side))
       == (node.stays_in == :viewport and any outer in 0..end {
         rules.carries(frame, outer, inner, side)
+          and rules.screen(frame, inner, side) < outer
           and not rules.is_carried(frame, outer, side)
           and not rules.scrolls_off(frame, outer, side)
       })

@@ -55,3 +55,67 @@ test "a box that stays in nothing is cropped on purpose" {
   pane.children[0].stays_in = :nothing
   expect report(320, 320, _ => pane).is_empty()
 }
+
+fn on_screen(take name: Text, rect: Rect, take children: List<Box> = []) -> Box {
+  Box { name, rect, children, stays_in: :viewport }
+}
+
+fn cropped(take name: Text, rect: Rect, take children: List<Box>) -> Box {
+  Box { name, rect, children, stays_in: :nothing }
+}
+
+fn clipping(take name: Text, rect: Rect, take children: List<Box>) -> Box {
+  Box { name, rect, children, across: :clips, down: :clips }
+}
+
+test "a caption that stays in the viewport is cut off by what crops its photo" {
+  photo = cropped("photo", Rect(0, 0, 1000, 200), [
+    Box("credit", Rect(900, 180, 100, 20)),
+    on_screen("caption", Rect(300, 0, 100, 20)),
+  ])
+
+  expect report(320, 500, width => page(width, [clipping("hero", Rect(0, 0, width, 200), [photo])]))
+    == ["320-399: caption is cut off at the right of hero (worst at 320: 80 px)"]
+}
+
+test "each axis has its own nearest cutter" {
+  children = [on_screen("menu", Rect(0, 0, 400, 400))]
+  card = Box { name: "card", rect: Rect(0, 0, 100, 100), children, across: :clips }
+  expect report(320, 320, _ => clipping("panel", Rect(0, 0, 200, 200), [card])) == [
+    "320: menu is cut off at the right of card (300 px)",
+    "320: menu is cut off at the bottom of panel (200 px)",
+  ]
+}
+
+test "a cutter that stays in the viewport isn't its own screen" {
+  menu = Box { ..clipping("menu", Rect(300, 0, 100, 20), []), stays_in: :viewport }
+  expect report(320, 320, width => page(width, [menu]))
+    == ["320: menu spills past the right of the viewport (80 px)"]
+}
+
+test "a spill spares a tip only if mending it would bring the tip back into its cutter" {
+  slide = Box("slide", Rect(0, 0, 201, 50), [on_screen("tip", Rect(181, 0, 20, 20))])
+  strip = cropped("strip", Rect(0, 0, 200, 50), [slide])
+  expect report(320, 320, _ => clipping("card", Rect(0, 0, 200, 50), [strip]))
+    == ["320: slide spills past the right of strip, carrying tip (1 px)"]
+  expect report(320, 320, _ => clipping("card", Rect(0, 0, 199, 50), [strip])) == [
+    "320: slide spills past the right of strip, carrying tip (1 px)",
+    "320: tip is cut off at the right of card (2 px)",
+  ]
+}
+
+test "a cut-off spares what it carries, even in a card that's far off the screen" {
+  row = Box("row", Rect(900, 0, 120, 50), [on_screen("tip", Rect(990, 0, 20, 20))])
+  strip = cropped("strip", Rect(0, 0, 1000, 50), [clipping("card", Rect(900, 0, 100, 50), [row])])
+  expect report(320, 320, _ => strip)
+    == ["320: row is cut off at the right of card, carrying tip (20 px)"]
+}
+
+test "moving a card doesn't mend what it cuts off" {
+  children = [on_screen("label", Rect(300, 0, 80, 20))]
+  card = Box { name: "card", rect: Rect(0, 0, 350, 100), children, across: :clips }
+  expect report(320, 340, width => page(width, [Box("bar", Rect(0, 0, 400, 100), [card])])) == [
+    "320-340: bar spills past the right of page, carrying card, label (worst at 320: 80 px)",
+    "320-340: label is cut off at the right of card (worst at 320: 30 px)",
+  ]
+}

@@ -94,15 +94,26 @@ fn can_scroll_past(scene: Scene, name: Str, side: Side) -> Bool {
   overflow(scene, name, side) == :scrolls and (side == :right or side == :bottom)
 }
 
-fn container_of(item: Item) -> Text {
-  if item.stays_in == :viewport { viewport } else { item.parent }
+fn screen_of(scene: Scene, item: Item, side: Side) -> Text {
+  lineage(scene, item.parent).first_where(name => overflow(scene, name, side) != :shows)
+    else viewport
+}
+
+fn container_of(scene: Scene, item: Item, side: Side) -> Text {
+  if item.stays_in == :viewport { screen_of(scene, item, side) } else { item.parent }
+}
+
+// The cutters on one axis among `outer` and the holders between it and `inner`.
+fn cutters_between(scene: Scene, outer: Item, inner: Item, side: Side) -> List<Text> {
+  lineage(scene, inner.parent)
+    .filter(name => overflow(scene, name, side) != :shows and lineage(scene, name).has(outer.name))
 }
 
 fn carries(scene: Scene, outer: Item, inner: Item, side: Side) -> Bool {
   outer.stays_in != :nothing
-    and not can_scroll_past(scene, container_of(outer), side)
+    and not can_scroll_past(scene, container_of(scene, outer, side), side)
     and lineage(scene, inner.parent).has(outer.name)
-    and reach(scene, container_of(outer), side)
+    and reach(scene, container_of(scene, outer, side), side)
       < reach(scene, inner.name, side)
       <= reach(scene, outer.name, side)
     and (inner.stays_in == :viewport
@@ -113,22 +124,23 @@ fn carries(scene: Scene, outer: Item, inner: Item, side: Side) -> Bool {
 fn mended_reach(scene: Scene, name: Str, side: Side) -> Int {
   item = scene.items.first_where(other => other.name == name) else return reach(scene, name, side)
   if item.stays_in == :nothing { return reach(scene, name, side) }
-  min(reach(scene, name, side), mended_reach(scene, container_of(item), side))
+  min(reach(scene, name, side), mended_reach(scene, container_of(scene, item, side), side))
 }
 
 // A spill is a box's own unless it's carried by a box whose spill is its own, and that would end up
-// on the screen.
+// on the screen, with no cutter between them.
 fn is_own_spill(scene: Scene, item: Item, side: Side) -> Bool {
   not scene.items.any(outer => {
     carries(scene, outer, item, side)
+      and cutters_between(scene, outer, item, side).is_empty()
       and is_own_spill(scene, outer, side)
-      and mended_reach(scene, outer.name, side) <= reach(scene, viewport, side)
+      and mended_reach(scene, outer.name, side) <= reach(scene, screen_of(scene, item, side), side)
   })
 }
 
 fn spills(scene: Scene, side: Side) -> List<Seen> {
   scene.items.filter_map(item => {
-    container = container_of(item)
+    container = container_of(scene, item, side)
     (limit, edge) = (reach(scene, container, side), reach(scene, item.name, side))
     if item.stays_in == :nothing or edge <= limit { return none }
     if can_scroll_past(scene, container, side) { return none }

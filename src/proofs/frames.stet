@@ -9,3 +9,17 @@ proof fn descendants_come_next(frame: Frame, outer: Size, inner: Size) {
     descendants_come_next(frame, outer, frame.nodes[inner].parent)
   }
 }
+
+proof fn no_cutter_is_nearer(frame: Frame, at: Size) {
+  spec nearest = nearest_cutter(frame.nodes, at)
+
+  require at < frame.nodes.size
+  decreases at
+
+  claim (nearest < at or nearest == 0) and frame.holds(nearest, at)
+  claim every between in nearest + 1..at {
+    if frame.holds(between, at) { not frame.nodes[between].is_cutter() }
+  }
+
+  if at > 0 { no_cutter_is_nearer(frame, frame.nodes[at].parent) }
+}

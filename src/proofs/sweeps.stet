@@ -105,7 +105,7 @@ proof fn every_spill_is_named(found: [Fault], frame: Frame) {
     outer = range_list(0, at).first_where(
       holder => rules.carries(frame, holder, at, side) and not rules.is_carried(frame, holder, side)
     ) else at
-    if rules.container(frame, outer) is some(around) {
+    if rules.container(frame, outer, side) is some(around) {
       problem = rules.sticking_out(frame.nodes[outer], frame.nodes[around], side)
       prove rules.severity(frame, problem) > 0 and not rules.is_echo(frame, problem)
       prove outer == at or rules.is_related(frame, problem, node.name)
