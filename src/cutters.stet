@@ -1,6 +1,6 @@
 // What the boxes that clip or scroll do to those inside them.
-import ./frames { Frame }
-import ./geometry { Side }
+import ./frames { Frame, Node }
+import ./geometry { Edges, Side, max_coordinate }
 import ./rules
 
 // The nearest other box that holds this one and cuts it on this side, or else the viewport.
@@ -20,4 +20,30 @@ pub fn screen_of(frame: Frame, box: Size, side: Side) -> Size {
   }
 
   at
+}
+
+// What's left of `box` once it's cut by each cutter that holds it and doesn't hold `other`.
+pub fn remnant(frame: Frame, box: Size, other: Size) -> Edges {
+  claim terminates
+  claim box < frame.nodes.size and result == rules.remnant(frame, box, other)
+
+  var edges = frame.nodes[box].edges, at = frame.cutter_around(box)
+  while at > 0 and not frame.holds(at, other) {
+    decreases at
+
+    edges = edges.intersection(window(frame.nodes[at]))
+    at = frame.cutter_around(at)
+  }
+
+  edges
+}
+
+// Where a box lets its contents be seen.
+fn window(node: Node) -> Edges {
+  Edges {
+    left: if node.across == :shows { -max_coordinate } else { node.edges.left },
+    top: if node.down == :shows { -max_coordinate } else { node.edges.top },
+    right: if node.across == :shows { max_coordinate } else { node.edges.right },
+    bottom: if node.down == :shows { max_coordinate } else { node.edges.bottom },
+  }
 }

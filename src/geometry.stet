@@ -13,11 +13,30 @@ pub data Edges { left: Coordinate, top: Coordinate, right: Coordinate, bottom: C
 
 pub fn Edges.width(self) -> Int { @right - @left }
 
+// The distance from one side to the opposite one.
+pub fn Edges.length_from(self, side: Side) -> Int {
+  match side {
+    :left | :right => @right - @left
+    :top | :bottom => @bottom - @top
+  }
+}
+
 pub fn Edges.is_empty(self) -> Bool { @left >= @right or @top >= @bottom }
 
 // Swaps across for down, which turns a row into a column.
 pub fn Edges.transposed(self) -> Edges {
   Edges { left: @top, top: @left, right: @bottom, bottom: @right }
+}
+
+// The part that's in both rectangles. Its edges cross on an axis where they're apart, and are still
+// right on the other.
+pub fn Edges.intersection(self, other: Edges) -> Edges {
+  Edges {
+    left: max(@left, other.left),
+    top: max(@top, other.top),
+    right: min(@right, other.right),
+    bottom: min(@bottom, other.bottom),
+  }
 }
 
 // The number of pixels that are in both rectangles.

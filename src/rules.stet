@@ -3,8 +3,36 @@
 import ./boxes { Overflow }
 import ./faults { Problem }
 import ./frames { Frame, Node }
-import ./geometry { Side }
+import ./geometry { Edges, Side }
 import ./timelines { Sighting }
+
+// What's left of `box` once it's cut by each cutter that holds it and doesn't hold `other`.
+pub spec fn remnant(frame: Frame, box: Size, other: Size) -> Edges {
+  require box < frame.nodes.size
+
+  cut_from(frame, frame.nodes[box].edges, frame.nodes[box].parent, other)
+}
+
+// Cuts a rectangle by `holder` and then by its holders, stopping short of any that holds `other`.
+pub spec fn cut_from(frame: Frame, edges: Edges, holder: Size, other: Size) -> Edges {
+  decreases holder
+
+  if not 0 < holder < frame.nodes.size or frame.holds(holder, other) { return edges }
+  cut_from(frame, cut_by(edges, frame.nodes[holder]), frame.nodes[holder].parent, other)
+}
+
+pub spec fn cut_by(edges: Edges, holder: Node) -> Edges {
+  Edges {
+    left: if cuts(holder, :left) { max(edges.left, holder.edges.left) } else { edges.left },
+    top: if cuts(holder, :top) { max(edges.top, holder.edges.top) } else { edges.top },
+    right: if cuts(holder, :right) { min(edges.right, holder.edges.right) } else { edges.right },
+    bottom: if cuts(holder, :bottom) {
+      min(edges.bottom, holder.edges.bottom)
+    } else {
+      edges.bottom
+    },
+  }
+}
 
 // Whether two boxes share a pixel, when neither holds the other or asks to overlap it.
 pub spec fn collides(frame: Frame, a: Size, b: Size) -> Bool {
@@ -50,12 +78,12 @@ spec fn are_kin(frame: Frame, a: Size, b: Size) -> Bool {
 }
 
 // How far out a box goes in one direction.
-pub spec fn reach(node: Node, side: Side) -> Int {
+pub spec fn reach(edges: Edges, side: Side) -> Int {
   match side {
-    :left => -node.edges.left
-    :right => node.edges.right
-    :top => -node.edges.top
-    :bottom => node.edges.bottom
+    :left => -edges.left
+    :right => edges.right
+    :top => -edges.top
+    :bottom => edges.bottom
   }
 }
 
@@ -97,7 +125,7 @@ pub spec fn container(frame: Frame, at: Size, side: Side) -> Size? {
 pub spec fn distance(frame: Frame, at: Size, side: Side) -> Int {
   around = container(frame, at, side) else return 0
   if overflow(frame.nodes[around], side) == :scrolls and side is :right | :bottom { return 0 }
-  max(0, reach(frame.nodes[at], side) - reach(frame.nodes[around], side))
+  max(0, reach(frame.nodes[at].edges, side) - reach(frame.nodes[around].edges, side))
 }
 
 // What it's called when a box is some distance out of its container.
@@ -110,15 +138,29 @@ pub spec fn sticking_out(box: Node, around: Node, side: Side) -> Problem {
 }
 
 // Whether `inner` is a descendant that's past one side of `outer`'s container, no further out than
-// `outer`, and within its own parent on that side unless it only has to stay in the viewport.
+// `outer`, and within its own parent on that side unless it only has to stay in the viewport. That
+// goes by what `outer` and the holders between them leave of it on that axis.
 pub spec fn carries(frame: Frame, outer: Size, inner: Size, side: Side) -> Bool {
   around = container(frame, outer, side) else return false
   node = frame.nodes.get(inner) else return false
+  rest = remnant(frame, inner, frame.nodes[outer].parent)
   outer != inner
     and frame.holds(outer, inner)
-    and reach(node, side) > reach(frame.nodes[around], side)
-    and reach(node, side) <= reach(frame.nodes[outer], side)
-    and (node.stays_in == :viewport or reach(node, side) <= reach(frame.nodes[node.parent], side))
+    and distance(frame, outer, side) > 0
+    and not is_cut_away(node.edges, rest, side)
+    and reach(rest, side) > reach(frame.nodes[around].edges, side)
+    and reach(rest, side) <= reach(frame.nodes[outer].edges, side)
+    and (node.stays_in == :viewport
+      or reach(rest, side) <= reach(frame.nodes[node.parent].edges, side))
+}
+
+// Whether a box has been cut on one axis, and has nothing left there.
+spec fn is_cut_away(whole: Edges, rest: Edges, side: Side) -> Bool {
+  if side is :left | :right {
+    rest.left >= rest.right and (rest.left, rest.right) != (whole.left, whole.right)
+  } else {
+    rest.top >= rest.bottom and (rest.top, rest.bottom) != (whole.top, whole.bottom)
+  }
 }
 
 // Whether a box is off one side of its screen, and could still be if nothing spilled.
@@ -127,11 +169,13 @@ pub spec fn scrolls_off(frame: Frame, at: Size, side: Side) -> Bool {
 
   node = frame.nodes.get(at) else return false
   around = screen(frame, at, side)
-  at > 0 and reach(node, side) > reach(frame.nodes[around], side) and match node.stays_in {
-    :parent => node.parent != around and scrolls_off(frame, node.parent, side)
-    :viewport => false
-    :nothing => true
-  }
+  at > 0
+    and reach(node.edges, side) > reach(frame.nodes[around].edges, side)
+    and match node.stays_in {
+      :parent => node.parent != around and scrolls_off(frame, node.parent, side)
+      :viewport => false
+      :nothing => true
+    }
 }
 
 // Whether a box is carried past one side by a holder whose spill is its own doing, and that would

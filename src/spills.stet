@@ -114,11 +114,8 @@ fn spill(
             and frame.nodes[each].stays_in == :viewport))
     }
 
-    // A descendant that reaches further out than this box is some inner box's doing.
+    if not carries(frame, at, container, inner_at, side) { continue }
     inner = frame.nodes[inner_at]
-    overhang = inner.edges.overhang(container.edges, side)
-    if not 0 < overhang <= severity { continue }
-    if inner.stays_in != :viewport and not fits_parent(frame, inner, side) { continue }
     related.push(inner.name)
 
     // Any other box that's within its parent has no spill of its own. And moving a cutter doesn't
@@ -129,6 +126,21 @@ fn spill(
   }
 
   Finding { problem, sighting: Sighting { severity, related, is_echo } }
+}
+
+// Whether a faulty box takes what it leaves of a descendant past one side of its container.
+fn carries(frame: Frame, at: Size, container: Node, inner_at: Size, side: Side) -> Bool {
+  outer = frame.nodes[at]
+  inner = frame.nodes[inner_at]
+  rest = cutters.remnant(frame, inner_at, outer.parent)
+
+  // A box that had no length to begin with isn't cut away unless it's out of view.
+  if rest.length_from(side) < min(1, inner.edges.length_from(side)) { return false }
+
+  // A descendant that reaches further out than this box is some inner box's doing.
+  rest.overhang(container.edges, side) > 0
+    and rest.overhang(outer.edges, side) <= 0
+    and (inner.stays_in == :viewport or rest.overhang(frame.nodes[inner.parent].edges, side) <= 0)
 }
 
 // Whether a box is off its screen as part of something that's allowed to be.
@@ -153,10 +165,6 @@ fn scrolls_off(frame: Frame, box: Size, side: Side) -> Bool {
   }
 
   false
-}
-
-fn fits_parent(frame: Frame, node: Node, side: Side) -> Bool {
-  node.edges.overhang(frame.nodes[node.parent].edges, side) <= 0
 }
 
 spec fn are_spills(frame: Frame, findings: [Finding]) -> Bool {

@@ -119,3 +119,35 @@ test "moving a card doesn't mend what it cuts off" {
     "320-340: label is cut off at the right of card (worst at 320: 30 px)",
   ]
 }
+
+fn carousel(width: Int) -> Box {
+  children = List.filled_by(5, at => Box("s{at + 1}", Rect(at * 300, 0, 300, 200)))
+  Box { name: "rail", rect: Rect(0, 0, width, 200), children, across: :scrolls }
+}
+
+test "a carousel carries only the slide that's in view, and a distant badge has no fault" {
+  var rail = carousel(400)
+  rail.children[4].children.push(on_screen("badge", Rect(1490, 0, 20, 20)))
+  expect report(320, 500, width => page(width, [rail]))
+    == ["320-399: rail spills past the right of page, carrying s2 (worst at 320: 80 px)"]
+}
+
+// What's listed under the spill of a card that ends at 400, on a page that ends at 320.
+fn carried_by_card(take children: List<Box>) -> List<Text> {
+  root = page(320, [clipping("card", Rect(0, 0, 400, 100), children)])
+  [fault] = layouts.find_faults(320, 320, _ => root) else panic("there should be one fault")
+  fault.related
+}
+
+test "a box is carried unless it's cut away on the fault's own axis" {
+  expect carried_by_card([
+    cropped("sliver", Rect(399, 0, 50, 10), []),
+    cropped("touching", Rect(400, 10, 50, 10), []),
+    cropped("below", Rect(350, 500, 50, 10), []),
+  ]) == ["below", "sliver"]
+}
+
+test "a box with no width is carried unless it's beyond its cutter's edge" {
+  expect carried_by_card([399, 400, 401].map(x => cropped("at {x}", Rect(x, 0, 0, 10), [])))
+    == ["at 399", "at 400"]
+}

@@ -109,15 +109,32 @@ fn cutters_between(scene: Scene, outer: Item, inner: Item, side: Side) -> List<T
     .filter(name => overflow(scene, name, side) != :shows and lineage(scene, name).has(outer.name))
 }
 
+// Where a box starts and ends on one axis.
+fn ends(scene: Scene, name: Str, side: Side) -> (Int, Int) {
+  rect = scene.rect(name)
+  if is_across(side) { (rect.x, rect.x + rect.width) } else { (rect.y, rect.y + rect.height) }
+}
+
+// How far out these cutters let a box be seen, if they let any of it be. It's taken a pixel at a
+// time, or whole if it has no length.
+fn cut_reach(scene: Scene, name: Str, cutters: [Text], side: Side) -> Int? {
+  (start, end) = ends(scene, name, side)
+  pieces = List.filled_by(max(1, end - start), at => (start + at, min(start + at + 1, end)))
+  windows = cutters.map(cutter => ends(scene, cutter, side))
+  pieces
+    .filter(((from, to)) => windows.all(((low, high)) => low <= from and to <= high))
+    .map(((from, to)) => if side == :left or side == :top { -from } else { to })
+    .max()
+}
+
 fn carries(scene: Scene, outer: Item, inner: Item, side: Side) -> Bool {
-  outer.stays_in != :nothing
-    and not can_scroll_past(scene, container_of(scene, outer, side), side)
-    and lineage(scene, inner.parent).has(outer.name)
-    and reach(scene, container_of(scene, outer, side), side)
-      < reach(scene, inner.name, side)
-      <= reach(scene, outer.name, side)
-    and (inner.stays_in == :viewport
-      or reach(scene, inner.name, side) <= reach(scene, inner.parent, side))
+  if outer.stays_in == :nothing or not lineage(scene, inner.parent).has(outer.name) { return false }
+  container = container_of(scene, outer, side)
+  cutters = cutters_between(scene, outer, inner, side)
+  edge = cut_reach(scene, inner.name, cutters, side) else return false
+  not can_scroll_past(scene, container, side)
+    and reach(scene, container, side) < edge <= reach(scene, outer.name, side)
+    and (inner.stays_in == :viewport or edge <= reach(scene, inner.parent, side))
 }
 
 // How far out a box could be if it and its holders were all within their containers.
