@@ -1,5 +1,6 @@
 // Finds the boxes that overlap without meaning to.
 import ./contacts { Contacts, are_all_contacts }
+import ./cutters
 import ./faults { Finding, Problem }
 import ./frames { Frame }
 import ./rules
@@ -50,7 +51,7 @@ fn finding_for(frame: Frame, pairs: Set<(Size, Size)>, a: Size, b: Size) -> Find
     } else {
       :collision(other.name, one.name)
     },
-    sighting: Sighting { severity: one.edges.shared_area(other.edges), is_echo },
+    sighting: Sighting { severity: cutters.shared_area(frame, a, b), is_echo },
   }
 }
 
@@ -79,8 +80,8 @@ fn colliding_pairs(
 pub fn collide(frame: Frame, contacts: Contacts, a: Size, b: Size) -> Bool {
   claim if are_all_contacts(frame, contacts) { result == rules.collides(frame, a, b) }
 
-  frame.nodes[a].edges.overlaps(frame.nodes[b].edges)
-    and not frame.are_kin(a, b)
+  not frame.are_kin(a, b)
+    and cutters.shared_area(frame, a, b) > 0
     and not may_overlap(frame, contacts, a, b)
     and not may_overlap(frame, contacts, b, a)
 }

@@ -1,5 +1,6 @@
 // Finds the boxes that reach what they name in `may_overlap`. It's done once for a frame, since
 // asking for each overlap would compare all that two boxes hold again and again.
+import ./cutters
 import ./frames { Frame }
 import ./rules
 
@@ -21,7 +22,7 @@ pub fn find_contacts(frame: Frame, overlapping: [(Size, Size)]) -> Contacts {
           and has_contacts_of(frame, contacts, pair.1, pair.0, 0))
     }
 
-    if frame.are_kin(a, b) { continue }
+    if frame.are_kin(a, b) or cutters.shared_area(frame, a, b) == 0 { continue }
     add_contacts(edit contacts, frame, a, b)
     add_contacts(edit contacts, frame, b, a)
   }
@@ -46,8 +47,7 @@ fn needs_contact(frame: Frame, asker: Size, named: Size) -> Bool {
 // Adds the contacts that `box` and its holders make, because it overlaps `other`.
 fn add_contacts(edit contacts: Contacts, frame: Frame, box: Size, other: Size) {
   proved require box < frame.nodes.size and other < frame.nodes.size
-  proved require frame.nodes[box].edges.overlaps(frame.nodes[other].edges)
-    and all_reach(frame, contacts)
+  proved require rules.share_a_pixel(frame, box, other) and all_reach(frame, contacts)
   claim all_reach(frame, contacts) and every contact in old contacts { contacts.has(contact) }
   claim has_contacts_of(frame, contacts, box, other, 0)
 

@@ -22,6 +22,13 @@ pub fn screen_of(frame: Frame, box: Size, side: Side) -> Size {
   at
 }
 
+// The number of pixels that are in what's left of both boxes.
+pub fn shared_area(frame: Frame, a: Size, b: Size) -> Int {
+  claim (result > 0) == rules.share_a_pixel(frame, a, b)
+
+  remnant(frame, a, b).shared_area(remnant(frame, b, a))
+}
+
 // What's left of `box` once it's cut by each cutter that holds it and doesn't hold `other`.
 pub fn remnant(frame: Frame, box: Size, other: Size) -> Edges {
   claim terminates

@@ -34,11 +34,18 @@ pub spec fn cut_by(edges: Edges, holder: Node) -> Edges {
   }
 }
 
+// A cutter that holds both boxes cuts neither, since what's out of view can come into view.
+pub spec fn share_a_pixel(frame: Frame, a: Size, b: Size) -> Bool {
+  a < frame.nodes.size
+    and b < frame.nodes.size
+    and remnant(frame, a, b).overlaps(remnant(frame, b, a))
+}
+
 // Whether two boxes share a pixel, when neither holds the other or asks to overlap it.
 pub spec fn collides(frame: Frame, a: Size, b: Size) -> Bool {
   a < frame.nodes.size
     and b < frame.nodes.size
-    and frame.nodes[a].edges.overlaps(frame.nodes[b].edges)
+    and share_a_pixel(frame, a, b)
     and not are_kin(frame, a, b)
     and not asks_to_overlap(frame, a, b)
     and not asks_to_overlap(frame, b, a)
@@ -66,9 +73,7 @@ pub spec fn excuses(frame: Frame, asker: Size, other: Size) -> Bool {
 pub spec fn reaches(frame: Frame, asker: Size, named: Size) -> Bool {
   asker < frame.nodes.size and named < frame.nodes.size and any a in 0..frame.nodes.size {
     any b in 0..frame.nodes.size {
-      frame.holds(asker, a)
-        and frame.holds(named, b)
-        and frame.nodes[a].edges.overlaps(frame.nodes[b].edges)
+      frame.holds(asker, a) and frame.holds(named, b) and share_a_pixel(frame, a, b)
     }
   }
 }
@@ -199,7 +204,7 @@ pub spec fn severity(frame: Frame, problem: Problem) -> Int {
       a = frame.position(one) else return 0
       b = frame.position(other) else return 0
       if one < other and collides(frame, a, b) {
-        frame.nodes[a].edges.shared_area(frame.nodes[b].edges)
+        remnant(frame, a, b).shared_area(remnant(frame, b, a))
       } else {
         0
       }

@@ -151,3 +151,66 @@ test "a box with no width is carried unless it's beyond its cutter's edge" {
   expect carried_by_card([399, 400, 401].map(x => cropped("at {x}", Rect(x, 0, 0, 10), [])))
     == ["at 399", "at 400"]
 }
+
+test "slides that are out of view collide with each other, and not with the sidebar" {
+  expect report(320, 500, width => {
+    var rail = carousel(width - 200)
+    rail.children[4].rect.x = 1190
+    page(width, [rail, Box("aside", Rect(width - 200, 0, 200, 200))])
+  }) == ["320-500: s4 collides with s5 (worst at 320: 2000 px²)"]
+}
+
+fn menu_in_card(width: Int, down: Overflow) -> Box {
+  menu = on_screen("menu", Rect(200, 30, 100, 200), [Box("item", Rect(200, 200, 100, 30))])
+  children = [Box("button", Rect(200, 10, 20, 20), [menu])]
+  page(width, [
+    Box { name: "card", rect: Rect(0, 0, width - 100, 200), children, across: :clips, down },
+    Box("footer", Rect(0, 200, width, 100)),
+  ])
+}
+
+test "a menu may hang off its button, but is cut off by the card around them" {
+  expect report(320, 500, width => menu_in_card(width, :clips)) == [
+    "320-399: menu is cut off at the right of card, carrying item (worst at 320: 80 px)",
+    "320-500: menu is cut off at the bottom of card, carrying item (worst at 320: 30 px)",
+  ]
+}
+
+test "what's left of a menu that's only cut across collides with the footer" {
+  expect report(320, 500, width => menu_in_card(width, :shows)) == [
+    "320-399: menu is cut off at the right of card, carrying item (worst at 320: 80 px)",
+    "320-500: footer collides with menu (worst at 400: 3000 px²)",
+  ]
+}
+
+test "naming a row that's out of view doesn't excuse its list" {
+  children = [Box("row", Rect(0, 100, 300, 20))]
+  expect report(320, 500, width => page(width, [
+    Box { name: "list", rect: Rect(0, 0, 300, 100), children, down: :scrolls },
+    Box { name: "tip", rect: Rect(width - 100, 90, 100, 30), may_overlap: ["row"] },
+  ])) == ["320-399: list collides with tip (worst at 320: 800 px²)"]
+}
+
+test "a distant slide that clips its photo keeps it off the next slide" {
+  var rail = carousel(320)
+  rail.children[3].children.push(cropped("photo", Rect(900, 0, 310, 200), []))
+  expect report(320, 320, _ => rail) == ["320: photo collides with s5 (2000 px²)"]
+  rail.children[3].across = :clips
+  expect report(320, 320, _ => rail).is_empty()
+}
+
+test "slides that are out of view still wrap, jump and have relations" {
+  expect report(320, 324, width => carousel_that_drops_a_slide(width, :scrolls)) == [
+    "322: s5 wraps alone below s1, s2, s3, s4 (a row of 4)",
+    "322: rail briefly rearranges s1, s2, s3, s4, s5 (5 boxes)",
+  ]
+
+  expect layouts.track_relations(320, 324, width => carousel_that_drops_a_slide(width, :scrolls))
+    == layouts.track_relations(320, 324, width => carousel_that_drops_a_slide(width, :shows))
+}
+
+fn carousel_that_drops_a_slide(width: Int, overflow: Overflow) -> Box {
+  var rail = Box { ..carousel(width), across: overflow, down: overflow }
+  if width == 322 { rail.children[4].rect.y = 200 }
+  rail
+}

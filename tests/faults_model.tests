@@ -33,13 +33,30 @@ fn share_a_pixel(a: Rect, b: Rect) -> Bool {
     and any y in a.y..a.y + a.height { b.y <= y < b.y + b.height }
 }
 
+// Whether a pixel is hidden by a cutter that holds `box`, and doesn't hold `other`.
+fn is_hidden(scene: Scene, box: Str, other: Str, x: Int, y: Int) -> Bool {
+  scene.items.any(cutter => {
+    ((cutter.across != :shows and not 0 <= x - cutter.rect.x < cutter.rect.width)
+        or (cutter.down != :shows and not 0 <= y - cutter.rect.y < cutter.rect.height))
+      and lineage(scene, box).has(cutter.name)
+      and not lineage(scene, other).has(cutter.name)
+  })
+}
+
+fn shared_pixels(scene: Scene, a: Str, b: Str) -> Int {
+  if not share_a_pixel(scene.rect(a), scene.rect(b)) { return 0 }
+  pixels(scene.rect(a))
+    .intersection(pixels(scene.rect(b)))
+    .count(((x, y)) => not is_hidden(scene, a, b, x, y) and not is_hidden(scene, b, a, x, y))
+}
+
 fn with_contents(scene: Scene, name: Str) -> List<Item> {
   scene.items.filter(item => lineage(scene, item.name).has(name))
 }
 
 fn reaches(scene: Scene, asker: Str, named: Str) -> Bool {
   targets = with_contents(scene, named)
-  with_contents(scene, asker).any(a => targets.any(b => share_a_pixel(a.rect, b.rect)))
+  with_contents(scene, asker).any(a => targets.any(b => shared_pixels(scene, a.name, b.name) > 0))
 }
 
 fn asks_to_overlap(scene: Scene, a: Str, b: Str) -> Bool {
@@ -58,7 +75,7 @@ fn unintended_pixels(scene: Scene, a: Str, b: Str) -> Int {
     return 0
   }
 
-  pixels(scene.rect(a)).intersection(pixels(scene.rect(b))).size
+  shared_pixels(scene, a, b)
 }
 
 fn collisions(scene: Scene) -> List<Seen> {
