@@ -1,4 +1,5 @@
-// Times a sweep of a large shop page. Its argument is the number of cards, each of four boxes.
+// Times a sweep of a large page. Its argument is the number of cards in a shop, each of four boxes,
+// or of stacked scrollers, each of 200 rows.
 import layouts { Box, Rect }
 
 const card_width = 150
@@ -18,24 +19,40 @@ fn shop(width: Int, cards: Size) -> Box {
   Box("page", Rect(0, 0, width, cards.ceil_div(columns) * card_height), grid)
 }
 
+fn scrollers(width: Int, count: Size) -> Box {
+  lists = List.filled_by(count, at => Box {
+    name: "list {at}",
+    rect: Rect(0, at * 100, width, 100),
+    children: List.filled_by(
+      200,
+      row => Box("row {at}.{row}", Rect(0, at * 100 + row * 20, width, 20)),
+    ),
+    down: :scrolls,
+  })
+
+  Box("page", Rect(0, 0, width, count * 100), lists)
+}
+
 fn main() -> u8 {
-  [job, count] = Env.args() else return usage()
-  cards = Size.of(count.to_int() else return usage()) else return usage()
+  [job, number] = Env.args() else return usage()
+  count = Size.of(number.to_int() else return usage()) else return usage()
 
   start = Clock.monotonic()
   found = if job == "faults" {
-    layouts.find_faults(320, 1920, width => shop(width, cards)).size
+    layouts.find_faults(320, 1920, width => shop(width, count)).size
+  } else if job == "scrollers" {
+    layouts.find_faults(320, 1920, width => scrollers(width, count)).size
   } else if job == "relations" {
-    layouts.track_relations(320, 1920, width => shop(width, cards)).size
+    layouts.track_relations(320, 1920, width => shop(width, count)).size
   } else {
     return usage()
   }
 
-  Console.print("{found} {job} in {Clock.monotonic() - start}")
+  Console.print("{job}: found {found} in {Clock.monotonic() - start}")
   0
 }
 
 fn usage() -> u8 {
-  Log.line("usage: bench faults|relations CARDS")
+  Log.line("usage: bench faults|relations|scrollers COUNT")
   2
 }

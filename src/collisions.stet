@@ -3,11 +3,12 @@ import ./contacts { Contacts, are_all_contacts }
 import ./cutters
 import ./faults { Finding, Problem }
 import ./frames { Frame }
+import ./pairs { are_all_pairs }
 import ./rules
 import ./timelines { Sighting }
 
 pub fn find(frame: Frame, overlapping: [(Size, Size)], contacts: Contacts) -> List<Finding> {
-  proved require frame.has_just_these_overlaps(overlapping) and are_all_contacts(frame, contacts)
+  proved require are_all_pairs(frame, overlapping) and are_all_contacts(frame, contacts)
 
   // Each collision names two boxes that share a pixel, so never two that only touch.
   claim every finding in result {
@@ -61,7 +62,7 @@ fn colliding_pairs(
   overlapping: [(Size, Size)],
   contacts: Contacts,
 ) -> Set<(Size, Size)> {
-  proved require frame.has_just_these_overlaps(overlapping) and are_all_contacts(frame, contacts)
+  proved require are_all_pairs(frame, overlapping) and are_all_contacts(frame, contacts)
   claim are_all_collisions(frame, result)
 
   var pairs = Set<(Size, Size)>()

@@ -1,15 +1,15 @@
 // Finds the boxes that reach what they name in `may_overlap`. It's done once for a frame, since
 // asking for each overlap would compare all that two boxes hold again and again.
-import ./cutters
 import ./frames { Frame }
+import ./pairs { are_all_pairs }
 import ./rules
 
 // The positions of an asker and a box that it names, where they or their contents share a pixel.
 pub type Contacts = Set<(Size, Size)>
 
-// `overlapping` has every pair of the frame's boxes that share a pixel.
+// `overlapping` has every pair of the frame's boxes that share a pixel, unless one holds the other.
 pub fn find_contacts(frame: Frame, overlapping: [(Size, Size)]) -> Contacts {
-  proved require frame.has_just_these_overlaps(overlapping)
+  proved require are_all_pairs(frame, overlapping)
   claim are_all_contacts(frame, result)
 
   var contacts = Contacts()
@@ -17,12 +17,10 @@ pub fn find_contacts(frame: Frame, overlapping: [(Size, Size)]) -> Contacts {
   for done, (a, b) in overlapping {
     invariant all_reach(frame, contacts)
     invariant every pair in overlapping[..done] {
-      frame.are_kin(pair.0, pair.1)
-        or (has_contacts_of(frame, contacts, pair.0, pair.1, 0)
-          and has_contacts_of(frame, contacts, pair.1, pair.0, 0))
+      has_contacts_of(frame, contacts, pair.0, pair.1, 0)
+        and has_contacts_of(frame, contacts, pair.1, pair.0, 0)
     }
 
-    if frame.are_kin(a, b) or cutters.shared_area(frame, a, b) == 0 { continue }
     add_contacts(edit contacts, frame, a, b)
     add_contacts(edit contacts, frame, b, a)
   }

@@ -46,7 +46,7 @@ pub fn remnant(frame: Frame, box: Size, other: Size) -> Edges {
 }
 
 // Where a box lets its contents be seen.
-fn window(node: Node) -> Edges {
+pub fn window(node: Node) -> Edges {
   Edges {
     left: if node.across == :shows { -max_coordinate } else { node.edges.left },
     top: if node.down == :shows { -max_coordinate } else { node.edges.top },

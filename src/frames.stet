@@ -3,7 +3,6 @@ part proofs/frames
 
 import ./boxes { Bounds, Box, Overflow, Rect }
 import ./geometry { Coordinate, Edges, Side, max_coordinate }
-import ./overlaps
 
 // The name of the root's parent, which is as wide as the tested width and has no bottom.
 pub const viewport = "the viewport"
@@ -325,22 +324,4 @@ pub fn Frame.cutter_around(self, at: Size) -> Size {
 pub fn Frame.shown_child(self, parent: Size, name: Str) -> Size? {
   at = try @position(name)
   if @nodes[at].parent == parent and not @nodes[at].edges.is_empty() { at } else { none }
-}
-
-// The positions of each two boxes that share a pixel, with the earlier position first.
-pub fn Frame.overlapping_pairs(self) -> List<(Size, Size)> {
-  claim @has_just_these_overlaps(result)
-
-  overlaps.pairs_in(@nodes.map(node => node.edges))
-}
-
-pub spec fn Frame.has_just_these_overlaps(self, pairs: [(Size, Size)]) -> Bool {
-  (every pair in pairs {
-    pair.0 <= pair.1 < @nodes.size and @nodes[pair.0].edges.overlaps(@nodes[pair.1].edges)
-  })
-    and every b in 0..@nodes.size {
-      every a in 0..b {
-        if @nodes[a].edges.overlaps(@nodes[b].edges) { pairs.has((a, b)) }
-      }
-    }
 }

@@ -7,6 +7,7 @@ import ./faults { Fault, FaultLog, Problem }
 import ./frames { Frame }
 import ./geometry { Side }
 import ./jumps { JumpFinder }
+import ./pairs { overlapping_pairs }
 import ./reports
 import ./rules
 import ./spills
@@ -30,7 +31,7 @@ pub fn Sweep.observe(edit self, take frame: Frame) {
   proved require if @frames.last() is some(previous) { frame.width == previous.width + 1 }
   claim identical(@frames, old @frames + [old frame])
 
-  overlapping = frame.overlapping_pairs()
+  overlapping = overlapping_pairs(frame)
   contacts = find_contacts(frame, overlapping)
   @log.record(frame.width, collisions.find(frame, overlapping, contacts))
   @log.record(frame.width, spills.find(frame))

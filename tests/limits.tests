@@ -91,3 +91,15 @@ test "many boxes are quick to sweep in any shape, and a fault among them is stil
 
   expect faults == ["768: all briefly rearranges 0, 1 (2 boxes)"]
 }
+
+test "the rows that a scroller hides aren't compared with those of the scrollers below it" {
+  lists = List.filled_by(2000, at => {
+    children = List.filled_by(10, row => Box("{at}.{row}", Rect(0, at + row * 2000, 100, 2000)))
+    Box { name: "{at}", rect: Rect(0, at, 100, 1), children, down: :scrolls }
+  })
+
+  // If the page scrolls too, then most of the lists are out of view themselves.
+  (height, down) = each((2000, layouts.Overflow.shows), (10, layouts.Overflow.scrolls))
+  root = Box { name: "page", rect: Rect(0, 0, 100, height), children: lists, down }
+  expect report(760, 779, _ => root).is_empty()
+}
