@@ -37,6 +37,7 @@ pub fn find(frame: Frame, overlapping: [(Size, Size)], contacts: Contacts) -> Li
 fn finding_for(frame: Frame, pairs: Set<(Size, Size)>, a: Size, b: Size) -> Finding {
   proved require are_all_collisions(frame, pairs) and pairs.has((a, b))
   claim rules.is_as_seen(frame, result.problem, result.sighting)
+  claim frame.nodes[a].edges.overlaps(frame.nodes[b].edges)
   claim result.problem is :collision(first, second)
     and ((first == frame.nodes[a].name and second == frame.nodes[b].name)
       or (first == frame.nodes[b].name and second == frame.nodes[a].name))

@@ -35,11 +35,16 @@ pub fn remnant(frame: Frame, box: Size, other: Size) -> Edges {
   claim box < frame.nodes.size and result == rules.remnant(frame, box, other)
 
   var edges = frame.nodes[box].edges, at = frame.cutter_around(box)
+  proof rules.only_cutters_cut(frame, edges, frame.nodes[box].parent, at, other)
   while at > 0 and not frame.holds(at, other) {
     decreases at
+    invariant at < frame.nodes.size
+    invariant rules.cut_from(frame, edges, at, other) == rules.remnant(frame, box, other)
 
     edges = edges.intersection(window(frame.nodes[at]))
+    spec parent = frame.nodes[at].parent
     at = frame.cutter_around(at)
+    proof rules.only_cutters_cut(frame, edges, parent, at, other)
   }
 
   edges

@@ -1,5 +1,7 @@
 // What counts as a collision, a spill or a cut-off at one width, in the words that the claims use.
 // Nothing here runs, so keep it plain, and apart from the code that it judges.
+part proofs/rules
+
 import ./boxes { Overflow }
 import ./faults { Problem }
 import ./frames { Frame, Node }
@@ -8,7 +10,10 @@ import ./timelines { Sighting }
 
 // What's left of `box` once it's cut by each cutter that holds it and doesn't hold `other`.
 pub spec fn remnant(frame: Frame, box: Size, other: Size) -> Edges {
+  opaque
+
   require box < frame.nodes.size
+  claim result.is_inside(frame.nodes[box].edges)
 
   cut_from(frame, frame.nodes[box].edges, frame.nodes[box].parent, other)
 }
@@ -16,6 +21,7 @@ pub spec fn remnant(frame: Frame, box: Size, other: Size) -> Edges {
 // Cuts a rectangle by `holder` and then by its holders, stopping short of any that holds `other`.
 pub spec fn cut_from(frame: Frame, edges: Edges, holder: Size, other: Size) -> Edges {
   decreases holder
+  claim result.is_inside(edges)
 
   if not 0 < holder < frame.nodes.size or frame.holds(holder, other) { return edges }
   cut_from(frame, cut_by(edges, frame.nodes[holder]), frame.nodes[holder].parent, other)
@@ -32,6 +38,21 @@ pub spec fn cut_by(edges: Edges, holder: Node) -> Edges {
       edges.bottom
     },
   }
+}
+
+// Whether a pixel is beyond a box's edges on an axis where it's a cutter.
+pub spec fn hides(node: Node, x: Int, y: Int) -> Bool {
+  (node.across != :shows and not node.edges.left <= x < node.edges.right)
+    or (node.down != :shows and not node.edges.top <= y < node.edges.bottom)
+}
+
+// Whether `box` has a pixel, and any cutter that hides it there holds `other` too.
+pub spec fn shows_pixel(frame: Frame, box: Size, other: Size, x: Int, y: Int) -> Bool {
+  box < frame.nodes.size
+    and frame.nodes[box].edges.has_pixel(x, y)
+    and every at, node in frame.nodes {
+      if frame.holds(at, box) and hides(node, x, y) { frame.holds(at, other) }
+    }
 }
 
 // A cutter that holds both boxes cuts neither, since what's out of view can come into view.
@@ -146,6 +167,14 @@ pub spec fn sticking_out(box: Node, around: Node, side: Side) -> Problem {
 // `outer`, and within its own parent on that side unless it only has to stay in the viewport. That
 // goes by what `outer` and the holders between them leave of it on that axis.
 pub spec fn carries(frame: Frame, outer: Size, inner: Size, side: Side) -> Bool {
+  opaque
+
+  claim if result {
+    outer < inner < frame.nodes.size
+      and frame.holds(outer, inner)
+      and distance(frame, outer, side) > 0
+  }
+
   around = container(frame, outer, side) else return false
   node = frame.nodes.get(inner) else return false
   rest = remnant(frame, inner, frame.nodes[outer].parent)

@@ -91,6 +91,14 @@ fn spill(
   }
 
   is_echo = listed.has((at, side))
+  prove every outer in 0..at {
+    if rules.carries(frame, outer, at, side) and rules.screen(frame, at, side) < outer {
+      node.stays_in == :viewport
+    }
+  } by {
+    rules.carrying_in_one_screen(frame, outer, at, side)
+  }
+
   prove is_echo == rules.is_carried(frame, at, side)
   is_cause = not is_echo and not scrolls_off(frame, at, side)
   var related = List<Text>()
@@ -130,6 +138,11 @@ fn spill(
 
 // Whether a faulty box takes what it leaves of a descendant past one side of its container.
 fn carries(frame: Frame, at: Size, container: Node, inner_at: Size, side: Side) -> Bool {
+  proved require rules.container(frame, at, side) is some(around)
+    and identical(container, frame.nodes[around])
+  proved require rules.distance(frame, at, side) > 0 and at < inner_at < frame.nodes[at].end
+  claim result == rules.carries(frame, at, inner_at, side)
+
   outer = frame.nodes[at]
   inner = frame.nodes[inner_at]
   rest = cutters.remnant(frame, inner_at, outer.parent)
