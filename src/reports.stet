@@ -17,6 +17,9 @@ pub spec fn is_report_of(faults: [Fault], frames: [Frame]) -> Bool {
       shows_every_overlap(faults, frame) and names_every_spill(faults, frame)
     })
     and (every frame in frames { spares_touching_boxes(faults, frame) })
+    and (every frame in frames {
+      names_all_that_is_lost(faults, frame) and spares_hidden_boxes(faults, frame)
+    })
     and has_no_repeats(faults)
     and is_in_order(faults)
 }
@@ -102,6 +105,28 @@ pub spec fn names_every_spill(faults: [Fault], frame: Frame) -> Bool {
   }
 }
 
+// Nothing is cut off without a fault for that side that names it or lists it.
+pub spec fn names_all_that_is_lost(faults: [Fault], frame: Frame) -> Bool {
+  every at, node in frame.nodes {
+    every side: Side {
+      if is_lost(frame, at, side) { names_spill(faults, frame.width, node.name, side) }
+    }
+  }
+}
+
+// Whether a box is past a side of its nearest cutter, or of the viewport if it has none, where
+// nobody can scroll, and neither it nor a holder in there stays in nothing.
+pub spec fn is_lost(frame: Frame, at: Size, side: Side) -> Bool {
+  node = frame.nodes.get(at) else return false
+  screen = rules.screen(frame, at, side)
+  node.edges.overhang(frame.nodes[screen].edges, side) > 0
+    and not (side == :right and frame.nodes[screen].across == :scrolls)
+    and not (side == :bottom and frame.nodes[screen].down == :scrolls)
+    and every holder in screen + 1..=at {
+      if frame.holds(holder, at) { frame.nodes[holder].stays_in != :nothing }
+    }
+}
+
 pub spec fn names_spill(faults: [Fault], width: Int, name: Text, side: Side) -> Bool {
   any fault in faults {
     fault.covers(width)
@@ -124,4 +149,22 @@ pub spec fn spares_touching_boxes(faults: [Fault], frame: Frame) -> Bool {
 
 spec fn cut_into_each_other(a: Edges, b: Edges) -> Bool {
   a.left < b.right and b.left < a.right and a.top < b.bottom and b.top < a.bottom
+}
+
+// Two boxes that are said to collide have a pixel in common that no cutter of just one of them
+// hides.
+pub spec fn spares_hidden_boxes(faults: [Fault], frame: Frame) -> Bool {
+  every fault in faults {
+    if fault.covers(frame.width) and fault.problem is :collision(one, other) {
+      frame.position(one) is some(a)
+        and frame.position(other) is some(b)
+        and are_seen_to_meet(frame, a, b)
+    }
+  }
+}
+
+pub spec fn are_seen_to_meet(frame: Frame, a: Size, b: Size) -> Bool {
+  any x: Int, y: Int {
+    rules.shows_pixel(frame, a, b, x, y) and rules.shows_pixel(frame, b, a, x, y)
+  }
 }

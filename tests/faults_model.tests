@@ -440,7 +440,7 @@ fn kind_of(fault: Fault) -> Text {
   }
 }
 
-// The two tests below are about what a user would miss, and don't depend on how faults are grouped.
+// The tests below are about what a user would miss, and don't depend on how faults are grouped.
 
 fn is_reported(faults: [Fault], width: Int, matches: fn(Fault) -> Bool) -> Bool {
   faults.any(fault => fault.from <= width <= fault.to and matches(fault))
@@ -474,4 +474,28 @@ test "every box that's off the screen is named by a spill, unless it may scroll 
       })
     }
   }
+}
+
+test "every box that's cut off is named or listed, unless it's cropped on purpose" (seed: u32) {
+  scenes = random_cutters(seed)
+  faults = layouts.find_faults(6, 13, width => layout_of(scenes, width))
+  for scene in scenes {
+    for item in scene.items {
+      for side in Side.all.filter(each_side => is_cut_off(scene, item, each_side)) {
+        expect is_reported(faults, scene.width, fault => {
+          fault.problem is :spill(box, _, past) | :cut_off(box, _, past)
+            and past == side
+            and (box == item.name or fault.related.has(item.name))
+        })
+      }
+    }
+  }
+}
+
+fn is_cut_off(scene: Scene, item: Item, side: Side) -> Bool {
+  cutter = screen_of(scene, item, side)
+  inside = lineage(scene, item.name).filter(name => not lineage(scene, cutter).has(name))
+  reach(scene, item.name, side) > reach(scene, cutter, side)
+    and not can_scroll_past(scene, cutter, side)
+    and not scene.items.any(outer => outer.stays_in == :nothing and inside.has(outer.name))
 }

@@ -34,6 +34,13 @@ proof fn the_log_gives_a_report(log: FaultLog, frames: [Frame], found: [Fault]) 
     every_spill_is_named(found, frame)
     touching_boxes_are_spared(found, frame)
   }
+
+  prove every frame in frames {
+    reports.names_all_that_is_lost(found, frame) and reports.spares_hidden_boxes(found, frame)
+  } by {
+    all_that_is_lost_is_named(found, frame)
+    hidden_boxes_are_spared(found, frame)
+  }
 }
 
 proof fn what_is_borne_out_is_true(log: FaultLog, frames: [Frame], fault: Fault) {
@@ -86,12 +93,15 @@ proof fn an_overlap_is_shown(found: [Fault], frame: Frame, a: Size, b: Size) {
   }
 }
 
-proof fn every_spill_is_named(found: [Fault], frame: Frame) {
-  require reports.misses_nothing(found, frame)
-  require every fault in found {
+spec fn all_agree_with(found: [Fault], frame: Frame) -> Bool {
+  every fault in found {
     if reports.is_defined(fault.problem) { reports.agrees_with(fault, frame) }
   }
+}
 
+proof fn every_spill_is_named(found: [Fault], frame: Frame) {
+  require reports.misses_nothing(found, frame)
+  require all_agree_with(found, frame)
   claim reports.names_every_spill(found, frame)
 
   prove every at, node in frame.nodes {
@@ -114,9 +124,84 @@ proof fn every_spill_is_named(found: [Fault], frame: Frame) {
 }
 
 proof fn touching_boxes_are_spared(found: [Fault], frame: Frame) {
-  require every fault in found {
-    if reports.is_defined(fault.problem) { reports.agrees_with(fault, frame) }
-  }
-
+  require all_agree_with(found, frame)
   claim reports.spares_touching_boxes(found, frame)
+}
+
+proof fn all_that_is_lost_is_named(found: [Fault], frame: Frame) {
+  require reports.misses_nothing(found, frame) and all_agree_with(found, frame)
+  require reports.names_every_spill(found, frame)
+  claim reports.names_all_that_is_lost(found, frame)
+
+  prove every at, node in frame.nodes {
+    every side: Side {
+      if reports.is_lost(frame, at, side) and rules.distance(frame, at, side) == 0 {
+        reports.names_spill(found, frame.width, node.name, side)
+      }
+    }
+  } by {
+    a_lost_box_is_listed(found, frame, at, at, side)
+  }
+}
+
+// Going up through holders that reach as far out as the box has to end at one whose fault lists it.
+proof fn a_lost_box_is_listed(found: [Fault], frame: Frame, box: Size, outer: Size, side: Side) {
+  require reports.misses_nothing(found, frame) and all_agree_with(found, frame)
+  require reports.is_lost(frame, box, side) and rules.distance(frame, box, side) == 0
+  require reaches_as_far(frame, outer, box, side)
+  decreases outer
+  claim reports.names_spill(found, frame.width, frame.nodes[box].name, side)
+
+  if range_list(0, outer).first_where(at => reaches_as_far(frame, at, box, side)) is some(next) {
+    a_lost_box_is_listed(found, frame, box, next, side)
+  } else {
+    the_outermost_carries(frame, box, outer, side)
+    if rules.container(frame, outer, side) is some(around) {
+      problem = rules.sticking_out(frame.nodes[outer], frame.nodes[around], side)
+      prove rules.severity(frame, problem) > 0 and not rules.is_echo(frame, problem)
+      prove rules.is_related(frame, problem, frame.nodes[box].name)
+    }
+  }
+}
+
+proof fn the_outermost_carries(frame: Frame, box: Size, outer: Size, side: Side) {
+  require reports.is_lost(frame, box, side) and rules.distance(frame, box, side) == 0
+  require reaches_as_far(frame, outer, box, side)
+  require every at in 0..outer { not reaches_as_far(frame, at, box, side) }
+  claim rules.carries(frame, outer, box, side) and not rules.is_carried(frame, outer, side)
+
+  prove rules.screen(frame, outer, side) == rules.screen(frame, box, side)
+  prove not reaches_as_far(frame, frame.nodes[outer].parent, box, side)
+  prove rules.distance(frame, outer, side) > 0
+
+  rules.carrying_in_one_screen(frame, outer, box, side)
+  prove every at in 0..outer {
+    if rules.carries(frame, at, outer, side) and rules.screen(frame, outer, side) < at {
+      reaches_as_far(frame, at, box, side)
+    }
+  } by {
+    rules.carrying_in_one_screen(frame, at, outer, side)
+  }
+}
+
+// Whether `outer` holds a box, is inside the same screen, and goes at least as far out.
+spec fn reaches_as_far(frame: Frame, outer: Size, box: Size, side: Side) -> Bool {
+  rules.screen(frame, box, side) < outer <= box < frame.nodes.size
+    and frame.holds(outer, box)
+    and rules.reach(frame.nodes[outer].edges, side) >= rules.reach(frame.nodes[box].edges, side)
+}
+
+proof fn hidden_boxes_are_spared(found: [Fault], frame: Frame) {
+  require all_agree_with(found, frame)
+  claim reports.spares_hidden_boxes(found, frame)
+
+  prove every a in 0..frame.nodes.size {
+    every b in 0..frame.nodes.size {
+      if rules.share_a_pixel(frame, a, b) { reports.are_seen_to_meet(frame, a, b) }
+    }
+  } by {
+    common = rules.remnant(frame, a, b).intersection(rules.remnant(frame, b, a))
+    rules.a_remnant_is_what_shows(frame, a, b, common.left, common.top)
+    rules.a_remnant_is_what_shows(frame, b, a, common.left, common.top)
+  }
 }
