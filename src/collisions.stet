@@ -73,7 +73,7 @@ fn colliding_pairs(
       if rules.collides(frame, pair.0, pair.1) { pairs.has(pair) }
     }
 
-    if collide(frame, contacts, a, b) { pairs.add((a, b)) }
+    if not is_intended(frame, contacts, a, b) { pairs.add((a, b)) }
   }
 
   pairs
@@ -84,8 +84,11 @@ pub fn collide(frame: Frame, contacts: Contacts, a: Size, b: Size) -> Bool {
 
   not frame.are_kin(a, b)
     and cutters.shared_area(frame, a, b) > 0
-    and not may_overlap(frame, contacts, a, b)
-    and not may_overlap(frame, contacts, b, a)
+    and not is_intended(frame, contacts, a, b)
+}
+
+fn is_intended(frame: Frame, contacts: Contacts, a: Size, b: Size) -> Bool {
+  may_overlap(frame, contacts, a, b) or may_overlap(frame, contacts, b, a)
 }
 
 // Whether `box`, or one that holds it, asks to overlap `other`. A box that holds them both has no
