@@ -1,5 +1,5 @@
 # layouts
-A screen can look fine on a phone and on a desktop, and be broken at the sizes between. Give this package a function from a width to a tree of named boxes. It tries every whole width in a range, and reports exactly where boxes collide, spill, wrap alone or briefly jump into another arrangement.
+A screen can look fine on a phone and on a desktop, and be broken at the sizes between. Give this package a function from a width to a tree of named boxes. It tries every whole width in a range, and reports exactly where boxes collide, spill, are cut off, wrap alone or briefly jump into another arrangement.
 
 Add it to your program with `stet add DIR ui/layouts`, where DIR is this folder.
 
@@ -22,7 +22,7 @@ fn main() {
 320-527: links collides with logo (worst at 320: 7680 px²)
 ```
 
-demo/main.stet has a page with one fault of each kind. Build it with `stet build demo/main.stet`.
+demo/main.stet has a page with a collision, a spill, a wrap and a jump. Build it with `stet build demo/main.stet`.
 
 ## Describing a layout
 `Box(name, Rect(x, y, width, height), children)` makes a box. Positions are whole pixels from the page's top left corner. For fractions, use `Rect.rounded`, which keeps neighbors touching. A name identifies a box from one width to the next, and has to be unique in the tree. Leave a hidden box out.
@@ -30,9 +30,36 @@ demo/main.stet has a page with one fault of each kind. Build it with `stet build
 Two more fields say what's intended, as in `Box { name: "menu", rect, may_overlap: ["main"], stays_in: :viewport }`:
 
 - `may_overlap` names the boxes that this one and its contents may lie over. A name covers that box's contents too, so a dialog can name the root. It covers the boxes that hold the named one only at widths where this box, or something in it, shares a pixel with the named box or something in it. Touching isn't enough, and the holders' other contents are never covered. Put it on the box that's on top, such as a sticker and not its card, since that decides which of them is in the row. If each of two siblings may overlap the other, the narrower one is on top.
-- `stays_in` is `:parent` by default. Use `:viewport` for a badge or a menu that hangs off its parent, and `:nothing` for a strip that scrolls.
+- `stays_in` is `:parent` by default. Use `:viewport` for a badge or a menu that hangs off its parent, and `:nothing` for a photo that's cropped on purpose or a drawer that's parked off the screen.
 
 The root's parent is `layouts.viewport`, which is as wide as the tested width and has no bottom.
+
+### Boxes that clip or scroll
+`across` and `down` say what a box does with whatever sticks out of it on that axis: it `:shows` it (the default), `:clips` it or `:scrolls` it. That can change with the width. A box that clips or scrolls is a *cutter* on that axis, and cuts everything inside it, at any depth, at its own two edges. Describe a scroller unscrolled. It reads left to right, so nobody can scroll past its left or top.
+
+```stet
+fn gallery(width: Int) -> Box {
+  slides = List.filled_by(5, at => Box("slide {at + 1}", Rect(at * 300, 0, 300, 200)))
+  menu = Box { name: "menu", rect: Rect(200, 230, 100, 120), stays_in: :viewport }
+  button = Box("button", Rect(200, 210, 20, 20), [menu])
+  Box("page", Rect(0, 0, width, 400), [
+    Box { name: "carousel", rect: Rect(0, 0, width - 200, 200), children: slides, across: :scrolls },
+    Box("sidebar", Rect(width - 200, 0, 200, 200)),
+    Box { name: "card", rect: Rect(0, 200, width - 100, 200), children: [button], across: :clips },
+  ])
+}
+```
+```text
+320-399: menu is cut off at the right of card (worst at 320: 80 px)
+```
+
+The slides don't collide with the sidebar, since nobody sees them there.
+
+- Before two boxes are compared, each is cut by the cutters that hold it and not the other. That decides whether they collide, the area reported, and whether a box reaches one that it names in `may_overlap`. Two slides still collide out of view, since they can come into view.
+- A box that sticks out of a container that's a cutter on that axis is *cut off*, and doesn't spill. Past the right or bottom of one that scrolls, it has no fault. A box that stays in `:nothing` is never cut off.
+- On each axis, the nearest cutter that holds a box takes the place of the viewport. So the menu may hang off its button, but not off the card.
+- A spill or a cut-off lists the descendants that it carries by what's left of them, once they're cut on that axis by the faulty box and the holders in between.
+- Rows, jumps and relations go by whole rectangles, in view or not.
 
 ## Faults
 `find_faults(from, to, layout)` returns a list of `Fault`, in order of their ranges. Each has a `problem`, the range `from` and `to` (both included), the `worst_width`, the `severity` there, and the `related` boxes.
@@ -41,10 +68,11 @@ The root's parent is `layouts.viewport`, which is as wide as the tested width an
 |-|-|-|-|
 | `:collision(a, b)` | Two boxes share a pixel, and neither holds the other. | The shared area | None |
 | `:spill(box, container, side)` | A box sticks out of its parent or the viewport. | The distance | The descendants that it carries out with it |
+| `:cut_off(box, container, side)` | The same, where the container is a cutter and nobody can scroll that way. | The distance | The same |
 | `:lone_wrap(box)` | A box is alone below a row of siblings that it's part of at some other tested width. | The row's length | That row |
 | `:jump(parent)` | Its children appear, vanish, change sides, or go in or out of an intended overlap, for five widths or fewer. Pass `longest_jump:` for another number. | How many are involved | Those children |
 
-When two boxes collide, their contents aren't reported again, unless they also collide at a width where those boxes don't. Likewise, a box that spills has no fault of its own unless there's a width where no other fault lists it. A spill inside a strip that scrolls off the screen doesn't count for that, since mending it wouldn't bring the box back.
+When two boxes collide, their contents aren't reported again, unless they also collide at a width where those boxes don't. Likewise, a box that spills or is cut off has no fault of its own unless there's a width where no other fault lists it. A spill inside a strip that stays in `:nothing` and runs off the screen doesn't count for that, since mending it wouldn't bring the box back. Nor does a fault of the box's cutter on that axis, or of a holder further out, since moving a card doesn't mend what's wrong inside it.
 
 Sweep widely enough for a row to fill. A box that's alone at every tested width is taken for a footer, and not for a wrap.
 
@@ -76,28 +104,30 @@ Wherever there's an `a` and a `b`, they're in order of their names.
 ## Failures and speed
 Both calls pass on your layout's own failure. They fail with `BadRange` for an empty or negative range, and with `BadBox` for a repeated name, a negative size or an edge more than a billion pixels out.
 
-Over 1,600 widths, finding the faults takes about 0.3 s for a page of 1,000 boxes and 4 s for one of 10,000 (bench/main.stet), whether they go down the page or across it. It's slower if one page has both a list and a row of thousands, or where thousands of siblings vanish or change order at once: hiding a list of 10,000 adds about 10 s. Every pair of siblings has relations, so tracking those takes 2 s for a list of 250, and 35 s and 500 MB for a list of 1,000.
+Over 1,600 widths, finding the faults takes about 0.3 s for a page of 1,000 boxes and 4 s for one of 10,000 (bench/main.stet), whether they go down the page or across it. Fifty stacked scrollers of 200 rows take no longer. It's slower if one page has both a list and a row of thousands, or where thousands of siblings vanish or change order at once: hiding a list of 10,000 adds about 10 s. So does nesting 200 cutters that each cut off the next. Every pair of siblings has relations, so tracking those takes 2 s for a list of 250, and 35 s and 500 MB for a list of 1,000.
 
 ## What's proved
-For collisions and spills, the proof runs from the trees that your function returns to the list that `find_faults` gives you. src/rules.stet defines the two problems, and src/reports.stet has these statements in full.
+For collisions, spills and cut-offs, the proof runs from the trees that your function returns to the list that `find_faults` gives you. src/rules.stet defines the three problems, and src/reports.stet has these statements in full.
 
 - Each range is exact. The problem is there at every width inside it, and not at a tested width just outside.
 - The worst width is the narrowest with the greatest severity, and that severity is the shared area or the distance there.
-- No broken width is missed. Every overlap that wasn't intended has a fault at that width, for its own two boxes or for ones that hold them. Every box that sticks out of its container has a fault for that side, or is listed under one.
+- No broken width is missed. Every overlap that wasn't intended has a fault at that width, for its own two boxes or for ones that hold them. Every box that sticks out of its container, where nobody can scroll, has a fault for that side, or is listed under one.
 - Boxes that only touch are never said to collide. Nor are two whose overlap `may_overlap` covers, and every overlap that it doesn't cover is still found. That includes one with a named box's holder, at a width where the named box isn't reached.
-- A spill lists just the descendants that it carries somewhere in its range. A box or a collision that another fault accounts for throughout, as described under Faults, has no fault of its own.
+- Nothing is cut off without your being told. A box that's past a side of its nearest cutter on that axis, where nobody can scroll, is named or listed by a fault for that side at that width, unless it or a holder inside that cutter stays in `:nothing`. With no cutter, the same goes for the viewport.
+- What a cutter hides never collides with a box that the cutter doesn't hold. Two boxes that are said to collide share a pixel that no cutter of just one of them hides, and only such pixels count toward the area.
+- A spill or a cut-off lists just the descendants that it carries somewhere in its range. A box or a collision that another fault accounts for throughout, as described under Faults, has no fault of its own.
 
-For all four kinds, the faults are in order of their ranges, and none is given twice.
+For all five kinds, the faults are in order of their ranges, and none is given twice.
 
 For wraps and jumps, the proof covers only the step from the widths at which one was recorded to its ranges, worst widths and related boxes. Finding them is only tested.
 
 The proof is about calls that return a list, and about a layout function that has no side effects. It doesn't say that a call succeeds, or that it can't panic.
 
 ## What's only tested
-- Wraps, jumps and everything about `track_relations` are compared with slow models on random layouts, and have examples. So are collisions and spills, as a check on their definitions.
+- Wraps, jumps and everything about `track_relations` are compared with slow models on random layouts, and have examples. So are collisions, spills and cut-offs, as a check on their definitions. That cutters change no relations has only an example.
 - Chains of four nested boxes check the rule for carrying: mending the faults brings each box that stays in the viewport back into it, and none is blamed for a holder's spill.
 - Cards that name a wider backdrop, on it or off it, are compared with the same cards alone. So are cards where they and a sticker or a backdrop name each other.
-- Long lists, grids, rows, stickers and menus are swept within a limit on steps.
+- Long lists, grids, rows, stickers, menus and stacked scrollers are swept within a limit on steps.
 - Which trees are refused, passing on your layout's failure, calling it once for each width, `Rect.rounded` and the wording of reports have examples. That `related` is sorted and has no repeats is compared with the model.
 - test/importer.sh proves and runs a separate program that imports the package.
 

@@ -214,3 +214,24 @@ fn carousel_that_drops_a_slide(width: Int, overflow: Overflow) -> Box {
   if width == 322 { rail.children[4].rect.y = 200 }
   rail
 }
+
+fn gallery(width: Int) -> Box {
+  slides = List.filled_by(5, at => Box("slide {at + 1}", Rect(at * 300, 0, 300, 200)))
+  menu = Box { name: "menu", rect: Rect(200, 230, 100, 120), stays_in: :viewport }
+  button = Box("button", Rect(200, 210, 20, 20), [menu])
+  Box("page", Rect(0, 0, width, 400), [
+    Box {
+      name: "carousel",
+      rect: Rect(0, 0, width - 200, 200),
+      children: slides,
+      across: :scrolls,
+    },
+    Box("sidebar", Rect(width - 200, 0, 200, 200)),
+    Box { name: "card", rect: Rect(0, 200, width - 100, 200), children: [button], across: :clips },
+  ])
+}
+
+test "the README's carousel has no fault, and its menu is cut off" {
+  expect report(320, 1440, gallery)
+    == ["320-399: menu is cut off at the right of card (worst at 320: 80 px)"]
+}
