@@ -19,7 +19,7 @@ pub fn overlapping_pairs(frame: Frame) -> List<(Size, Size)> {
   var pairs = List<(Size, Size)>()
   groups = pieces_by_cutter(frame)
   for done, pieces in groups {
-    invariant all_share_a_pixel(frame, pairs)
+    invariant all_overlap(frame, pairs)
     invariant every at in 0..done { has_pairs_among(frame, pairs, groups[at]) }
 
     proof overlapping_pieces_share_a_pixel(frame, pieces, done)
@@ -75,13 +75,13 @@ fn add_pieces(edit groups: [List<Piece>], frame: Frame, box: Size) {
 }
 
 fn add_pairs(edit pairs: List<(Size, Size)>, frame: Frame, pieces: [Piece]) {
-  proved require all_share_a_pixel(frame, pairs) and overlap_only_if_shared(frame, pieces)
-  claim all_share_a_pixel(frame, pairs) and every pair in old pairs { pairs.has(pair) }
+  proved require all_overlap(frame, pairs) and overlap_only_if_shared(frame, pieces)
+  claim all_overlap(frame, pairs) and every pair in old pairs { pairs.has(pair) }
   claim has_pairs_among(frame, pairs, pieces)
 
   found = overlaps.pairs_in(pieces.map(piece => piece.edges))
   for done, (first, second) in found {
-    invariant all_share_a_pixel(frame, pairs) and every pair in old pairs { pairs.has(pair) }
+    invariant all_overlap(frame, pairs) and every pair in old pairs { pairs.has(pair) }
     invariant every pair in found[..done] {
       is_noted(frame, pairs, pieces[pair.0].box, pieces[pair.1].box)
     }
@@ -92,16 +92,18 @@ fn add_pairs(edit pairs: List<(Size, Size)>, frame: Frame, pieces: [Piece]) {
 }
 
 pub spec fn are_all_pairs(frame: Frame, pairs: [(Size, Size)]) -> Bool {
-  all_share_a_pixel(frame, pairs) and every b in 0..frame.nodes.size {
+  all_overlap(frame, pairs) and every b in 0..frame.nodes.size {
     every a in 0..b {
       if rules.share_a_pixel(frame, a, b) and not frame.are_kin(a, b) { pairs.has((a, b)) }
     }
   }
 }
 
-spec fn all_share_a_pixel(frame: Frame, pairs: [(Size, Size)]) -> Bool {
+spec fn all_overlap(frame: Frame, pairs: [(Size, Size)]) -> Bool {
   every pair in pairs {
-    pair.0 < pair.1 < frame.nodes.size and rules.share_a_pixel(frame, pair.0, pair.1)
+    pair.0 < pair.1 < frame.nodes.size
+      and rules.share_a_pixel(frame, pair.0, pair.1)
+      and not frame.are_kin(pair.0, pair.1)
   }
 }
 

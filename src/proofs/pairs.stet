@@ -56,7 +56,7 @@ proof fn overlapping_pieces_share_a_pixel(frame: Frame, pieces: [Piece], holder:
 }
 
 proof fn no_pair_is_missed(frame: Frame, groups: [List<Piece>], pairs: [(Size, Size)]) {
-  require all_share_a_pixel(frame, pairs)
+  require all_overlap(frame, pairs)
   require every box in 1..frame.nodes.size { has_pieces_of(frame, groups, box, 0) }
   require every pieces in groups { has_pairs_among(frame, pairs, pieces) }
   claim are_all_pairs(frame, pairs)
