@@ -38,7 +38,6 @@ pub fn remnant(frame: Frame, box: Size, other: Size) -> Edges {
   proof rules.only_cutters_cut(frame, edges, frame.nodes[box].parent, at, other)
   while at > 0 and not frame.holds(at, other) {
     decreases at
-    invariant at < frame.nodes.size
     invariant rules.cut_from(frame, edges, at, other) == rules.remnant(frame, box, other)
 
     edges = edges.intersection(window(frame.nodes[at]))

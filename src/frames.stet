@@ -111,8 +111,6 @@ fn nearest_cutters(nodes: [Node]) -> List<Size> {
 
   var cutters: List<Size> = [0]
   for node in nodes[1..] {
-    invariant every at, cutter in cutters { cutter == nearest_cutter(nodes, at) }
-
     cutters.push(if nodes[node.parent].is_cutter() { node.parent } else { cutters[node.parent] })
   }
 

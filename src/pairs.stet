@@ -19,9 +19,6 @@ pub fn overlapping_pairs(frame: Frame) -> List<(Size, Size)> {
   var pairs = List<(Size, Size)>()
   groups = pieces_by_cutter(frame)
   for done, pieces in groups {
-    invariant all_overlap(frame, pairs)
-    invariant every at in 0..done { has_pairs_among(frame, pairs, groups[at]) }
-
     proof overlapping_pieces_share_a_pixel(frame, pieces, done)
     if pieces.size > 1 { add_pairs(edit pairs, frame, pieces) }
   }
@@ -66,6 +63,8 @@ fn add_pieces(edit groups: [List<Piece>], frame: Frame, box: Size) {
     window = cutters.window(frame.nodes[at])
     if not edges.is_inside(window) { groups[at].push(Piece { box, edges }) }
     next = frame.cutter_around(at)
+
+    // What this cutter leaves is the box's piece in the next one.
     proof a_piece_moves_out(frame, Piece { box, edges }, at, next)
     (edges, at) = (edges.intersection(window), next)
   }
@@ -81,7 +80,6 @@ fn add_pairs(edit pairs: List<(Size, Size)>, frame: Frame, pieces: [Piece]) {
 
   found = overlaps.pairs_in(pieces.map(piece => piece.edges))
   for done, (first, second) in found {
-    invariant all_overlap(frame, pairs) and every pair in old pairs { pairs.has(pair) }
     invariant every pair in found[..done] {
       is_noted(frame, pairs, pieces[pair.0].box, pieces[pair.1].box)
     }

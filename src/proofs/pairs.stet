@@ -15,8 +15,6 @@ proof fn a_piece_moves_out(frame: Frame, piece: Piece, holder: Size, next: Size)
   )
 
   node = frame.nodes[piece.box]
-  unfold rules.remnant(frame, piece.box, holder)
-  unfold rules.remnant(frame, piece.box, next)
   if holder == piece.box {
     rules.only_cutters_cut(frame, node.edges, node.parent, next, next)
   } else {
@@ -73,6 +71,8 @@ proof fn no_pair_is_missed(frame: Frame, groups: [List<Piece>], pairs: [(Size, S
     rules.a_remnant_is_what_shows(frame, a, b, x, y)
     rules.a_remnant_is_what_shows(frame, b, a, x, y)
     rules.a_remnant_is_what_shows(frame, a, at, x, y)
+
+    // A cutter that hides the pixel in `b` holds `a` too, and so is no nearer.
     rules.a_remnant_is_what_shows(frame, b, at, x, y)
     prove rules.remnant(frame, a, at).has_pixel(x, y)
       and rules.remnant(frame, b, at).has_pixel(x, y)

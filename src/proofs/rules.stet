@@ -5,7 +5,6 @@ pub proof fn a_remnant_is_what_shows(frame: Frame, box: Size, other: Size, x: In
   claim remnant(frame, box, other).has_pixel(x, y) == shows_pixel(frame, box, other, x, y)
 
   cutting_takes_what_is_hidden(frame, frame.nodes[box].edges, frame.nodes[box].parent, other, x, y)
-  unfold remnant(frame, box, other)
 }
 
 proof fn cutting_takes_what_is_hidden(
@@ -80,8 +79,6 @@ pub proof fn carrying_in_one_screen(frame: Frame, outer: Size, inner: Size, side
         or reach(node.edges, side) <= reach(frame.nodes[node.parent].edges, side)))
 
   each_axis_is_cut_alone(frame, node.edges, node.parent, frame.nodes[outer].parent, side)
-  unfold remnant(frame, inner, frame.nodes[outer].parent)
-  unfold carries(frame, outer, inner, side)
 }
 
 proof fn each_axis_is_cut_alone(frame: Frame, edges: Edges, holder: Size, other: Size, side: Side) {

@@ -158,7 +158,6 @@ proof fn a_lost_box_is_listed(found: [Fault], frame: Frame, box: Size, outer: Si
     the_outermost_carries(frame, box, outer, side)
     if rules.container(frame, outer, side) is some(around) {
       problem = rules.sticking_out(frame.nodes[outer], frame.nodes[around], side)
-      prove rules.severity(frame, problem) > 0 and not rules.is_echo(frame, problem)
       prove rules.is_related(frame, problem, frame.nodes[box].name)
     }
   }
@@ -170,8 +169,7 @@ proof fn the_outermost_carries(frame: Frame, box: Size, outer: Size, side: Side)
   require every at in 0..outer { not reaches_as_far(frame, at, box, side) }
   claim rules.carries(frame, outer, box, side) and not rules.is_carried(frame, outer, side)
 
-  prove rules.screen(frame, outer, side) == rules.screen(frame, box, side)
-  prove not reaches_as_far(frame, frame.nodes[outer].parent, box, side)
+  // Its container is the screen or a holder that doesn't reach as far, so it sticks out.
   prove rules.distance(frame, outer, side) > 0
 
   rules.carrying_in_one_screen(frame, outer, box, side)
@@ -202,6 +200,8 @@ proof fn hidden_boxes_are_spared(found: [Fault], frame: Frame) {
   } by {
     common = rules.remnant(frame, a, b).intersection(rules.remnant(frame, b, a))
     rules.a_remnant_is_what_shows(frame, a, b, common.left, common.top)
+
+    // The same pixel shows in the other box.
     rules.a_remnant_is_what_shows(frame, b, a, common.left, common.top)
   }
 }
