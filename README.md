@@ -104,7 +104,7 @@ Wherever there's an `a` and a `b`, they're in order of their names.
 ## Failures and speed
 Both calls pass on your layout's own failure. They fail with `BadRange` for an empty or negative range, and with `BadBox` for a repeated name, a negative size or an edge more than a billion pixels out.
 
-Over 1,600 widths, finding the faults takes about 0.3 s for a page of 1,000 boxes and 4 s for one of 10,000 (bench/main.stet), whether they go down the page or across it. Fifty stacked scrollers of 200 rows take no longer. It's slower if one page has both a list and a row of thousands, or where thousands of siblings vanish or change order at once: hiding a list of 10,000 adds about 10 s. So does nesting 200 cutters that each cut off the next. Every pair of siblings has relations, so tracking those takes 2 s for a list of 250, and 35 s and 500 MB for a list of 1,000.
+Over 1,600 widths, finding the faults takes about 0.3 s for a page of 1,000 boxes and 4 s for one of 10,000 (bench/main.stet), whether they go down the page or across it. Fifty stacked scrollers of 200 rows take no longer. It's slower if one page has both a list and a row of thousands, or where thousands of siblings vanish or change order at once: hiding a list of 10,000 adds about 10 s. Where nested cutters each cut off the next, the time grows with the cube of their number: 20 take 0.03 s, and 200 take about 15 s. Every pair of siblings has relations, so tracking those takes 2 s for a list of 250, and 35 s and 500 MB for a list of 1,000.
 
 ## What's proved
 For collisions, spills and cut-offs, the proof runs from the trees that your function returns to the list that `find_faults` gives you. src/rules.stet defines the three problems, and src/reports.stet has these statements in full.
