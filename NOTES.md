@@ -1,22 +1,25 @@
 # Notes
 
 ## Open questions
-- **Is a box with no width "cut away entirely" by a cutter across, or one with no height by a cutter
-  down?** Only if it's beyond the cutter's edges. Between them or on one, it loses nothing, so it's
-  listed as it would be with no cutter.
+- **Should a slight fault be left out even if it's all that tells of a box that's cut off by more
+  than the tolerance?** Say a card clips, a row is 1 px past the card, and a photo is 1 px past the
+  row. At a tolerance of 1 both faults are slight, but the photo loses 2 px. The ticket would leave
+  both out, and rule 7 wouldn't. Rule 7 wins, so the photo's spill is reported. That rule is only
+  about cutters, so slight spills that add up past the viewport are left out.
 
 ## Rules that must always hold
 1. The fault is there at every width of the range that I'm given, and isn't at the tested widths
    just outside it.
-2. No broken width is missed, even if it's the only one.
+2. No broken width is missed, even if it's the only one. What's no deeper than the tolerance doesn't
+   count as broken.
 3. Boxes that only touch never count as overlapping.
 4. A child that spills only because its parent does is listed under the parent's fault, and doesn't
    get its own.
 5. An overlap that I said was intended isn't a fault, and doesn't hide any other.
 6. The worst width is inside the range, and the fault is no worse anywhere else in it.
-7. Nothing is cut off without my being told. A box that's past a side of its nearest cutter, where
-   nobody can scroll, is named or listed by a fault for that side at that width, unless it or a
-   holder inside that cutter stays in nothing.
+7. Nothing is cut off without my being told. A box that's past a side of its nearest cutter by more
+   than the tolerance, where nobody can scroll, is named or listed by a fault for that side at that
+   width, unless it or a holder inside that cutter stays in nothing.
 8. What a cutter hides never collides with a box that the cutter doesn't hold.
 
 ## Other rules
@@ -26,6 +29,7 @@
   container, no further out than the faulty box, and either within its own parent on that side or
   held only to the viewport. It's cut on that axis alone, by the faulty box and the holders between
   them, and isn't listed if that cuts it away entirely.
+- A box with no width or no height is cut away entirely only if it's beyond the cutter's edges.
 - Being listed spares a box its own fault only if none of those boxes is a cutter on that axis.
 - On each axis, a box's screen is the nearest cutter that holds it, or else the viewport. A cutter
   isn't its own screen.
@@ -45,6 +49,14 @@
 - The asker's holders aren't excused. If a link names a tip, the tip still collides with the link's
   paragraph.
 - A box that's covered by another fault for only part of its range is reported with its whole range.
+- A collision's depth goes by the two boxes once they're cut, as its area does.
+- A fault that isn't slight has its whole range, including the widths where it's within the tolerance.
+- A fault that's left out hides nothing deeper than the tolerance. Where a deeper collision would go
+  untold, the outermost pairs that collide so deeply are reported. Where a box would, it's the
+  outermost fault that names or lists it and is deeper than the tolerance there, or else the innermost.
+- A fault that's reported only for that reason doesn't stand in for another at a width where it's
+  within the tolerance itself.
+- A slight collision is still a collision for rows and jumps, so a brief one isn't a jump.
 - A box with no area can spill, but it collides with nothing, is in no row and has no relations. For
   jumps, it has vanished.
 - A row is a group of siblings that are level with each other. It leaves out a box that's level with
