@@ -38,12 +38,15 @@ BadRange is Shown {
 }
 
 // Calls `layout` once for each whole width from `from` to `to`, and returns the faults in order of
-// their ranges. An arrangement is a jump if it lasts for no more than `longest_jump` widths.
+// their ranges. An arrangement is a jump if it lasts for no more than `longest_jump` widths. A
+// collision, a spill or a cut-off is slight, and is left out, if it's never more than `tolerance`
+// pixels deep.
 pub fn find_faults<E>(
   from: Int,
   to: Int,
   layout: fn(Int) -> Box fails E,
   longest_jump: Size = 5,
+  tolerance: Size = 0,
 ) -> List<Fault> fails E | BadRange | BadBox {
   // The collisions, spills and cut-offs are exactly those of the trees that `layout` returned.
   claim if succeeds {
@@ -57,7 +60,7 @@ pub fn find_faults<E>(
   }
 
   (first, last) = checked_range(from, to)
-  var sweep = Sweep(longest_jump)
+  var sweep = Sweep(longest_jump, tolerance)
   for width in first..=last {
     invariant sweep.frames.size == width - first
     invariant every at, page in sweep.frames {

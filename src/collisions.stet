@@ -7,7 +7,12 @@ import ./pairs { are_all_pairs }
 import ./rules
 import ./timelines { Sighting }
 
-pub fn find(frame: Frame, overlapping: [(Size, Size)], contacts: Contacts) -> List<Finding> {
+pub fn find(
+  frame: Frame,
+  overlapping: [(Size, Size)],
+  contacts: Contacts,
+  tolerance: Size,
+) -> List<Finding> {
   proved require are_all_pairs(frame, overlapping) and are_all_contacts(frame, contacts)
 
   // Each collision names two boxes that share a pixel, so never two that only touch.
@@ -30,11 +35,17 @@ pub fn find(frame: Frame, overlapping: [(Size, Size)], contacts: Contacts) -> Li
 
   pairs = colliding_pairs(frame, overlapping, contacts)
   var findings = List<Finding>()
-  for (a, b) in pairs { findings.push(finding_for(frame, pairs, a, b)) }
+  for (a, b) in pairs { findings.push(finding_for(frame, pairs, a, b, tolerance)) }
   findings
 }
 
-fn finding_for(frame: Frame, pairs: Set<(Size, Size)>, a: Size, b: Size) -> Finding {
+fn finding_for(
+  frame: Frame,
+  pairs: Set<(Size, Size)>,
+  a: Size,
+  b: Size,
+  tolerance: Size,
+) -> Finding {
   proved require are_all_collisions(frame, pairs) and pairs.has((a, b))
   claim rules.is_as_seen(frame, result.problem, result.sighting)
   claim frame.nodes[a].edges.overlaps(frame.nodes[b].edges)
@@ -47,13 +58,15 @@ fn finding_for(frame: Frame, pairs: Set<(Size, Size)>, a: Size, b: Size) -> Find
 
   // If the box that holds one of them collides with the other, that's the fault to mend.
   is_echo = pairs.has((one.parent, b)) or pairs.has((a, other.parent))
+  (rest, other_rest) = (cutters.remnant(frame, a, b), cutters.remnant(frame, b, a))
+  is_shallow = rest.shared_depth(other_rest) <= tolerance
   Finding {
     problem: if one.name < other.name {
       :collision(one.name, other.name)
     } else {
       :collision(other.name, one.name)
     },
-    sighting: Sighting { severity: cutters.shared_area(frame, a, b), is_echo },
+    sighting: Sighting { severity: rest.shared_area(other_rest), is_echo, is_shallow },
   }
 }
 

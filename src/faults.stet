@@ -94,8 +94,8 @@ pub spec fn FaultLog.adds_to(self, before: FaultLog, width: Int, findings: [Find
     }
 }
 
-// Echoes are dropped as whole ranges, and not width by width, which would cut a range short while
-// its problem is still there.
+// Echoes and slight faults are dropped as whole ranges, and not width by width, which would cut a
+// range short while its problem is still there.
 pub fn FaultLog.faults(self) -> List<Fault> {
   claim every fault in result { @bears_out(fault) }
 
@@ -127,7 +127,7 @@ pub fn FaultLog.faults(self) -> List<Fault> {
       invariant has_no_repeats(faults)
       invariant has_runs(faults, problem, timeline.runs[..at])
 
-      if run.is_echo { continue }
+      if run.is_echo or run.is_slight { continue }
       fault = fault_of(problem, run)
       proof a_run_is_borne_out(self, timeline, at, fault)
       faults.push(fault)

@@ -53,6 +53,12 @@ pub fn Edges.shared_area(self, other: Edges) -> Int {
   if across > 0 and down > 0 { across * down } else { 0 }
 }
 
+// The width or the height of the part that's in both rectangles, whichever is less.
+pub fn Edges.shared_depth(self, other: Edges) -> Int {
+  common = @intersection(other)
+  if common.is_empty() { 0 } else { min(common.width(), common.length_from(:top)) }
+}
+
 pub fn Edges.overlaps(self, other: Edges) -> Bool {
   claim result == any x: Int, y: Int { @has_pixel(x, y) and other.has_pixel(x, y) }
 

@@ -11,6 +11,12 @@ test "the shared area is counted in pixels" {
   expect square.shared_area(Edges { left: 7, top: -5, right: 20, bottom: 4 }) == 12
 }
 
+test "the shared depth is the shorter side of what's shared" {
+  expect square.shared_depth(Edges { left: 7, top: -5, right: 20, bottom: 4 }) == 3
+  expect square.shared_depth(Edges { left: -5, top: 4, right: 20, bottom: 6 }) == 2
+  expect square.shared_depth(Edges { left: 15, top: 0, right: 20, bottom: 10 }) == 0
+}
+
 test "a rectangle with no area overlaps nothing" {
   expect not square.overlaps(Edges { left: 5, top: 2, right: 5, bottom: 8 })
 }

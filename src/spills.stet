@@ -6,7 +6,7 @@ import ./geometry { Side }
 import ./rules
 import ./timelines { Sighting }
 
-pub fn find(frame: Frame) -> List<Finding> {
+pub fn find(frame: Frame, tolerance: Size) -> List<Finding> {
   claim are_spills(frame, result)
 
   // No spill or cut-off is missed.
@@ -39,7 +39,7 @@ pub fn find(frame: Frame) -> List<Finding> {
       }
 
       container = container_of(frame, at, side) else continue
-      findings.push(spill(frame, at, container, side, edit listed) else continue)
+      findings.push(spill(frame, at, container, side, tolerance, edit listed) else continue)
     }
   }
 
@@ -64,6 +64,7 @@ fn spill(
   at: Size,
   container: Node,
   side: Side,
+  tolerance: Size,
   edit listed: Set<(Size, Side)>,
 ) -> Finding? {
   proved require rules.container(frame, at, side) is some(around)
@@ -133,7 +134,8 @@ fn spill(
     }
   }
 
-  Finding { problem, sighting: Sighting { severity, related, is_echo } }
+  is_shallow = severity <= tolerance
+  Finding { problem, sighting: Sighting { severity, related, is_echo, is_shallow } }
 }
 
 // Whether a faulty box takes what it leaves of a descendant past one side of its container.

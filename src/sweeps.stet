@@ -14,6 +14,7 @@ import ./spills
 import ./wraps { WrapFinder }
 
 pub type Sweep {
+  pub readonly tolerance: Size,
   log: FaultLog,
   wrap_finder: WrapFinder,
   jump_finder: JumpFinder,
@@ -21,10 +22,15 @@ pub type Sweep {
 }
   claim is_log_of(@log, @frames)
 
-pub fn Sweep.new(longest_jump: Size) -> Sweep {
+pub fn Sweep.new(longest_jump: Size, tolerance: Size) -> Sweep {
   claim result.frames.is_empty()
 
-  Sweep { log: FaultLog(), wrap_finder: WrapFinder(), jump_finder: JumpFinder(longest_jump) }
+  Sweep {
+    tolerance,
+    log: FaultLog(),
+    wrap_finder: WrapFinder(),
+    jump_finder: JumpFinder(longest_jump),
+  }
 }
 
 pub fn Sweep.observe(edit self, take frame: Frame) {
@@ -33,8 +39,8 @@ pub fn Sweep.observe(edit self, take frame: Frame) {
 
   overlapping = overlapping_pairs(frame)
   contacts = find_contacts(frame, overlapping)
-  @log.record(frame.width, collisions.find(frame, overlapping, contacts))
-  @log.record(frame.width, spills.find(frame))
+  @log.record(frame.width, collisions.find(frame, overlapping, contacts, @tolerance))
+  @log.record(frame.width, spills.find(frame, @tolerance))
   prove has_logged(@log, frame)
   prove every earlier in @frames { earlier.width < frame.width and has_logged(@log, earlier) }
   @frames = proof_only(@frames + [frame])

@@ -1,10 +1,17 @@
 // Turns the widths at which one problem was seen into exact ranges.
 
 // What's known of a problem at one width. An echo is a problem that another one accounts for, as
-// when two labels collide because the cards that hold them do.
-pub data Sighting { severity: Int, related: List<Text> = [], is_echo: Bool = false }
+// when two labels collide because the cards that hold them do. A shallow one is no deeper than the
+// tolerance.
+pub data Sighting {
+  severity: Int,
+  related: List<Text> = [],
+  is_echo: Bool = false,
+  is_shallow: Bool = false,
+}
 
-// Consecutive widths with the same problem. It's an echo only if it's one at all of them.
+// Consecutive widths with the same problem. It's an echo only if it's one at all of them, and
+// it's slight only if it's shallow at all of them.
 pub data Run {
   from: Int,
   to: Int,
@@ -12,6 +19,7 @@ pub data Run {
   severity: Int,
   related: Set<Text>,
   is_echo: Bool,
+  is_slight: Bool,
 }
 
 pub type Timeline {
@@ -77,12 +85,13 @@ pub fn Timeline.record(edit self, width: Size, sighting: Sighting) {
   claim not (old @seen).has(width) and @seen.get(width) == sighting
   claim every other: Int { other == width or @seen.get(other) == (old @seen).get(other) }
 
-  Sighting { severity, related, is_echo } = sighting
+  Sighting { severity, related, is_echo, is_shallow } = sighting
   if edit @runs.last() is some(run) and run.to == width - 1 {
     run.to = width
     if severity > run.severity { (run.worst_width, run.severity) = (width, severity) }
     run.related.extend(related)
     run.is_echo = run.is_echo and is_echo
+    run.is_slight = run.is_slight and is_shallow
   } else {
     @runs.push(Run {
       from: width,
@@ -91,6 +100,7 @@ pub fn Timeline.record(edit self, width: Size, sighting: Sighting) {
       severity,
       related: Set.of(related),
       is_echo,
+      is_slight: is_shallow,
     })
   }
 

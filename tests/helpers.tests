@@ -5,8 +5,8 @@ pub fn page(width: Int, take children: List<Box>) -> Box {
   Box("page", Rect(0, 0, width, 1000), children)
 }
 
-pub fn report(from: Int, to: Int, layout: fn(Int) -> Box) -> List<Text> {
-  layouts.find_faults(from, to, layout).map(fault => "{fault}")
+pub fn report(from: Int, to: Int, layout: fn(Int) -> Box, tolerance: Size = 0) -> List<Text> {
+  layouts.find_faults(from, to, layout, tolerance: tolerance).map(fault => "{fault}")
 }
 
 // Boxes of 100 by 20 that fill each line before they start the next.

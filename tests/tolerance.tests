@@ -1,0 +1,107 @@
+// Faults that are no deeper than a tolerance.
+import layouts { Box, Rect }
+import ./helpers { report }
+
+fn page(width: Int, take children: List<Box>) -> Box {
+  Box("page", Rect(0, 0, width, 5000), children)
+}
+
+fn report_of(boxes: List<Box>, tolerance: Size) -> List<Text> {
+  report(320, 600, width => page(width, boxes), tolerance)
+}
+
+fn columns(width: Int) -> Box {
+  third = width.ceil_div(3)
+  page(width, List.filled_by(3, at => Box(["a", "b", "c"][at], Rect(at * third, 0, third, 300))))
+}
+
+test "columns that are rounded up spill by a pixel or two" {
+  one = "320: c spills past the right of page (1 px)"
+  two = "322-323: c spills past the right of page (worst at 322: 2 px)"
+  expect layouts.find_faults(320, 324, columns).map(fault => "{fault}") == [one, two]
+  expect report(320, 324, columns, tolerance: 0) == [one, two]
+  expect report(320, 324, columns, tolerance: 1) == [two]
+  expect report(320, 324, columns, tolerance: 2).is_empty()
+}
+
+test "a seam is slight however long it is, across or down" {
+  faults = layouts.find_faults(
+    320,
+    600,
+    width => page(width, [
+      Box("a", Rect(0, 0, 100, 40)),
+      Box("b", Rect(99, 0, 100, 40)),
+      Box("c", Rect(0, 100, width, 50)),
+      Box("d", Rect(0, 149, width, 50)),
+    ]),
+    tolerance: 1,
+  )
+
+  expect faults.is_empty()
+}
+
+test "a collision is slight by its depth, and its severity is still its area" {
+  boxes: List<Box> = [Box("a", Rect(0, 0, 100, 40)), Box("dot", Rect(98, 38, 10, 10))]
+  expect report_of(boxes, 1) == ["320-600: a collides with dot (worst at 320: 4 px²)"]
+  expect report_of(boxes, 2).is_empty()
+}
+
+fn header(width: Int) -> Box {
+  page(width, [Box("logo", Rect(8, 8, 160, 48)), Box("links", Rect(width - 360, 8, 352, 48))])
+}
+
+test "a fault that isn't slight keeps the widths where it's within the tolerance" {
+  spill = "320-359: links spills past the left of page (worst at 320: 40 px)"
+  collision = "320-527: links collides with logo (worst at 320: 7680 px²)"
+  expect report(320, 600, header, tolerance: 39) == [spill, collision]
+  expect report(320, 600, header, tolerance: 40) == [collision]
+  expect report(320, 600, header, tolerance: 48).is_empty()
+}
+
+fn seam_then_corner(width: Int) -> Box {
+  rect = if width < 400 { Rect(99, 0, 100, 300) } else { Rect(95, 0, 100, 10) }
+  page(width, [Box("a", Rect(0, 0, 100, 300)), Box("b", rect)])
+}
+
+test "a collision needn't be deepest at its worst width" {
+  expect report(320, 600, seam_then_corner, tolerance: 4)
+    == ["320-600: a collides with b (worst at 320: 300 px²)"]
+}
+
+test "each side's cut-off is slight or not by itself" {
+  children = [Box("photo", Rect(9, 0, 204, 100))]
+  card = Box { name: "card", rect: Rect(10, 0, 200, 100), children, across: :clips }
+  expect report_of([card], 2)
+    == ["320-600: photo is cut off at the right of card (worst at 320: 3 px)"]
+}
+
+test "what a cutter hides adds nothing to a collision's depth" {
+  slide = Box { name: "slide", rect: Rect(0, 0, 600, 150), stays_in: :viewport }
+  rail = Box { name: "rail", rect: Rect(0, 0, 201, 50), children: [slide], across: :scrolls }
+  aside = Box("aside", Rect(200, 50, 100, 100))
+  expect report_of([rail, aside], 0)
+    == ["320-600: aside collides with slide (worst at 320: 100 px²)"]
+  expect report_of([rail, aside], 1).is_empty()
+}
+
+fn cards(width: Int) -> Box {
+  per_row = width / 200
+  page(width, List.filled_by(3, at => {
+    Box(["a", "b", "c"][at], Rect(at % per_row * 200, at / per_row * 100, 200, 100))
+  }))
+}
+
+test "a wrap is never slight" {
+  expect report(320, 600, cards, tolerance: 500)
+    == ["400-599: c wraps alone below a, b (worst at 400: a row of 2)"]
+}
+
+fn flicker(width: Int) -> Box {
+  (a, b) = if width == 400 { (100, 0) } else if width == 500 { (0, 99) } else { (0, 100) }
+  page(width, [Box("a", Rect(a, 0, 100, 40)), Box("b", Rect(b, 0, 100, 40))])
+}
+
+test "a jump is never slight, and a brief collision that's slight doesn't become one" {
+  expect report(320, 600, flicker, tolerance: each(1, 1 << 56))
+    == ["400: page briefly rearranges a, b (2 boxes)"]
+}
