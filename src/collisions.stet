@@ -61,13 +61,15 @@ fn finding_for(
   (rest, other_rest) = (cutters.remnant(frame, a, b), cutters.remnant(frame, b, a))
   is_shallow = rest.shared_depth(other_rest) <= tolerance
   Finding {
-    problem: if one.name < other.name {
-      :collision(one.name, other.name)
-    } else {
-      :collision(other.name, one.name)
-    },
+    problem: problem_of(frame, a, b),
     sighting: Sighting { severity: rest.shared_area(other_rest), is_echo, is_shallow },
   }
+}
+
+pub fn problem_of(frame: Frame, a: Size, b: Size) -> Problem {
+  one = frame.nodes[a].name
+  other = frame.nodes[b].name
+  if one < other { :collision(one, other) } else { :collision(other, one) }
 }
 
 // Each pair has its earlier position first.

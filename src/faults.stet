@@ -61,6 +61,13 @@ Fault is Shown {
 
 pub data Finding { problem: Problem, sighting: Sighting }
 
+// Something at one width that has to be told, and the problems whose faults would tell of it. If
+// none of those stands, the fault of `problem` is reported, even if it's an echo or slight.
+pub data Fallback { problem: Problem, tellers: List<Problem> }
+
+// The widths at which each fallback was found.
+pub type Fallbacks = Map<Fallback, List<Int>>
+
 pub type FaultLog { timelines: Map<Problem, Timeline> = Map() }
 
 pub fn FaultLog.new() -> FaultLog {
@@ -96,7 +103,7 @@ pub spec fn FaultLog.adds_to(self, before: FaultLog, width: Int, findings: [Find
 
 // Echoes and slight faults are dropped as whole ranges, and not width by width, which would cut a
 // range short while its problem is still there.
-pub fn FaultLog.faults(self) -> List<Fault> {
+pub fn FaultLog.faults(self, fallbacks: Fallbacks) -> List<Fault> {
   claim every fault in result { @bears_out(fault) }
 
   // Only an echo can be left out.
@@ -108,6 +115,7 @@ pub fn FaultLog.faults(self) -> List<Fault> {
 
   claim has_no_repeats(result) and is_in_order(result)
 
+  needed = @needed_runs(fallbacks)
   var faults = List<Fault>()
   for problem, timeline in @timelines {
     invariant every fault in faults { @bears_out(fault) and not _rest.has(fault.problem) }
@@ -127,7 +135,7 @@ pub fn FaultLog.faults(self) -> List<Fault> {
       invariant has_no_repeats(faults)
       invariant has_runs(faults, problem, timeline.runs[..at])
 
-      if run.is_echo or run.is_slight { continue }
+      if not run.stands() and not needed.has((problem, run.from)) { continue }
       fault = fault_of(problem, run)
       proof a_run_is_borne_out(self, timeline, at, fault)
       faults.push(fault)
@@ -136,6 +144,29 @@ pub fn FaultLog.faults(self) -> List<Fault> {
 
   faults.sort_by(fault => (fault.from, fault.to))
   faults
+}
+
+// The problem and first width of each run that has to be fallen back on.
+fn FaultLog.needed_runs(self, fallbacks: Fallbacks) -> Set<(Problem, Int)> {
+  var needed = Set<(Problem, Int)>()
+  for fallback, widths in fallbacks {
+    for width in widths {
+      if fallback.tellers.any(teller => @stands(teller, width)) { continue }
+      if @run_at(fallback.problem, width) is some(run) { needed.add((fallback.problem, run.from)) }
+    }
+  }
+
+  needed
+}
+
+fn FaultLog.stands(self, problem: Problem, width: Int) -> Bool {
+  @run_at(problem, width) is some(run) and run.stands()
+}
+
+fn FaultLog.run_at(self, problem: Problem, width: Int) -> read Run? {
+  from self
+
+  (try @timelines.get(problem)).run_at(width)
 }
 
 fn fault_of(problem: Problem, run: Run) -> Fault {

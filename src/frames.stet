@@ -297,6 +297,19 @@ pub fn Frame.holds(self, outer: Size, inner: Size) -> Bool {
   outer <= inner < @nodes[outer].end
 }
 
+// A box and then each of its holders in turn, short of the viewport.
+pub fn Frame.lineage(self, box: Size) -> List<Size> {
+  var line = List<Size>(), at = box
+  while at > 0 {
+    decreases at
+
+    line.push(at)
+    at = @nodes[at].parent
+  }
+
+  line
+}
+
 // Whether one of these holds the other.
 pub fn Frame.are_kin(self, a: Size, b: Size) -> Bool { @holds(a, b) or @holds(b, a) }
 

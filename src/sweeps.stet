@@ -3,7 +3,8 @@ part proofs/sweeps
 
 import ./collisions
 import ./contacts { find_contacts }
-import ./faults { Fault, FaultLog, Problem }
+import ./fallbacks
+import ./faults { Fallback, Fallbacks, Fault, FaultLog, Problem }
 import ./frames { Frame }
 import ./geometry { Side }
 import ./jumps { JumpFinder }
@@ -16,6 +17,7 @@ import ./wraps { WrapFinder }
 pub type Sweep {
   pub readonly tolerance: Size,
   log: FaultLog,
+  noted: Fallbacks = Map(),
   wrap_finder: WrapFinder,
   jump_finder: JumpFinder,
   pub readonly frames: ProofOnly<List<Frame>> = proof_only([]),
@@ -39,13 +41,26 @@ pub fn Sweep.observe(edit self, take frame: Frame) {
 
   overlapping = overlapping_pairs(frame)
   contacts = find_contacts(frame, overlapping)
-  @log.record(frame.width, collisions.find(frame, overlapping, contacts, @tolerance))
+  collided = collisions.find(frame, overlapping, contacts, @tolerance)
+  if collided.any(finding => finding.sighting.is_shallow) {
+    note(
+      edit @noted,
+      frame.width,
+      fallbacks.for_collisions(frame, overlapping, contacts, @tolerance),
+    )
+  }
+
+  @log.record(frame.width, collided)
   @log.record(frame.width, spills.find(frame, @tolerance))
   prove has_logged(@log, frame)
   prove every earlier in @frames { earlier.width < frame.width and has_logged(@log, earlier) }
   @frames = proof_only(@frames + [frame])
   @wrap_finder.observe(frame, contacts)
   @jump_finder.observe(frame, contacts)
+}
+
+fn note(edit noted: Fallbacks, width: Int, found: [Fallback]) {
+  for fallback in found { noted.get_or_insert(fallback, []).push(width) }
 }
 
 pub fn Sweep.finish(take self) -> List<Fault> {
@@ -59,7 +74,7 @@ pub fn Sweep.finish(take self) -> List<Fault> {
 
   for (width, finding) in @jump_finder.findings() { log.record(width, [finding]) }
 
-  found = log.faults()
+  found = log.faults(@noted)
   proof the_log_gives_a_report(log, frames, found)
   found
 }

@@ -22,6 +22,9 @@ pub data Run {
   is_slight: Bool,
 }
 
+// Whether it's reported in its own right.
+pub fn Run.stands(self) -> Bool { not @is_echo and not @is_slight }
+
 pub type Timeline {
   pub readonly runs: List<Run> = [],
   // What has been recorded at each width.
@@ -78,6 +81,11 @@ pub type Timeline {
   }
 
 pub fn Timeline.new() -> Timeline { Timeline {} }
+
+pub fn Timeline.run_at(self, width: Int) -> read Run? {
+  run = try @runs.get(@runs.partition_point(earlier => earlier.to < width))
+  if run.from <= width { run } else { none }
+}
 
 // Widths have to be recorded in rising order.
 pub fn Timeline.record(edit self, width: Size, sighting: Sighting) {

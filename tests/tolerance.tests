@@ -105,3 +105,26 @@ test "a jump is never slight, and a brief collision that's slight doesn't become
   expect report(320, 600, flicker, tolerance: each(1, 1 << 56))
     == ["400: page briefly rearranges a, b (2 boxes)"]
 }
+
+// The tests below are about what a slight fault would have told of.
+
+// The badge hangs off card a, and is 20 px into card b. So is the text in it.
+fn badge_over_seam(width: Int, seam: Int) -> Box {
+  rect = Rect(90, 0, 30, 30)
+  badge = Box { name: "badge", rect, children: [Box("text", rect)], stays_in: :viewport }
+  page(width, [Box("a", Rect(0, 0, 100 + seam, 40), [badge]), Box("b", Rect(100, 0, 100, 40))])
+}
+
+test "a slight collision doesn't hide a deep one among the boxes' contents" {
+  expect report(320, 600, width => badge_over_seam(width, 1))
+    == ["320-600: a collides with b (worst at 320: 40 px²)"]
+  expect report(320, 600, width => badge_over_seam(width, 1), tolerance: each(1, 19))
+    == ["320-600: b collides with badge (worst at 320: 600 px²)"]
+  expect report(320, 600, width => badge_over_seam(width, 1), tolerance: 20).is_empty()
+}
+
+test "a collision that's reported accounts for the contents even where it's shallow" {
+  deep_at = each(320, 400, 600)
+  expect report(320, 600, width => badge_over_seam(width, if width == deep_at { 5 } else { 1 }), 1)
+    == ["320-600: a collides with b (worst at {deep_at}: 200 px²)"]
+}
