@@ -57,6 +57,35 @@ fn container_of(frame: Frame, at: Size, side: Side) -> read Node? {
   }
 }
 
+// How far a box is past one side of another. It's 0 if it isn't, or if it can be scrolled to.
+pub fn distance_from(node: Node, container: Node, side: Side) -> Int {
+  if container.overflow(side) == :scrolls and side is :right | :bottom { return 0 }
+  max(0, node.edges.overhang(container.edges, side))
+}
+
+fn sticking_out(node: Node, container: Node, side: Side) -> Problem {
+  match container.overflow(side) {
+    :shows => :spill(node.name, container.name, side)
+    :clips | :scrolls => :cut_off(node.name, container.name, side)
+  }
+}
+
+pub fn distance(frame: Frame, at: Size, side: Side) -> Int {
+  container = container_of(frame, at, side) else return 0
+  distance_from(frame.nodes[at], container, side)
+}
+
+pub fn problem_of(frame: Frame, at: Size, side: Side) -> Problem? {
+  sticking_out(frame.nodes[at], try container_of(frame, at, side), side)
+}
+
+// Whether `outer` sticks out, and either is `box` or carries it. It has to hold `box`.
+pub fn names_or_lists(frame: Frame, outer: Size, box: Size, side: Side) -> Bool {
+  container = container_of(frame, outer, side) else return false
+  distance_from(frame.nodes[outer], container, side) > 0
+    and (outer == box or carries(frame, outer, container, box, side))
+}
+
 // `listed` has the spills that another fault already accounts for. It isn't enough that a box is
 // within its parent, since mending a parent that may scroll doesn't bring it onto the screen.
 fn spill(
@@ -83,13 +112,9 @@ fn spill(
   }
 
   node = frame.nodes[at]
-  severity = node.edges.overhang(container.edges, side)
-  if severity <= 0 { return none }
-  problem: Problem = match (container.overflow(side), side) {
-    (:shows, _) => :spill(node.name, container.name, side)
-    (:clips, _) | (:scrolls, :left | :top) => :cut_off(node.name, container.name, side)
-    (:scrolls, :right | :bottom) => return none
-  }
+  severity = distance_from(node, container, side)
+  if severity == 0 { return none }
+  problem = sticking_out(node, container, side)
 
   is_echo = listed.has((at, side))
   prove every outer in 0..at {
@@ -159,7 +184,7 @@ fn carries(frame: Frame, at: Size, container: Node, inner_at: Size, side: Side) 
 }
 
 // Whether a box is off its screen as part of something that's allowed to be.
-fn scrolls_off(frame: Frame, box: Size, side: Side) -> Bool {
+pub fn scrolls_off(frame: Frame, box: Size, side: Side) -> Bool {
   proved require box < frame.nodes.size
   claim terminates
   claim result == rules.scrolls_off(frame, box, side)

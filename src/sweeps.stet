@@ -42,16 +42,14 @@ pub fn Sweep.observe(edit self, take frame: Frame) {
   overlapping = overlapping_pairs(frame)
   contacts = find_contacts(frame, overlapping)
   collided = collisions.find(frame, overlapping, contacts, @tolerance)
-  if collided.any(finding => finding.sighting.is_shallow) {
-    note(
-      edit @noted,
-      frame.width,
-      fallbacks.for_collisions(frame, overlapping, contacts, @tolerance),
-    )
-  }
-
+  spilled = spills.find(frame, @tolerance)
+  note(
+    edit @noted,
+    frame.width,
+    fallbacks.find(frame, overlapping, contacts, collided, spilled, @tolerance),
+  )
   @log.record(frame.width, collided)
-  @log.record(frame.width, spills.find(frame, @tolerance))
+  @log.record(frame.width, spilled)
   prove has_logged(@log, frame)
   prove every earlier in @frames { earlier.width < frame.width and has_logged(@log, earlier) }
   @frames = proof_only(@frames + [frame])

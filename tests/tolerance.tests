@@ -1,5 +1,5 @@
 // Faults that are no deeper than a tolerance.
-import layouts { Box, Rect }
+import layouts { Bounds, Box, Overflow, Rect }
 import ./helpers { report }
 
 fn page(width: Int, take children: List<Box>) -> Box {
@@ -127,4 +127,47 @@ test "a collision that's reported accounts for the contents even where it's shal
   deep_at = each(320, 400, 600)
   expect report(320, 600, width => badge_over_seam(width, if width == deep_at { 5 } else { 1 }), 1)
     == ["320-600: a collides with b (worst at {deep_at}: 200 px²)"]
+}
+
+// The bar is 1 px off the screen, and the tab is `out` past the bar, with a menu and an item in it.
+fn menu_in_tab(width: Int, out: Int) -> Box {
+  rect = Rect(0, 0, width + 1 + out, 40)
+  item = Box { name: "item", rect, stays_in: :viewport }
+  menu = Box { name: "menu", rect, children: [item], stays_in: :viewport }
+  page(width, [Box("bar", Rect(0, 0, width + 1, 40), [Box("tab", rect, [menu])])])
+}
+
+test "a slight spill doesn't hide a deeper one that it carries" {
+  expect report(320, 600, width => menu_in_tab(width, 1), tolerance: 1)
+    == ["320-600: menu spills past the right of the viewport, carrying item (worst at 320: 2 px)"]
+  expect report(320, 600, width => menu_in_tab(width, 1), tolerance: 2).is_empty()
+}
+
+test "a spill that's reported accounts for what it carries even where it's shallow" {
+  expect report(320, 600, width => menu_in_tab(width, if width == 500 { 9 } else { 1 }), 1)
+    == ["320-600: tab spills past the right of bar, carrying item, menu (worst at 500: 9 px)"]
+}
+
+// The row is `out` past the card, and the photo is 1 px past the row.
+fn photo_in_row(across: Overflow, out: Int, stays_in: Bounds = :parent) -> Box {
+  photo = Box("photo", Rect(0, 0, 201 + out, 40))
+  row = Box { name: "row", rect: Rect(0, 0, 200 + out, 40), children: [photo], stays_in }
+  Box { name: "card", rect: Rect(0, 0, 200, 40), children: [row], across }
+}
+
+test "a slight spill is kept if nothing else tells of a box that's deeply cut off" {
+  kept = "320-600: photo spills past the right of row (worst at 320: 1 px)"
+  expect report_of([photo_in_row(:clips, 1)], 1) == [kept]
+  expect report_of([photo_in_row(:clips, 50)], 1)
+    == ["320-600: row is cut off at the right of card (worst at 320: 50 px)", kept]
+}
+
+test "slight spills are left out if they add up to no deep cut-off" {
+  expect report_of([photo_in_row(:clips, 1)], 2).is_empty()
+  expect report_of([photo_in_row(:shows, 1)], 1).is_empty()
+  expect report_of([photo_in_row(:scrolls, 50)], 1).is_empty()
+  expect report_of([photo_in_row(:clips, 50, :nothing)], 1).is_empty()
+
+  // The photo is 2 px off the screen, which isn't a cutter.
+  expect report(200, 200, _ => photo_in_row(:shows, 1), tolerance: 1).is_empty()
 }
