@@ -2,8 +2,8 @@
 // there, and calls none of the package's code.
 import layouts { Fault, Overflow, Problem, Rect, Side, viewport }
 import ./scenes {
-  Item, Scene, layout_of, pixels, random_cutters, random_piles, random_rows, random_scenes,
-  stretches,
+  Item, Scene, layout_of, pixels, random_creep, random_cutters, random_piles, random_rows,
+  random_scenes, stretches,
 }
 
 data Seen {
@@ -12,6 +12,8 @@ data Seen {
   severity: Int,
   related: List<Text> = [],
   is_own: Bool = true,
+  // A wrap or a jump has none.
+  depth: Int? = none,
 }
 
 // A box's name, and then those of the boxes that hold it.
@@ -43,11 +45,19 @@ fn is_hidden(scene: Scene, box: Str, other: Str, x: Int, y: Int) -> Bool {
   })
 }
 
-fn shared_pixels(scene: Scene, a: Str, b: Str) -> Int {
-  if not share_a_pixel(scene.rect(a), scene.rect(b)) { return 0 }
+fn common_pixels(scene: Scene, a: Str, b: Str) -> List<(Int, Int)> {
+  if not share_a_pixel(scene.rect(a), scene.rect(b)) { return [] }
   pixels(scene.rect(a))
     .intersection(pixels(scene.rect(b)))
-    .count(((x, y)) => not is_hidden(scene, a, b, x, y) and not is_hidden(scene, b, a, x, y))
+    .keys()
+    .filter(((x, y)) => not is_hidden(scene, a, b, x, y) and not is_hidden(scene, b, a, x, y))
+}
+
+fn shared_pixels(scene: Scene, a: Str, b: Str) -> Int { common_pixels(scene, a, b).size }
+
+fn shared_depth(scene: Scene, a: Str, b: Str) -> Int {
+  common = common_pixels(scene, a, b)
+  min(Set.of(common.map(((x, _)) => x)).size, Set.of(common.map(((_, y)) => y)).size)
 }
 
 fn with_contents(scene: Scene, name: Str) -> List<Item> {
@@ -85,7 +95,8 @@ fn collisions(scene: Scene) -> List<Seen> {
     if severity == 0 { return none }
     is_own =
       unintended_pixels(scene, a.parent, b.name) + unintended_pixels(scene, a.name, b.parent) == 0
-    Seen { problem: :collision(a.name, b.name), width: scene.width, severity, is_own }
+    depth = shared_depth(scene, a.name, b.name)
+    Seen { problem: :collision(a.name, b.name), width: scene.width, severity, is_own, depth }
   }))
 }
 
@@ -189,6 +200,7 @@ fn spills(scene: Scene, side: Side) -> List<Seen> {
       severity: edge - limit,
       related: carried.map(inner => inner.name),
       is_own: is_own_spill(scene, item, side),
+      depth: edge - limit,
     }
   })
 }
@@ -359,21 +371,69 @@ fn jumps(scenes: [Scene], at: Int, longest: Int) -> List<Seen> {
   })
 }
 
-fn expected_faults(scenes: [Scene], longest_jump: Int) -> Set<Fault> {
-  var all = List<Seen>()
-  for at, scene in scenes {
-    all += collisions(scene) + wraps(scenes, at) + jumps(scenes, at, longest_jump)
-    for side in Side.all { all += spills(scene, side) }
+fn Seen.is_deep(self, tolerance: Int) -> Bool {
+  if @depth is some(depth) { depth > tolerance } else { true }
+}
+
+// Whether a collision is between these two boxes, or ones that hold them.
+fn shows_overlap(scene: Scene, problem: Problem, a: Str, b: Str) -> Bool {
+  holders = lineage(scene, a) + lineage(scene, b)
+  problem is :collision(one, other) and holders.has(one) and holders.has(other)
+}
+
+fn names_or_lists(problem: Problem, related: [Text], name: Str, side: Side) -> Bool {
+  problem is :spill(box, _, past) | :cut_off(box, _, past)
+    and past == side
+    and (box == name or related.has(name))
+}
+
+// The sightings that tell of a box, outermost first, or none if it needn't be told of.
+fn tellers_of(scene: Scene, here: [Seen], item: Item, side: Side, tolerance: Int) -> List<Seen> {
+  tellers = here.filter(seen => names_or_lists(seen.problem, seen.related, item.name, side))
+  if not tellers.any(seen => not seen.related.has(item.name) and seen.is_deep(tolerance)) {
+    return if is_deeply_cut(scene, item, side, tolerance) { tellers } else { [] }
   }
 
-  var faults = Set<Fault>()
+  screen = screen_of(scene, item, side)
+  tellers.filter(seen => {
+    seen.problem is :spill(box, _, _) | :cut_off(box, _, _)
+      and not lineage(scene, screen).has(box)
+      and mended_reach(scene, box, side) <= reach(scene, screen, side)
+  })
+}
+
+// The problems that have to be reported in a scene, as well as those that are `told` already.
+fn untold(scene: Scene, here: [Seen], told: [Problem], tolerance: Int) -> List<Problem> {
+  var problems = List<Problem>()
+  for seen in here {
+    :collision(a, b) = seen.problem else continue
+    tellers = here.filter(other => shows_overlap(scene, other.problem, a, b))
+    if tellers.any(other => told.has(other.problem)) { continue }
+    if tellers.filter(other => other.is_deep(tolerance)) == [seen] { problems.push(seen.problem) }
+  }
+
+  for item in scene.items {
+    for side in Side.all {
+      tellers = tellers_of(scene, here, item, side, tolerance)
+      if tellers.any(seen => told.has(seen.problem)) { continue }
+      innermost = tellers.last() else continue
+      problems.push((tellers.first_where(seen => seen.is_deep(tolerance)) else innermost).problem)
+    }
+  }
+
+  problems
+}
+
+// The fault for each stretch of a problem that's wanted.
+fn faults_where(all: [Seen], is_wanted: fn([Seen]) -> Bool) -> List<Fault> {
+  var faults = List<Fault>()
   for problem, sightings in all.group_by(seen => seen.problem) {
     for (from, to) in stretches(sightings.map(seen => seen.width)) {
       within = sightings.filter(seen => from <= seen.width <= to)
       related = Set.of(within.flat_map(seen => seen.related)).keys().sorted()
-      if not within.any(seen => seen.is_own) { continue }
+      if not is_wanted(within) { continue }
       worst = within.sorted_by(seen => (-seen.severity, seen.width))[0]
-      faults.add(Fault {
+      faults.push(Fault {
         problem,
         from,
         to,
@@ -387,31 +447,63 @@ fn expected_faults(scenes: [Scene], longest_jump: Int) -> Set<Fault> {
   faults
 }
 
+fn expected_faults(scenes: [Scene], all: [Seen], tolerance: Int) -> Set<Fault> {
+  standing = faults_where(all, within => {
+    within.any(seen => seen.is_own) and within.any(seen => seen.is_deep(tolerance))
+  })
+
+  if tolerance == 0 { return Set.of(standing) }
+  needed = Map.of(scenes, scene => {
+    here = all.filter(seen => seen.width == scene.width)
+    told = standing.filter(fault => fault.from <= scene.width <= fault.to)
+    (scene.width, untold(scene, here, told.map(fault => fault.problem), tolerance))
+  })
+
+  Set.of(
+    standing + faults_where(all, within => {
+      within.any(seen => needed.get(seen.width) is some(problems) and problems.has(seen.problem))
+    })
+  )
+}
+
+fn compare_with_model(scenes: [Scene], longest_jump: Size) {
+  var all = List<Seen>()
+  for at, scene in scenes {
+    all += collisions(scene) + wraps(scenes, at) + jumps(scenes, at, longest_jump)
+    for side in Side.all { all += spills(scene, side) }
+  }
+
+  for tolerance in 0..4 {
+    faults = sweep(scenes, longest_jump, tolerance)
+    expected = expected_faults(scenes, all, tolerance)
+    expect Set.of(faults) == expected and faults.size == expected.size
+    expect faults.map(fault => (fault.from, fault.to)).is_sorted()
+  }
+}
+
+fn sweep(scenes: [Scene], longest_jump: Size = 5, tolerance: Size = 0) -> List<Fault> {
+  (from, to) = (scenes[0].width, scenes[scenes.size - 1].width)
+  layouts.find_faults(from, to, width => layout_of(scenes, width), longest_jump, tolerance)
+}
+
 test "the faults are exactly the model's" (seed: u32) {
-  scenes = random_scenes(seed)
-  longest_jump = Int(seed % 7)
-  faults = layouts.find_faults(6, 21, width => layout_of(scenes, width), longest_jump)
-  expected = expected_faults(scenes, longest_jump)
-  expect Set.of(faults) == expected and faults.size == expected.size
-  expect faults.map(fault => (fault.from, fault.to)).is_sorted()
+  compare_with_model(random_scenes(seed), longest_jump: Int(seed % 7))
 }
 
 test "the faults are exactly the model's when boxes keep changing rows" (seed: u32) {
-  scenes = random_rows(seed)
-  faults = layouts.find_faults(6, 21, width => layout_of(scenes, width), longest_jump: 0)
-  expect Set.of(faults) == expected_faults(scenes, 0)
+  compare_with_model(random_rows(seed), longest_jump: 0)
 }
 
 test "the faults are exactly the model's when many boxes name each other" (seed: u32) {
-  scenes = random_piles(seed)
-  faults = layouts.find_faults(6, 13, width => layout_of(scenes, width), longest_jump: 1)
-  expect Set.of(faults) == expected_faults(scenes, 1)
+  compare_with_model(random_piles(seed), longest_jump: 1)
 }
 
 test "the faults are exactly the model's when boxes clip and scroll" (seed: u32) {
-  scenes = random_cutters(seed)
-  faults = layouts.find_faults(6, 13, width => layout_of(scenes, width), longest_jump: 1)
-  expect Set.of(faults) == expected_faults(scenes, 1)
+  compare_with_model(random_cutters(seed), longest_jump: 1)
+}
+
+test "the faults are exactly the model's when small spills add up" (seed: u32) {
+  compare_with_model(random_creep(seed), longest_jump: 1)
 }
 
 test "the random layouts have every kind of fault" {
@@ -498,4 +590,45 @@ fn is_cut_off(scene: Scene, item: Item, side: Side) -> Bool {
   reach(scene, item.name, side) > reach(scene, cutter, side)
     and not can_scroll_past(scene, cutter, side)
     and not scene.items.any(outer => outer.stays_in == :nothing and inside.has(outer.name))
+}
+
+fn is_deeply_cut(scene: Scene, item: Item, side: Side, tolerance: Int) -> Bool {
+  cutter = screen_of(scene, item, side)
+  cutter != viewport
+    and reach(scene, item.name, side) - reach(scene, cutter, side) > tolerance
+    and is_cut_off(scene, item, side)
+}
+
+test "a tolerance hides nothing that's deeper than it" (seed: u32) {
+  (scenes, tolerance) = (each(random_cutters(seed), random_creep(seed)), Int(seed % 3) + 1)
+  faults = sweep(scenes, tolerance: tolerance)
+  for scene in scenes {
+    here = faults.filter(fault => fault.from <= scene.width <= fault.to)
+    for seen in collisions(scene) {
+      if seen.problem is :collision(a, b) and seen.is_deep(tolerance) {
+        expect here.any(fault => shows_overlap(scene, fault.problem, a, b))
+      }
+    }
+
+    for side in Side.all {
+      deep = spills(scene, side).filter(seen => seen.is_deep(tolerance))
+      for item in scene.items {
+        if is_deeply_cut(scene, item, side, tolerance)
+            or deep.any(seen => names_or_lists(seen.problem, [], item.name, side)) {
+          expect here.any(fault => names_or_lists(fault.problem, fault.related, item.name, side))
+        }
+      }
+    }
+  }
+}
+
+test "in the random layouts, a tolerance brings out each kind of fault that another had hidden" {
+  var kinds = Set<Text>()
+  for seed in 0..100 {
+    scenes = random_creep(u32(seed))
+    strict = sweep(scenes)
+    kinds.extend(sweep(scenes, tolerance: 1).filter(fault => not strict.has(fault)).map(kind_of))
+  }
+
+  expect kinds.size == 5
 }

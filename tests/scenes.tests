@@ -90,6 +90,33 @@ pub fn random_cutters(seed: u32) -> List<Scene> {
   })
 }
 
+// The same trees, with each edge of a box within a pixel or two of its parent's. Shallow spills are
+// common in these, and often add up.
+pub fn random_creep(seed: u32) -> List<Scene> {
+  var rng = random.new(seed)
+  var scenes = random_cutters(seed)
+  var offsets = names.map(_ => random_offsets(edit rng))
+  for edit scene in scenes {
+    offsets[rng.below(names.size)] = random_offsets(edit rng)
+    for at in 0..scene.items.size {
+      parent = if at == 0 { Rect(0, 0, scene.width, 4) } else { scene.rect(scene.items[at].parent) }
+      [left, top, right, bottom] = offsets[at]
+      scene.items[at].rect = Rect(
+        parent.x - left,
+        parent.y - top,
+        max(0, parent.width + left + right),
+        max(0, parent.height + top + bottom),
+      )
+    }
+  }
+
+  scenes
+}
+
+fn random_offsets(edit rng: random.Rng) -> [Int; 4] {
+  [rng.between(-1, 2), rng.between(-1, 1), rng.between(0, 1), rng.between(-2, 2)]
+}
+
 fn random_nested_item(edit rng: random.Rng, at: Size) -> Item {
   Item {
     name: names[at],
