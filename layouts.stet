@@ -55,14 +55,14 @@ pub fn find_faults<E>(
         and (every at, page in pages {
           page.width == from + at and page.is_made_from(layout(from + at))
         })
-        and reports.is_report_of(result, pages)
+        and reports.is_report_of(result, pages, tolerance)
     }
   }
 
   (first, last) = checked_range(from, to)
   var sweep = Sweep(longest_jump, tolerance)
   for width in first..=last {
-    invariant sweep.frames.size == width - first
+    invariant sweep.frames.size == width - first and sweep.tolerance == tolerance
     invariant every at, page in sweep.frames {
       page.width == first + at
         and layout(first + at) returns _

@@ -24,7 +24,9 @@ pub fn find(
     }
   }
 
-  claim every finding in result { rules.is_as_seen(frame, finding.problem, finding.sighting) }
+  claim every finding in result {
+    rules.is_as_seen(frame, finding.problem, finding.sighting, tolerance)
+  }
 
   // No collision is missed.
   claim every problem: Problem {
@@ -47,7 +49,7 @@ fn finding_for(
   tolerance: Size,
 ) -> Finding {
   proved require are_all_collisions(frame, pairs) and pairs.has((a, b))
-  claim rules.is_as_seen(frame, result.problem, result.sighting)
+  claim rules.is_as_seen(frame, result.problem, result.sighting, tolerance)
   claim frame.nodes[a].edges.overlaps(frame.nodes[b].edges)
   claim result.problem is :collision(first, second)
     and ((first == frame.nodes[a].name and second == frame.nodes[b].name)

@@ -3,12 +3,16 @@
 // Two cards may overlap by a pixel while a badge on one covers much of the other. The cards' fault
 // tells of both, but whether it's slight isn't known until the sweep ends. So the badge's collision
 // is noted as a fallback.
+part proofs/fallbacks
+
 import ./collisions
-import ./contacts { Contacts }
+import ./contacts { Contacts, are_all_contacts }
 import ./cutters
 import ./faults { Fallback, Finding, Problem }
 import ./frames { Frame }
 import ./geometry { Side }
+import ./pairs { are_all_pairs }
+import ./rules
 import ./spills
 
 // `collided` and `spilled` are this frame's findings. Only a shallow one calls for a search.
@@ -20,16 +24,39 @@ pub fn find(
   spilled: [Finding],
   tolerance: Size,
 ) -> List<Fallback> {
+  proved require are_all_pairs(frame, overlapping) and are_all_contacts(frame, contacts)
+  proved require has_shallow_ones(frame, collided, spilled, tolerance)
+  claim are_all_fallbacks(frame, result, tolerance)
+
   var found = List<Fallback>()
   if collided.any(finding => finding.sighting.is_shallow) {
-    for (a, b) in overlapping {
+    for done, (a, b) in overlapping {
+      invariant are_real(frame, found, tolerance)
+      invariant every pair in overlapping[..done] {
+        has_pair(frame, found, pair.0, pair.1, tolerance)
+      }
+
       found.push(for_pair(frame, contacts, a, b, tolerance) else continue)
     }
   }
 
-  for side in Side.all {
+  prove has_pairs(frame, found, tolerance) by {
+    a_buried_pair_is_noticed(frame, collided, spilled, tolerance)
+  }
+
+  for rank, side in Side.all {
+    invariant are_real(frame, found, tolerance) and has_pairs(frame, found, tolerance)
+    invariant every each: Side {
+      if Int(each) < rank { has_boxes(frame, found, frame.nodes.size, each, tolerance) }
+    }
+
+    proof a_shallow_teller_is_noticed(frame, collided, spilled, side, tolerance)
     if not spilled.any(finding => is_shallow_on(finding, side)) { continue }
+    spec before = found
     for box in 1..frame.nodes.size {
+      invariant are_real(frame, found, tolerance) and before.is_prefix_of(found)
+      invariant has_boxes(frame, found, box, side, tolerance)
+
       found.push(for_box(frame, box, side, tolerance) else continue)
     }
   }
@@ -45,6 +72,13 @@ fn is_shallow_on(finding: Finding, side: Side) -> Bool {
 
 // There's one if two boxes collide deeply, and their holders collide too, but none deeply.
 fn for_pair(frame: Frame, contacts: Contacts, a: Size, b: Size, tolerance: Size) -> Fallback? {
+  proved require are_all_contacts(frame, contacts)
+  claim if result is some(found) {
+    rules.is_pair_fallback(frame, found, a, b, tolerance)
+  } else {
+    not rules.is_buried(frame, a, b, tolerance)
+  }
+
   parents_depth = max(
     depth(frame, contacts, frame.nodes[a].parent, b),
     depth(frame, contacts, a, frame.nodes[b].parent),
@@ -53,47 +87,90 @@ fn for_pair(frame: Frame, contacts: Contacts, a: Size, b: Size, tolerance: Size)
   if not 0 < parents_depth <= tolerance or depth(frame, contacts, a, b) <= tolerance { return none }
 
   var tellers = List<Problem>()
-  others = frame.lineage(b)
-  for x in frame.lineage(a) {
-    for y in others {
+  (ones, others) = (frame.lineage(a), frame.lineage(b))
+  for i, x in ones {
+    invariant every teller in tellers { rules.is_collision_around(frame, teller, a, b) }
+    invariant every one in ones[..i] {
+      every other in others { is_checked(frame, tellers, one, other, a, b, tolerance) }
+    }
+
+    spec before = tellers
+    for j, y in others {
+      invariant before.is_prefix_of(tellers)
+      invariant every teller in tellers { rules.is_collision_around(frame, teller, a, b) }
+      invariant every other in others[..j] { is_checked(frame, tellers, x, other, a, b, tolerance) }
+
       if not collisions.collide(frame, contacts, x, y) { continue }
       if (x, y) != (a, b) and depth(frame, contacts, x, y) > tolerance { return none }
       tellers.push(collisions.problem_of(frame, x, y))
     }
   }
 
+  proof checked_pairs_make_a_fallback(frame, tellers, ones, others, a, b, tolerance)
   Fallback { problem: collisions.problem_of(frame, a, b), tellers }
 }
 
 fn depth(frame: Frame, contacts: Contacts, a: Size, b: Size) -> Int {
+  proved require are_all_contacts(frame, contacts)
+  claim result == rules.collision_depth(frame, a, b)
+
   if not collisions.collide(frame, contacts, a, b) { return 0 }
   cutters.remnant(frame, a, b).shared_depth(cutters.remnant(frame, b, a))
 }
 
 // There's one if a box has to be named or listed, and a shallow problem would tell of it.
 fn for_box(frame: Frame, box: Size, side: Side, tolerance: Size) -> Fallback? {
+  proved require box < frame.nodes.size
+  claim if result is some(found) {
+    rules.is_box_fallback(frame, found, box, side, tolerance)
+  } else {
+    not is_at_risk(frame, box, side, tolerance)
+  }
+
   is_deep = spills.distance(frame, box, side) > tolerance
   if not is_deep and not is_deeply_cut(frame, box, side, tolerance) { return none }
 
-  // A box's own deep spill is only told of by a fault whose mending would bring it back.
-  screen = cutters.screen_of(frame, box, side)
-  tellers = frame.lineage(box).filter(outer => {
-    spills.names_or_lists(frame, outer, box, side)
-      and (not is_deep
-        or outer == box
-        or (screen < outer and not spills.scrolls_off(frame, outer, side)))
-  })
-
-  shallow = try tellers.first_where(outer => spills.distance(frame, outer, side) <= tolerance)
-  deep = tellers.last_where(outer => spills.distance(frame, outer, side) > tolerance)
+  tellers = frame.lineage(box).filter(outer => tells_of(frame, outer, box, side, tolerance))
+  prove are_tellers(frame, tellers, box, side, tolerance)
+  if tellers.all(outer => spills.distance(frame, outer, side) > tolerance) { return none }
+  prove is_at_risk(frame, box, side, tolerance)
+  best = best_of(frame, tellers, side, tolerance)
+  prove rules.is_best_teller(frame, best, box, side, tolerance)
   Fallback {
-    problem: try spills.problem_of(frame, deep else shallow, side),
-    tellers: tellers.filter_map(outer => spills.problem_of(frame, outer, side)),
+    problem: spills.problem_of(frame, best, side),
+    tellers: tellers.map(outer => spills.problem_of(frame, outer, side)),
   }
+}
+
+// A box's own deep spill is only told of by a fault whose mending would bring it back.
+fn tells_of(frame: Frame, outer: Size, box: Size, side: Side, tolerance: Size) -> Bool {
+  proved require outer < frame.nodes.size and frame.holds(outer, box)
+  claim result == rules.tells_of(frame, outer, box, side, tolerance)
+
+  if not spills.names_or_lists(frame, outer, box, side) { return false }
+  if outer == box or spills.distance(frame, box, side) <= tolerance { return true }
+  cutters.screen_of(frame, box, side) < outer and not spills.scrolls_off(frame, outer, side)
+}
+
+// The outermost deep teller lists the others. With none, the innermost is nearest to the trouble.
+fn best_of(frame: Frame, tellers: [Size], side: Side, tolerance: Size) -> Size {
+  claim tellers.has(result) and every other in tellers {
+    if rules.distance(frame, result, side) > tolerance {
+      rules.distance(frame, other, side) <= tolerance or result <= other
+    } else {
+      rules.distance(frame, other, side) <= tolerance and result >= other
+    }
+  }
+
+  deep = tellers.filter(outer => spills.distance(frame, outer, side) > tolerance)
+  deep.min() else tellers.max() else panic("a box with a fallback has a teller")
 }
 
 // Whether a box is past its nearest cutter by more than the tolerance, and not on purpose.
 fn is_deeply_cut(frame: Frame, box: Size, side: Side, tolerance: Size) -> Bool {
+  proved require box < frame.nodes.size
+  claim result == rules.is_deeply_cut(frame, box, side, tolerance)
+
   screen = cutters.screen_of(frame, box, side)
   screen > 0
     and spills.distance_from(frame.nodes[box], frame.nodes[screen], side) > tolerance

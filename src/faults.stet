@@ -65,8 +65,41 @@ pub data Finding { problem: Problem, sighting: Sighting }
 // none of those stands, the fault of `problem` is reported, even if it's an echo or slight.
 pub data Fallback { problem: Problem, tellers: List<Problem> }
 
-// The widths at which each fallback was found.
-pub type Fallbacks = Map<Fallback, List<Int>>
+pub type FallbackLog {
+  widths: Map<Fallback, List<Int>> = Map(),
+  by_width: ProofOnly<SpecMap<Int, List<Fallback>>> = proof_only(SpecMap()),
+}
+  claim every fallback: Fallback, width: Int {
+    (@widths.get(fallback) is some(all) and all.has(width))
+      == (@by_width.get(width) is some(found) and found.has(fallback))
+  }
+
+pub fn FallbackLog.new() -> FallbackLog {
+  claim every width: Int { result.at(width).is_empty() }
+
+  FallbackLog {}
+}
+
+pub spec fn FallbackLog.at(self, width: Int) -> [Fallback] { @by_width.get(width) else [] }
+
+pub fn FallbackLog.record(edit self, width: Int, found: List<Fallback>) {
+  proved require @at(width).is_empty()
+  claim identical(@at(width), found)
+  claim every other: Int {
+    other == width or identical(@at(other), (old self).at(other))
+  }
+
+  for done, fallback in found {
+    invariant every each: Fallback, other: Int {
+      (@widths.get(each) is some(all) and all.has(other))
+        == if other == width { found[..done].has(each) } else { (old self).at(other).has(each) }
+    }
+
+    @widths.get_or_insert(fallback, []).push(width)
+  }
+
+  @by_width = proof_only(@by_width.with_entry(width, found))
+}
 
 pub type FaultLog { timelines: Map<Problem, Timeline> = Map() }
 
@@ -103,13 +136,19 @@ pub spec fn FaultLog.adds_to(self, before: FaultLog, width: Int, findings: [Find
 
 // Echoes and slight faults are dropped as whole ranges, and not width by width, which would cut a
 // range short while its problem is still there.
-pub fn FaultLog.faults(self, fallbacks: Fallbacks) -> List<Fault> {
+pub fn FaultLog.faults(self, fallbacks: FallbackLog) -> List<Fault> {
   claim every fault in result { @bears_out(fault) }
 
-  // Only an echo can be left out.
+  // The faults are just those that stand or are needed.
+  claim every fault in result {
+    @stands(fault.problem, fault.from)
+      or any width in fault.from..=fault.to { @needs(fallbacks, fault.problem, width) }
+  }
+
   claim every problem: Problem, width: Int {
-    if @seen(problem, width) is some(sighting) and not sighting.is_echo {
-      any fault in result { fault.problem == problem and fault.covers(width) }
+    if @stands(problem, width)
+        or (@seen(problem, width) is not none and @needs(fallbacks, problem, width)) {
+      has_fault(result, problem, width)
     }
   }
 
@@ -119,9 +158,9 @@ pub fn FaultLog.faults(self, fallbacks: Fallbacks) -> List<Fault> {
   var faults = List<Fault>()
   for problem, timeline in @timelines {
     invariant every fault in faults { @bears_out(fault) and not _rest.has(fault.problem) }
-    invariant has_no_repeats(faults)
+    invariant has_no_repeats(faults) and are_wanted(self, faults, needed)
     invariant every done, earlier in @timelines {
-      _rest.has(done) or has_runs(faults, done, earlier.runs)
+      _rest.has(done) or has_runs(faults, done, earlier.runs, needed)
     }
 
     spec before = faults
@@ -132,8 +171,8 @@ pub fn FaultLog.faults(self, fallbacks: Fallbacks) -> List<Fault> {
         fault.problem == problem and at > 0 and fault.from <= timeline.runs[at - 1].to
       }
 
-      invariant has_no_repeats(faults)
-      invariant has_runs(faults, problem, timeline.runs[..at])
+      invariant has_no_repeats(faults) and are_wanted(self, faults, needed)
+      invariant has_runs(faults, problem, timeline.runs[..at], needed)
 
       if not run.stands() and not needed.has((problem, run.from)) { continue }
       fault = fault_of(problem, run)
@@ -143,15 +182,32 @@ pub fn FaultLog.faults(self, fallbacks: Fallbacks) -> List<Fault> {
   }
 
   faults.sort_by(fault => (fault.from, fault.to))
+  proof the_wanted_runs_will_do(self, fallbacks, needed, faults)
   faults
 }
 
 // The problem and first width of each run that has to be fallen back on.
-fn FaultLog.needed_runs(self, fallbacks: Fallbacks) -> Set<(Problem, Int)> {
+fn FaultLog.needed_runs(self, fallbacks: FallbackLog) -> Set<(Problem, Int)> {
+  claim are_needed(self, fallbacks, result)
+  claim every fallback, widths in fallbacks.widths {
+    every width in widths { is_met(self, result, fallback, width) }
+  }
+
   var needed = Set<(Problem, Int)>()
-  for fallback, widths in fallbacks {
-    for width in widths {
-      if fallback.tellers.any(teller => @stands(teller, width)) { continue }
+  for fallback, widths in fallbacks.widths {
+    invariant are_needed(self, fallbacks, needed)
+    invariant every earlier, all in fallbacks.widths {
+      _rest.has(earlier) or every width in all { is_met(self, needed, earlier, width) }
+    }
+
+    spec before = needed
+    for done, width in widths {
+      invariant are_needed(self, fallbacks, needed) and every key in before { needed.has(key) }
+      invariant every earlier in widths[..done] { is_met(self, needed, fallback, earlier) }
+
+      if @is_told(fallback, width) { continue }
+      prove fallbacks.at(width).has(fallback)
+      prove @needs(fallbacks, fallback.problem, width)
       if @run_at(fallback.problem, width) is some(run) { needed.add((fallback.problem, run.from)) }
     }
   }
@@ -159,12 +215,43 @@ fn FaultLog.needed_runs(self, fallbacks: Fallbacks) -> Set<(Problem, Int)> {
   needed
 }
 
-fn FaultLog.stands(self, problem: Problem, width: Int) -> Bool {
-  @run_at(problem, width) is some(run) and run.stands()
+fn FaultLog.is_told(self, fallback: Fallback, width: Int) -> Bool {
+  claim result == any teller in fallback.tellers { @stands(teller, width) }
+
+  fallback.tellers.any(teller => @run_at(teller, width) is some(run) and run.stands())
+}
+
+// Whether a problem has a run at this width that's neither an echo nor slight.
+pub spec fn FaultLog.stands(self, problem: Problem, width: Int) -> Bool {
+  opaque
+
+  any run in @runs(problem) {
+    run.from <= width <= run.to and not run.is_echo and not run.is_slight
+  }
+}
+
+// Whether a problem is the fallback at this width for something that no standing run tells of.
+pub spec fn FaultLog.needs(self, fallbacks: FallbackLog, problem: Problem, width: Int) -> Bool {
+  opaque
+
+  any fallback in fallbacks.at(width) {
+    fallback.problem == problem and every teller in fallback.tellers { not @stands(teller, width) }
+  }
+}
+
+spec fn FaultLog.runs(self, problem: Problem) -> [Run] {
+  if @timelines.get(problem) is some(timeline) { timeline.runs } else { [] }
 }
 
 fn FaultLog.run_at(self, problem: Problem, width: Int) -> read Run? {
   from self
+  claim if result is some(found) {
+    found.from <= width <= found.to and any run in @runs(problem) { identical(run, found) }
+  }
+
+  claim every run in @runs(problem) {
+    if run.from <= width <= run.to { result is some(found) and identical(run, found) }
+  }
 
   (try @timelines.get(problem)).run_at(width)
 }
@@ -189,6 +276,10 @@ spec fn reports(fault: Fault, run: Run) -> Bool {
     and fault.severity == run.severity
     and (every name in fault.related { run.related.has(name) })
     and (every name in run.related { fault.related.has(name) })
+}
+
+pub spec fn has_fault(faults: [Fault], problem: Problem, width: Int) -> Bool {
+  any fault in faults { fault.problem == problem and fault.covers(width) }
 }
 
 pub spec fn has_no_repeats(faults: [Fault]) -> Bool {
@@ -227,7 +318,17 @@ pub spec fn FaultLog.bears_out(self, fault: Fault) -> Bool {
         @seen(problem, width) is some(sighting) and sighting.related.has(name)
       }
     })
+}
+
+// Whether a problem was seen all through a range, and wasn't always an echo, or always shallow.
+pub spec fn FaultLog.stands_over(self, problem: Problem, from: Int, to: Int) -> Bool {
+  opaque
+
+  (every width in from..=to { @seen(problem, width) is not none })
     and (any width in from..=to {
       @seen(problem, width) is some(sighting) and not sighting.is_echo
     })
+    and any width in from..=to {
+      @seen(problem, width) is some(sighting) and not sighting.is_shallow
+    }
 }

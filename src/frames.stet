@@ -299,15 +299,29 @@ pub fn Frame.holds(self, outer: Size, inner: Size) -> Bool {
 
 // A box and then each of its holders in turn, short of the viewport.
 pub fn Frame.lineage(self, box: Size) -> List<Size> {
+  proved require box < @nodes.size
+  claim terminates
+  claim @is_line_from(result, box, 0)
+
   var line = List<Size>(), at = box
   while at > 0 {
     decreases at
+    invariant at <= box and @holds(at, box) and @is_line_from(line, box, at)
 
     line.push(at)
     at = @nodes[at].parent
   }
 
   line
+}
+
+// Whether `line` has just `box` and its holders inside `outer`.
+pub spec fn Frame.is_line_from(self, line: [Size], box: Size, outer: Size) -> Bool {
+  box < @nodes.size
+    and (every at in line { outer < at <= box and @holds(at, box) })
+    and (every at in outer + 1..=box {
+      if @holds(at, box) { line.has(at) }
+    })
 }
 
 // Whether one of these holds the other.

@@ -1,24 +1,32 @@
 // What a list of faults has to say about the frames that were swept, in the words that the claims
 // use. It covers collisions, spills and cut-offs, which are what src/rules.stet defines.
-import ./faults { Fault, Problem, has_no_repeats, is_in_order }
+import ./faults { Fallback, Fault, Problem, has_fault, has_no_repeats, is_in_order }
 import ./frames { Frame }
 import ./geometry { Edges, Side }
 import ./rules
 
 // `frames` has one for each tested width.
-pub spec fn is_report_of(faults: [Fault], frames: [Frame]) -> Bool {
+pub spec fn is_report_of(faults: [Fault], frames: [Frame], tolerance: Size) -> Bool {
   opaque
 
   (every fault in faults {
-    if is_defined(fault.problem) { is_exact(fault, frames) and is_deserved(fault, frames) }
+    if is_defined(fault.problem) {
+      is_exact(fault, frames) and is_deserved(fault, frames, tolerance)
+    }
   })
-    and (every frame in frames { misses_nothing(faults, frame) })
+    and (every problem: Problem, width: Int {
+      if stands(frames, problem, width, tolerance) { has_fault(faults, problem, width) }
+    })
+    and (every fault in faults {
+      if is_defined(fault.problem) { matters(fault, frames, tolerance) }
+    })
+    and (every frame in frames { misses_nothing(faults, frame, tolerance) })
     and (every frame in frames {
-      shows_every_overlap(faults, frame) and names_every_spill(faults, frame)
+      shows_every_overlap(faults, frame, tolerance) and names_every_spill(faults, frame, tolerance)
     })
     and (every frame in frames { spares_touching_boxes(faults, frame) })
     and (every frame in frames {
-      names_all_that_is_lost(faults, frame) and spares_hidden_boxes(faults, frame)
+      names_all_that_is_lost(faults, frame, tolerance) and spares_hidden_boxes(faults, frame)
     })
     and has_no_repeats(faults)
     and is_in_order(faults)
@@ -53,11 +61,50 @@ pub spec fn agrees_with(fault: Fault, frame: Frame) -> Bool {
     }
 }
 
-// The problem isn't another's doing throughout the range, and involves each box that's listed.
-pub spec fn is_deserved(fault: Fault, frames: [Frame]) -> Bool {
-  (any frame in frames {
-    fault.covers(frame.width) and not rules.is_echo(frame, fault.problem)
+// Whether a problem is there over a range that has this width, and is neither slight nor another's
+// doing throughout.
+pub spec fn stands(frames: [Frame], problem: Problem, width: Int, tolerance: Size) -> Bool {
+  opaque
+
+  any from: Int, to: Int {
+    from <= width <= to and stands_over(frames, problem, from, to, tolerance)
+  }
+}
+
+pub spec fn stands_over(
+  frames: [Frame],
+  problem: Problem,
+  from: Int,
+  to: Int,
+  tolerance: Size,
+) -> Bool {
+  opaque
+
+  (every width in from..=to {
+    any frame in frames { frame.width == width and rules.severity(frame, problem) > 0 }
   })
+    and (any frame in frames {
+      from <= frame.width <= to and not rules.is_echo(frame, problem)
+    })
+    and any frame in frames {
+      from <= frame.width <= to and rules.depth(frame, problem) > tolerance
+    }
+}
+
+// Whether a fault is the fallback for something that no fault which stands tells of.
+pub spec fn is_needed(fault: Fault, frames: [Frame], tolerance: Size) -> Bool {
+  tolerance > 0 and any frame in frames {
+    fault.covers(frame.width) and any fallback: Fallback {
+      rules.is_fallback(frame, fallback, tolerance)
+        and fallback.problem == fault.problem
+        and every teller in fallback.tellers { not stands(frames, teller, frame.width, tolerance) }
+    }
+  }
+}
+
+// The fault stands or is needed, and its problem involves each box that's listed.
+pub spec fn is_deserved(fault: Fault, frames: [Frame], tolerance: Size) -> Bool {
+  (stands(frames, fault.problem, fault.from, tolerance) or is_needed(fault, frames, tolerance))
     and every name in fault.related {
       any frame in frames {
         fault.covers(frame.width) and rules.is_related(frame, fault.problem, name)
@@ -65,22 +112,38 @@ pub spec fn is_deserved(fault: Fault, frames: [Frame]) -> Bool {
     }
 }
 
-// Each problem in the frame has a fault, unless another problem accounts for it.
-pub spec fn misses_nothing(faults: [Fault], frame: Frame) -> Bool {
+// Each deep problem in the frame has a fault, unless another problem accounts for it.
+pub spec fn misses_nothing(faults: [Fault], frame: Frame, tolerance: Size) -> Bool {
   every problem: Problem {
-    if rules.severity(frame, problem) > 0 and not rules.is_echo(frame, problem) {
-      any fault in faults { fault.problem == problem and fault.covers(frame.width) }
+    if rules.depth(frame, problem) > tolerance and not rules.is_echo(frame, problem) {
+      has_fault(faults, problem, frame.width)
     }
   }
 }
 
 // The rest is about what would mislead a user, whichever problems are taken for another's doing.
 
-// Each overlap that nobody asked for has a fault, for its own two boxes or for ones that hold them.
-pub spec fn shows_every_overlap(faults: [Fault], frame: Frame) -> Bool {
+// The fault isn't slight, unless it names or lists a box that's deeply cut off.
+pub spec fn matters(fault: Fault, frames: [Frame], tolerance: Size) -> Bool {
+  any frame in frames {
+    fault.covers(frame.width) and matters_in(frame, fault.problem, tolerance)
+  }
+}
+
+pub spec fn matters_in(frame: Frame, problem: Problem, tolerance: Size) -> Bool {
+  rules.depth(frame, problem) > tolerance
+    or (problem is :spill(box, _, side) | :cut_off(box, _, side) and any at, node in frame.nodes {
+      rules.is_deeply_cut(frame, at, side, tolerance)
+        and (box == node.name or rules.is_related(frame, problem, node.name))
+    })
+}
+
+// Each deep overlap that nobody asked for has a fault, for its own two boxes or for ones that hold
+// them.
+pub spec fn shows_every_overlap(faults: [Fault], frame: Frame, tolerance: Size) -> Bool {
   every a in 0..frame.nodes.size {
     every b in 0..frame.nodes.size {
-      if rules.collides(frame, a, b) { shows_overlap(faults, frame, a, b) }
+      if rules.collision_depth(frame, a, b) > tolerance { shows_overlap(faults, frame, a, b) }
     }
   }
 }
@@ -95,36 +158,31 @@ pub spec fn shows_overlap(faults: [Fault], frame: Frame, a: Size, b: Size) -> Bo
   }
 }
 
-// Each box that sticks out of its container, where nobody can scroll, has a fault for that side or
-// is listed under one.
-pub spec fn names_every_spill(faults: [Fault], frame: Frame) -> Bool {
+// Each box that sticks deeply out of its container, where nobody can scroll, has a fault for that
+// side or is listed under one.
+pub spec fn names_every_spill(faults: [Fault], frame: Frame, tolerance: Size) -> Bool {
   every at, node in frame.nodes {
     every side: Side {
-      if rules.distance(frame, at, side) > 0 { names_spill(faults, frame.width, node.name, side) }
+      if rules.distance(frame, at, side) > tolerance {
+        names_spill(faults, frame.width, node.name, side)
+      }
     }
   }
 }
 
-// Nothing is cut off without a fault for that side that names it or lists it.
-pub spec fn names_all_that_is_lost(faults: [Fault], frame: Frame) -> Bool {
+// Nothing is cut off without a fault for that side that names it or lists it. The one exception is
+// a box that a shallow problem would have told of, and that no cutter cuts by more than the
+// tolerance.
+pub spec fn names_all_that_is_lost(faults: [Fault], frame: Frame, tolerance: Size) -> Bool {
   every at, node in frame.nodes {
     every side: Side {
-      if is_lost(frame, at, side) { names_spill(faults, frame.width, node.name, side) }
+      if rules.is_lost(frame, at, side) {
+        names_spill(faults, frame.width, node.name, side)
+          or (rules.has_shallow_teller(frame, at, side, tolerance)
+            and not rules.is_deeply_cut(frame, at, side, tolerance))
+      }
     }
   }
-}
-
-// Whether a box is past a side of its nearest cutter, or of the viewport if it has none, where
-// nobody can scroll, and neither it nor a holder in there stays in nothing.
-pub spec fn is_lost(frame: Frame, at: Size, side: Side) -> Bool {
-  node = frame.nodes.get(at) else return false
-  screen = rules.screen(frame, at, side)
-  node.edges.overhang(frame.nodes[screen].edges, side) > 0
-    and not (side == :right and frame.nodes[screen].across == :scrolls)
-    and not (side == :bottom and frame.nodes[screen].down == :scrolls)
-    and every holder in screen + 1..=at {
-      if frame.holds(holder, at) { frame.nodes[holder].stays_in != :nothing }
-    }
 }
 
 pub spec fn names_spill(faults: [Fault], width: Int, name: Text, side: Side) -> Bool {

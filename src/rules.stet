@@ -3,7 +3,7 @@
 part proofs/rules
 
 import ./boxes { Overflow }
-import ./faults { Problem }
+import ./faults { Fallback, Problem }
 import ./frames { Frame, Node }
 import ./geometry { Edges, Side }
 import ./timelines { Sighting }
@@ -70,6 +70,26 @@ pub spec fn collides(frame: Frame, a: Size, b: Size) -> Bool {
     and not are_kin(frame, a, b)
     and not asks_to_overlap(frame, a, b)
     and not asks_to_overlap(frame, b, a)
+}
+
+// The width or the height of what two boxes share, whichever is less, or 0 if they don't collide.
+pub spec fn collision_depth(frame: Frame, a: Size, b: Size) -> Int {
+  claim result >= 0 and (result > 0) == collides(frame, a, b)
+
+  if not collides(frame, a, b) { return 0 }
+  (one, other) = (remnant(frame, a, b), remnant(frame, b, a))
+  min(
+    min(one.right, other.right) - max(one.left, other.left),
+    min(one.bottom, other.bottom) - max(one.top, other.top),
+  )
+}
+
+pub spec fn collision_of(one: Node, other: Node) -> Problem {
+  if one.name < other.name {
+    :collision(one.name, other.name)
+  } else {
+    :collision(other.name, one.name)
+  }
 }
 
 // Whether `box`, or a holder of it that doesn't also hold `other`, has a name that excuses `other`.
@@ -248,6 +268,14 @@ pub spec fn severity(frame: Frame, problem: Problem) -> Int {
   }
 }
 
+// What the tolerance is compared with.
+pub spec fn depth(frame: Frame, problem: Problem) -> Int {
+  :collision(one, other) = problem else return severity(frame, problem)
+  a = frame.position(one) else return 0
+  b = frame.position(other) else return 0
+  if one < other { collision_depth(frame, a, b) } else { 0 }
+}
+
 // Whether another problem in this frame accounts for this one.
 pub spec fn is_echo(frame: Frame, problem: Problem) -> Bool {
   match problem {
@@ -271,12 +299,181 @@ pub spec fn is_related(frame: Frame, problem: Problem, name: Str) -> Bool {
 }
 
 // Whether a problem is in this frame, and is just as the sighting says.
-pub spec fn is_as_seen(frame: Frame, problem: Problem, sighting: Sighting) -> Bool {
+pub spec fn is_as_seen(
+  frame: Frame,
+  problem: Problem,
+  sighting: Sighting,
+  tolerance: Size,
+) -> Bool {
   0 < sighting.severity
     and sighting.severity == severity(frame, problem)
     and sighting.is_echo == is_echo(frame, problem)
+    and sighting.is_shallow == (depth(frame, problem) <= tolerance)
     and (every name in sighting.related { is_related(frame, problem, name) })
     and every node in frame.nodes {
       if is_related(frame, problem, node.name) { sighting.related.has(node.name) }
     }
+}
+
+// The rest is about what has to be told, whichever faults are slight.
+
+// Whether a box is past a side of its nearest cutter, or of the viewport if it has none, where
+// nobody can scroll, and neither it nor a holder in there stays in nothing.
+pub spec fn is_lost(frame: Frame, at: Size, side: Side) -> Bool {
+  node = frame.nodes.get(at) else return false
+  around = screen(frame, at, side)
+  node.edges.overhang(frame.nodes[around].edges, side) > 0
+    and not (side == :right and frame.nodes[around].across == :scrolls)
+    and not (side == :bottom and frame.nodes[around].down == :scrolls)
+    and every holder in around + 1..=at {
+      if frame.holds(holder, at) { frame.nodes[holder].stays_in != :nothing }
+    }
+}
+
+// Whether a box is lost to a cutter, by more than the tolerance.
+pub spec fn is_deeply_cut(frame: Frame, at: Size, side: Side, tolerance: Size) -> Bool {
+  cutter = screen(frame, at, side)
+  is_lost(frame, at, side)
+    and cutter > 0
+    and reach(frame.nodes[at].edges, side) - reach(frame.nodes[cutter].edges, side) > tolerance
+}
+
+pub spec fn must_be_told(frame: Frame, box: Size, side: Side, tolerance: Size) -> Bool {
+  distance(frame, box, side) > tolerance or is_deeply_cut(frame, box, side, tolerance)
+}
+
+pub spec fn names_or_lists(frame: Frame, outer: Size, box: Size, side: Side) -> Bool {
+  (outer == box and distance(frame, box, side) > 0) or carries(frame, outer, box, side)
+}
+
+// Whether a fault of `outer` would do to tell of `box`. If the box sticks out deeply itself, that
+// takes one whose mending would bring it back.
+pub spec fn tells_of(frame: Frame, outer: Size, box: Size, side: Side, tolerance: Size) -> Bool {
+  opaque
+
+  claim if result {
+    0 < outer <= box < frame.nodes.size
+      and frame.holds(outer, box)
+      and distance(frame, outer, side) > 0
+      and names_or_lists(frame, outer, box, side)
+  }
+
+  names_or_lists(frame, outer, box, side)
+    and (distance(frame, box, side) <= tolerance
+      or outer == box
+      or (screen(frame, box, side) < outer and not scrolls_off(frame, outer, side)))
+}
+
+pub spec fn has_shallow_teller(frame: Frame, box: Size, side: Side, tolerance: Size) -> Bool {
+  any outer in 0..=box {
+    tells_of(frame, outer, box, side, tolerance) and distance(frame, outer, side) <= tolerance
+  }
+}
+
+// The best is the outermost that's deep, or the innermost if none is.
+pub spec fn is_best_teller(
+  frame: Frame,
+  best: Size,
+  box: Size,
+  side: Side,
+  tolerance: Size,
+) -> Bool {
+  tells_of(frame, best, box, side, tolerance) and every other in 0..=box {
+    if tells_of(frame, other, box, side, tolerance) {
+      if distance(frame, other, side) > tolerance {
+        distance(frame, best, side) > tolerance and best <= other
+      } else {
+        distance(frame, best, side) > tolerance or best >= other
+      }
+    }
+  }
+}
+
+pub spec fn spill_of(frame: Frame, at: Size, side: Side) -> Problem? {
+  around = try container(frame, at, side)
+  sticking_out(frame.nodes[at], frame.nodes[around], side)
+}
+
+pub spec fn is_box_fallback(
+  frame: Frame,
+  fallback: Fallback,
+  box: Size,
+  side: Side,
+  tolerance: Size,
+) -> Bool {
+  opaque
+
+  must_be_told(frame, box, side, tolerance)
+    and has_shallow_teller(frame, box, side, tolerance)
+    and (any best in 0..=box {
+      is_best_teller(frame, best, box, side, tolerance)
+        and spill_of(frame, best, side) == fallback.problem
+    })
+    and (every outer in 0..=box {
+      if tells_of(frame, outer, box, side, tolerance)
+          and spill_of(frame, outer, side) is some(teller) {
+        fallback.tellers.has(teller)
+      }
+    })
+    and every teller in fallback.tellers {
+      any outer in 0..=box {
+        tells_of(frame, outer, box, side, tolerance) and spill_of(frame, outer, side) == teller
+      }
+    }
+}
+
+// Whether `x` and `y` collide, and are `a` and `b` or boxes that hold them.
+pub spec fn collide_around(frame: Frame, x: Size, y: Size, a: Size, b: Size) -> Bool {
+  collides(frame, x, y) and frame.holds(x, a) and frame.holds(y, b)
+}
+
+// Whether a deep collision is an echo, though none of the boxes' holders collide deeply.
+pub spec fn is_buried(frame: Frame, a: Size, b: Size, tolerance: Size) -> Bool {
+  opaque
+
+  claim if result { collides(frame, a, b) }
+
+  collision_depth(frame, a, b) > tolerance
+    and (collides(frame, frame.nodes[a].parent, b) or collides(frame, a, frame.nodes[b].parent))
+    and every x in 0..=a {
+      every y in 0..=b {
+        if collide_around(frame, x, y, a, b) and (x, y) != (a, b) {
+          collision_depth(frame, x, y) <= tolerance
+        }
+      }
+    }
+}
+
+pub spec fn is_pair_fallback(
+  frame: Frame,
+  fallback: Fallback,
+  a: Size,
+  b: Size,
+  tolerance: Size,
+) -> Bool {
+  opaque
+
+  is_buried(frame, a, b, tolerance)
+    and fallback.problem == collision_of(frame.nodes[a], frame.nodes[b])
+    and (every x in 0..=a {
+      every y in 0..=b {
+        if collide_around(frame, x, y, a, b) {
+          fallback.tellers.has(collision_of(frame.nodes[x], frame.nodes[y]))
+        }
+      }
+    })
+    and every teller in fallback.tellers { is_collision_around(frame, teller, a, b) }
+}
+
+pub spec fn is_collision_around(frame: Frame, problem: Problem, a: Size, b: Size) -> Bool {
+  any x in 0..=a {
+    any y in 0..=b {
+      collide_around(frame, x, y, a, b) and problem == collision_of(frame.nodes[x], frame.nodes[y])
+    }
+  }
+}
+
+pub spec fn is_fallback(frame: Frame, fallback: Fallback, tolerance: Size) -> Bool {
+  (any a: Size, b: Size { is_pair_fallback(frame, fallback, a, b, tolerance) })
+    or any box: Size, side: Side { is_box_fallback(frame, fallback, box, side, tolerance) }
 }

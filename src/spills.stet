@@ -7,7 +7,7 @@ import ./rules
 import ./timelines { Sighting }
 
 pub fn find(frame: Frame, tolerance: Size) -> List<Finding> {
-  claim are_spills(frame, result)
+  claim are_spills(frame, result, tolerance)
 
   // No spill or cut-off is missed.
   claim every problem: Problem {
@@ -71,16 +71,24 @@ fn sticking_out(node: Node, container: Node, side: Side) -> Problem {
 }
 
 pub fn distance(frame: Frame, at: Size, side: Side) -> Int {
+  claim result == rules.distance(frame, at, side)
+
   container = container_of(frame, at, side) else return 0
   distance_from(frame.nodes[at], container, side)
 }
 
-pub fn problem_of(frame: Frame, at: Size, side: Side) -> Problem? {
-  sticking_out(frame.nodes[at], try container_of(frame, at, side), side)
+pub fn problem_of(frame: Frame, at: Size, side: Side) -> Problem {
+  claim rules.spill_of(frame, at, side) == result
+
+  container = container_of(frame, at, side) else panic("a box that sticks out has a container")
+  sticking_out(frame.nodes[at], container, side)
 }
 
-// Whether `outer` sticks out, and either is `box` or carries it. It has to hold `box`.
+// Whether `outer` sticks out, and either is `box` or carries it.
 pub fn names_or_lists(frame: Frame, outer: Size, box: Size, side: Side) -> Bool {
+  proved require outer < frame.nodes.size and frame.holds(outer, box)
+  claim result == rules.names_or_lists(frame, outer, box, side)
+
   container = container_of(frame, outer, side) else return false
   distance_from(frame.nodes[outer], container, side) > 0
     and (outer == box or carries(frame, outer, container, box, side))
@@ -103,7 +111,7 @@ fn spill(
   claim (result is not none) == (rules.distance(frame, at, side) > 0)
   claim if result is some(found) {
     found.problem == rules.sticking_out(frame.nodes[at], container, side)
-      and rules.is_as_seen(frame, found.problem, found.sighting)
+      and rules.is_as_seen(frame, found.problem, found.sighting, tolerance)
   }
 
   claim lists_up_to(frame, listed, at + 1, side)
@@ -207,10 +215,10 @@ pub fn scrolls_off(frame: Frame, box: Size, side: Side) -> Bool {
   false
 }
 
-spec fn are_spills(frame: Frame, findings: [Finding]) -> Bool {
+spec fn are_spills(frame: Frame, findings: [Finding], tolerance: Size) -> Bool {
   every finding in findings {
     finding.problem is :spill(_, _, _) | :cut_off(_, _, _)
-      and rules.is_as_seen(frame, finding.problem, finding.sighting)
+      and rules.is_as_seen(frame, finding.problem, finding.sighting, tolerance)
   }
 }
 

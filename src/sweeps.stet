@@ -4,7 +4,7 @@ part proofs/sweeps
 import ./collisions
 import ./contacts { find_contacts }
 import ./fallbacks
-import ./faults { Fallback, Fallbacks, Fault, FaultLog, Problem }
+import ./faults { Fallback, FallbackLog, Fault, FaultLog, Problem, has_fault }
 import ./frames { Frame }
 import ./geometry { Side }
 import ./jumps { JumpFinder }
@@ -17,19 +17,21 @@ import ./wraps { WrapFinder }
 pub type Sweep {
   pub readonly tolerance: Size,
   log: FaultLog,
-  noted: Fallbacks = Map(),
+  noted: FallbackLog,
   wrap_finder: WrapFinder,
   jump_finder: JumpFinder,
   pub readonly frames: ProofOnly<List<Frame>> = proof_only([]),
 }
-  claim is_log_of(@log, @frames)
+  claim is_log_of(@log, @frames, @tolerance)
+  claim has_fallbacks_of(@noted, @frames, @tolerance)
 
 pub fn Sweep.new(longest_jump: Size, tolerance: Size) -> Sweep {
-  claim result.frames.is_empty()
+  claim result.frames.is_empty() and result.tolerance == tolerance
 
   Sweep {
     tolerance,
     log: FaultLog(),
+    noted: FallbackLog(),
     wrap_finder: WrapFinder(),
     jump_finder: JumpFinder(longest_jump),
   }
@@ -37,34 +39,32 @@ pub fn Sweep.new(longest_jump: Size, tolerance: Size) -> Sweep {
 
 pub fn Sweep.observe(edit self, take frame: Frame) {
   proved require if @frames.last() is some(previous) { frame.width == previous.width + 1 }
-  claim identical(@frames, old @frames + [old frame])
+  claim identical(@frames, old @frames + [old frame]) and @tolerance == old @tolerance
 
   overlapping = overlapping_pairs(frame)
   contacts = find_contacts(frame, overlapping)
   collided = collisions.find(frame, overlapping, contacts, @tolerance)
   spilled = spills.find(frame, @tolerance)
-  note(
-    edit @noted,
+  @noted.record(
     frame.width,
     fallbacks.find(frame, overlapping, contacts, collided, spilled, @tolerance),
   )
   @log.record(frame.width, collided)
   @log.record(frame.width, spilled)
-  prove has_logged(@log, frame)
-  prove every earlier in @frames { earlier.width < frame.width and has_logged(@log, earlier) }
+  prove has_logged(@log, frame, @tolerance)
+  prove every earlier in @frames {
+    earlier.width < frame.width and has_logged(@log, earlier, @tolerance)
+  }
+
   @frames = proof_only(@frames + [frame])
   @wrap_finder.observe(frame, contacts)
   @jump_finder.observe(frame, contacts)
 }
 
-fn note(edit noted: Fallbacks, width: Int, found: [Fallback]) {
-  for fallback in found { noted.get_or_insert(fallback, []).push(width) }
-}
-
 pub fn Sweep.finish(take self) -> List<Fault> {
-  claim reports.is_report_of(result, (old self).frames)
+  claim reports.is_report_of(result, (old self).frames, (old self).tolerance)
 
-  spec frames = @frames
+  spec before = self
   var log = @log
   for wrap in @wrap_finder.wraps() {
     for width in wrap.from..=wrap.to { log.record(width, [wrap.finding]) }
@@ -73,15 +73,15 @@ pub fn Sweep.finish(take self) -> List<Fault> {
   for (width, finding) in @jump_finder.findings() { log.record(width, [finding]) }
 
   found = log.faults(@noted)
-  proof the_log_gives_a_report(log, frames, found)
+  proof the_log_gives_a_report(log, before.noted, before.frames, found, before.tolerance)
   found
 }
 
 // Whether a log has just the collisions, spills and cut-offs of these frames, whose widths are
 // consecutive.
-spec fn is_log_of(log: FaultLog, frames: [Frame]) -> Bool {
+spec fn is_log_of(log: FaultLog, frames: [Frame], tolerance: Size) -> Bool {
   (every at, frame in frames {
-    frame.width == frames[0].width + at and has_logged(log, frame)
+    frame.width == frames[0].width + at and has_logged(log, frame, tolerance)
   })
     and every problem: Problem, width: Int {
       if reports.is_defined(problem) and log.seen(problem, width) is not none {
@@ -90,14 +90,25 @@ spec fn is_log_of(log: FaultLog, frames: [Frame]) -> Bool {
     }
 }
 
-spec fn has_logged(log: FaultLog, frame: Frame) -> Bool {
+spec fn has_logged(log: FaultLog, frame: Frame, tolerance: Size) -> Bool {
   every problem: Problem {
     if reports.is_defined(problem) {
       if log.seen(problem, frame.width) is some(sighting) {
-        rules.is_as_seen(frame, problem, sighting)
+        rules.is_as_seen(frame, problem, sighting, tolerance)
       } else {
         rules.severity(frame, problem) == 0
       }
     }
   }
+}
+
+// Whether a log has just the fallbacks of these frames.
+spec fn has_fallbacks_of(noted: FallbackLog, frames: [Frame], tolerance: Size) -> Bool {
+  (every frame in frames {
+    fallbacks.are_all_fallbacks(frame, noted.at(frame.width), tolerance)
+  })
+    and every width: Int {
+      noted.at(width).is_empty()
+        or (frames.size > 0 and frames[0].width <= width < frames[0].width + frames.size)
+    }
 }

@@ -80,11 +80,26 @@ pub type Timeline {
     }
   }
 
+  // A run is slight exactly when it was shallow at all of its widths.
+  claim every run in @runs {
+    run.is_slight == every width, sighting in @seen {
+      if run.from <= width <= run.to { sighting.is_shallow }
+    }
+  }
+
 pub fn Timeline.new() -> Timeline { Timeline {} }
 
 pub fn Timeline.run_at(self, width: Int) -> read Run? {
-  run = try @runs.get(@runs.partition_point(earlier => earlier.to < width))
-  if run.from <= width { run } else { none }
+  claim if result is some(found) {
+    found.from <= width <= found.to and any run in @runs { identical(run, found) }
+  }
+
+  claim every run in @runs {
+    if run.from <= width <= run.to { result is some(found) and identical(run, found) }
+  }
+
+  next = try @runs.get(@runs.partition_point(earlier => earlier.to < width))
+  if next.from <= width { next } else { none }
 }
 
 // Widths have to be recorded in rising order.

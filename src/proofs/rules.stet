@@ -99,3 +99,21 @@ proof fn each_axis_is_cut_alone(frame: Frame, edges: Edges, holder: Size, other:
     each_axis_is_cut_alone(frame, cut_by(edges, node), node.parent, other, side)
   }
 }
+
+// What's said of two boxes by position holds of the problem that names them.
+pub proof fn a_collision_is_a_problem(frame: Frame, a: Size, b: Size) {
+  require collides(frame, a, b)
+
+  spec problem = collision_of(frame.nodes[a], frame.nodes[b])
+  claim severity(frame, problem) > 0 and depth(frame, problem) == collision_depth(frame, a, b)
+  claim is_echo(frame, problem)
+    == (collides(frame, frame.nodes[a].parent, b) or collides(frame, a, frame.nodes[b].parent))
+}
+
+pub proof fn a_spill_is_a_problem(frame: Frame, at: Size, side: Side) {
+  require distance(frame, at, side) > 0
+  claim spill_of(frame, at, side) is some(problem)
+    and severity(frame, problem) == distance(frame, at, side)
+    and depth(frame, problem) == distance(frame, at, side)
+    and is_echo(frame, problem) == is_carried(frame, at, side)
+}

@@ -1,51 +1,81 @@
 part of sweeps
 
-proof fn the_log_gives_a_report(log: FaultLog, frames: [Frame], found: [Fault]) {
-  require is_log_of(log, frames)
+proof fn the_log_gives_a_report(
+  log: FaultLog,
+  noted: FallbackLog,
+  frames: [Frame],
+  found: [Fault],
+  tolerance: Size,
+) {
+  require is_log_of(log, frames, tolerance) and has_fallbacks_of(noted, frames, tolerance)
   require every fault in found { log.bears_out(fault) }
-  require every problem: Problem, width: Int {
-    if reports.is_defined(problem)
-        and log.seen(problem, width) is some(sighting)
-        and not sighting.is_echo {
-      any fault in found { fault.problem == problem and fault.covers(width) }
-    }
+  require every fault in found {
+    log.stands(fault.problem, fault.from)
+      or any width in fault.from..=fault.to { log.needs(noted, fault.problem, width) }
   }
 
+  require keeps_enough(log, noted, found)
   require faults.has_no_repeats(found) and faults.is_in_order(found)
-  claim reports.is_report_of(found, frames)
+  claim reports.is_report_of(found, frames, tolerance)
 
   prove every fault in found {
     if reports.is_defined(fault.problem) {
-      reports.is_exact(fault, frames) and reports.is_deserved(fault, frames)
+      reports.is_exact(fault, frames)
+        and reports.is_deserved(fault, frames, tolerance)
+        and reports.matters(fault, frames, tolerance)
     }
   } by {
-    what_is_borne_out_is_true(log, frames, fault)
+    if log.stands(fault.problem, fault.from) {
+      the_log_knows_what_stands(log, frames, fault.problem, fault.from, tolerance)
+      what_is_borne_out_is_true(log, frames, fault, tolerance)
+      what_stands_matters(frames, fault, tolerance)
+    } else {
+      what_the_log_needs_is_needed(log, noted, frames, fault, tolerance)
+      what_is_borne_out_is_true(log, frames, fault, tolerance)
+    }
   }
 
-  prove every frame in frames { reports.misses_nothing(found, frame) }
-
-  prove every frame in frames { reports.shows_every_overlap(found, frame) } by {
-    every_overlap_is_shown(found, frame)
+  prove every problem: Problem, width: Int {
+    if reports.stands(frames, problem, width, tolerance) { has_fault(found, problem, width) }
+  } by {
+    the_log_knows_what_stands(log, frames, problem, width, tolerance)
   }
 
   prove every frame in frames {
-    reports.names_every_spill(found, frame) and reports.spares_touching_boxes(found, frame)
+    reports.misses_nothing(found, frame, tolerance)
+      and reports.shows_every_overlap(found, frame, tolerance)
+      and reports.names_every_spill(found, frame, tolerance)
+      and reports.names_all_that_is_lost(found, frame, tolerance)
   } by {
-    every_spill_is_named(found, frame)
+    a_frame_is_heeded(log, noted, found, frame, tolerance)
+    every_overlap_is_shown(found, frame, noted.at(frame.width), tolerance)
+    every_spill_is_named(found, frame, noted.at(frame.width), tolerance)
+  }
+
+  prove every frame in frames {
+    reports.spares_touching_boxes(found, frame) and reports.spares_hidden_boxes(found, frame)
+  } by {
     touching_boxes_are_spared(found, frame)
-  }
-
-  prove every frame in frames {
-    reports.names_all_that_is_lost(found, frame) and reports.spares_hidden_boxes(found, frame)
-  } by {
-    all_that_is_lost_is_named(found, frame)
     hidden_boxes_are_spared(found, frame)
   }
 }
 
-proof fn what_is_borne_out_is_true(log: FaultLog, frames: [Frame], fault: Fault) {
-  require is_log_of(log, frames) and log.bears_out(fault) and reports.is_defined(fault.problem)
-  claim reports.is_exact(fault, frames) and reports.is_deserved(fault, frames)
+spec fn keeps_enough(log: FaultLog, noted: FallbackLog, found: [Fault]) -> Bool {
+  every problem: Problem, width: Int {
+    if log.stands(problem, width)
+        or (log.seen(problem, width) is not none and log.needs(noted, problem, width)) {
+      has_fault(found, problem, width)
+    }
+  }
+}
+
+proof fn what_is_borne_out_is_true(log: FaultLog, frames: [Frame], fault: Fault, tolerance: Size) {
+  require is_log_of(log, frames, tolerance)
+    and log.bears_out(fault)
+    and reports.is_defined(fault.problem)
+  require reports.stands(frames, fault.problem, fault.from, tolerance)
+    or reports.is_needed(fault, frames, tolerance)
+  claim reports.is_exact(fault, frames) and reports.is_deserved(fault, frames, tolerance)
 
   prove log.seen(fault.problem, fault.from) is not none
     and log.seen(fault.problem, fault.to) is not none
@@ -54,42 +84,232 @@ proof fn what_is_borne_out_is_true(log: FaultLog, frames: [Frame], fault: Fault)
   prove every width in fault.from..=fault.to {
     frames[width - first].width == width
       and log.seen(fault.problem, width) is some(sighting)
-      and rules.is_as_seen(frames[width - first], fault.problem, sighting)
+      and rules.is_as_seen(frames[width - first], fault.problem, sighting, tolerance)
   }
 }
 
-proof fn every_overlap_is_shown(found: [Fault], frame: Frame) {
-  require reports.misses_nothing(found, frame)
-  claim reports.shows_every_overlap(found, frame)
+proof fn the_log_knows_what_stands(
+  log: FaultLog,
+  frames: [Frame],
+  problem: Problem,
+  width: Int,
+  tolerance: Size,
+) {
+  require is_log_of(log, frames, tolerance)
+  claim reports.stands(frames, problem, width, tolerance)
+    == (reports.is_defined(problem) and log.stands(problem, width))
+
+  prove every from: Int, to: Int {
+    if from <= width <= to and reports.stands_over(frames, problem, from, to, tolerance) {
+      reports.is_defined(problem) and log.stands(problem, width)
+    }
+  } by {
+    prove reports.is_defined(problem)
+    prove log.stands_over(problem, from, to)
+    faults.what_was_seen_makes_a_run_stand(log, problem, from, to, width)
+  }
+
+  prove every from: Int, to: Int {
+    if reports.is_defined(problem) and log.stands_over(problem, from, to) {
+      reports.stands_over(frames, problem, from, to, tolerance)
+    }
+  } by {
+    prove log.seen(problem, from) is not none and log.seen(problem, to) is not none
+    first = frames[0].width
+    prove every each in from..=to {
+      frames[each - first].width == each
+        and log.seen(problem, each) is some(sighting)
+        and rules.is_as_seen(frames[each - first], problem, sighting, tolerance)
+    }
+  }
+
+  if log.stands(problem, width) { faults.a_run_stands_by_what_was_seen(log, problem, width) }
+}
+
+// A range over which the problem stands can't reach beyond the fault's own.
+proof fn what_stands_matters(frames: [Frame], fault: Fault, tolerance: Size) {
+  require reports.is_exact(fault, frames)
+    and reports.stands(frames, fault.problem, fault.from, tolerance)
+  claim reports.matters(fault, frames, tolerance)
+
+  prove every from: Int, to: Int {
+    if from <= fault.from <= to
+        and reports.stands_over(frames, fault.problem, from, to, tolerance) {
+      reports.matters(fault, frames, tolerance)
+    }
+  } by {
+    prove not from <= fault.from - 1 <= to
+    prove not from <= fault.to + 1 <= to
+  }
+}
+
+proof fn what_the_log_needs_is_needed(
+  log: FaultLog,
+  noted: FallbackLog,
+  frames: [Frame],
+  fault: Fault,
+  tolerance: Size,
+) {
+  require is_log_of(log, frames, tolerance) and has_fallbacks_of(noted, frames, tolerance)
+  require any width in fault.from..=fault.to { log.needs(noted, fault.problem, width) }
+  claim reports.is_needed(fault, frames, tolerance) and reports.matters(fault, frames, tolerance)
+
+  prove every width in fault.from..=fault.to {
+    if log.needs(noted, fault.problem, width) {
+      reports.is_needed(fault, frames, tolerance) and reports.matters(fault, frames, tolerance)
+    }
+  } by {
+    prove not noted.at(width).is_empty()
+    frame = frames[width - frames[0].width]
+    prove frame.width == width and fallbacks.are_all_fallbacks(frame, noted.at(width), tolerance)
+    prove every teller: Problem {
+      if reports.stands(frames, teller, width, tolerance) { log.stands(teller, width) }
+    } by {
+      the_log_knows_what_stands(log, frames, teller, width, tolerance)
+    }
+
+    prove every fallback in noted.at(width) {
+      rules.is_fallback(frame, fallback, tolerance)
+        and tolerance > 0
+        and reports.matters_in(frame, fallback.problem, tolerance)
+    } by {
+      a_fallback_matters(frame, fallback, tolerance)
+    }
+  }
+}
+
+proof fn a_fallback_matters(frame: Frame, fallback: Fallback, tolerance: Size) {
+  spec does_matter = tolerance > 0
+    and rules.severity(frame, fallback.problem) > 0
+    and reports.matters_in(frame, fallback.problem, tolerance)
+
+  require rules.is_fallback(frame, fallback, tolerance)
+
+  claim does_matter
+
+  prove every a: Size, b: Size {
+    if rules.is_pair_fallback(frame, fallback, a, b, tolerance) { does_matter }
+  } by {
+    prove rules.is_buried(frame, a, b, tolerance)
+    rules.a_collision_is_a_problem(frame, a, b)
+    prove tolerance > 0
+  }
+
+  prove every box: Size, side: Side {
+    if rules.is_box_fallback(frame, fallback, box, side, tolerance) { does_matter }
+  } by {
+    prove tolerance > 0 and rules.must_be_told(frame, box, side, tolerance)
+    prove if rules.distance(frame, box, side) > 0 {
+      rules.tells_of(frame, box, box, side, tolerance)
+    }
+
+    prove every best in 0..=box {
+      if rules.is_best_teller(frame, best, box, side, tolerance)
+          and rules.spill_of(frame, best, side) == fallback.problem {
+        does_matter
+      }
+    } by {
+      rules.a_spill_is_a_problem(frame, best, side)
+      prove best == box or rules.is_related(frame, fallback.problem, frame.nodes[box].name)
+    }
+  }
+}
+
+// Whether the faults have each deep problem that isn't an echo, and meet each of a frame's
+// fallbacks.
+spec fn heeds(found: [Fault], frame: Frame, noted: [Fallback], tolerance: Size) -> Bool {
+  reports.misses_nothing(found, frame, tolerance)
+    and fallbacks.are_all_fallbacks(frame, noted, tolerance)
+    and every fallback in noted {
+      has_fault(found, fallback.problem, frame.width)
+        or any teller in fallback.tellers { has_fault(found, teller, frame.width) }
+    }
+}
+
+proof fn a_frame_is_heeded(
+  log: FaultLog,
+  noted: FallbackLog,
+  found: [Fault],
+  frame: Frame,
+  tolerance: Size,
+) {
+  require has_logged(log, frame, tolerance) and keeps_enough(log, noted, found)
+  require fallbacks.are_all_fallbacks(frame, noted.at(frame.width), tolerance)
+  claim heeds(found, frame, noted.at(frame.width), tolerance)
+
+  prove every problem: Problem {
+    if rules.depth(frame, problem) > tolerance and not rules.is_echo(frame, problem) {
+      log.stands(problem, frame.width)
+    }
+  } by {
+    prove log.seen(problem, frame.width) is some(sighting)
+      and not sighting.is_echo
+      and not sighting.is_shallow
+    faults.what_was_seen_makes_a_run_stand(log, problem, frame.width, frame.width, frame.width)
+  }
+
+  prove every fallback in noted.at(frame.width) {
+    has_fault(found, fallback.problem, frame.width)
+      or any teller in fallback.tellers { log.stands(teller, frame.width) }
+  } by {
+    a_fallback_matters(frame, fallback, tolerance)
+    prove log.seen(fallback.problem, frame.width) is not none
+    prove log.needs(noted, fallback.problem, frame.width)
+      or any teller in fallback.tellers { log.stands(teller, frame.width) }
+  }
+}
+
+proof fn every_overlap_is_shown(found: [Fault], frame: Frame, noted: [Fallback], tolerance: Size) {
+  require heeds(found, frame, noted, tolerance)
+  claim reports.shows_every_overlap(found, frame, tolerance)
 
   prove every a in 0..frame.nodes.size {
     every b in 0..frame.nodes.size {
-      if rules.collides(frame, a, b) { reports.shows_overlap(found, frame, a, b) }
+      if rules.collision_depth(frame, a, b) > tolerance {
+        reports.shows_overlap(found, frame, a, b)
+      }
     }
   } by {
-    an_overlap_is_shown(found, frame, a, b)
+    an_overlap_is_shown(found, frame, noted, min(a, b), max(a, b), tolerance)
   }
 }
 
-// Going up from an echo to the pair that accounts for it has to end at a pair that isn't one.
-proof fn an_overlap_is_shown(found: [Fault], frame: Frame, a: Size, b: Size) {
-  require reports.misses_nothing(found, frame) and rules.collides(frame, a, b)
+// Going up through deep collisions has to end at one that's no echo, or that has a fallback.
+proof fn an_overlap_is_shown(
+  found: [Fault],
+  frame: Frame,
+  noted: [Fallback],
+  a: Size,
+  b: Size,
+  tolerance: Size,
+) {
+  require heeds(found, frame, noted, tolerance)
+  require a < b and rules.collision_depth(frame, a, b) > tolerance
   decreases a + b
   claim reports.shows_overlap(found, frame, a, b)
 
-  (one, other) = (frame.nodes[a], frame.nodes[b])
-  if rules.collides(frame, one.parent, b) {
-    an_overlap_is_shown(found, frame, one.parent, b)
-  } else if rules.collides(frame, a, other.parent) {
-    an_overlap_is_shown(found, frame, a, other.parent)
-  } else {
-    problem = if one.name < other.name {
-      Problem.collision(one.name, other.name)
-    } else {
-      Problem.collision(other.name, one.name)
+  rules.a_collision_is_a_problem(frame, a, b)
+  if rules.is_buried(frame, a, b, tolerance) {
+    prove any fallback in noted { rules.is_pair_fallback(frame, fallback, a, b, tolerance) }
+    prove every fallback in noted {
+      if rules.is_pair_fallback(frame, fallback, a, b, tolerance) {
+        reports.shows_overlap(found, frame, a, b)
+      }
+    }
+  } else if rules.is_echo(frame, rules.collision_of(frame.nodes[a], frame.nodes[b])) {
+    prove every x in 0..=a {
+      every y in 0..=b {
+        if rules.collide_around(frame, x, y, a, b)
+            and (x, y) != (a, b)
+            and rules.collision_depth(frame, x, y) > tolerance {
+          reports.shows_overlap(found, frame, a, b)
+        }
+      }
+    } by {
+      an_overlap_is_shown(found, frame, noted, x, y, tolerance)
     }
 
-    prove rules.severity(frame, problem) > 0 and not rules.is_echo(frame, problem)
+    unfold rules.is_buried(frame, a, b, tolerance)
   }
 }
 
@@ -99,27 +319,90 @@ spec fn all_agree_with(found: [Fault], frame: Frame) -> Bool {
   }
 }
 
-proof fn every_spill_is_named(found: [Fault], frame: Frame) {
-  require reports.misses_nothing(found, frame)
-  require all_agree_with(found, frame)
-  claim reports.names_every_spill(found, frame)
+proof fn every_spill_is_named(found: [Fault], frame: Frame, noted: [Fallback], tolerance: Size) {
+  require heeds(found, frame, noted, tolerance) and all_agree_with(found, frame)
+  claim reports.names_every_spill(found, frame, tolerance)
+  claim reports.names_all_that_is_lost(found, frame, tolerance)
 
   prove every at, node in frame.nodes {
     every side: Side {
-      if rules.distance(frame, at, side) > 0 {
+      if rules.distance(frame, at, side) > 0 or rules.is_lost(frame, at, side) {
         reports.names_spill(found, frame.width, node.name, side)
+          or (rules.has_shallow_teller(frame, at, side, tolerance)
+            and not rules.must_be_told(frame, at, side, tolerance))
       }
     }
   } by {
-    // The fault is that of the holder that carries the box, or else the box's own.
-    outer = range_list(0, at).first_where(
-      holder => rules.carries(frame, holder, at, side) and not rules.is_carried(frame, holder, side)
-    ) else at
-    if rules.container(frame, outer, side) is some(around) {
-      problem = rules.sticking_out(frame.nodes[outer], frame.nodes[around], side)
-      prove rules.severity(frame, problem) > 0 and not rules.is_echo(frame, problem)
-      prove outer == at or rules.is_related(frame, problem, node.name)
+    if rules.distance(frame, at, side) > 0 {
+      a_spill_has_a_cause(frame, at, side, tolerance)
+    } else {
+      a_lost_box_has_a_cause(frame, at, at, side, tolerance)
     }
+
+    a_box_is_named(found, frame, noted, at, side, tolerance)
+  }
+}
+
+// Whether a problem that's no echo tells of a box.
+spec fn has_cause(frame: Frame, box: Size, side: Side, tolerance: Size) -> Bool {
+  any outer in 0..=box {
+    rules.tells_of(frame, outer, box, side, tolerance) and not rules.is_carried(frame, outer, side)
+  }
+}
+
+// If the cause is deep, it has a fault. If not, a box that must be told of has a fallback.
+proof fn a_box_is_named(
+  found: [Fault],
+  frame: Frame,
+  noted: [Fallback],
+  box: Size,
+  side: Side,
+  tolerance: Size,
+) {
+  require heeds(found, frame, noted, tolerance) and all_agree_with(found, frame)
+  require box < frame.nodes.size and has_cause(frame, box, side, tolerance)
+
+  spec is_named = reports.names_spill(found, frame.width, frame.nodes[box].name, side)
+  claim is_named
+    or (rules.has_shallow_teller(frame, box, side, tolerance)
+      and not rules.must_be_told(frame, box, side, tolerance))
+
+  prove every outer in 0..=box {
+    if rules.tells_of(frame, outer, box, side, tolerance) and not is_named {
+      rules.spill_of(frame, outer, side) is some(problem)
+        and not has_fault(found, problem, frame.width)
+        and (rules.is_carried(frame, outer, side)
+          or rules.distance(frame, outer, side) <= tolerance)
+    }
+  } by {
+    rules.a_spill_is_a_problem(frame, outer, side)
+    a_tellers_fault_names_the_box(found, frame, outer, box, side)
+  }
+
+  if rules.has_shallow_teller(frame, box, side, tolerance)
+      and rules.must_be_told(frame, box, side, tolerance) {
+    prove any fallback in noted { rules.is_box_fallback(frame, fallback, box, side, tolerance) }
+    prove every fallback in noted {
+      if rules.is_box_fallback(frame, fallback, box, side, tolerance) { is_named }
+    }
+  }
+}
+
+proof fn a_tellers_fault_names_the_box(
+  found: [Fault],
+  frame: Frame,
+  outer: Size,
+  box: Size,
+  side: Side,
+) {
+  require all_agree_with(found, frame) and rules.names_or_lists(frame, outer, box, side)
+  claim if rules.spill_of(frame, outer, side) is some(problem)
+      and has_fault(found, problem, frame.width) {
+    reports.names_spill(found, frame.width, frame.nodes[box].name, side)
+  }
+
+  if rules.spill_of(frame, outer, side) is some(problem) {
+    prove outer == box or rules.is_related(frame, problem, frame.nodes[box].name)
   }
 }
 
@@ -128,43 +411,31 @@ proof fn touching_boxes_are_spared(found: [Fault], frame: Frame) {
   claim reports.spares_touching_boxes(found, frame)
 }
 
-proof fn all_that_is_lost_is_named(found: [Fault], frame: Frame) {
-  require reports.misses_nothing(found, frame) and all_agree_with(found, frame)
-  require reports.names_every_spill(found, frame)
-  claim reports.names_all_that_is_lost(found, frame)
+// The cause is the holder that carries the box, or else the box itself.
+proof fn a_spill_has_a_cause(frame: Frame, box: Size, side: Side, tolerance: Size) {
+  require rules.distance(frame, box, side) > 0
+  claim has_cause(frame, box, side, tolerance)
 
-  prove every at, node in frame.nodes {
-    every side: Side {
-      if reports.is_lost(frame, at, side) and rules.distance(frame, at, side) == 0 {
-        reports.names_spill(found, frame.width, node.name, side)
-      }
-    }
-  } by {
-    a_lost_box_is_listed(found, frame, at, at, side)
-  }
+  prove rules.tells_of(frame, box, box, side, tolerance)
 }
 
-// Going up through holders that reach as far out as the box has to end at one whose fault lists it.
-proof fn a_lost_box_is_listed(found: [Fault], frame: Frame, box: Size, outer: Size, side: Side) {
-  require reports.misses_nothing(found, frame) and all_agree_with(found, frame)
-  require reports.is_lost(frame, box, side) and rules.distance(frame, box, side) == 0
+// Going up through holders that reach as far out as the box has to end at one that carries it.
+proof fn a_lost_box_has_a_cause(frame: Frame, box: Size, outer: Size, side: Side, tolerance: Size) {
+  require rules.is_lost(frame, box, side) and rules.distance(frame, box, side) == 0
   require reaches_as_far(frame, outer, box, side)
   decreases outer
-  claim reports.names_spill(found, frame.width, frame.nodes[box].name, side)
+  claim has_cause(frame, box, side, tolerance)
 
   if range_list(0, outer).first_where(at => reaches_as_far(frame, at, box, side)) is some(next) {
-    a_lost_box_is_listed(found, frame, box, next, side)
+    a_lost_box_has_a_cause(frame, box, next, side, tolerance)
   } else {
     the_outermost_carries(frame, box, outer, side)
-    if rules.container(frame, outer, side) is some(around) {
-      problem = rules.sticking_out(frame.nodes[outer], frame.nodes[around], side)
-      prove rules.is_related(frame, problem, frame.nodes[box].name)
-    }
+    prove rules.tells_of(frame, outer, box, side, tolerance)
   }
 }
 
 proof fn the_outermost_carries(frame: Frame, box: Size, outer: Size, side: Side) {
-  require reports.is_lost(frame, box, side) and rules.distance(frame, box, side) == 0
+  require rules.is_lost(frame, box, side) and rules.distance(frame, box, side) == 0
   require reaches_as_far(frame, outer, box, side)
   require every at in 0..outer { not reaches_as_far(frame, at, box, side) }
   claim rules.carries(frame, outer, box, side) and not rules.is_carried(frame, outer, side)
