@@ -37,7 +37,16 @@ pub fn find(
 
   pairs = colliding_pairs(frame, overlapping, contacts)
   var findings = List<Finding>()
-  for (a, b) in pairs { findings.push(finding_for(frame, pairs, a, b, tolerance)) }
+  for (a, b) in pairs {
+    invariant every pair in pairs {
+      _rest.has(pair) or any finding in findings {
+        finding.problem == rules.collision_of(frame.nodes[pair.0], frame.nodes[pair.1])
+      }
+    }
+
+    findings.push(finding_for(frame, pairs, a, b, tolerance))
+  }
+
   findings
 }
 

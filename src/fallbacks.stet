@@ -101,13 +101,15 @@ fn for_pair(frame: Frame, contacts: Contacts, a: Size, b: Size, tolerance: Size)
       invariant every other in others[..j] { is_checked(frame, tellers, x, other, a, b, tolerance) }
 
       if not collisions.collide(frame, contacts, x, y) { continue }
+      proof deep_holders_bury_nothing(frame, x, y, a, b, tolerance)
       if (x, y) != (a, b) and depth(frame, contacts, x, y) > tolerance { return none }
       tellers.push(collisions.problem_of(frame, x, y))
     }
   }
 
-  proof checked_pairs_make_a_fallback(frame, tellers, ones, others, a, b, tolerance)
-  Fallback { problem: collisions.problem_of(frame, a, b), tellers }
+  fallback = Fallback { problem: collisions.problem_of(frame, a, b), tellers }
+  proof checked_pairs_make_a_fallback(frame, fallback, ones, others, a, b, tolerance)
+  fallback
 }
 
 fn depth(frame: Frame, contacts: Contacts, a: Size, b: Size) -> Int {
@@ -130,9 +132,8 @@ fn for_box(frame: Frame, box: Size, side: Side, tolerance: Size) -> Fallback? {
   is_deep = spills.distance(frame, box, side) > tolerance
   if not is_deep and not is_deeply_cut(frame, box, side, tolerance) { return none }
 
-  tellers = frame.lineage(box).filter(outer => tells_of(frame, outer, box, side, tolerance))
-  prove are_tellers(frame, tellers, box, side, tolerance)
-  if tellers.all(outer => spills.distance(frame, outer, side) > tolerance) { return none }
+  tellers = tellers_of(frame, box, side, tolerance)
+  if are_deep(frame, tellers, side, tolerance) { return none }
   prove is_at_risk(frame, box, side, tolerance)
   best = best_of(frame, tellers, side, tolerance)
   prove rules.is_best_teller(frame, best, box, side, tolerance)
@@ -140,6 +141,32 @@ fn for_box(frame: Frame, box: Size, side: Side, tolerance: Size) -> Fallback? {
     problem: spills.problem_of(frame, best, side),
     tellers: tellers.map(outer => spills.problem_of(frame, outer, side)),
   }
+}
+
+fn are_deep(frame: Frame, boxes: [Size], side: Side, tolerance: Size) -> Bool {
+  claim result == every box in boxes { rules.distance(frame, box, side) > tolerance }
+
+  boxes.all(box => spills.distance(frame, box, side) > tolerance)
+}
+
+fn tellers_of(frame: Frame, box: Size, side: Side, tolerance: Size) -> List<Size> {
+  proved require box < frame.nodes.size
+  claim every outer in result { rules.tells_of(frame, outer, box, side, tolerance) }
+  claim every outer in 0..=box {
+    if rules.tells_of(frame, outer, box, side, tolerance) { result.has(outer) }
+  }
+
+  var tellers = List<Size>()
+  line = frame.lineage(box)
+  for done, outer in line {
+    invariant every earlier in line[..done] {
+      if rules.tells_of(frame, earlier, box, side, tolerance) { tellers.has(earlier) }
+    }
+
+    if tells_of(frame, outer, box, side, tolerance) { tellers.push(outer) }
+  }
+
+  tellers
 }
 
 // A box's own deep spill is only told of by a fault whose mending would bring it back.

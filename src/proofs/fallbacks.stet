@@ -115,9 +115,23 @@ proof fn a_shallow_teller_is_noticed(
   }
 }
 
+proof fn deep_holders_bury_nothing(
+  frame: Frame,
+  x: Size,
+  y: Size,
+  a: Size,
+  b: Size,
+  tolerance: Size,
+) {
+  require x < frame.nodes.size and y < frame.nodes.size and frame.holds(x, a) and frame.holds(y, b)
+  claim if (x, y) != (a, b) and rules.collision_depth(frame, x, y) > tolerance {
+    not rules.is_buried(frame, a, b, tolerance)
+  }
+}
+
 proof fn checked_pairs_make_a_fallback(
   frame: Frame,
-  tellers: List<Problem>,
+  fallback: Fallback,
   ones: [Size],
   others: [Size],
   a: Size,
@@ -128,18 +142,18 @@ proof fn checked_pairs_make_a_fallback(
   require rules.collision_depth(frame, a, b) > tolerance
   require rules.collides(frame, frame.nodes[a].parent, b)
     or rules.collides(frame, a, frame.nodes[b].parent)
-  require every teller in tellers { rules.is_collision_around(frame, teller, a, b) }
+  require every teller in fallback.tellers { rules.is_collision_around(frame, teller, a, b) }
   require every x in ones {
-    every y in others { is_checked(frame, tellers, x, y, a, b, tolerance) }
+    every y in others { is_checked(frame, fallback.tellers, x, y, a, b, tolerance) }
   }
 
-  spec problem = rules.collision_of(frame.nodes[a], frame.nodes[b])
-  claim rules.is_pair_fallback(frame, Fallback { problem, tellers }, a, b, tolerance)
+  require fallback.problem == rules.collision_of(frame.nodes[a], frame.nodes[b])
+  claim rules.is_pair_fallback(frame, fallback, a, b, tolerance)
 
   prove every x in 0..=a {
     every y in 0..=b {
       if rules.collide_around(frame, x, y, a, b) {
-        is_checked(frame, tellers, x, y, a, b, tolerance)
+        is_checked(frame, fallback.tellers, x, y, a, b, tolerance)
       }
     }
   } by {
@@ -147,12 +161,4 @@ proof fn checked_pairs_make_a_fallback(
   }
 
   prove rules.is_buried(frame, a, b, tolerance)
-}
-
-// Whether `tellers` has just the boxes whose faults would tell of `box`.
-spec fn are_tellers(frame: Frame, tellers: [Size], box: Size, side: Side, tolerance: Size) -> Bool {
-  (every outer in tellers { rules.tells_of(frame, outer, box, side, tolerance) })
-    and (every outer in 0..=box {
-      if rules.tells_of(frame, outer, box, side, tolerance) { tellers.has(outer) }
-    })
 }
