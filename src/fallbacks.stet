@@ -89,7 +89,6 @@ fn for_pair(frame: Frame, contacts: Contacts, a: Size, b: Size, tolerance: Size)
   var tellers = List<Problem>()
   (ones, others) = (frame.lineage(a), frame.lineage(b))
   for i, x in ones {
-    invariant every teller in tellers { rules.is_collision_around(frame, teller, a, b) }
     invariant every one in ones[..i] {
       every other in others { is_checked(frame, tellers, one, other, a, b, tolerance) }
     }

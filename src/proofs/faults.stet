@@ -135,6 +135,5 @@ pub proof fn what_was_seen_makes_a_run_stand(
     if run.from <= width <= run.to { run.stands() }
   } by {
     prove log.seen(problem, run.from - 1) is none and log.seen(problem, run.to + 1) is none
-    prove run.from <= from and to <= run.to
   }
 }

@@ -31,10 +31,13 @@ proof fn the_log_gives_a_report(
       what_stands_matters(frames, fault, tolerance)
     } else {
       what_the_log_needs_is_needed(log, noted, frames, fault, tolerance)
+
+      // A fallback's range is as exact as any other.
       what_is_borne_out_is_true(log, frames, fault, tolerance)
     }
   }
 
+  // A fault that's reported with no tolerance, and isn't slight, is still reported.
   prove every problem: Problem, width: Int {
     if reports.stands(frames, problem, width, tolerance) { has_fault(found, problem, width) }
   } by {
@@ -55,7 +58,6 @@ proof fn the_log_gives_a_report(
   prove every frame in frames {
     reports.spares_touching_boxes(found, frame) and reports.spares_hidden_boxes(found, frame)
   } by {
-    touching_boxes_are_spared(found, frame)
     hidden_boxes_are_spared(found, frame)
   }
 }
@@ -159,9 +161,7 @@ proof fn what_the_log_needs_is_needed(
       reports.is_needed(fault, frames, tolerance) and reports.matters(fault, frames, tolerance)
     }
   } by {
-    prove not noted.at(width).is_empty()
     frame = frames[width - frames[0].width]
-    prove frame.width == width and fallbacks.are_all_fallbacks(frame, noted.at(width), tolerance)
     prove every teller: Problem {
       if reports.stands(frames, teller, width, tolerance) { log.stands(teller, width) }
     } by {
@@ -334,6 +334,7 @@ proof fn every_spill_is_named(found: [Fault], frame: Frame, noted: [Fallback], t
     }
   } by {
     if rules.distance(frame, at, side) > 0 {
+      // The cause is the holder that carries the box, or else the box itself.
       a_spill_has_a_cause(frame, at, side, tolerance)
     } else {
       a_lost_box_has_a_cause(frame, at, at, side, tolerance)
@@ -376,7 +377,6 @@ proof fn a_box_is_named(
     }
   } by {
     rules.a_spill_is_a_problem(frame, outer, side)
-    a_tellers_fault_names_the_box(found, frame, outer, box, side)
   }
 
   if rules.has_shallow_teller(frame, box, side, tolerance)
@@ -388,30 +388,6 @@ proof fn a_box_is_named(
   }
 }
 
-proof fn a_tellers_fault_names_the_box(
-  found: [Fault],
-  frame: Frame,
-  outer: Size,
-  box: Size,
-  side: Side,
-) {
-  require all_agree_with(found, frame) and rules.names_or_lists(frame, outer, box, side)
-  claim if rules.spill_of(frame, outer, side) is some(problem)
-      and has_fault(found, problem, frame.width) {
-    reports.names_spill(found, frame.width, frame.nodes[box].name, side)
-  }
-
-  if rules.spill_of(frame, outer, side) is some(problem) {
-    prove outer == box or rules.is_related(frame, problem, frame.nodes[box].name)
-  }
-}
-
-proof fn touching_boxes_are_spared(found: [Fault], frame: Frame) {
-  require all_agree_with(found, frame)
-  claim reports.spares_touching_boxes(found, frame)
-}
-
-// The cause is the holder that carries the box, or else the box itself.
 proof fn a_spill_has_a_cause(frame: Frame, box: Size, side: Side, tolerance: Size) {
   require rules.distance(frame, box, side) > 0
   claim has_cause(frame, box, side, tolerance)
@@ -430,7 +406,6 @@ proof fn a_lost_box_has_a_cause(frame: Frame, box: Size, outer: Size, side: Side
     a_lost_box_has_a_cause(frame, box, next, side, tolerance)
   } else {
     the_outermost_carries(frame, box, outer, side)
-    prove rules.tells_of(frame, outer, box, side, tolerance)
   }
 }
 
