@@ -95,7 +95,9 @@ pub fn FallbackLog.record(edit self, width: Int, found: List<Fallback>) {
         == if other == width { found[..done].has(each) } else { (old self).at(other).has(each) }
     }
 
-    @widths.get_or_insert(fallback, []).push(width)
+    // The boxes that one fault lists often have the same fallback.
+    edit widths = @widths.get_or_insert(fallback, [])
+    if widths.last() != width { widths.push(width) }
   }
 
   @by_width = proof_only(@by_width.with_entry(width, found))

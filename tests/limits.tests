@@ -103,3 +103,18 @@ test "the rows that a scroller hides aren't compared with those of the scrollers
   root = Box { name: "page", rect: Rect(0, 0, 100, height), children: lists, down }
   expect report(760, 779, _ => root).is_empty()
 }
+
+test "thousands of slight faults that each hide a deep one don't slow the sweep" {
+  rows = List.filled_by(10_000, at => {
+    badge = Box { name: "on {at}", rect: Rect(0, at * 20 + 15, 9, 10), stays_in: :viewport }
+    photo = Box("in {at}", Rect(50, at * 20, 52, 10))
+    Box("{at}", Rect(0, at * 20, 101, 21), [badge, photo])
+  })
+
+  list = Box { name: "list", rect: Rect(0, 0, 100, limit), children: rows, across: :clips }
+  faults = layouts.find_faults(760, 764, _ => list, tolerance: 1)
+
+  // Each photo loses 2 px, and each badge but the last is 5 px into the next row.
+  expect faults.count(fault => fault.problem is :spill(_, _, :right)) == 10_000
+  expect faults.count(fault => fault.severity == 45) == 9999 and faults.size == 19_999
+}
