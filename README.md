@@ -76,6 +76,34 @@ When two boxes collide, their contents aren't reported again, unless they also c
 
 Sweep widely enough for a row to fill. A box that's alone at every tested width is taken for a footer, and not for a wrap.
 
+### Ignoring a pixel or two
+Pass `tolerance:` for the number of whole pixels that you don't count as broken. It's 0 by default, and it's a `Size`, so it can't be negative.
+
+```stet
+fn columns(width: Int) -> Box {
+  third = width.ceil_div(3)
+  boxes = List.filled_by(3, at => Box(["a", "b", "c"][at], Rect(at * third, 0, third, 300)))
+  Box("page", Rect(0, 0, width, 5000), boxes)
+}
+
+fn main() {
+  for fault in layouts.find_faults(320, 324, columns, tolerance: 1) { Console.print("{fault}") }
+}
+```
+```text
+322-323: c spills past the right of page (worst at 322: 2 px)
+```
+
+A tolerance of 0 also gives a spill of 1 px at 320, and 2 gives nothing.
+
+The *depth* of a spill or a cut-off is its distance. That of a collision is the width or the height of the shared area, whichever is less. One of these faults is *slight*, and is left out, if its depth is no more than the tolerance at every width of its range. Any other keeps its whole range, its worst width and its severity. Wraps and jumps are never slight, and relations take no tolerance.
+
+One fault often tells of several boxes, so leaving it out can bring out another:
+
+- If two cards overlap slightly, and a badge on one is deep in the other, then the badge's collision is reported.
+- If a slight spill carries a menu that stays in the viewport, and the menu is off its screen by more than the tolerance, then the menu gets its own fault.
+- Slight spills can add up. If a box is past its nearest cutter by more than the tolerance, and only slight faults name or list it, then the innermost of those is reported after all. That's the only reason for a slight fault to be given, so ones that add up past the viewport are left out.
+
 ### Rows and intended overlaps
 A box that lies over siblings on purpose is in rows only with those that lie over the same ones, so a sticker doesn't make a row with its card. Two boxes with the same top and bottom that overlap at one end are *tucked*, and neither lies over the other.
 
@@ -104,18 +132,19 @@ Wherever there's an `a` and a `b`, they're in order of their names.
 ## Failures and speed
 Both calls pass on your layout's own failure. They fail with `BadRange` for an empty or negative range, and with `BadBox` for a repeated name, a negative size or an edge more than a billion pixels out.
 
-Over 1,600 widths, finding the faults takes about 0.3 s for a page of 1,000 boxes and 4 s for one of 10,000 (bench/main.stet), whether they go down the page or across it. Fifty stacked scrollers of 200 rows take no longer. It's slower if one page has both a list and a row of thousands, or where thousands of siblings vanish or change order at once: hiding a list of 10,000 adds about 10 s. Where nested cutters each cut off the next, the time grows with the cube of their number: 20 take 0.03 s, and 200 take about 15 s. Every pair of siblings has relations, so tracking those takes 2 s for a list of 250, and 35 s and 500 MB for a list of 1,000.
+Over 1,600 widths, finding the faults takes about 0.3 s for a page of 1,000 boxes and 4 s for one of 10,000 (bench/main.stet), whether they go down the page or across it. Fifty stacked scrollers of 200 rows take no longer. A tolerance adds little, unless thousands of slight faults each hide a deeper one. Then 10,000 boxes take nearly twice as long, and 120 MB in place of 30. It's slower if one page has both a list and a row of thousands, or where thousands of siblings vanish or change order at once: hiding a list of 10,000 adds about 10 s. Where nested cutters each cut off the next, the time grows with the cube of their number: 20 take 0.03 s, and 200 take about 15 s. Every pair of siblings has relations, so tracking those takes 2 s for a list of 250, and 35 s and 500 MB for a list of 1,000.
 
 ## What's proved
 For collisions, spills and cut-offs, the proof runs from the trees that your function returns to the list that `find_faults` gives you. src/rules.stet defines the three problems, and src/reports.stet has these statements in full.
 
 - Each range is exact. The problem is there at every width inside it, and not at a tested width just outside.
 - The worst width is the narrowest with the greatest severity, and that severity is the shared area or the distance there.
-- No broken width is missed. Every overlap that wasn't intended has a fault at that width, for its own two boxes or for ones that hold them. Every box that sticks out of its container, where nobody can scroll, has a fault for that side, or is listed under one.
-- Boxes that only touch are never said to collide. Nor are two whose overlap `may_overlap` covers, and every overlap that it doesn't cover is still found. That includes one with a named box's holder, at a width where the named box isn't reached.
-- Nothing is cut off without your being told. A box that's past a side of its nearest cutter on that axis, where nobody can scroll, is named or listed by a fault for that side at that width, unless it or a holder inside that cutter stays in `:nothing`. With no cutter, the same goes for the viewport.
+- No broken width is missed. Every overlap that wasn't intended, and is deeper than the tolerance, has a fault at that width, for its own two boxes or for ones that hold them. Every box that sticks out of its container by more than the tolerance, where nobody can scroll, has a fault for that side, or is listed under one.
+- A fault that's reported with no tolerance, and isn't slight, is reported with one too. A slight fault is never reported unless it names or lists a box that's past its nearest cutter by more than the tolerance.
+- Boxes that only touch are never said to collide. Nor are two whose overlap `may_overlap` covers, and every overlap that it doesn't cover is still found if it's deeper than the tolerance. That includes one with a named box's holder, at a width where the named box isn't reached.
+- Nothing is cut off without your being told. A box that's past a side of its nearest cutter on that axis by more than the tolerance, where nobody can scroll, is named or listed by a fault for that side at that width, unless it or a holder inside that cutter stays in `:nothing`. With no cutter, the same goes for the viewport, unless a spill that's within the tolerance would have named or listed the box.
 - What a cutter hides never collides with a box that the cutter doesn't hold. Two boxes that are said to collide share a pixel that no cutter of just one of them hides, and only such pixels count toward the area.
-- A spill or a cut-off lists just the descendants that it carries somewhere in its range. A box or a collision that another fault accounts for throughout, as described under Faults, has no fault of its own.
+- A spill or a cut-off lists just the descendants that it carries somewhere in its range. A box or a collision that another fault accounts for throughout, as described under Faults, has no fault of its own, unless a tolerance brings it out. That takes a width where it tells of something deep, which none of the faults that stand in their own right tells of.
 
 For all five kinds, the faults are in order of their ranges, and none is given twice.
 
@@ -124,11 +153,11 @@ For wraps and jumps, the proof covers only the step from the widths at which one
 The proof is about calls that return a list, and about a layout function that has no side effects. It doesn't say that a call succeeds, or that it can't panic.
 
 ## What's only tested
-- Wraps, jumps and everything about `track_relations` are compared with slow models on random layouts, and have examples. So are collisions, spills and cut-offs, as a check on their definitions. That cutters change no relations has only an example.
+- Wraps, jumps and everything about `track_relations` are compared with slow models on random layouts, and have examples. So are collisions, spills and cut-offs, as a check on their definitions. Faults are compared at tolerances from 0 to 3, which also checks that a tolerance changes no wrap or jump. That cutters change no relations has only an example.
 - Chains of four nested boxes check the rule for carrying: mending the faults brings each box that stays in the viewport back into it, and none is blamed for a holder's spill.
 - Cards that name a wider backdrop, on it or off it, are compared with the same cards alone. So are cards where they and a sticker or a backdrop name each other.
-- Long lists, grids, rows, stickers, menus and stacked scrollers are swept within a limit on steps.
+- Long lists, grids, rows, stickers, menus, stacked scrollers and slight faults are swept within a limit on steps.
 - Which trees are refused, passing on your layout's failure, calling it once for each width, `Rect.rounded` and the wording of reports have examples. That `related` is sorted and has no repeats is compared with the model.
 - test/importer.sh proves and runs a separate program that imports the package.
 
-Indexes into the flattened tree are checked at run time, and so is the rule that each problem is recorded once at a width, in rising order.
+Indexes into the flattened tree and lookups in it are checked at run time, and so is the rule that each problem is recorded once at a width, in rising order.
