@@ -135,20 +135,25 @@ Both calls pass on your layout's own failure. They fail with `BadRange` for an e
 Over 1,600 widths, finding the faults takes about 0.3 s for a page of 1,000 boxes and 4 s for one of 10,000 (bench/main.stet), whether they go down the page or across it. Fifty stacked scrollers of 200 rows take no longer. A tolerance adds little, unless thousands of slight faults each hide a deeper one. Then 10,000 boxes take nearly twice as long, and 120 MB in place of 30. It's slower if one page has both a list and a row of thousands, or where thousands of siblings vanish or change order at once: hiding a list of 10,000 adds about 10 s. Where nested cutters each cut off the next, the time grows with the cube of their number: 20 take 0.03 s, and 200 take about 15 s. Every pair of siblings has relations, so tracking those takes 2 s for a list of 250, and 35 s and 500 MB for a list of 1,000.
 
 ## What's proved
-For collisions, spills and cut-offs, the proof runs from the trees that your function returns to the list that `find_faults` gives you. src/rules.stet defines the three problems, and src/reports.stet has these statements in full.
+These rules are proved for collisions, spills and cut-offs, from the trees that your function returns to the list that `find_faults` gives you. They aren't proved for wraps or jumps. src/rules.stet defines the three problems, and src/reports.stet has the rules in full.
 
 - Each range is exact. The problem is there at every width inside it, and not at a tested width just outside.
 - The worst width is the narrowest with the greatest severity, and that severity is the shared area or the distance there.
 - No broken width is missed. Every overlap that wasn't intended, and is deeper than the tolerance, has a fault at that width, for its own two boxes or for ones that hold them. Every box that sticks out of its container by more than the tolerance, where nobody can scroll, has a fault for that side, or is listed under one.
-- A fault that's reported with no tolerance, and isn't slight, is reported with one too. A slight fault is never reported unless it names or lists a box that's past its nearest cutter by more than the tolerance.
-- Boxes that only touch are never said to collide. Nor are two whose overlap `may_overlap` covers, and every overlap that it doesn't cover is still found if it's deeper than the tolerance. That includes one with a named box's holder, at a width where the named box isn't reached.
-- Nothing is cut off without your being told. A box that's past a side of its nearest cutter on that axis by more than the tolerance, where nobody can scroll, is named or listed by a fault for that side at that width, unless it or a holder inside that cutter stays in `:nothing`. With no cutter, the same goes for the viewport, unless a spill that's within the tolerance would have named or listed the box.
-- What a cutter hides never collides with a box that the cutter doesn't hold. Two boxes that are said to collide share a pixel that no cutter of just one of them hides, and only such pixels count toward the area.
-- A spill or a cut-off lists just the descendants that it carries somewhere in its range. A box or a collision that another fault accounts for throughout, as described under Faults, has no fault of its own, unless a tolerance brings it out. That takes a width where it tells of something deep, which none of the faults that stand in their own right tells of.
+- A tolerance takes only slight faults out of the report. A slight fault is never reported unless it names or lists a box that's past its nearest cutter by more than the tolerance.
+- Boxes that only touch are never said to collide.
+- An overlap that `may_overlap` covers is never a collision, and hides no other collision.
+- A box that its nearest cutter cuts off by more than the tolerance is named or listed by a fault for that side at that width, unless it or a holder inside that cutter stays in `:nothing`. That fault may be a spill, even the cutter's own, so it needn't say that the box is cut off, or by how much.
+- With no cutter and no tolerance, the same goes for a box that's off the viewport.
+- What a cutter hides never collides with a box that the cutter doesn't hold, and adds nothing to the area of a collision with one.
+- A spill or a cut-off lists just the descendants that it carries somewhere in its range.
+- A box or a collision that another fault accounts for throughout, as described under Faults, has no fault of its own. The exception is where leaving out slight faults could hide something that's deeper than the tolerance.
+
+The tolerance is for one box against its container or its nearest cutter, and doesn't limit how much is lost in all. If five nested boxes are each 2 px past the one that holds them, a tolerance of 2 can report nothing, though the innermost is 10 px off the screen. That's so even if all its holders clip.
 
 For all five kinds, the faults are in order of their ranges, and none is given twice.
 
-For wraps and jumps, the proof covers only the step from the widths at which one was recorded to its ranges, worst widths and related boxes. Finding them is only tested.
+Finding the widths at which there's a wrap or a jump is only tested. Once they're found, it's proved that they're joined into the right ranges, with the right worst widths and related boxes.
 
 The proof is about calls that return a list, and about a layout function that has no side effects. It doesn't say that a call succeeds, or that it can't panic.
 
