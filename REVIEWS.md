@@ -45,3 +45,39 @@ I saw each of these. They follow README.md or NOTES.md, but could hurt a user.
 - **`may_overlap` can hide a wrap or add one.** Three overlapping avatars that name the page lose their wrap if any one is a pixel taller than the others. Both of README.md's limits on stickers happen as it says.
 - **A box that's always left over is never a wrap.** 13 cards in two to four columns give nothing.
 - **Slight faults cost as much as reported ones.** A table of 1,000 rows by 10, whose cells are rounded up into each other, takes about 30 s and 1.1 GB from 320 to 1920, for an empty report at a tolerance of 1. With no overlaps it takes 3.3 s and 29 MB. README.md doesn't mention this.
+
+## 2027-01-08, at cd473fd
+The code hasn't changed since the review above, so its findings stand, and I looked elsewhere. From a separate program, I tried jumps inside intended overlaps, fractions through `Rect.rounded`, parked boxes, columns that grow at different rates, flowing tags, masonry, deep trees, long `may_overlap` lists and a large `longest_jump`. I found two bugs.
+
+README.md's three examples print what it says. On 20,000 random layouts, mirroring, moving down or reversing siblings changed no fault, and a narrower sweep changed no jump well inside it. On 3,000, the spans agreed with the relations at each single width.
+
+The notation is as above. The tolerance is 0, the page is (0, 0, w, 900000000), and the sweep is from 320 to 1440. Anything with a time or a size in memory was swept from 320 to 1920.
+
+### Bugs
+**1. Boxes that are meant to overlap a little can swap sides or stack, with no jump.** README.md calls it a jump when children change sides for five widths or fewer, and NOTES.md says that two which overlap at one end, with the same top and bottom, are side by side. Its rule 2 says that no broken width is missed. Unlike bug 2 above, this has no collision and no tolerance, and the overlap is declared as README.md asks.
+
+Each box is 100 by 40, as in a group of buttons that share a border, and b may overlap a. In the last case, all three name the page.
+
+| At other widths | At 768 | Right | Got |
+|-|-|-|-|
+| a at (0, 0), b at (99, 0) | a at (99, 0), b at (0, 0) | `768: page briefly rearranges a, b (2 boxes)` | An empty report |
+| The same | a at (0, 0), b at (0, 39) | The same | An empty report |
+| a, b, c at (99 * i, 0) | (0, 39 * i) | `768: page briefly rearranges a, b, c (3 boxes)` | `768: page briefly rearranges a, c (2 boxes)` |
+
+An overlap of 8 px gives the same wrong answers. The program gives each right one if the boxes only touch.
+
+**2. A box that names thousands of others takes minutes.** The page has 3,000 rows (0, 20 * i, w, 20), and a cursor (w / 2, 0, 2, 60000) that crosses them all. Its `may_overlap` has each row's name, since README.md advises having "each box name only what it's meant to cover".
+
+- Right: an empty report in a second or two. README.md gives 0.3 s for 1,000 boxes and 4 s for 10,000, and this is none of its slow cases. There are only 3,000 overlaps, and it takes 1.6 s if the cursor names the page.
+- Got: an empty report in about 160 s. 1,000 rows take 16 s, against 0.5 s.
+
+### For the owner to decide
+I saw each of these. They follow README.md or NOTES.md, but could hurt a user.
+
+- **A half-pixel line makes the whole sweep a jump, and buries a real one.** `Rect.rounded` gives it a height of 0 at some widths and 1 at others. Under a 16:9 photo, that gives `321-1438: page briefly rearranges line`, and jumps are never slight. If siblings a and b swap at 768, they only join that fault, as `321-1438: … a, b, line (worst at 768: 3 boxes)`. A list of 1,500 such photos and lines takes 132 s, against 0.8 s with lines of 1 px.
+- **A box that's parked off the screen hides a wrap and makes others.** Add a toast (w, 120, 200, 40) that stays in `:nothing` to the ticket's case 8, and sweep 320 to 800. The wrap at 400-599 is gone. In its place are `320-399: c wraps alone below b, toast` and `600-800: toast wraps alone below a, b, c`. A skip link at x = -9999 likewise makes a wrap of a nav that stacks under its logo.
+- **A divider between rows hides a wrap.** Put 10 px between the rows of case 8, and a sibling (0, 104, w, 1) in the gap. The report is empty.
+- **Two columns that grow at different rates wrap and jump, though no box leaves its column.** With k = w / 2, take photos (0, i * k, k, k) and notes (k, i * 200, k, 200), all siblings. Four of each give `600-601: photo 3 wraps alone below note 3, photo 2`, and another at 1200-1201. 300 of each give a jump of 371 boxes over 322-659.
+- **A jump's range can have widths where nothing is wrong.** If two boxes stack only at 768 and at 774, the fault is 768-774, since their usual arrangement lasts just five widths in between.
+- **A badge can cross its photo with no jump.** One that may overlap the photo, and goes from its top right corner to its bottom left at one width, gives nothing.
+- **Some ordinary pages cost far more than README.md's 4 s and 30 MB for 10,000 boxes.** Flowing tags of mixed widths take 9 s and 500 MB, or 39 s and 2.3 GB with a `longest_jump` of 50. Masonry takes 430 MB. A plain list takes 3.5 GB with a `longest_jump` of 1,000. Just 1,000 slides that lie on one another on purpose take about 100 s.
