@@ -3,7 +3,7 @@
 import layouts { Fault, Overflow, Problem, Rect, Side, viewport }
 import ./scenes {
   Item, Scene, layout_of, pixels, random_creep, random_cutters, random_piles, random_rows,
-  random_scenes, stretches,
+  random_scenes, random_seams, stretches,
 }
 
 data Seen {
@@ -280,8 +280,8 @@ fn wraps(scenes: [Scene], at: Int) -> List<Seen> {
 }
 
 // A state is a list of words, or none where there's nothing to describe. If the state at `at` is
-// brief, returns those on either side of it.
-fn around_brief(states: [List<Text>?], at: Int, longest: Int) -> List<List<Text>> {
+// brief, returns the positions on either side of it.
+fn around_brief(states: [List<Text>?], at: Int, longest: Int) -> List<Int> {
   var first = at, last = at
   while first >= 0 and states[first] == states[at] { first -= 1 }
   while last < states.size and states[last] == states[at] { last += 1 }
@@ -289,7 +289,7 @@ fn around_brief(states: [List<Text>?], at: Int, longest: Int) -> List<List<Text>
     return []
   }
 
-  [states[first], states[last]].filter_map(state => state)
+  [first, last]
 }
 
 fn cast(scene: Scene, parent: Str) -> List<Text>? {
@@ -297,78 +297,150 @@ fn cast(scene: Scene, parent: Str) -> List<Text>? {
   shown(scene, parent).map(item => item.name).sorted()
 }
 
-// Each side of `b` that `a` is on, once it's moved this far in that direction.
-fn sides(a: Rect, b: Rect, across: Int = 0, down: Int = 0) -> List<Text> {
-  var found = List<Text>()
-  if is_above(Rect { ..a, y: a.y - down }, b) { found.push("above") }
-  if is_above(b, Rect { ..a, y: a.y + down }) { found.push("below") }
-  if a.x - across + a.width <= b.x { found.push("left") }
-  if a.x + across >= b.x + b.width { found.push("right") }
-  found
-}
+// How far one box has to move to be wholly past a side of another, and what counts as a nudge.
+data Way { side: Side, distance: Int, nudge: Int }
 
-// Where one sibling is, and everywhere that it would be after a nudge.
-data Placement { exactly: Text, nearly: List<Text> }
-
-fn placement(scene: Scene, a: Item, b: Item) -> Placement? {
-  siblings = shown(scene, a.parent)
-  one = (try siblings.first_where(item => item.name == a.name)).rect
-  other = (try siblings.first_where(item => item.name == b.name)).rect
-  if unintended_pixels(scene, a.name, b.name) > 0 { return none }
-  across = max(4, min(one.width, other.width)) / 4
-  down = max(4, min(one.height, other.height)) / 4
-  Placement {
-    exactly: sides(one, other).first() else "over",
-    nearly: sides(one, other, across, down) + ["over"],
+fn way(a: Rect, b: Rect, side: Side) -> Way {
+  distance = match side {
+    :top => a.y + a.height - b.y
+    :bottom => b.y + b.height - a.y
+    :left => a.x + a.width - b.x
+    :right => b.x + b.width - a.x
   }
+
+  size = if is_across(side) { min(a.width, b.width) } else { min(a.height, b.height) }
+  Way { side, distance: max(0, distance), nudge: max(4, size) / 4 }
 }
 
-// Names a pair's arrangement in each scene by the width at which it began.
-fn arrangements(scenes: [Scene], a: Item, b: Item) -> List<List<Text>?> {
-  placements = scenes.map(scene => placement(scene, a, b))
+// The shortest way to part two boxes, if a nudge will do, and the opposite way is longer.
+fn way_apart(a: Rect, b: Rect) -> Way? {
+  ways = [Side.top, :bottom, :left, :right]
+    .map(side => way(a, b, side))
+    .filter(one => one.distance <= one.nudge and one.distance < way(b, a, one.side).distance)
+  try ways.min_by(one => one.distance)
+}
+
+// How far `upper` collides with the top of `lower`, or 0 unless that's as good as touching.
+fn seam(scene: Scene, upper: Item, lower: Item, tolerance: Int) -> Int {
+  Way { side, distance, .. } = way_apart(upper.rect, lower.rect) else return 0
+  if side != :top or not 0 < distance <= tolerance { return 0 }
+  if unintended_pixels(scene, upper.name, lower.name) > 0 { distance } else { 0 }
+}
+
+fn is_above_but_for_a_seam(scene: Scene, upper: Item, lower: Item, tolerance: Int) -> Bool {
+  Way { distance, nudge, .. } = way(upper.rect, lower.rect, :top)
+  if not 0 < distance <= nudge or distance >= way(lower.rect, upper.rect, :top).distance {
+    return false
+  }
+
+  shown(scene, upper.parent).any(other => {
+    distance <= max(seam(scene, upper, other, tolerance), seam(scene, other, lower, tolerance))
+  })
+}
+
+// The side of `b` that `a` is on, if any, and how deeply they collide.
+data Placement { a: Rect, b: Rect, side: Side?, depth: Int }
+
+fn Placement.is_arranged(self) -> Bool { @side is not none or @depth == 0 }
+
+fn placement(scene: Scene, parent: Str, first: Str, second: Str, tolerance: Int) -> Placement? {
+  siblings = shown(scene, parent)
+  a = try siblings.first_where(item => item.name == first)
+  b = try siblings.first_where(item => item.name == second)
+  var side = way_apart(a.rect, b.rect)?.side
+  if side == :left or side == :right {
+    if is_above_but_for_a_seam(scene, a, b, tolerance) { side = :top }
+    if is_above_but_for_a_seam(scene, b, a, tolerance) { side = :bottom }
+  }
+
+  do_collide = unintended_pixels(scene, first, second) > 0
+  depth = if do_collide { shared_depth(scene, first, second) } else { 0 }
+  Placement { a: a.rect, b: b.rect, side, depth }
+}
+
+// Whether a nudge would put `a` as far to that side as it is in `other`.
+fn Placement.is_near(self, other: Placement) -> Bool {
+  side = other.side else return true
+  here = way(@a, @b, side)
+  here.distance - here.nudge <= way(other.a, other.b, side).distance
+}
+
+// Whether `a` is beside `b`, but is as far above or below it as when it counted as that in `other`.
+fn Placement.has_slid_from(self, other: Placement) -> Bool {
+  side = other.side else return false
+  here = way(@a, @b, side)
+  (@side == :left or @side == :right)
+    and not is_across(side)
+    and here.distance <= min(here.nudge, way(other.a, other.b, side).distance)
+}
+
+fn carries_on(before: Placement, now: Placement) -> Bool {
+  if before.side == now.side { return before.is_arranged() == now.is_arranged() }
+  (now.is_near(before) and before.is_near(now))
+    or now.has_slid_from(before)
+    or before.has_slid_from(now)
+}
+
+// Names a pair's arrangement in each scene by where it began.
+fn arrangements(placements: [Placement?]) -> List<List<Text>?> {
   var states = List<List<Text>?>()
-  for at, scene in scenes {
+  for at in 0..placements.size {
     now = placements[at] else {
       states.push(none)
       continue
     }
 
-    if at > 0
-        and placements[at - 1] is some(before)
-        and now.nearly.has(before.exactly)
-        and before.nearly.has(now.exactly) {
+    if at > 0 and placements[at - 1] is some(before) and carries_on(before, now) {
       states.push(states[at - 1])
     } else {
-      states.push(["since {scene.width}"])
+      states.push(["since {at}"])
     }
   }
 
   states
 }
 
-fn jumps(scenes: [Scene], at: Int, longest: Int) -> List<Seen> {
-  scene = scenes[at]
-  var parents = scene.items.map(item => item.name)
-  parents.push(viewport)
-  parents.filter_map(parent => {
-    var boxes = Set<Text>()
-    children = shown(scene, parent)
-    for side in around_brief(scenes.map(each_scene => cast(each_scene, parent)), at, longest) {
-      boxes.extend(side.filter(name => not children.any(child => child.name == name)))
-      boxes.extend(children.map(child => child.name).filter(name => not side.has(name)))
-    }
-
-    for a in children {
-      for b in children {
-        if a.name >= b.name { continue }
-        states = arrangements(scenes, a, b)
-        if not around_brief(states, at, longest).is_empty() { boxes.extend([a.name, b.name]) }
+// The children of `parent` that are out of place in each scene.
+fn displaced(scenes: [Scene], parent: Str, longest: Int, tolerance: Int) -> List<Set<Text>> {
+  var boxes = scenes.map(_ => Set<Text>())
+  casts = scenes.map(scene => cast(scene, parent))
+  for at in 0..scenes.size {
+    for side in around_brief(casts, at, longest) {
+      if casts[at] is some(here) and casts[side] is some(there) {
+        boxes[at].extend((here + there).filter(name => here.has(name) != there.has(name)))
       }
     }
+  }
 
-    if boxes.is_empty() { return none }
-    Seen { problem: :jump(parent), width: scene.width, severity: boxes.size, related: boxes.keys() }
-  })
+  children = Set.of(casts.flat_map(names => names else []))
+  for a in children {
+    for b in children {
+      if a >= b { continue }
+      placements = scenes.map(scene => placement(scene, parent, a, b, tolerance))
+      states = arrangements(placements)
+      for at in 0..scenes.size {
+        now = placements[at] else continue
+        if not now.is_arranged() or now.depth > tolerance { continue }
+        neighbors = around_brief(states, at, longest).filter_map(side => placements[side])
+        if neighbors.any(other => other.is_arranged()) { boxes[at].extend([a, b]) }
+      }
+    }
+  }
+
+  boxes
+}
+
+fn jumps(scenes: [Scene], longest: Int, tolerance: Int) -> List<Seen> {
+  var found = List<Seen>()
+  for parent in Set.of(scenes.flat_map(scene => scene.items.map(item => item.parent))) {
+    for at, boxes in displaced(scenes, parent, longest, tolerance) {
+      if boxes.is_empty() { continue }
+      (width, related) = (scenes[at].width, boxes.keys())
+      found.push(Seen { problem: :jump(parent), width, severity: boxes.size, related })
+    }
+  }
+
+  found
 }
 
 fn Seen.is_deep(self, tolerance: Int) -> Bool {
@@ -469,13 +541,13 @@ fn expected_faults(scenes: [Scene], all: [Seen], tolerance: Int) -> Set<Fault> {
 fn compare_with_model(scenes: [Scene], longest_jump: Size) {
   var all = List<Seen>()
   for at, scene in scenes {
-    all += collisions(scene) + wraps(scenes, at) + jumps(scenes, at, longest_jump)
+    all += collisions(scene) + wraps(scenes, at)
     for side in Side.all { all += spills(scene, side) }
   }
 
   for tolerance in 0..4 {
     faults = sweep(scenes, longest_jump, tolerance)
-    expected = expected_faults(scenes, all, tolerance)
+    expected = expected_faults(scenes, all + jumps(scenes, longest_jump, tolerance), tolerance)
     expect Set.of(faults) == expected and faults.size == expected.size
     expect faults.map(fault => (fault.from, fault.to)).is_sorted()
   }
@@ -504,6 +576,10 @@ test "the faults are exactly the model's when boxes clip and scroll" (seed: u32)
 
 test "the faults are exactly the model's when small spills add up" (seed: u32) {
   compare_with_model(random_creep(seed), longest_jump: 1)
+}
+
+test "the faults are exactly the model's when siblings overlap a little" (seed: u32) {
+  compare_with_model(random_seams(seed), longest_jump: Int(seed % 4) + 1)
 }
 
 test "the random layouts have every kind of fault" {

@@ -76,6 +76,34 @@ pub fn random_piles(seed: u32) -> List<Scene> {
   })
 }
 
+// Returns a scene for each width from 6 to 17, in which four siblings move about a grid, and are
+// often a little larger than its cells. Overlaps of about a nudge are common in these.
+pub fn random_seams(seed: u32) -> List<Scene> {
+  var rng = random.new(seed)
+  var items = [Item { name: "root", parent: layouts.viewport, rect: Rect(0, 0, 30, 30) }]
+    + names[1..5].map(name => random_cell(edit rng, name))
+
+  List.filled_by(12, step => {
+    at = rng.between(1, 4)
+    match rng.below(4) {
+      0 => items[at].rect.x += rng.between(-3, 3)
+      1 => items[at].rect.y += rng.between(-3, 3)
+      else => items[at] = random_cell(edit rng, names[at])
+    }
+
+    Scene { width: step + 6, items }
+  })
+}
+
+fn random_cell(edit rng: random.Rng, name: Str) -> Item {
+  Item {
+    name,
+    parent: "root",
+    rect: Rect(7 * rng.below(3), 7 * rng.below(2), rng.between(6, 10), rng.between(7, 10)),
+    may_overlap: if rng.chance(0.2) { ["root"] } else { [] },
+  }
+}
+
 // Returns a scene for each width from 6 to 13, in which the boxes are nested deeply, and many clip
 // or scroll.
 pub fn random_cutters(seed: u32) -> List<Scene> {

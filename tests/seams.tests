@@ -1,5 +1,6 @@
 // Jumps and wraps among siblings that overlap a little at one edge.
-import layouts { Box, Rect }
+import layouts { Box, Fault, Rect }
+import random
 import ./helpers { report }
 
 fn page(width: Int, take children: List<Box>) -> Box {
@@ -56,4 +57,67 @@ test "boxes that briefly stack into each other jump only if that's within the to
     width => buttons(width, (0, 0), if width == 768 { (0, 39) } else { (100, 0) }),
     tolerance,
   )
+}
+
+// The tests below draw layouts, and don't know how sides or rows are worked out.
+
+// Boxes that fill cells of 100 by 40 in this order, and go `extra` past their right and bottom.
+data Grid { order: List<Text>, columns: Int, extra: (Int, Int) }
+
+// Returns a grid for each of 40 widths. Some arrangements are brief, and some last.
+fn random_grids(edit rng: random.Rng, count: Size, columns: [Int], most_extra: Int) -> List<Grid> {
+  var grid = Grid { order: List.filled_by(count, at => "{at}"), columns: count, extra: (0, 0) }
+  List.filled_by(40, _ => {
+    if rng.chance(0.2) { grid.columns = columns[rng.below(columns.size)] }
+    if rng.chance(0.1) { grid.order.swap(rng.below(count), rng.below(count)) }
+    grid.extra = (rng.between(0, most_extra), rng.between(0, most_extra))
+    grid
+  })
+}
+
+fn touching(grids: [Grid]) -> List<Grid> { grids.map(grid => Grid { ..grid, extra: (0, 0) }) }
+
+fn sweep(grids: [Grid], tolerance: Size = 0, may_overlap: [Text] = []) -> List<Fault> {
+  layouts.find_faults(1000, 1039, width => {
+    Grid { order, columns, extra } = grids[width - 1000]
+    page(width, List.filled_by(order.size, at => {
+      rect = Rect(at % columns * 100, at / columns * 40, 100 + extra.0, 40 + extra.1)
+      Box { name: order[at], rect, may_overlap }
+    }))
+  }, tolerance: tolerance)
+}
+
+fn jumps(faults: [Fault]) -> List<Fault> { faults.filter(fault => fault.problem is :jump(_)) }
+
+test "collisions within the tolerance and a nudge give the jumps that touching does" (seed: u32) {
+  var rng = random.new(seed)
+  (count, tolerance) = (rng.between(2, 7), rng.between(1, 10))
+  grids = random_grids(edit rng, count, [1, 2, 3, 4, 6], most_extra: tolerance)
+  expect jumps(sweep(grids, tolerance)) == jumps(sweep(touching(grids)))
+}
+
+test "a row or a stack that's meant to overlap by a nudge jumps as if it touched" (seed: u32) {
+  var rng = random.new(seed)
+  (count, tolerance) = (rng.between(2, 5), rng.below(3))
+  grids = random_grids(edit rng, count, [1, count], most_extra: 10)
+  expect jumps(sweep(grids, tolerance, ["page"])) == jumps(sweep(touching(grids)))
+}
+
+test "after one breakpoint, a box that only drifts never jumps, however it overlaps" (seed: u32) {
+  var rng = random.new(seed), x = rng.between(60, 100), y = rng.between(0, 40)
+  may_overlap: List<Text> = if rng.chance(0.5) { ["a"] } else { [] }
+  tolerance = rng.below(40)
+  places = List.filled_by(30, _ => {
+    (x, y) = (x + rng.between(-25, 25), y + rng.between(-10, 10))
+    (x, y)
+  })
+
+  faults = layouts.find_faults(
+    0,
+    30,
+    width => buttons(width, (0, 0), places.get(width - 1) else (0, -40), may_overlap),
+    tolerance: tolerance,
+  )
+
+  expect jumps(faults) == []
 }
