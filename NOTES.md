@@ -6,6 +6,11 @@
   row. At a tolerance of 1 both faults are slight, but the photo loses 2 px. The ticket would leave
   both out, and rule 7 wouldn't. Rule 7 wins, so the photo's spill is reported. That rule is only
   about cutters, so slight spills that add up past the viewport are left out.
+- **Should a box that's level with another by a pixel, and collides with nothing, count as above it
+  for jumps?** Where two rows collide slightly, the boxes in different columns are level by that
+  pixel too. The rows only jump as if they touched if those count as one above the other, so they do,
+  when either has such a collision at that edge. With no collision they're still side by side, since
+  the ticket keeps every other answer.
 
 ## Rules that must always hold
 1. The fault is there at every width of the range that I'm given, and isn't at the tested widths
@@ -56,7 +61,7 @@
   outermost fault that names or lists it and is deeper than the tolerance there, or else the innermost.
 - A fault that's reported only for that reason doesn't stand in for another at a width where it's
   within the tolerance itself.
-- A slight collision is still a collision for rows and jumps, so a brief one isn't a jump.
+- A slight collision is still a collision for rows.
 - A box with no area can spill, but it collides with nothing, is in no row and has no relations. For
   jumps, it has vanished.
 - A row is a group of siblings that are level with each other. It leaves out a box that's level with
@@ -76,11 +81,15 @@
   columns.
 - A jump lasts five widths or fewer by default. A change of alignment alone is no jump.
 - Nor is a drift, where each placement is within a nudge of the other. A nudge is a quarter of the
-  smaller box, or a pixel.
+  smaller box, or a pixel. It's measured from any overlap that the boxes already had.
+- Boxes that overlap at a corner have the sides that parting them the shorter way gives. On a tie, one
+  is above the other.
+- A box that slides off the end of a sibling's top or bottom, having overlapped it by no more than a
+  nudge, has only changed its alignment.
+- An arrangement that drifts into a collision deeper than a nudge goes on through it, so it isn't
+  brief for that reason.
 - A box that briefly collapses along with its contents gives a jump for each level of them.
 - An arrangement that reaches either end of the sweep isn't a jump, since it may go on beyond it.
 - Jumps at consecutive widths in one parent are one fault, which can be longer than `longest_jump`.
-- A brief collision isn't also a jump. Briefly going on or off a sibling is one if the overlap is
-  intended.
 - Centers that are half a pixel apart are aligned. Nothing is aligned with the viewport.
 - `Rect.rounded` rounds halves up, and fails with `BadEdge` for an edge that's out of range or NaN.

@@ -70,7 +70,7 @@ The slides don't collide with the sidebar, since nobody sees them there.
 | `:spill(box, container, side)` | A box sticks out of its parent or the viewport. | The distance | The descendants that it carries out with it |
 | `:cut_off(box, container, side)` | The same, where the container is a cutter and nobody can scroll that way. | The distance | The same |
 | `:lone_wrap(box)` | A box is alone below a row of siblings that it's part of at some other tested width. | The row's length | That row |
-| `:jump(parent)` | Its children appear, vanish, change sides, or go in or out of an intended overlap, for five widths or fewer. Pass `longest_jump:` for another number. | How many are involved | Those children |
+| `:jump(parent)` | Its children appear, vanish, change sides, or go in or out of a deep intended overlap, for five widths or fewer. Pass `longest_jump:` for another number. | How many are involved | Those children |
 
 When two boxes collide, their contents aren't reported again, unless they also collide at a width where those boxes don't. Likewise, a box that spills or is cut off has no fault of its own unless there's a width where no other fault lists it. A spill inside a strip that stays in `:nothing` and runs off the screen doesn't count for that, since mending it wouldn't bring the box back. Nor does a fault of the box's cutter on that axis, or of a holder further out, since moving a card doesn't mend what's wrong inside it.
 
@@ -103,6 +103,11 @@ One fault often tells of several boxes, so leaving it out can bring out another:
 - If two cards overlap slightly, and a badge on one is deep in the other, then the badge's collision is reported.
 - If a slight spill carries a menu that stays in the viewport, and the menu is off its screen by more than the tolerance, then the menu gets its own fault.
 - Slight spills can add up. If a box is past its nearest cutter by more than the tolerance, and only slight faults name or list it, then the innermost of those is reported after all. That's the only reason for a slight fault to be given, so ones that add up past the viewport are left out.
+
+### Siblings that overlap a little
+A *nudge* is a quarter of the smaller box's width or height, or a pixel if that's more. For jumps, siblings that overlap at one edge by no more than a nudge have the sides that they'd have if they only touched. That's so at any tolerance, and whether or not the overlap is intended, so buttons that share a border jump if they briefly swap or stack. But two boxes aren't said to jump at a width where they collide more deeply than the tolerance. A move of no more than a nudge is a drift and not a jump, even if it takes an overlap past a nudge.
+
+Siblings that overlap by more than a nudge have no sides, so they can swap with no jump. Briefly going in or out of such an overlap is a jump if it's intended. If not, it's only a collision, even where the tolerance leaves that out.
 
 ### Rows and intended overlaps
 A box that lies over siblings on purpose is in rows only with those that lie over the same ones, so a sticker doesn't make a row with its card. Two boxes with the same top and bottom that overlap at one end are *tucked*, and neither lies over the other.
@@ -158,7 +163,8 @@ Finding the widths at which there's a wrap or a jump is only tested. Once they'r
 The proof is about calls that return a list, and about a layout function that has no side effects. It doesn't say that a call succeeds, or that it can't panic.
 
 ## What's only tested
-- Wraps, jumps and everything about `track_relations` are compared with slow models on random layouts, and have examples. So are collisions, spills and cut-offs, as a check on their definitions. Faults are compared at tolerances from 0 to 3, which also checks that a tolerance changes no wrap or jump. That cutters change no relations has only an example.
+- Wraps, jumps and everything about `track_relations` are compared with slow models on random layouts, and have examples. So are collisions, spills and cut-offs, as a check on their definitions. Faults are compared at tolerances from 0 to 3. That cutters change no relations has only an example.
+- Random grids whose cells overlap a little are compared with the same grids touching. A box that drifts at random never jumps.
 - Chains of four nested boxes check the rule for carrying: mending the faults brings each box that stays in the viewport back into it, and none is blamed for a holder's spill.
 - Cards that name a wider backdrop, on it or off it, are compared with the same cards alone. So are cards where they and a sticker or a backdrop name each other.
 - Long lists, grids, rows, stickers, menus, stacked scrollers and slight faults are swept within a limit on steps.

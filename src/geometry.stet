@@ -13,6 +13,8 @@ pub data Edges { left: Coordinate, top: Coordinate, right: Coordinate, bottom: C
 
 pub fn Edges.width(self) -> Int { @right - @left }
 
+pub fn Edges.height(self) -> Int { @bottom - @top }
+
 // The distance from one side to the opposite one.
 pub fn Edges.length_from(self, side: Side) -> Int {
   match side {

@@ -7,33 +7,39 @@ import ./contacts { Contacts }
 import ./faults { Finding }
 import ./frames { Frame, Node, Width }
 import ./geometry { Edges }
+import ./placements { Outline, Pair, is_same_arrangement, placement }
 import ./timelines { Sighting }
 
-type Placement = above | below | left | right | over
-
 // A frame is kept with its contacts, which it takes to tell whether two of its boxes collide.
-data Snapshot { frame: Frame, contacts: Contacts }
+data Snapshot { frame: Frame, contacts: Contacts, outlines: List<Outline> }
 
 pub type JumpFinder {
   longest_jump: Size,
+  tolerance: Size,
   // Enough of the latest frames to hold the longest jump and the width before it.
   recent: Deque<Snapshot>,
   // The boxes that are out of place, by width and parent.
   displaced: Map<(Width, Text), Set<Text>>,
 }
 
-pub fn JumpFinder.new(longest_jump: Size) -> JumpFinder {
-  JumpFinder { longest_jump, recent: Deque(), displaced: Map() }
+pub fn JumpFinder.new(longest_jump: Size, tolerance: Size) -> JumpFinder {
+  JumpFinder { longest_jump, tolerance, recent: Deque(), displaced: Map() }
 }
 
 // A jump is noticed at the width after its last, so frames have to come in order with none left
 // out.
-pub fn JumpFinder.observe(edit self, take frame: Frame, take contacts: Contacts) {
-  next = Snapshot { frame, contacts }
-  if @recent.last() is some(Snapshot { frame: previous, .. }) {
-    for parent in previous.nodes {
+pub fn JumpFinder.observe(
+  edit self,
+  take frame: Frame,
+  overlapping: [(Size, Size)],
+  take contacts: Contacts,
+) {
+  outlines = placements.outlines_in(frame, overlapping, contacts, @tolerance)
+  next = Snapshot { frame, contacts, outlines }
+  if @recent.last() is some(previous) {
+    for parent in previous.frame.nodes {
       for jump in @ended_jumps(previous, parent, next) {
-        for width in jump.from..=previous.width {
+        for width in jump.widths {
           @displaced.get_or_insert((width, parent.name), Set()).extend(jump.boxes)
         }
       }
@@ -57,16 +63,16 @@ pub fn JumpFinder.findings(self) -> List<(Width, Finding)> {
   findings
 }
 
-data Jump { from: Width, boxes: List<Text> }
+data Jump { widths: List<Width>, boxes: List<Text> }
 
-// A child that's shown in one frame, and its edges in the next if it's still shown there.
-data Move { name: Str, before: Edges, after: Edges? }
+// A child that's shown in one frame, and its outline in the next if it's still shown there.
+data Move { name: Str, before: Outline, after: Outline? }
 
 // The jumps among one parent's children that are there in `previous` and gone in `next`.
-fn JumpFinder.ended_jumps(self, previous: Frame, parent: Node, next: Snapshot) -> List<Jump> {
+fn JumpFinder.ended_jumps(self, previous: Snapshot, parent: Node, next: Snapshot) -> List<Jump> {
   next_parent = next.frame.position(parent.name)
   var moves = parent.children.filter_map(at => {
-    child = previous.nodes[at]
+    child = previous.frame.nodes[at]
     if child.edges.is_empty() { return none }
     next_at = if next_parent is some(holder) {
       next.frame.shown_child(holder, child.name)
@@ -76,8 +82,8 @@ fn JumpFinder.ended_jumps(self, previous: Frame, parent: Node, next: Snapshot) -
 
     Move {
       name: child.name,
-      before: child.edges,
-      after: next_at.map(to => next.frame.nodes[to].edges),
+      before: previous.outlines[at],
+      after: next_at.map(to => next.outlines[to]),
     }
   })
 
@@ -92,16 +98,30 @@ fn JumpFinder.ended_jumps(self, previous: Frame, parent: Node, next: Snapshot) -
       neighbor.difference(brief.state).union(brief.state.difference(neighbor)).keys()
     })
 
-    jumps.push(Jump { from: brief.from, boxes: changed })
+    jumps.push(Jump { widths: @widths_where(brief.from, _ => true), boxes: changed })
   }
 
   each_rearranged_pair(edit moves, (a, b) => {
     brief =
       @brief_state(next, seen => pair_in(seen, parent.name, a, b), is_same_arrangement) else return
-    jumps.push(Jump { from: brief.from, boxes: [a, b] })
+    if not brief.neighbors.any(pair => pair.is_arranged()) { return }
+
+    // A collision that's deeper than the tolerance is a fault of its own.
+    widths = @widths_where(brief.from, seen => {
+      pair = pair_in(seen, parent.name, a, b) else panic("an arrangement has both its boxes")
+      pair.is_arranged() and pair.collision_depth <= @tolerance
+    })
+
+    jumps.push(Jump { widths, boxes: [a, b] })
   })
 
   jumps
+}
+
+fn JumpFinder.widths_where(self, from: Width, is_wanted: fn(Snapshot) -> Bool) -> List<Width> {
+  @recent.filter_map(seen => {
+    if seen.frame.width >= from and is_wanted(seen) { seen.frame.width } else { none }
+  })
 }
 
 // Most pairs in a long list are one above the other in both frames. Going down the page lets those
@@ -110,25 +130,26 @@ fn each_rearranged_pair(edit moves: [Move], visit: fn(Str, Str)) {
   if moves.size < 2 { return }
 
   // A long row is skipped in the same way, once it's turned into a column.
-  if are_level(moves.map(move => move.before)) and are_level(moves.filter_map(move => move.after)) {
-    for edit move in moves {
-      move.before = move.before.transposed()
-      move.after = move.after.map(edges => edges.transposed())
-    }
-  }
-
-  moves.sort_by_int(move => move.before.top)
+  is_row =
+    are_level(moves.map(move => move.before)) and are_level(moves.filter_map(move => move.after))
+  moves.sort_by_int(move => turned(move.before, is_row).top)
 
   // The highest that any box from each position on is in the next frame. One that's gone from it
   // counts as highest of all, so that it's never skipped.
-  var highest: List<Int> = moves.map(move => move.after?.top else Int.min_value())
+  var highest: List<Int> = moves.map(move => {
+    if move.after is some(after) { turned(after, is_row).top } else { Int.min_value() }
+  })
+
   for at in reverse 1..highest.size { highest[at - 1] = min(highest[at - 1], highest[at]) }
 
   for first, a in moves {
     for second in first + 1..moves.size {
       b = moves[second]
       if a.after is some(a_after) {
-        if a.before.bottom <= b.before.top and a_after.bottom <= highest[second] { break }
+        if turned(a.before, is_row).bottom <= turned(b.before, is_row).top
+            and turned(a_after, is_row).bottom <= highest[second] {
+          break
+        }
 
         // An overlap that lasts can still stop being intended.
         before = placement(a.before, b.before)
@@ -142,10 +163,14 @@ fn each_rearranged_pair(edit moves: [Move], visit: fn(Str, Str)) {
   }
 }
 
-// Whether one horizontal line passes through all of these.
-fn are_level(boxes: [Edges]) -> Bool {
-  lowest = boxes.max_by(box => box.top) else return true
-  boxes.all(box => box.bottom > lowest.top)
+fn turned(outline: Outline, is_row: Bool) -> Edges {
+  if is_row { outline.edges.transposed() } else { outline.edges }
+}
+
+// Whether one horizontal line passes through all of these, and through none of their seams.
+fn are_level(boxes: [Outline]) -> Bool {
+  line = boxes.map(box => box.edges.top + box.top_seam).max() else return true
+  boxes.all(box => box.edges.bottom - box.bottom_seam > line)
 }
 
 // A state that held from `from` to the latest width, and the states on either side of it.
@@ -190,49 +215,16 @@ fn shown_children(frame: Frame, parent: Str) -> Set<Text>? {
   names
 }
 
-// Two siblings at one width, and where `a` is as seen from `b`.
-data Pair { a: Edges, b: Edges, placement: Placement }
-
-// Boxes that collide are in no arrangement, since that's a fault of its own.
 fn pair_in(snapshot: Snapshot, parent: Str, first: Str, second: Str) -> Pair? {
-  Snapshot { frame, contacts } = snapshot
+  Snapshot { frame, contacts, outlines } = snapshot
   at = try frame.position(parent)
   (one, other) = (try frame.shown_child(at, first), try frame.shown_child(at, second))
-  if collisions.collide(frame, contacts, one, other) { return none }
   (a, b) = (frame.nodes[one].edges, frame.nodes[other].edges)
-  Pair { a, b, placement: placement(a, b) }
-}
-
-// A box that's diagonally across from another goes from above it to beside it when one edge drifts
-// past another, and rounding can send it back and forth. That's all one arrangement.
-fn is_same_arrangement(one: Pair, other: Pair) -> Bool {
-  one.placement == other.placement
-    or (one.is_nearly(other.placement) and other.is_nearly(one.placement))
-}
-
-fn Pair.is_nearly(self, placement: Placement) -> Bool {
-  down = slack(@a.bottom - @a.top, @b.bottom - @b.top)
-  across = slack(@a.right - @a.left, @b.right - @b.left)
-  match placement {
-    :above => @a.bottom <= @b.top + down
-    :below => @b.bottom <= @a.top + down
-    :left => @a.right <= @b.left + across
-    :right => @b.right <= @a.left + across
-    :over => true
+  collision_depth = if collisions.collide(frame, contacts, one, other) {
+    a.shared_depth(b)
+  } else {
+    0
   }
-}
 
-// How far an edge may drift past another. It's more than a pixel, since rounding adds up down a
-// column.
-fn slack(one_size: Int, other_size: Int) -> Int { max(1, min(one_size, other_size) / 4) }
-
-// Where `a` is, as seen from `b`.
-fn placement(a: Edges, b: Edges) -> Placement {
-  claim if not a.is_empty() and not b.is_empty() { (result == :over) == a.overlaps(b) }
-
-  if a.bottom <= b.top { return :above }
-  if b.bottom <= a.top { return :below }
-  if a.right <= b.left { return :left }
-  if b.right <= a.left { return :right }
-  :over
+  Pair { a, b, placement: placement(outlines[one], outlines[other]), collision_depth }
 }

@@ -33,7 +33,7 @@ pub fn Sweep.new(longest_jump: Size, tolerance: Size) -> Sweep {
     log: FaultLog(),
     noted: FallbackLog(),
     wrap_finder: WrapFinder(),
-    jump_finder: JumpFinder(longest_jump),
+    jump_finder: JumpFinder(longest_jump, tolerance),
   }
 }
 
@@ -58,7 +58,7 @@ pub fn Sweep.observe(edit self, take frame: Frame) {
 
   @frames = proof_only(@frames + [frame])
   @wrap_finder.observe(frame, contacts)
-  @jump_finder.observe(frame, contacts)
+  @jump_finder.observe(frame, overlapping, contacts)
 }
 
 pub fn Sweep.finish(take self) -> List<Fault> {

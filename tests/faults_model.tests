@@ -706,5 +706,6 @@ test "in the random layouts, a tolerance brings out each kind of fault that anot
     kinds.extend(sweep(scenes, tolerance: 1).filter(fault => not strict.has(fault)).map(kind_of))
   }
 
-  expect kinds.size == 5
+  expect kinds
+    == Set<Text>.of(["collision", "spill", "carrying spill", "cut-off", "carrying cut-off", "jump"])
 }
