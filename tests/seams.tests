@@ -59,6 +59,44 @@ test "boxes that briefly stack into each other jump only if that's within the to
   )
 }
 
+const c_wraps = "400-599: c wraps alone below a, b (worst at 400: a row of 2)"
+
+// Cards that are 200 wide, in rows that start 100 apart.
+fn cards(width: Int, count: Size, height: Int, may_overlap: [Text] = []) -> List<Box> {
+  columns = width / 200
+  List.filled_by(count, at => {
+    rect = Rect(at % columns * 200, at / columns * 100, 200, height)
+    Box { name: "abcde"[at..at + 1], rect, may_overlap }
+  })
+}
+
+test "rows that overlap are separate if that's within the tolerance" {
+  expect report(320, 1440, width => page(width, cards(width, 3, 101)), tolerance: 1) == [c_wraps]
+  expect report(320, 1440, width => page(width, cards(width, 3, 102)), tolerance: 1)
+    .all(fault => fault.contains("collides"))
+}
+
+test "squares that are rounded up have one wrap" {
+  expect [c_wraps] == report(
+    320,
+    1440,
+    width => page(width, List.filled_by(3, at => {
+      columns = width / 200
+      size = width.ceil_div(columns)
+      (x, y) = (at % columns * width / columns, at / columns * width / columns)
+      Box("abc"[at..at + 1], Rect(x, y, size, size))
+    })),
+    tolerance: 1,
+  )
+}
+
+test "a wrap is below the nearest row, though all the rows overlap" {
+  expect report(320, 1440, width => page(width, cards(width, 5, 101)), tolerance: 1) == [
+    "400-599: e wraps alone below c, d (worst at 400: a row of 2)",
+    "800-999: e wraps alone below a, b, c, d (worst at 800: a row of 4)",
+  ]
+}
+
 // The tests below draw layouts, and don't know how sides or rows are worked out.
 
 // Boxes that fill cells of 100 by 40 in this order, and go `extra` past their right and bottom.
