@@ -209,9 +209,20 @@ fn shown(scene: Scene, parent: Str) -> List<Item> {
   scene.children(parent).filter(item => item.rect.width * item.rect.height > 0)
 }
 
-fn is_above(a: Rect, b: Rect) -> Bool { a.y + a.height <= b.y }
+// Whether `a` runs into `b` by no more than the tolerance, or half its own height rounded up.
+fn is_above(a: Rect, b: Rect, tolerance: Int) -> Bool {
+  overlap = a.y + a.height - b.y
+  (a.y, a.height) != (b.y, b.height) and overlap <= tolerance and 2 * overlap <= a.height + 1
+}
 
-fn is_level(a: Rect, b: Rect) -> Bool { not is_above(a, b) and not is_above(b, a) }
+fn is_level(a: Rect, b: Rect, tolerance: Int) -> Bool {
+  not is_above(a, b, tolerance) and not is_above(b, a, tolerance)
+}
+
+fn are_in_separate_rows(a: Rect, b: Rect, tolerance: Int) -> Bool {
+  overlap = min(a.y + a.height - b.y, b.y + b.height - a.y)
+  overlap <= tolerance and 2 * overlap < a.height and 2 * overlap < b.height
+}
 
 // Whether two boxes with the same top and bottom overlap, and each reaches further one way.
 fn are_tucked(a: Rect, b: Rect) -> Bool {
@@ -220,63 +231,72 @@ fn are_tucked(a: Rect, b: Rect) -> Bool {
     and share_a_pixel(a, b)
 }
 
-fn lies_over(scene: Scene, item: Item, other: Item) -> Bool {
+fn lies_over(scene: Scene, item: Item, other: Item, tolerance: Int) -> Bool {
   share_a_pixel(item.rect, other.rect)
+    and not are_in_separate_rows(item.rect, other.rect, tolerance)
     and asks_to_overlap(scene, item.name, other.name)
     and not are_tucked(item.rect, other.rect)
     and (item.rect.width <= other.rect.width or not asks_to_overlap(scene, other.name, item.name))
 }
 
-fn is_backdrop(scene: Scene, item: Item) -> Bool {
+fn is_backdrop(scene: Scene, item: Item, tolerance: Int) -> Bool {
   shown(scene, item.parent)
-    .any(other => other.rect.width < item.rect.width and lies_over(scene, other, item))
+    .any(other => other.rect.width < item.rect.width and lies_over(scene, other, item, tolerance))
 }
 
-fn has_as_backdrop(scene: Scene, item: Item, other: Item) -> Bool {
+fn has_as_backdrop(scene: Scene, item: Item, other: Item, tolerance: Int) -> Bool {
   item.rect.width < other.rect.width
     and item.may_overlap.any(name => are_kin(scene, name, other.name))
     and not are_tucked(item.rect, other.rect)
-    and is_backdrop(scene, other)
+    and is_backdrop(scene, other, tolerance)
 }
 
-fn beneath(scene: Scene, item: Item) -> List<Text> {
+fn beneath(scene: Scene, item: Item, tolerance: Int) -> List<Text> {
   shown(scene, item.parent)
-    .filter(other => lies_over(scene, item, other) or has_as_backdrop(scene, item, other))
+    .filter(other => {
+      lies_over(scene, item, other, tolerance) or has_as_backdrop(scene, item, other, tolerance)
+    })
     .map(other => other.name)
 }
 
-// The siblings that lie over the same ones as `box`, and aren't level with two rows of those.
-fn in_rows(scene: Scene, box: Item) -> List<Item> {
-  under = beneath(scene, box)
-  siblings = shown(scene, box.parent).filter(item => beneath(scene, item) == under)
-  siblings.filter(item => {
-    level = siblings.filter(other => is_level(item.rect, other.rect))
-    not level.any(a => level.any(b => is_above(a.rect, b.rect)))
+// A box's row, and the nearest one above it.
+data Seat { name: Text, row: List<Text>, row_above: List<Text> }
+
+// Siblings make rows with those that lie over the same ones, unless they're level with two rows.
+fn seats(scene: Scene, tolerance: Int) -> List<Seat> {
+  layers = scene.items
+    .filter(item => shown(scene, item.parent).has(item))
+    .group_by(item => (item.parent, beneath(scene, item, tolerance)))
+  layers.values().flat_map(layer => {
+    seated = layer.filter(item => {
+      level = layer.filter(other => is_level(item.rect, other.rect, tolerance))
+      not level.any(a => level.any(b => is_above(a.rect, b.rect, tolerance)))
+    })
+
+    seated.map(item => {
+      higher = seated.filter(other => is_above(other.rect, item.rect, tolerance))
+      nearest = higher.first_where(a => not higher.any(b => is_above(a.rect, b.rect, tolerance)))
+      row_above = nearest.map(other => row_of(seated, other, tolerance)) else []
+      Seat { name: item.name, row: row_of(seated, item, tolerance), row_above }
+    })
   })
 }
 
-fn row_of(scene: Scene, item: Item) -> List<Text> {
-  row = in_rows(scene, item)
-    .filter(other => is_level(item.rect, other.rect))
-    .map(other => other.name)
-  if row.has(item.name) { row } else { [] }
+fn row_of(seated: [Item], item: Item, tolerance: Int) -> List<Text> {
+  seated.filter(other => is_level(item.rect, other.rect, tolerance)).map(other => other.name)
 }
 
-fn lone_boxes(scene: Scene) -> List<Seen> {
-  scene.items.filter_map(item => {
-    if row_of(scene, item).size != 1 { return none }
-    higher = in_rows(scene, item).filter(other => is_above(other.rect, item.rect))
-    related = row_of(scene, try higher.max_by(other => other.rect.y))
-    if related.size < 2 { return none }
-    Seen { problem: :lone_wrap(item.name), width: scene.width, severity: related.size, related }
+fn wraps(scenes: [Scene], tolerance: Int) -> List<Seen> {
+  all = scenes.flat_map(scene => seats(scene, tolerance).map(seat => (scene.width, seat)))
+  all.filter_map(((width, lone)) => {
+    related = lone.row_above
+    if lone.row.size != 1 or related.size < 2 { return none }
+    if not all.any(((_, seat)) => seat.row.has(lone.name) and related.has(seat.name)) {
+      return none
+    }
+
+    Seen { problem: :lone_wrap(lone.name), width, severity: related.size, related }
   })
-}
-
-fn wraps(scenes: [Scene], at: Int) -> List<Seen> {
-  lone_boxes(scenes[at]).filter(seen => scenes.any(scene => scene.items.any(item => {
-    seen.problem == :lone_wrap(item.name)
-      and row_of(scene, item).any(mate => seen.related.has(mate))
-  })))
 }
 
 // A state is a list of words, or none where there's nothing to describe. If the state at `at` is
@@ -540,14 +560,15 @@ fn expected_faults(scenes: [Scene], all: [Seen], tolerance: Int) -> Set<Fault> {
 
 fn compare_with_model(scenes: [Scene], longest_jump: Size) {
   var all = List<Seen>()
-  for at, scene in scenes {
-    all += collisions(scene) + wraps(scenes, at)
+  for scene in scenes {
+    all += collisions(scene)
     for side in Side.all { all += spills(scene, side) }
   }
 
   for tolerance in 0..4 {
     faults = sweep(scenes, longest_jump, tolerance)
-    expected = expected_faults(scenes, all + jumps(scenes, longest_jump, tolerance), tolerance)
+    rearranged = wraps(scenes, tolerance) + jumps(scenes, longest_jump, tolerance)
+    expected = expected_faults(scenes, all + rearranged, tolerance)
     expect Set.of(faults) == expected and faults.size == expected.size
     expect faults.map(fault => (fault.from, fault.to)).is_sorted()
   }

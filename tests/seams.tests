@@ -127,11 +127,24 @@ fn sweep(grids: [Grid], tolerance: Size = 0, may_overlap: [Text] = []) -> List<F
 
 fn jumps(faults: [Fault]) -> List<Fault> { faults.filter(fault => fault.problem is :jump(_)) }
 
-test "collisions within the tolerance and a nudge give the jumps that touching does" (seed: u32) {
+fn wraps(faults: [Fault]) -> List<Fault> { faults.filter(fault => fault.problem is :lone_wrap(_)) }
+
+test "collisions within the tolerance and a nudge give the report that touching does" (seed: u32) {
   var rng = random.new(seed)
   (count, tolerance) = (rng.between(2, 7), rng.between(1, 10))
   grids = random_grids(edit rng, count, [1, 2, 3, 4, 6], most_extra: tolerance)
-  expect jumps(sweep(grids, tolerance)) == jumps(sweep(touching(grids)))
+  expect sweep(grids, tolerance) == sweep(touching(grids))
+}
+
+test "rows that overlap within the tolerance wrap as if they touched, on purpose or not" (
+  seed: u32,
+) {
+  var rng = random.new(seed)
+  (count, most_extra) = (rng.between(3, 7), rng.below(30))
+  grids = random_grids(edit rng, count, [1, 2, 3, 4, 6], most_extra)
+  tolerance = each(most_extra, most_extra + rng.below(50), 1 << 56)
+  may_overlap: List<Text> = if rng.chance(0.5) { ["page"] } else { [] }
+  expect wraps(sweep(grids, tolerance, may_overlap)) == wraps(sweep(touching(grids)))
 }
 
 test "a row or a stack that's meant to overlap by a nudge jumps as if it touched" (seed: u32) {
