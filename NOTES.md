@@ -61,7 +61,8 @@
   outermost fault that names or lists it and is deeper than the tolerance there, or else the innermost.
 - A fault that's reported only for that reason doesn't stand in for another at a width where it's
   within the tolerance itself.
-- A slight collision is still a collision for rows.
+- A box doesn't lie over a sibling if the height that they share is within the tolerance, and is less
+  than half of each one's.
 - A box with no area can spill, but it collides with nothing, is in no row and has no relations. For
   jumps, it has vanished.
 - A row is a group of siblings that are level with each other. It leaves out a box that's level with

@@ -109,6 +109,8 @@ A *nudge* is a quarter of the smaller box's width or height, or a pixel if that'
 
 Siblings that overlap by more than a nudge have no sides, so they can swap with no jump. Briefly going in or out of such an overlap is a jump if it's intended. If not, it's only a collision, even where the tolerance leaves that out.
 
+For wraps, rows that run into each other by no more than the tolerance are separate rows, as if they only touched. However large the tolerance, it counts for at most half the upper box's height, rounded up, and never parts boxes that have the same top and bottom. So a large one can put a short box in a row of its own, if it starts in the lower half of its neighbors.
+
 ### Rows and intended overlaps
 A box that lies over siblings on purpose is in rows only with those that lie over the same ones, so a sticker doesn't make a row with its card. Two boxes with the same top and bottom that overlap at one end are *tucked*, and neither lies over the other.
 

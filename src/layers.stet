@@ -6,12 +6,18 @@ import ./frames { Frame }
 import ./geometry { Edges }
 import ./overlaps
 
-pub fn among(frame: Frame, contacts: Contacts, siblings: [Size]) -> List<List<Size>> {
+pub fn among(
+  frame: Frame,
+  contacts: Contacts,
+  siblings: [Size],
+  tolerance: Size,
+) -> List<List<Size>> {
   if siblings.all(at => frame.nodes[at].may_overlap.is_empty()) { return [siblings] }
 
   edges = siblings.map(at => frame.nodes[at].edges)
   var overlapped = List.filled(siblings.size, Overlapped {}), under_narrower = Set<Size>()
   for (first, second) in overlaps.pairs_in(edges) {
+    if are_in_separate_rows(edges[first], edges[second], tolerance) { continue }
     for (one, other) in [(first, second), (second, first)] {
       if are_tucked(edges[one], edges[other]) {
         overlapped[one].tucked.push(siblings[other])
@@ -46,6 +52,13 @@ fn is_on_top(frame: Frame, contacts: Contacts, box: Size, sibling: Size) -> Bool
   is_wider = frame.nodes[box].edges.width() > frame.nodes[sibling].edges.width()
   collisions.may_overlap(frame, contacts, box, sibling)
     and not (is_wider and collisions.may_overlap(frame, contacts, sibling, box))
+}
+
+// Whether two boxes that overlap are as good as touching at a top or a bottom. A sticker that's
+// half on its card still lies over it, however large the tolerance.
+fn are_in_separate_rows(a: Edges, b: Edges, tolerance: Size) -> Bool {
+  shared = a.intersection(b).height()
+  shared <= tolerance and 2 * shared < min(a.height(), b.height())
 }
 
 // Whether two boxes that overlap are side by side in one row, and so neither lies over the other.

@@ -32,7 +32,7 @@ pub fn Sweep.new(longest_jump: Size, tolerance: Size) -> Sweep {
     tolerance,
     log: FaultLog(),
     noted: FallbackLog(),
-    wrap_finder: WrapFinder(),
+    wrap_finder: WrapFinder(tolerance),
     jump_finder: JumpFinder(longest_jump, tolerance),
   }
 }

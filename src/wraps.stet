@@ -6,6 +6,7 @@ import ./layers
 import ./timelines { Sighting }
 
 pub type WrapFinder {
+  tolerance: Size,
   // Every row of two or more boxes, which is how a box that has wrapped is told from a footer that
   // was always meant to be alone.
   rows: Set<List<Text>>,
@@ -19,15 +20,17 @@ data Stretch { from: Width, to: Width, row: List<Text> }
 // What's found at every width from `from` to `to`.
 pub data Wrap { from: Width, to: Width, finding: Finding }
 
-pub fn WrapFinder.new() -> WrapFinder { WrapFinder { rows: Set(), stretches: Map() } }
+pub fn WrapFinder.new(tolerance: Size) -> WrapFinder {
+  WrapFinder { tolerance, rows: Set(), stretches: Map() }
+}
 
 // Frames have to come in order.
 pub fn WrapFinder.observe(edit self, frame: Frame, contacts: Contacts) {
   for parent in frame.nodes {
     if parent.children.size < 2 { continue }
-    for layer in layers.among(frame, contacts, parent.children) {
+    for layer in layers.among(frame, contacts, parent.children, @tolerance) {
       if layer.size < 2 { continue }
-      rows = rows_of(layer.map(at => frame.nodes[at]))
+      rows = rows_of(layer.map(at => frame.nodes[at]), @tolerance)
       for at, row in rows {
         if row.size < 2 { continue }
         @rows.add(row)
@@ -74,21 +77,34 @@ pub fn WrapFinder.wraps(self) -> List<Wrap> {
 
 // Groups siblings into rows, from the top down. A box that's level with two rows, as a sidebar or a
 // backdrop is, belongs to neither, or it would join them into one.
-fn rows_of(siblings: [read Node]) -> List<List<Text>> {
-  var visible = siblings.filter(node => not node.edges.is_empty())
-  visible.sort_by_int(node => node.edges.top)
-  bottoms = visible.map(node => node.edges.bottom).sorted()
+fn rows_of(siblings: [read Node], tolerance: Size) -> List<List<Text>> {
+  var bands = siblings.filter_map(node => band_of(node, tolerance))
+  bands.sort_by_int(band => band.top)
+  bottoms = bands.map(band => band.bottom).sorted()
 
   var rows = List<List<Text>>(), row_bottom = Int.min_value()
-  for node in visible {
-    first_bottom = bottoms[bottoms.partition_point(bottom => bottom <= node.edges.top)]
-    next_row = visible.get(visible.partition_point(other => other.edges.top < first_bottom))
-    if next_row is some(next) and next.edges.top < node.edges.bottom { continue }
+  for band in bands {
+    first_bottom = bottoms[bottoms.partition_point(bottom => bottom <= band.top)]
+    next_row = bands.get(bands.partition_point(other => other.top < first_bottom))
+    if next_row is some(next) and next.top < band.bottom { continue }
 
-    if node.edges.top >= row_bottom { rows.push([]) }
-    rows[rows.size - 1].push(node.name)
-    row_bottom = max(row_bottom, node.edges.bottom)
+    if band.top >= row_bottom { rows.push([]) }
+    rows[rows.size - 1].push(band.name)
+    row_bottom = max(row_bottom, band.bottom)
   }
 
   rows
+}
+
+// The part of a box's height that decides its row, in half pixels.
+data Band { name: Str, top: Int, bottom: Int } where top < bottom
+
+// The tolerance comes off a box's bottom, up to half its height. That leaves nothing of a line of
+// one pixel, so a half pixel is kept free above each whole one for those.
+fn band_of(node: Node, tolerance: Size) -> Band? {
+  if node.edges.is_empty() { return none }
+  top = 2 * node.edges.top
+  bottom = 2 * (node.edges.bottom - min(tolerance, node.edges.height().ceil_div(2)))
+  if top == bottom { return Band { name: node.name, top: top - 1, bottom } }
+  Band { name: node.name, top, bottom: bottom - 1 }
 }

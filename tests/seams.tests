@@ -62,11 +62,10 @@ test "boxes that briefly stack into each other jump only if that's within the to
 const c_wraps = "400-599: c wraps alone below a, b (worst at 400: a row of 2)"
 
 // Cards that are 200 wide, in rows that start 100 apart.
-fn cards(width: Int, count: Size, height: Int, may_overlap: [Text] = []) -> List<Box> {
+fn cards(width: Int, count: Size, height: Int) -> List<Box> {
   columns = width / 200
   List.filled_by(count, at => {
-    rect = Rect(at % columns * 200, at / columns * 100, 200, height)
-    Box { name: "abcde"[at..at + 1], rect, may_overlap }
+    Box("abcde"[at..at + 1], Rect(at % columns * 200, at / columns * 100, 200, height))
   })
 }
 
@@ -95,6 +94,29 @@ test "a wrap is below the nearest row, though all the rows overlap" {
     "400-599: e wraps alone below c, d (worst at 400: a row of 2)",
     "800-999: e wraps alone below a, b, c, d (worst at 800: a row of 4)",
   ]
+}
+
+test "no tolerance parts boxes that have the same top and bottom" {
+  (height, tolerance) = (each(1, 2, 3, 100), each(1, 2, 50, 100, 1 << 56))
+  expect report(320, 600, width => page(width, cards(width, 3, height)), tolerance) == [c_wraps]
+}
+
+test "a line of one pixel that runs into a card's top or bottom isn't in its row" {
+  line = Box("line", Rect(0, each(99, 100), 200, 1))
+  expect [c_wraps] == report(
+    320,
+    600,
+    width => page(width, cards(width, 3, 100) + if width < 400 { [line] } else { [] }),
+    tolerance: 1,
+  )
+}
+
+test "a sticker on a card's bottom edge hides no wrap at any tolerance" {
+  (top, height) = each((99, 1), (80, 20), (90, 20))
+  expect [c_wraps] == report(320, 600, width => {
+    sticker = Box { name: "sticker", rect: Rect(0, top, 20, height), may_overlap: ["page"] }
+    page(width, cards(width, 3, 100) + [sticker])
+  }, tolerance: each(1, 10, 500))
 }
 
 // The tests below draw layouts, and don't know how sides or rows are worked out.
