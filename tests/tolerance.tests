@@ -167,7 +167,31 @@ test "slight spills are left out if they add up to no deep cut-off" {
   expect report_of([photo_in_row(:shows, 1)], 1).is_empty()
   expect report_of([photo_in_row(:scrolls, 50)], 1).is_empty()
   expect report_of([photo_in_row(:clips, 50, :nothing)], 1).is_empty()
+}
 
-  // The photo is 2 px off the screen, which isn't a cutter.
-  expect report(200, 200, _ => photo_in_row(:shows, 1), tolerance: 1).is_empty()
+test "slight spills are kept where they add up to take a box deeply off the viewport" {
+  b_spills = "320-1440: b spills past the right of a (worst at 320: 2 px)"
+  c_spills = "320-1440: c spills past the right of b (worst at 320: 2 px)"
+  expect report(320, 1440, creeping, tolerance: 2) == [b_spills, c_spills]
+  expect report(320, 1440, creeping, tolerance: 5) == [c_spills]
+  expect report(320, 1440, creeping, tolerance: 6).is_empty()
+  expect report(200, 200, _ => photo_in_row(:shows, 1), tolerance: 1)
+    == ["200: photo spills past the right of row (1 px)"]
+}
+
+fn creeping(width: Int) -> Box {
+  c = Box("c", Rect(0, 0, width + 6, 100))
+  page(width, [Box("a", Rect(0, 0, width + 2, 100), [Box("b", Rect(0, 0, width + 4, 100), [c])])])
+}
+
+// The row carries c only at the widths where c isn't rounded up past it.
+test "a slight spill isn't kept for a box that a deeper fault already has in its list" {
+  (across, verb) = each((Overflow.shows, "spills past"), (Overflow.clips, "is cut off at"))
+  faults = report(320, 1440, width => {
+    var boxes = columns(width).children
+    for edit box in boxes { box.rect.x += 16 }
+    Box { ..page(width, [Box("row", Rect(16, 0, width, 300), boxes)]), across }
+  }, tolerance: 2)
+
+  expect faults == ["320-1440: row {verb} the right of page, carrying c (worst at 320: 16 px)"]
 }
