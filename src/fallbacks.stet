@@ -129,7 +129,7 @@ fn for_box(frame: Frame, box: Size, side: Side, tolerance: Size) -> Fallback? {
   }
 
   is_deep = spills.distance(frame, box, side) > tolerance
-  if not is_deep and not is_deeply_cut(frame, box, side, tolerance) { return none }
+  if not is_deep and not is_deeply_lost(frame, box, side, tolerance) { return none }
 
   tellers = tellers_of(frame, box, side, tolerance)
   if are_deep(frame, tellers, side, tolerance) { return none }
@@ -193,9 +193,9 @@ fn best_of(frame: Frame, tellers: [Size], side: Side, tolerance: Size) -> Size {
 }
 
 // Whether a box is past its nearest cutter by more than the tolerance, and not on purpose.
-fn is_deeply_cut(frame: Frame, box: Size, side: Side, tolerance: Size) -> Bool {
+fn is_deeply_lost(frame: Frame, box: Size, side: Side, tolerance: Size) -> Bool {
   proved require box < frame.nodes.size
-  claim result == rules.is_deeply_cut(frame, box, side, tolerance)
+  claim result == rules.is_deeply_lost(frame, box, side, tolerance)
 
   screen = cutters.screen_of(frame, box, side)
   screen > 0

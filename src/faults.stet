@@ -34,6 +34,14 @@ pub data Fault {
 
 pub spec fn Fault.covers(self, width: Int) -> Bool { @from <= width <= @to }
 
+// Whether this fault for one side has a box in its list, wherever in its range it carries it.
+pub spec fn Fault.lists(self, name: Text, side: Side, width: Int) -> Bool {
+  @covers(width)
+    and @problem is :spill(_, _, past) | :cut_off(_, _, past)
+    and past == side
+    and @related.has(name)
+}
+
 // Whether this severity at this width leaves the fault's worst width as the narrowest of the worst.
 pub spec fn Fault.is_no_worse(self, width: Int, severity: Int) -> Bool {
   severity < @severity or (severity == @severity and width >= @worst_width)

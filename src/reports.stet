@@ -18,7 +18,7 @@ pub spec fn is_report_of(faults: [Fault], frames: [Frame], tolerance: Size) -> B
       if stands(frames, problem, width, tolerance) { has_fault(faults, problem, width) }
     })
     and (every fault in faults {
-      if is_defined(fault.problem) { matters(fault, frames, tolerance) }
+      if is_defined(fault.problem) { matters(fault, faults, frames, tolerance) }
     })
     and (every frame in frames { misses_nothing(faults, frame, tolerance) })
     and (every frame in frames {
@@ -123,19 +123,46 @@ pub spec fn misses_nothing(faults: [Fault], frame: Frame, tolerance: Size) -> Bo
 
 // The rest is about what would mislead a user, whichever problems are taken for another's doing.
 
-// The fault isn't slight, unless it names or lists a box that's deeply cut off.
-pub spec fn matters(fault: Fault, frames: [Frame], tolerance: Size) -> Bool {
-  any frame in frames {
-    fault.covers(frame.width) and matters_in(frame, fault.problem, tolerance)
+pub spec fn is_slight(fault: Fault, frames: [Frame], tolerance: Size) -> Bool {
+  opaque
+
+  every frame in frames {
+    if fault.covers(frame.width) { rules.depth(frame, fault.problem) <= tolerance }
+  }
+}
+
+// The fault isn't slight, unless it tells of a box that's deeply lost, at a width where only slight
+// faults have that box in their lists.
+pub spec fn matters(fault: Fault, faults: [Fault], frames: [Frame], tolerance: Size) -> Bool {
+  opaque
+
+  not is_slight(fault, frames, tolerance) or any frame in frames {
+    fault.covers(frame.width) and any name: Text, side: Side {
+      tells_of_a_loss(frame, fault.problem, name, side, tolerance) and every other in faults {
+        if other.lists(name, side, frame.width) { is_slight(other, frames, tolerance) }
+      }
+    }
   }
 }
 
 pub spec fn matters_in(frame: Frame, problem: Problem, tolerance: Size) -> Bool {
   rules.depth(frame, problem) > tolerance
-    or (problem is :spill(box, _, side) | :cut_off(box, _, side) and any at, node in frame.nodes {
-      rules.is_deeply_cut(frame, at, side, tolerance)
-        and (box == node.name or rules.is_related(frame, problem, node.name))
-    })
+    or any name: Text, side: Side { tells_of_a_loss(frame, problem, name, side, tolerance) }
+}
+
+// Whether a problem names or lists a box that's deeply lost on that side.
+pub spec fn tells_of_a_loss(
+  frame: Frame,
+  problem: Problem,
+  name: Text,
+  side: Side,
+  tolerance: Size,
+) -> Bool {
+  problem is :spill(box, _, past) | :cut_off(box, _, past)
+    and past == side
+    and (box == name or rules.is_related(frame, problem, name))
+    and frame.position(name) is some(at)
+    and rules.is_deeply_lost(frame, at, side, tolerance)
 }
 
 // Each deep overlap that nobody asked for has a fault, for its own two boxes or for ones that hold
@@ -170,8 +197,8 @@ pub spec fn names_every_spill(faults: [Fault], frame: Frame, tolerance: Size) ->
   }
 }
 
-// Nothing is cut off without a fault for that side that names it or lists it. The one exception is
-// a box that a shallow problem would have told of, and that no cutter cuts by more than the
+// Nothing is off its screen without a fault for that side that names it or lists it. The one
+// exception is a box that a shallow problem would have told of, and that's off by no more than the
 // tolerance.
 pub spec fn names_all_that_is_lost(faults: [Fault], frame: Frame, tolerance: Size) -> Bool {
   every at, node in frame.nodes {
@@ -179,7 +206,7 @@ pub spec fn names_all_that_is_lost(faults: [Fault], frame: Frame, tolerance: Siz
       if rules.is_lost(frame, at, side) {
         names_spill(faults, frame.width, node.name, side)
           or (rules.has_shallow_teller(frame, at, side, tolerance)
-            and not rules.is_deeply_cut(frame, at, side, tolerance))
+            and not rules.is_deeply_lost(frame, at, side, tolerance))
       }
     }
   }

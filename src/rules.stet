@@ -330,16 +330,15 @@ pub spec fn is_lost(frame: Frame, at: Size, side: Side) -> Bool {
     }
 }
 
-// Whether a box is lost to a cutter, by more than the tolerance.
-pub spec fn is_deeply_cut(frame: Frame, at: Size, side: Side, tolerance: Size) -> Bool {
-  cutter = screen(frame, at, side)
+// Whether a box is lost, and is off its screen by more than the tolerance.
+pub spec fn is_deeply_lost(frame: Frame, at: Size, side: Side, tolerance: Size) -> Bool {
+  around = screen(frame, at, side)
   is_lost(frame, at, side)
-    and cutter > 0
-    and reach(frame.nodes[at].edges, side) - reach(frame.nodes[cutter].edges, side) > tolerance
+    and reach(frame.nodes[at].edges, side) - reach(frame.nodes[around].edges, side) > tolerance
 }
 
 pub spec fn must_be_told(frame: Frame, box: Size, side: Side, tolerance: Size) -> Bool {
-  distance(frame, box, side) > tolerance or is_deeply_cut(frame, box, side, tolerance)
+  distance(frame, box, side) > tolerance or is_deeply_lost(frame, box, side, tolerance)
 }
 
 pub spec fn names_or_lists(frame: Frame, outer: Size, box: Size, side: Side) -> Bool {

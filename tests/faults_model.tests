@@ -479,11 +479,17 @@ fn names_or_lists(problem: Problem, related: [Text], name: Str, side: Side) -> B
     and (box == name or related.has(name))
 }
 
+fn lists(fault: Fault, name: Str, side: Side, width: Int) -> Bool {
+  fault.from <= width <= fault.to
+    and fault.related.has(name)
+    and names_or_lists(fault.problem, fault.related, name, side)
+}
+
 // The sightings that tell of a box, outermost first, or none if it needn't be told of.
 fn tellers_of(scene: Scene, here: [Seen], item: Item, side: Side, tolerance: Int) -> List<Seen> {
   tellers = here.filter(seen => names_or_lists(seen.problem, seen.related, item.name, side))
   if not tellers.any(seen => not seen.related.has(item.name) and seen.is_deep(tolerance)) {
-    return if is_deeply_cut(scene, item, side, tolerance) { tellers } else { [] }
+    return if is_deeply_lost(scene, item, side, tolerance) { tellers } else { [] }
   }
 
   screen = screen_of(scene, item, side)
@@ -494,8 +500,15 @@ fn tellers_of(scene: Scene, here: [Seen], item: Item, side: Side, tolerance: Int
   })
 }
 
-// The problems that have to be reported in a scene, as well as those that are `told` already.
-fn untold(scene: Scene, here: [Seen], told: [Problem], tolerance: Int) -> List<Problem> {
+// The problems that have to be reported in a scene, as well as those that are `told` already. None
+// is reported for a box that's in the list of one of the `listing` faults.
+fn untold(
+  scene: Scene,
+  here: [Seen],
+  told: [Problem],
+  listing: [Fault],
+  tolerance: Int,
+) -> List<Problem> {
   var problems = List<Problem>()
   for seen in here {
     :collision(a, b) = seen.problem else continue
@@ -508,6 +521,7 @@ fn untold(scene: Scene, here: [Seen], told: [Problem], tolerance: Int) -> List<P
     for side in Side.all {
       tellers = tellers_of(scene, here, item, side, tolerance)
       if tellers.any(seen => told.has(seen.problem)) { continue }
+      if listing.any(fault => lists(fault, item.name, side, scene.width)) { continue }
       innermost = tellers.last() else continue
       problems.push((tellers.first_where(seen => seen.is_deep(tolerance)) else innermost).problem)
     }
@@ -545,17 +559,27 @@ fn expected_faults(scenes: [Scene], all: [Seen], tolerance: Int) -> Set<Fault> {
   })
 
   if tolerance == 0 { return Set.of(standing) }
+  deep = standing + needed_faults(scenes, all, standing, [], tolerance)
+    .filter(fault => not is_slight(fault, all, tolerance))
+  Set.of(deep + needed_faults(scenes, all, standing, deep, tolerance))
+}
+
+fn needed_faults(
+  scenes: [Scene],
+  all: [Seen],
+  standing: [Fault],
+  listing: [Fault],
+  tolerance: Int,
+) -> List<Fault> {
   needed = Map.of(scenes, scene => {
     here = all.filter(seen => seen.width == scene.width)
     told = standing.filter(fault => fault.from <= scene.width <= fault.to)
-    (scene.width, untold(scene, here, told.map(fault => fault.problem), tolerance))
+    (scene.width, untold(scene, here, told.map(fault => fault.problem), listing, tolerance))
   })
 
-  Set.of(
-    standing + faults_where(all, within => {
-      within.any(seen => needed.get(seen.width) is some(problems) and problems.has(seen.problem))
-    })
-  )
+  faults_where(all, within => {
+    within.any(seen => needed.get(seen.width) is some(problems) and problems.has(seen.problem))
+  })
 }
 
 fn compare_with_model(scenes: [Scene], longest_jump: Size) {
@@ -689,10 +713,9 @@ fn is_cut_off(scene: Scene, item: Item, side: Side) -> Bool {
     and not scene.items.any(outer => outer.stays_in == :nothing and inside.has(outer.name))
 }
 
-fn is_deeply_cut(scene: Scene, item: Item, side: Side, tolerance: Int) -> Bool {
+fn is_deeply_lost(scene: Scene, item: Item, side: Side, tolerance: Int) -> Bool {
   cutter = screen_of(scene, item, side)
-  cutter != viewport
-    and reach(scene, item.name, side) - reach(scene, cutter, side) > tolerance
+  reach(scene, item.name, side) - reach(scene, cutter, side) > tolerance
     and is_cut_off(scene, item, side)
 }
 
@@ -710,11 +733,40 @@ test "a tolerance hides nothing that's deeper than it" (seed: u32) {
     for side in Side.all {
       deep = spills(scene, side).filter(seen => seen.is_deep(tolerance))
       for item in scene.items {
-        if is_deeply_cut(scene, item, side, tolerance)
+        if is_deeply_lost(scene, item, side, tolerance)
             or deep.any(seen => names_or_lists(seen.problem, [], item.name, side)) {
           expect here.any(fault => names_or_lists(fault.problem, fault.related, item.name, side))
         }
       }
+    }
+  }
+}
+
+fn is_slight(fault: Fault, all: [Seen], tolerance: Int) -> Bool {
+  not all.any(seen => {
+    seen.problem == fault.problem
+      and fault.from <= seen.width <= fault.to
+      and seen.is_deep(tolerance)
+  })
+}
+
+test "a slight spill is only given for a box that's deeply lost, and in no deeper list" (
+  seed: u32,
+) {
+  (scenes, tolerance) = (random_creep(seed), Int(seed % 3) + 1)
+  faults = sweep(scenes, tolerance: tolerance)
+  for side in Side.all {
+    all = scenes.flat_map(scene => spills(scene, side))
+    deep = faults.filter(fault => not is_slight(fault, all, tolerance))
+    for fault in faults {
+      if deep.has(fault) or not all.any(seen => seen.problem == fault.problem) { continue }
+      expect scenes.any(
+        scene => fault.from <= scene.width <= fault.to and scene.items.any(item => {
+          names_or_lists(fault.problem, fault.related, item.name, side)
+            and is_deeply_lost(scene, item, side, tolerance)
+            and not deep.any(other => lists(other, item.name, side, scene.width))
+        })
+      )
     }
   }
 }

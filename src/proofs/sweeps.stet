@@ -22,15 +22,15 @@ proof fn the_log_gives_a_report(
     if reports.is_defined(fault.problem) {
       reports.is_exact(fault, frames)
         and reports.is_deserved(fault, frames, tolerance)
-        and reports.matters(fault, frames, tolerance)
+        and reports.matters(fault, found, frames, tolerance)
     }
   } by {
     if log.stands(fault.problem, fault.from) {
       the_log_knows_what_stands(log, frames, fault.problem, fault.from, tolerance)
       what_is_borne_out_is_true(log, frames, fault, tolerance)
-      what_stands_matters(frames, fault, tolerance)
+      what_stands_matters(frames, found, fault, tolerance)
     } else {
-      what_the_log_needs_is_needed(log, noted, frames, fault, tolerance)
+      what_the_log_needs_is_needed(log, noted, frames, found, fault, tolerance)
 
       // A fallback's range is as exact as any other.
       what_is_borne_out_is_true(log, frames, fault, tolerance)
@@ -129,15 +129,15 @@ proof fn the_log_knows_what_stands(
 }
 
 // A range over which the problem stands can't reach beyond the fault's own.
-proof fn what_stands_matters(frames: [Frame], fault: Fault, tolerance: Size) {
+proof fn what_stands_matters(frames: [Frame], found: [Fault], fault: Fault, tolerance: Size) {
   require reports.is_exact(fault, frames)
     and reports.stands(frames, fault.problem, fault.from, tolerance)
-  claim reports.matters(fault, frames, tolerance)
+  claim reports.matters(fault, found, frames, tolerance)
 
   prove every from: Int, to: Int {
     if from <= fault.from <= to
         and reports.stands_over(frames, fault.problem, from, to, tolerance) {
-      reports.matters(fault, frames, tolerance)
+      reports.matters(fault, found, frames, tolerance)
     }
   } by {
     prove not from <= fault.from - 1 <= to
@@ -149,16 +149,19 @@ proof fn what_the_log_needs_is_needed(
   log: FaultLog,
   noted: FallbackLog,
   frames: [Frame],
+  found: [Fault],
   fault: Fault,
   tolerance: Size,
 ) {
   require is_log_of(log, frames, tolerance) and has_fallbacks_of(noted, frames, tolerance)
   require any width in fault.from..=fault.to { log.needs(noted, fault.problem, width) }
-  claim reports.is_needed(fault, frames, tolerance) and reports.matters(fault, frames, tolerance)
+  claim reports.is_needed(fault, frames, tolerance)
+    and reports.matters(fault, found, frames, tolerance)
 
   prove every width in fault.from..=fault.to {
     if log.needs(noted, fault.problem, width) {
-      reports.is_needed(fault, frames, tolerance) and reports.matters(fault, frames, tolerance)
+      reports.is_needed(fault, frames, tolerance)
+        and reports.matters(fault, found, frames, tolerance)
     }
   } by {
     frame = frames[width - frames[0].width]
