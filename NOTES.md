@@ -1,11 +1,6 @@
 # Notes
 
 ## Open questions
-- **Should a slight fault be left out even if it's all that tells of a box that's cut off by more
-  than the tolerance?** Say a card clips, a row is 1 px past the card, and a photo is 1 px past the
-  row. At a tolerance of 1 both faults are slight, but the photo loses 2 px. The ticket would leave
-  both out, and rule 7 wouldn't. Rule 7 wins, so the photo's spill is reported. That rule is only
-  about cutters, so slight spills that add up past the viewport are left out.
 - **Should a box that's level with another by a pixel, and collides with nothing, count as above it
   for jumps?** Where two rows collide slightly, the boxes in different columns are level by that
   pixel too. The rows only jump as if they touched if those count as one above the other, so they do,
@@ -22,9 +17,9 @@
    get its own.
 5. An overlap that I said was intended isn't a fault, and doesn't hide any other.
 6. The worst width is inside the range, and the fault is no worse anywhere else in it.
-7. Nothing is cut off without my being told. A box that's past a side of its nearest cutter by more
+7. Nothing is off its screen without my being told. A box that's past a side of its screen by more
    than the tolerance, where nobody can scroll, is named or listed by a fault for that side at that
-   width, unless it or a holder inside that cutter stays in nothing.
+   width, unless it or a holder inside that screen stays in nothing.
 8. What a cutter hides never collides with a box that the cutter doesn't hold.
 
 ## Other rules
@@ -60,7 +55,7 @@
   untold, the outermost pairs that collide so deeply are reported. Where a box would, it's the
   outermost fault that names or lists it and is deeper than the tolerance there, or else the innermost.
 - A fault that's reported only for that reason doesn't stand in for another at a width where it's
-  within the tolerance itself.
+  within the tolerance itself. But if it isn't slight, it spares the boxes in its list a slight one.
 - A box doesn't lie over a sibling if the height that they share is within the tolerance, and is less
   than half of each one's.
 - A box with no area can spill, but it collides with nothing, is in no row and has no relations. For

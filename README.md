@@ -57,7 +57,7 @@ The slides don't collide with the sidebar, since nobody sees them there.
 
 - Before two boxes are compared, each is cut by the cutters that hold it and not the other. That decides whether they collide, the area reported, and whether a box reaches one that it names in `may_overlap`. Two slides still collide out of view, since they can come into view.
 - A box that sticks out of a container that's a cutter on that axis is *cut off*, and doesn't spill. Past the right or bottom of one that scrolls, it has no fault. A box that stays in `:nothing` is never cut off.
-- On each axis, the nearest cutter that holds a box takes the place of the viewport. So the menu may hang off its button, but not off the card.
+- On each axis, the nearest cutter that holds a box takes the place of the viewport, as that box's *screen*. So the menu may hang off its button, but not off the card.
 - A spill or a cut-off lists the descendants that it carries by what's left of them, once they're cut on that axis by the faulty box and the holders in between.
 - Rows, jumps and relations go by whole rectangles, in view or not.
 
@@ -102,7 +102,7 @@ One fault often tells of several boxes, so leaving it out can bring out another:
 
 - If two cards overlap slightly, and a badge on one is deep in the other, then the badge's collision is reported.
 - If a slight spill carries a menu that stays in the viewport, and the menu is off its screen by more than the tolerance, then the menu gets its own fault.
-- Slight spills can add up. If a box is past its nearest cutter by more than the tolerance, and only slight faults name or list it, then the innermost of those is reported after all. That's the only reason for a slight fault to be given, so ones that add up past the viewport are left out.
+- Slight spills can add up. If a box is off its screen by more than the tolerance, and only slight faults name or list it, then the innermost of those is reported after all. That's the only reason for a slight fault to be given. None is kept for a box at a width where a fault that isn't slight, for that side, has the box in its list, even if it carries the box only elsewhere in its range.
 
 ### Siblings that overlap a little
 A *nudge* is a quarter of the smaller box's width or height, or a pixel if that's more. For jumps, siblings that overlap at one edge by no more than a nudge have the sides that they'd have if they only touched. That's so at any tolerance, and whether or not the overlap is intended, so buttons that share a border jump if they briefly swap or stack. But two boxes aren't said to jump at a width where they collide more deeply than the tolerance. A move of no more than a nudge is a drift and not a jump, even if it takes an overlap past a nudge.
@@ -147,16 +147,15 @@ These rules are proved for collisions, spills and cut-offs, from the trees that 
 - Each range is exact. The problem is there at every width inside it, and not at a tested width just outside.
 - The worst width is the narrowest with the greatest severity, and that severity is the shared area or the distance there.
 - No broken width is missed. Every overlap that wasn't intended, and is deeper than the tolerance, has a fault at that width, for its own two boxes or for ones that hold them. Every box that sticks out of its container by more than the tolerance, where nobody can scroll, has a fault for that side, or is listed under one.
-- A tolerance takes only slight faults out of the report. A slight fault is never reported unless it names or lists a box that's past its nearest cutter by more than the tolerance.
+- A tolerance takes only slight faults out of the report. A slight fault is never reported unless it names or lists a box that's off its screen by more than the tolerance, at a width where no fault that isn't slight has that box in its list for that side.
 - Boxes that only touch are never said to collide.
 - An overlap that `may_overlap` covers is never a collision, and hides no other collision.
-- A box that its nearest cutter cuts off by more than the tolerance is named or listed by a fault for that side at that width, unless it or a holder inside that cutter stays in `:nothing`. That fault may be a spill, even the cutter's own, so it needn't say that the box is cut off, or by how much.
-- With no cutter and no tolerance, the same goes for a box that's off the viewport.
+- A box that's off its screen by more than the tolerance, where nobody can scroll, is named or listed by a fault for that side at that width, unless it or a holder inside that screen stays in `:nothing`. That goes for the viewport as for a cutter. The fault may be a slight spill, or the cutter's own, so it needn't say that the box is out of view, or by how much.
 - What a cutter hides never collides with a box that the cutter doesn't hold, and adds nothing to the area of a collision with one.
 - A spill or a cut-off lists just the descendants that it carries somewhere in its range.
 - A box or a collision that another fault accounts for throughout, as described under Faults, has no fault of its own. The exception is where leaving out slight faults could hide something that's deeper than the tolerance.
 
-The tolerance is for one box against its container or its nearest cutter, and doesn't limit how much is lost in all. If five nested boxes are each 2 px past the one that holds them, a tolerance of 2 can report nothing, though the innermost is 10 px off the screen. That's so even if all its holders clip.
+The tolerance is for one box against its container or its screen, and doesn't limit how much nested cutters take in all. If five nested boxes all clip, and each is 2 px past the one that holds it, a tolerance of 2 reports nothing, though the innermost loses 10 px.
 
 For all five kinds, the faults are in order of their ranges, and none is given twice.
 

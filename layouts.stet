@@ -40,7 +40,7 @@ BadRange is Shown {
 // Calls `layout` once for each whole width from `from` to `to`, and returns the faults in order of
 // their ranges. An arrangement is a jump if it lasts for no more than `longest_jump` widths. A
 // collision, a spill or a cut-off is slight, and is left out, if it's never more than `tolerance`
-// pixels deep. One is kept if it's needed to tell of a box that's cut off by more than that.
+// pixels deep. One is kept if it's needed to tell of a box that's further off its screen than that.
 pub fn find_faults<E>(
   from: Int,
   to: Int,

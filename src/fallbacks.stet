@@ -11,6 +11,7 @@ import ./cutters
 import ./faults { Fallback, Finding, Problem }
 import ./frames { Frame }
 import ./geometry { Side }
+import ./listings { BoxSide }
 import ./pairs { are_all_pairs }
 import ./rules
 import ./spills
@@ -52,12 +53,31 @@ pub fn find(
 
     proof a_shallow_teller_is_noticed(frame, collided, spilled, side, tolerance)
     if not spilled.any(finding => is_shallow_on(finding, side)) { continue }
-    spec before = found
-    for box in 1..frame.nodes.size {
-      invariant are_real(frame, found, tolerance) and before.is_prefix_of(found)
-      invariant has_boxes(frame, found, box, side, tolerance)
+    found.append(for_boxes(frame, side, tolerance))
+  }
 
-      found.push(for_box(frame, box, side, tolerance) else continue)
+  found
+}
+
+// The boxes that one fault lists often have the same tellers, and then they share a fallback.
+fn for_boxes(frame: Frame, side: Side, tolerance: Size) -> List<Fallback> {
+  claim are_real(frame, result, tolerance)
+  claim has_boxes(frame, result, frame.nodes.size, side, tolerance)
+
+  var found = List<Fallback>()
+  for box in 1..frame.nodes.size {
+    invariant every fallback in found { rules.is_for_its_boxes(frame, fallback, tolerance) }
+    invariant has_boxes(frame, found, box, side, tolerance)
+
+    next = for_box(frame, box, side, tolerance) else continue
+    if edit found.last() is some(last)
+        and last.problem == next.problem
+        and last.tellers == next.tellers {
+      spec before = last
+      last.boxes.extend(next.boxes)
+      proof a_fallback_can_be_shared(frame, before, next, last, tolerance)
+    } else {
+      found.push(next)
     }
   }
 
@@ -124,6 +144,7 @@ fn for_box(frame: Frame, box: Size, side: Side, tolerance: Size) -> Fallback? {
   proved require box < frame.nodes.size
   claim if result is some(found) {
     rules.is_box_fallback(frame, found, box, side, tolerance)
+      and rules.is_for_its_boxes(frame, found, tolerance)
   } else {
     not is_at_risk(frame, box, side, tolerance)
   }
@@ -139,6 +160,7 @@ fn for_box(frame: Frame, box: Size, side: Side, tolerance: Size) -> Fallback? {
   Fallback {
     problem: spills.problem_of(frame, best, side),
     tellers: tellers.map(outer => spills.problem_of(frame, outer, side)),
+    boxes: [BoxSide { name: frame.nodes[box].name, side }],
   }
 }
 
@@ -192,13 +214,12 @@ fn best_of(frame: Frame, tellers: [Size], side: Side, tolerance: Size) -> Size {
   deep.min() else tellers.max() else panic("a box with a fallback has a teller")
 }
 
-// Whether a box is past its nearest cutter by more than the tolerance, and not on purpose.
+// Whether a box is off its screen by more than the tolerance, and not on purpose.
 fn is_deeply_lost(frame: Frame, box: Size, side: Side, tolerance: Size) -> Bool {
   proved require box < frame.nodes.size
   claim result == rules.is_deeply_lost(frame, box, side, tolerance)
 
   screen = cutters.screen_of(frame, box, side)
-  screen > 0
-    and spills.distance_from(frame.nodes[box], frame.nodes[screen], side) > tolerance
+  spills.distance_from(frame.nodes[box], frame.nodes[screen], side) > tolerance
     and frame.lineage(box).all(at => at <= screen or frame.nodes[at].stays_in != :nothing)
 }

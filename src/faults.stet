@@ -2,6 +2,7 @@
 part proofs/faults
 
 import ./geometry { Side }
+import ./listings { BoxSide, Listings }
 import ./timelines { Run, Sighting, Timeline }
 
 pub type Problem =
@@ -70,8 +71,9 @@ Fault is Shown {
 pub data Finding { problem: Problem, sighting: Sighting }
 
 // Something at one width that has to be told, and the problems whose faults would tell of it. If
-// none of those stands, the fault of `problem` is reported, even if it's an echo or slight.
-pub data Fallback { problem: Problem, tellers: List<Problem> }
+// none of those stands, the fault of `problem` is reported, even if it's an echo or slight. But a
+// slight one isn't, where faults that aren't slight have all the `boxes` in their lists.
+pub data Fallback { problem: Problem, tellers: List<Problem>, boxes: List<BoxSide> = [] }
 
 pub type FallbackLog {
   widths: Map<Fallback, List<Int>> = Map(),
@@ -103,9 +105,7 @@ pub fn FallbackLog.record(edit self, width: Int, found: List<Fallback>) {
         == if other == width { found[..done].has(each) } else { (old self).at(other).has(each) }
     }
 
-    // The boxes that one fault lists often have the same fallback.
-    edit widths = @widths.get_or_insert(fallback, [])
-    if widths.last() != width { widths.push(width) }
+    @widths.get_or_insert(fallback, []).push(width)
   }
 
   @by_width = proof_only(@by_width.with_entry(width, found))
@@ -156,21 +156,26 @@ pub fn FaultLog.faults(self, fallbacks: FallbackLog) -> List<Fault> {
   }
 
   claim every problem: Problem, width: Int {
-    if @stands(problem, width)
-        or (@seen(problem, width) is not none and @needs(fallbacks, problem, width)) {
-      has_fault(result, problem, width)
-    }
+    if @stands(problem, width) { has_fault(result, problem, width) }
   }
 
+  claim @meets_all(fallbacks, result) and @has_no_noise(fallbacks, result)
   claim has_no_repeats(result) and is_in_order(result)
 
-  needed = @needed_runs(fallbacks)
+  // Which slight runs are needed depends on what all the others list.
+  deep = @needed_runs(fallbacks, Listings(), is_slight: false)
+  listed = if fallbacks.widths.is_empty() { Listings() } else { @listings(deep) }
+  slight = @needed_runs(fallbacks, listed, is_slight: true)
+  spec first = deep
+  needed = deep.union(slight)
+  proof two_rounds_find_what_is_needed(self, fallbacks, Listings(), first, listed, slight, needed)
+
   var faults = List<Fault>()
   for problem, timeline in @timelines {
     invariant every fault in faults { @bears_out(fault) and not _rest.has(fault.problem) }
     invariant has_no_repeats(faults) and are_wanted(self, faults, needed)
     invariant every done, earlier in @timelines {
-      _rest.has(done) or has_runs(faults, done, earlier.runs, needed)
+      _rest.has(done) or has_runs(self, faults, done, earlier.runs, needed)
     }
 
     spec before = faults
@@ -182,47 +187,93 @@ pub fn FaultLog.faults(self, fallbacks: FallbackLog) -> List<Fault> {
       }
 
       invariant has_no_repeats(faults) and are_wanted(self, faults, needed)
-      invariant has_runs(faults, problem, timeline.runs[..at], needed)
+      invariant has_runs(self, faults, problem, timeline.runs[..at], needed)
 
       if not run.stands() and not needed.has((problem, run.from)) { continue }
       fault = fault_of(problem, run)
       proof a_run_is_borne_out(self, timeline, at, fault)
+      prove is_wanted(self, fault, needed)
       faults.push(fault)
     }
   }
 
   faults.sort_by(fault => (fault.from, fault.to))
-  proof the_wanted_runs_will_do(self, fallbacks, needed, faults)
+  proof the_wanted_runs_will_do(self, fallbacks, listed, needed, faults)
   faults
 }
 
-// The problem and first width of each run that has to be fallen back on.
-fn FaultLog.needed_runs(self, fallbacks: FallbackLog) -> Set<(Problem, Int)> {
-  claim are_needed(self, fallbacks, result)
-  claim every fallback, widths in fallbacks.widths {
-    every width in widths { is_met(self, result, fallback, width) }
-  }
+// The problem and first width of each slight run that has to be fallen back on, or else of each
+// other one.
+fn FaultLog.needed_runs(
+  self,
+  fallbacks: FallbackLog,
+  listed: Listings,
+  is_slight: Bool,
+) -> Set<(Problem, Int)> {
+  claim is_round(self, fallbacks, listed, is_slight, result)
 
   var needed = Set<(Problem, Int)>()
   for fallback, widths in fallbacks.widths {
-    invariant are_needed(self, fallbacks, needed)
+    invariant are_needed(self, fallbacks, listed, is_slight, needed)
     invariant every earlier, all in fallbacks.widths {
-      _rest.has(earlier) or every width in all { is_met(self, needed, earlier, width) }
+      _rest.has(earlier)
+        or every width in all { is_met(self, listed, is_slight, needed, earlier, width) }
     }
 
     spec before = needed
     for done, width in widths {
-      invariant are_needed(self, fallbacks, needed) and every key in before { needed.has(key) }
-      invariant every earlier in widths[..done] { is_met(self, needed, fallback, earlier) }
+      invariant are_needed(self, fallbacks, listed, is_slight, needed)
+        and every key in before { needed.has(key) }
+      invariant every earlier in widths[..done] {
+        is_met(self, listed, is_slight, needed, fallback, earlier)
+      }
 
-      if @is_told(fallback, width) { continue }
+      run = @run_at(fallback.problem, width) else continue
+      if run.is_slight != is_slight
+          or @is_told(fallback, width)
+          or listed.has_all(fallback.boxes, width) {
+        continue
+      }
+
       prove fallbacks.at(width).has(fallback)
-      prove @needs(fallbacks, fallback.problem, width)
-      if @run_at(fallback.problem, width) is some(run) { needed.add((fallback.problem, run.from)) }
+      prove is_unlisted(self, fallbacks, listed, fallback.problem, width)
+      prove is_needed(self, fallbacks, listed, is_slight, fallback.problem, run.from)
+      needed.add((fallback.problem, run.from))
     }
   }
 
   needed
+}
+
+// What's listed by the runs that aren't slight, and that stand or are needed.
+fn FaultLog.listings(self, needed: Set<(Problem, Int)>) -> Listings {
+  claim every box: BoxSide, width: Int {
+    result.has(box, width) == is_listed(self, needed, box, width)
+  }
+
+  var listed = Listings()
+  for problem, timeline in @timelines {
+    invariant every box: BoxSide, width: Int {
+      listed.has(box, width) == any done: Problem {
+        not _rest.has(done) and any_lists(done, @runs(done), needed, box, width)
+      }
+    }
+
+    :spill(_, _, side) | :cut_off(_, _, side) = problem else continue
+    spec before = listed
+    for at, run in timeline.runs {
+      invariant every box: BoxSide, width: Int {
+        listed.has(box, width)
+          == (before.has(box, width) or any_lists(problem, timeline.runs[..at], needed, box, width))
+      }
+
+      if not run.is_slight and (run.stands() or needed.has((problem, run.from))) {
+        listed.add(run, side)
+      }
+    }
+  }
+
+  listed
 }
 
 fn FaultLog.is_told(self, fallback: Fallback, width: Int) -> Bool {
@@ -246,6 +297,57 @@ pub spec fn FaultLog.needs(self, fallbacks: FallbackLog, problem: Problem, width
 
   any fallback in fallbacks.at(width) {
     fallback.problem == problem and every teller in fallback.tellers { not @stands(teller, width) }
+  }
+}
+
+// Whether each fallback has its own fault, or a teller that stands, or has all its boxes listed.
+pub spec fn FaultLog.meets_all(self, fallbacks: FallbackLog, faults: [Fault]) -> Bool {
+  opaque
+
+  every width: Int {
+    every fallback in fallbacks.at(width) {
+      @seen(fallback.problem, width) is none
+        or has_fault(faults, fallback.problem, width)
+        or (any teller in fallback.tellers { @stands(teller, width) })
+        or list_all(faults, fallback.boxes, width)
+    }
+  }
+}
+
+pub spec fn list_all(faults: [Fault], boxes: [BoxSide], width: Int) -> Bool {
+  not boxes.is_empty() and every box in boxes {
+    any fault in faults { fault.lists(box.name, box.side, width) }
+  }
+}
+
+// Whether each slight fault is a fallback at a width where the others don't list all its boxes.
+pub spec fn FaultLog.has_no_noise(self, fallbacks: FallbackLog, faults: [Fault]) -> Bool {
+  opaque
+
+  every fault in faults {
+    not @is_slight(fault) or any width in fault.from..=fault.to {
+      any fallback in fallbacks.at(width) {
+        fallback.problem == fault.problem and @leaves_unlisted(faults, fallback.boxes, width)
+      }
+    }
+  }
+}
+
+pub spec fn FaultLog.leaves_unlisted(self, faults: [Fault], boxes: [BoxSide], width: Int) -> Bool {
+  opaque
+
+  boxes.is_empty() or any box in boxes {
+    every fault in faults {
+      if fault.lists(box.name, box.side, width) { @is_slight(fault) }
+    }
+  }
+}
+
+pub spec fn FaultLog.is_slight(self, fault: Fault) -> Bool {
+  opaque
+
+  every width in fault.from..=fault.to {
+    @seen(fault.problem, width) is some(sighting) and sighting.is_shallow
   }
 }
 

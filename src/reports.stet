@@ -145,11 +145,6 @@ pub spec fn matters(fault: Fault, faults: [Fault], frames: [Frame], tolerance: S
   }
 }
 
-pub spec fn matters_in(frame: Frame, problem: Problem, tolerance: Size) -> Bool {
-  rules.depth(frame, problem) > tolerance
-    or any name: Text, side: Side { tells_of_a_loss(frame, problem, name, side, tolerance) }
-}
-
 // Whether a problem names or lists a box that's deeply lost on that side.
 pub spec fn tells_of_a_loss(
   frame: Frame,

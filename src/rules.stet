@@ -6,6 +6,7 @@ import ./boxes { Overflow }
 import ./faults { Fallback, Problem }
 import ./frames { Frame, Node }
 import ./geometry { Edges, Side }
+import ./listings { BoxSide }
 import ./timelines { Sighting }
 
 // What's left of `box` once it's cut by each cutter that holds it and doesn't hold `other`.
@@ -403,6 +404,7 @@ pub spec fn is_box_fallback(
   opaque
 
   must_be_told(frame, box, side, tolerance)
+    and fallback.boxes.has(BoxSide { name: frame.nodes[box].name, side })
     and has_shallow_teller(frame, box, side, tolerance)
     and (any best in 0..=box {
       is_best_teller(frame, best, box, side, tolerance)
@@ -453,6 +455,7 @@ pub spec fn is_pair_fallback(
   opaque
 
   is_buried(frame, a, b, tolerance)
+    and fallback.boxes.is_empty()
     and fallback.problem == collision_of(frame.nodes[a], frame.nodes[b])
     and (every x in 0..=a {
       every y in 0..=b {
@@ -474,5 +477,14 @@ pub spec fn is_collision_around(frame: Frame, problem: Problem, a: Size, b: Size
 
 pub spec fn is_fallback(frame: Frame, fallback: Fallback, tolerance: Size) -> Bool {
   (any a: Size, b: Size { is_pair_fallback(frame, fallback, a, b, tolerance) })
-    or any box: Size, side: Side { is_box_fallback(frame, fallback, box, side, tolerance) }
+    or is_for_its_boxes(frame, fallback, tolerance)
+}
+
+pub spec fn is_for_its_boxes(frame: Frame, fallback: Fallback, tolerance: Size) -> Bool {
+  opaque
+
+  not fallback.boxes.is_empty() and every box in fallback.boxes {
+    frame.position(box.name) is some(at)
+      and is_box_fallback(frame, fallback, at, box.side, tolerance)
+  }
 }

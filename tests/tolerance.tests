@@ -138,8 +138,11 @@ fn menu_in_tab(width: Int, out: Int) -> Box {
 }
 
 test "a slight spill doesn't hide a deeper one that it carries" {
-  expect report(320, 600, width => menu_in_tab(width, 1), tolerance: 1)
-    == ["320-600: menu spills past the right of the viewport, carrying item (worst at 320: 2 px)"]
+  // The tab is 2 px off the screen too, and the menu's fault doesn't tell of that.
+  expect report(320, 600, width => menu_in_tab(width, 1), tolerance: 1) == [
+    "320-600: tab spills past the right of bar, carrying item, menu (worst at 320: 1 px)",
+    "320-600: menu spills past the right of the viewport, carrying item (worst at 320: 2 px)",
+  ]
   expect report(320, 600, width => menu_in_tab(width, 1), tolerance: 2).is_empty()
 }
 
@@ -194,4 +197,19 @@ test "a slight spill isn't kept for a box that a deeper fault already has in its
   }, tolerance: 2)
 
   expect faults == ["320-1440: row {verb} the right of page, carrying c (worst at 320: 16 px)"]
+}
+
+// The menu's fault is only reported because the tab's is slight. It carries the icon except at 400.
+test "a fault that a tolerance brings out spares the boxes in its list a slight one too" {
+  faults = report(320, 600, width => {
+    rect = Rect(0, 0, width + 2, 40)
+    icon = Box("icon", Rect { ..rect, width: rect.width + Int(width == 400) })
+    menu = Box { name: "menu", rect, children: [icon], stays_in: :viewport }
+    page(width, [Box("bar", Rect(0, 0, width + 1, 40), [Box("tab", rect, [menu])])])
+  }, tolerance: 1)
+
+  expect faults == [
+    "320-600: tab spills past the right of bar, carrying icon, menu (worst at 320: 1 px)",
+    "320-600: menu spills past the right of the viewport, carrying icon (worst at 320: 2 px)",
+  ]
 }

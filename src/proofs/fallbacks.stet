@@ -147,6 +147,7 @@ proof fn checked_pairs_make_a_fallback(
     every y in others { is_checked(frame, fallback.tellers, x, y, a, b, tolerance) }
   }
 
+  require fallback.boxes.is_empty()
   require fallback.problem == rules.collision_of(frame.nodes[a], frame.nodes[b])
   claim rules.is_pair_fallback(frame, fallback, a, b, tolerance)
 
@@ -161,4 +162,32 @@ proof fn checked_pairs_make_a_fallback(
   }
 
   prove rules.is_buried(frame, a, b, tolerance)
+}
+
+proof fn a_fallback_can_be_shared(
+  frame: Frame,
+  one: Fallback,
+  other: Fallback,
+  both: Fallback,
+  tolerance: Size,
+) {
+  require rules.is_for_its_boxes(frame, one, tolerance)
+    and rules.is_for_its_boxes(frame, other, tolerance)
+  require both.problem == one.problem and both.problem == other.problem
+  require both.tellers == one.tellers and both.tellers == other.tellers
+  require both.boxes == one.boxes + other.boxes
+  claim rules.is_for_its_boxes(frame, both, tolerance)
+  claim every box: Size, side: Side {
+    if rules.is_box_fallback(frame, one, box, side, tolerance)
+        or rules.is_box_fallback(frame, other, box, side, tolerance) {
+      rules.is_box_fallback(frame, both, box, side, tolerance)
+    }
+  }
+
+  prove every box: Size, side: Side {
+    if rules.is_box_fallback(frame, one, box, side, tolerance)
+        or rules.is_box_fallback(frame, other, box, side, tolerance) {
+      rules.is_box_fallback(frame, both, box, side, tolerance)
+    }
+  }
 }

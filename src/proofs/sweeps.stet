@@ -14,27 +14,30 @@ proof fn the_log_gives_a_report(
       or any width in fault.from..=fault.to { log.needs(noted, fault.problem, width) }
   }
 
-  require keeps_enough(log, noted, found)
+  require keeps_enough(log, noted, found) and log.has_no_noise(noted, found)
   require faults.has_no_repeats(found) and faults.is_in_order(found)
   claim reports.is_report_of(found, frames, tolerance)
 
   prove every fault in found {
     if reports.is_defined(fault.problem) {
-      reports.is_exact(fault, frames)
-        and reports.is_deserved(fault, frames, tolerance)
-        and reports.matters(fault, found, frames, tolerance)
+      reports.is_exact(fault, frames) and reports.is_deserved(fault, frames, tolerance)
     }
   } by {
     if log.stands(fault.problem, fault.from) {
       the_log_knows_what_stands(log, frames, fault.problem, fault.from, tolerance)
       what_is_borne_out_is_true(log, frames, fault, tolerance)
-      what_stands_matters(frames, found, fault, tolerance)
     } else {
-      what_the_log_needs_is_needed(log, noted, frames, found, fault, tolerance)
+      what_the_log_needs_is_needed(log, noted, frames, fault, tolerance)
 
       // A fallback's range is as exact as any other.
       what_is_borne_out_is_true(log, frames, fault, tolerance)
     }
+  }
+
+  prove every fault in found {
+    if reports.is_defined(fault.problem) { reports.matters(fault, found, frames, tolerance) }
+  } by {
+    what_is_no_noise_matters(log, noted, frames, found, fault, tolerance)
   }
 
   // A fault that's reported with no tolerance, and isn't slight, is still reported.
@@ -63,11 +66,8 @@ proof fn the_log_gives_a_report(
 }
 
 spec fn keeps_enough(log: FaultLog, noted: FallbackLog, found: [Fault]) -> Bool {
-  every problem: Problem, width: Int {
-    if log.stands(problem, width)
-        or (log.seen(problem, width) is not none and log.needs(noted, problem, width)) {
-      has_fault(found, problem, width)
-    }
+  log.meets_all(noted, found) and every problem: Problem, width: Int {
+    if log.stands(problem, width) { has_fault(found, problem, width) }
   }
 }
 
@@ -128,41 +128,19 @@ proof fn the_log_knows_what_stands(
   if log.stands(problem, width) { faults.a_run_stands_by_what_was_seen(log, problem, width) }
 }
 
-// A range over which the problem stands can't reach beyond the fault's own.
-proof fn what_stands_matters(frames: [Frame], found: [Fault], fault: Fault, tolerance: Size) {
-  require reports.is_exact(fault, frames)
-    and reports.stands(frames, fault.problem, fault.from, tolerance)
-  claim reports.matters(fault, found, frames, tolerance)
-
-  prove every from: Int, to: Int {
-    if from <= fault.from <= to
-        and reports.stands_over(frames, fault.problem, from, to, tolerance) {
-      reports.matters(fault, found, frames, tolerance)
-    }
-  } by {
-    prove not from <= fault.from - 1 <= to
-    prove not from <= fault.to + 1 <= to
-  }
-}
-
 proof fn what_the_log_needs_is_needed(
   log: FaultLog,
   noted: FallbackLog,
   frames: [Frame],
-  found: [Fault],
   fault: Fault,
   tolerance: Size,
 ) {
   require is_log_of(log, frames, tolerance) and has_fallbacks_of(noted, frames, tolerance)
   require any width in fault.from..=fault.to { log.needs(noted, fault.problem, width) }
   claim reports.is_needed(fault, frames, tolerance)
-    and reports.matters(fault, found, frames, tolerance)
 
   prove every width in fault.from..=fault.to {
-    if log.needs(noted, fault.problem, width) {
-      reports.is_needed(fault, frames, tolerance)
-        and reports.matters(fault, found, frames, tolerance)
-    }
+    if log.needs(noted, fault.problem, width) { reports.is_needed(fault, frames, tolerance) }
   } by {
     frame = frames[width - frames[0].width]
     prove every teller: Problem {
@@ -172,49 +150,137 @@ proof fn what_the_log_needs_is_needed(
     }
 
     prove every fallback in noted.at(width) {
-      rules.is_fallback(frame, fallback, tolerance)
-        and tolerance > 0
-        and reports.matters_in(frame, fallback.problem, tolerance)
+      rules.is_fallback(frame, fallback, tolerance) and tolerance > 0
     } by {
       a_fallback_matters(frame, fallback, tolerance)
     }
   }
 }
 
+proof fn the_log_knows_what_is_slight(
+  log: FaultLog,
+  frames: [Frame],
+  fault: Fault,
+  tolerance: Size,
+) {
+  require is_log_of(log, frames, tolerance)
+    and log.bears_out(fault)
+    and reports.is_defined(fault.problem)
+  claim log.is_slight(fault) == reports.is_slight(fault, frames, tolerance)
+
+  prove log.seen(fault.problem, fault.from) is not none
+    and log.seen(fault.problem, fault.to) is not none
+
+  first = frames[0].width
+  prove every width in fault.from..=fault.to {
+    frames[width - first].width == width
+      and log.seen(fault.problem, width) is some(sighting)
+      and sighting.is_shallow == (rules.depth(frames[width - first], fault.problem) <= tolerance)
+  }
+}
+
+proof fn what_is_no_noise_matters(
+  log: FaultLog,
+  noted: FallbackLog,
+  frames: [Frame],
+  found: [Fault],
+  fault: Fault,
+  tolerance: Size,
+) {
+  require is_log_of(log, frames, tolerance) and has_fallbacks_of(noted, frames, tolerance)
+  require log.has_no_noise(noted, found) and found.has(fault)
+  require every other in found { log.bears_out(other) }
+  require reports.is_defined(fault.problem)
+  claim reports.matters(fault, found, frames, tolerance)
+
+  prove every other in found {
+    if reports.is_defined(other.problem) {
+      log.is_slight(other) == reports.is_slight(other, frames, tolerance)
+    }
+  } by {
+    the_log_knows_what_is_slight(log, frames, other, tolerance)
+  }
+
+  prove every width in fault.from..=fault.to {
+    every fallback in noted.at(width) {
+      if fallback.problem == fault.problem
+          and log.leaves_unlisted(found, fallback.boxes, width)
+          and reports.is_slight(fault, frames, tolerance) {
+        reports.matters(fault, found, frames, tolerance)
+      }
+    }
+  } by {
+    frame = frames[width - frames[0].width]
+    prove frame.width == width and rules.depth(frame, fault.problem) <= tolerance
+    a_fallback_matters(frame, fallback, tolerance)
+    prove any box in fallback.boxes {
+      reports.tells_of_a_loss(frame, fault.problem, box.name, box.side, tolerance)
+        and every other in found {
+          if other.lists(box.name, box.side, width) { reports.is_slight(other, frames, tolerance) }
+        }
+    }
+  }
+}
+
 proof fn a_fallback_matters(frame: Frame, fallback: Fallback, tolerance: Size) {
-  spec does_matter = tolerance > 0
-    and rules.severity(frame, fallback.problem) > 0
-    and reports.matters_in(frame, fallback.problem, tolerance)
+  spec is_there = tolerance > 0 and rules.severity(frame, fallback.problem) > 0
+  spec is_deep = rules.depth(frame, fallback.problem) > tolerance
 
   require rules.is_fallback(frame, fallback, tolerance)
 
-  claim does_matter
-
-  prove every a: Size, b: Size {
-    if rules.is_pair_fallback(frame, fallback, a, b, tolerance) { does_matter }
-  } by {
-    prove rules.is_buried(frame, a, b, tolerance)
-    rules.a_collision_is_a_problem(frame, a, b)
-    prove tolerance > 0
+  claim is_there and (is_deep or not fallback.boxes.is_empty())
+  claim is_deep or every box in fallback.boxes {
+    reports.tells_of_a_loss(frame, fallback.problem, box.name, box.side, tolerance)
   }
 
-  prove every box: Size, side: Side {
-    if rules.is_box_fallback(frame, fallback, box, side, tolerance) { does_matter }
-  } by {
-    prove tolerance > 0 and rules.must_be_told(frame, box, side, tolerance)
-    prove if rules.distance(frame, box, side) > 0 {
-      rules.tells_of(frame, box, box, side, tolerance)
-    }
-
-    prove every best in 0..=box {
-      if rules.is_best_teller(frame, best, box, side, tolerance)
-          and rules.spill_of(frame, best, side) == fallback.problem {
-        does_matter
-      }
+  if rules.is_for_its_boxes(frame, fallback, tolerance) {
+    prove not fallback.boxes.is_empty()
+    prove every box in fallback.boxes {
+      is_there
+        and (is_deep
+          or reports.tells_of_a_loss(frame, fallback.problem, box.name, box.side, tolerance))
     } by {
-      rules.a_spill_is_a_problem(frame, best, side)
-      prove best == box or rules.is_related(frame, fallback.problem, frame.nodes[box].name)
+      if frame.position(box.name) is some(at) {
+        a_box_fallback_matters(frame, fallback, at, box.side, tolerance)
+      }
     }
+  } else {
+    prove every a: Size, b: Size {
+      if rules.is_pair_fallback(frame, fallback, a, b, tolerance) { is_there and is_deep }
+    } by {
+      prove rules.is_buried(frame, a, b, tolerance)
+      rules.a_collision_is_a_problem(frame, a, b)
+      prove tolerance > 0
+    }
+  }
+}
+
+proof fn a_box_fallback_matters(
+  frame: Frame,
+  fallback: Fallback,
+  box: Size,
+  side: Side,
+  tolerance: Size,
+) {
+  require box < frame.nodes.size and rules.is_box_fallback(frame, fallback, box, side, tolerance)
+
+  spec does_matter = tolerance > 0
+    and rules.severity(frame, fallback.problem) > 0
+    and (rules.depth(frame, fallback.problem) > tolerance
+      or reports.tells_of_a_loss(frame, fallback.problem, frame.nodes[box].name, side, tolerance))
+  claim does_matter
+
+  prove tolerance > 0 and rules.must_be_told(frame, box, side, tolerance)
+  prove if rules.distance(frame, box, side) > 0 { rules.tells_of(frame, box, box, side, tolerance) }
+
+  prove every best in 0..=box {
+    if rules.is_best_teller(frame, best, box, side, tolerance)
+        and rules.spill_of(frame, best, side) == fallback.problem {
+      does_matter
+    }
+  } by {
+    rules.a_spill_is_a_problem(frame, best, side)
+    prove best == box or rules.is_related(frame, fallback.problem, frame.nodes[box].name)
   }
 }
 
@@ -225,6 +291,7 @@ spec fn heeds(found: [Fault], frame: Frame, noted: [Fallback], tolerance: Size) 
     and fallbacks.are_all_fallbacks(frame, noted, tolerance)
     and every fallback in noted {
       has_fault(found, fallback.problem, frame.width)
+        or faults.list_all(found, fallback.boxes, frame.width)
         or any teller in fallback.tellers { has_fault(found, teller, frame.width) }
     }
 }
@@ -253,12 +320,11 @@ proof fn a_frame_is_heeded(
 
   prove every fallback in noted.at(frame.width) {
     has_fault(found, fallback.problem, frame.width)
+      or faults.list_all(found, fallback.boxes, frame.width)
       or any teller in fallback.tellers { log.stands(teller, frame.width) }
   } by {
     a_fallback_matters(frame, fallback, tolerance)
     prove log.seen(fallback.problem, frame.width) is not none
-    prove log.needs(noted, fallback.problem, frame.width)
-      or any teller in fallback.tellers { log.stands(teller, frame.width) }
   }
 }
 
