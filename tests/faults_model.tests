@@ -209,6 +209,20 @@ fn shown(scene: Scene, parent: Str) -> List<Item> {
   scene.children(parent).filter(item => item.rect.width * item.rect.height > 0)
 }
 
+fn is_parked(scene: Scene, item: Item) -> Bool {
+  item.stays_in == :nothing and Side.all.any(side => {
+    screen = screen_of(scene, item, side)
+    (start, end) = ends(scene, item.name, side)
+    (low, high) = ends(scene, screen, side)
+    is_past = if side == :left or side == :top { end <= low } else { start >= high }
+    is_past and not can_scroll_past(scene, screen, side)
+  })
+}
+
+fn unparked(scene: Scene, parent: Str) -> List<Item> {
+  shown(scene, parent).filter(item => not is_parked(scene, item))
+}
+
 // Whether `a` runs into `b` by no more than the tolerance, or half its own height rounded up.
 fn is_above(a: Rect, b: Rect, tolerance: Int) -> Bool {
   overlap = a.y + a.height - b.y
@@ -240,7 +254,7 @@ fn lies_over(scene: Scene, item: Item, other: Item, tolerance: Int) -> Bool {
 }
 
 fn is_backdrop(scene: Scene, item: Item, tolerance: Int) -> Bool {
-  shown(scene, item.parent)
+  unparked(scene, item.parent)
     .any(other => other.rect.width < item.rect.width and lies_over(scene, other, item, tolerance))
 }
 
@@ -252,7 +266,7 @@ fn has_as_backdrop(scene: Scene, item: Item, other: Item, tolerance: Int) -> Boo
 }
 
 fn beneath(scene: Scene, item: Item, tolerance: Int) -> List<Text> {
-  shown(scene, item.parent)
+  unparked(scene, item.parent)
     .filter(other => {
       lies_over(scene, item, other, tolerance) or has_as_backdrop(scene, item, other, tolerance)
     })
@@ -265,7 +279,7 @@ data Seat { name: Text, row: List<Text>, row_above: List<Text> }
 // Siblings make rows with those that lie over the same ones, unless they're level with two rows.
 fn seats(scene: Scene, tolerance: Int) -> List<Seat> {
   layers = scene.items
-    .filter(item => shown(scene, item.parent).has(item))
+    .filter(item => unparked(scene, item.parent).has(item))
     .group_by(item => (item.parent, beneath(scene, item, tolerance)))
   layers.values().flat_map(layer => {
     seated = layer.filter(item => {

@@ -1,6 +1,8 @@
 // Boxes that stay in nothing, and are wholly off their screen where nobody can scroll.
-import layouts { Box, Rect }
+import layouts { Box, Fault, Overflow, Rect }
+import random
 import ./helpers { page, report }
+import ./scenes { Item, Scene, layout_of, names, random_piles, random_rows }
 
 fn loose(take name: Text, rect: Rect) -> Box { Box { name, rect, stays_in: :nothing } }
 
@@ -24,4 +26,39 @@ test "a parked skip link doesn't make a row with the logo" {
     loose("skip", Rect(-9999, 0, 100, 40)),
     Box("nav", if width < 400 { Rect(0, 40, 300, 40) } else { Rect(100, 0, 300, 40) }),
   ])) == []
+}
+
+fn wraps(scenes: [Scene], tolerance: Size) -> List<Fault> {
+  layouts
+    .find_faults(6, 5 + scenes.size, width => layout_of(scenes, width), tolerance: tolerance)
+    .filter(fault => fault.problem is :lone_wrap(_))
+}
+
+// Somewhere that touches a side of the screen for the root's children, or is just past it.
+fn random_parking_place(edit rng: random.Rng, root: Item, width: Int) -> Rect {
+  rect = Rect(rng.below(6), rng.below(5), rng.between(1, 8), rng.between(1, 3))
+  gap = rng.below(2)
+  var places: List<Rect> = [
+    Rect { ..rect, x: -rect.width - gap },
+    Rect { ..rect, y: -rect.height - gap },
+  ]
+  if root.across == :shows { places.push(Rect { ..rect, x: width + gap }) }
+  if root.across == :clips { places.push(Rect { ..rect, x: root.rect.width + gap }) }
+  if root.down == :clips { places.push(Rect { ..rect, y: root.rect.height + gap }) }
+  places[rng.below(places.size)]
+}
+
+test "adding a box that's parked at every width changes none of its siblings' wraps" (seed: u32) {
+  var rng = random.new(seed), scenes = each(random_rows(seed), random_piles(seed))
+  tolerance = rng.below(2)
+  without = wraps(scenes, tolerance)
+  for edit scene in scenes {
+    scene.items[0].across = Overflow.all[rng.below(3)]
+    scene.items[0].down = Overflow.all[rng.below(3)]
+    rect = random_parking_place(edit rng, scene.items[0], scene.width)
+    may_overlap = rng.sample(names, rng.below(2))
+    scene.items.push(Item { name: "parked", parent: "root", rect, may_overlap, stays_in: :nothing })
+  }
+
+  expect wraps(scenes, tolerance) == without
 }
