@@ -21,6 +21,9 @@
    than the tolerance, where nobody can scroll, is named or listed by a fault for that side at that
    width, unless it or a holder inside that screen stays in nothing.
 8. What a cutter hides never collides with a box that the cutter doesn't hold.
+9. A collision at one edge, within both the tolerance and a nudge, gives the same wraps and jumps as
+   touching does.
+10. Adding a box that's parked at every width changes none of its siblings' wraps.
 
 ## Other rules
 - Coordinates are whole pixels, within a billion of the origin, so "only touch" has an exact meaning.

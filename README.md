@@ -76,6 +76,8 @@ When two boxes collide, their contents aren't reported again, unless they also c
 
 Sweep widely enough for a row to fill. A box that's alone at every tested width is taken for a footer, and not for a wrap.
 
+A box is *parked* at a width if it stays in `:nothing`, and lies wholly past a side of its screen where nobody can scroll. It may touch that side. Its siblings' rows are then as they'd be without it, and it never wraps there. Being parked changes no collisions, jumps or relations.
+
 ### Ignoring a pixel or two
 Pass `tolerance:` for the number of whole pixels that you don't count as broken. It's 0 by default, and it's a `Size`, so it can't be negative.
 

@@ -1,8 +1,11 @@
 // Finds the boxes that have dropped out of a row, and sit alone below it.
 import ./contacts { Contacts }
+import ./cutters
 import ./faults { Finding }
 import ./frames { Frame, Node, Width }
+import ./geometry { Side }
 import ./layers
+import ./spills
 import ./timelines { Sighting }
 
 pub type WrapFinder {
@@ -28,7 +31,8 @@ pub fn WrapFinder.new(tolerance: Size) -> WrapFinder {
 pub fn WrapFinder.observe(edit self, frame: Frame, contacts: Contacts) {
   for parent in frame.nodes {
     if parent.children.size < 2 { continue }
-    for layer in layers.among(frame, contacts, parent.children, @tolerance) {
+    siblings = parent.children.filter(at => not is_parked(frame, at))
+    for layer in layers.among(frame, contacts, siblings, @tolerance) {
       if layer.size < 2 { continue }
       rows = rows_of(layer.map(at => frame.nodes[at]), @tolerance)
       for at, row in rows {
@@ -38,6 +42,15 @@ pub fn WrapFinder.observe(edit self, frame: Frame, contacts: Contacts) {
       }
     }
   }
+}
+
+// Whether a box is wholly off its screen on purpose, where nobody can scroll to it.
+fn is_parked(frame: Frame, at: Size) -> Bool {
+  node = frame.nodes[at]
+  node.stays_in == :nothing and Side.all.any(side => {
+    distance = spills.distance_from(node, frame.nodes[cutters.screen_of(frame, at, side)], side)
+    distance > 0 and distance >= node.edges.length_from(side)
+  })
 }
 
 fn WrapFinder.note_alone(edit self, lone: Str, row: [Text], width: Width) {

@@ -28,6 +28,40 @@ test "a parked skip link doesn't make a row with the logo" {
   ])) == []
 }
 
+test "a box is still in its row if a pixel of it is on the screen, or it can be scrolled to" {
+  (inset, across, count) = each(
+    (0, Overflow.shows, 1),
+    (0, Overflow.clips, 1),
+    (1, Overflow.shows, 0),
+    (1, Overflow.clips, 0),
+    (0, Overflow.scrolls, 0),
+  )
+
+  expect count
+    == report(400, 600, width => {
+      toasts: List<Box> = if width < 600 {
+        [loose("toast", Rect(width - inset, 120, 200, 40))]
+      } else {
+        []
+      }
+
+      Box { ..page(width, cards(width) + toasts), across }
+    }).size
+}
+
+test "parked boxes still collide and jump" {
+  expect report(760, 780, width => page(width, [
+    Box("logo", Rect(0, 0, 100, 40)),
+    loose("drawer", Rect(if width == 768 { width } else { -100 }, 0, 100, 40)),
+    loose("skip", Rect(-9999, 50, 100, 40)),
+    loose("tip", Rect(-9999, 50, 100, 40)),
+  ]))
+    == [
+      "760-780: skip collides with tip (worst at 760: 4000 px²)",
+      "768: page briefly rearranges drawer, logo (2 boxes)",
+    ]
+}
+
 fn wraps(scenes: [Scene], tolerance: Size) -> List<Fault> {
   layouts
     .find_faults(6, 5 + scenes.size, width => layout_of(scenes, width), tolerance: tolerance)
