@@ -37,8 +37,20 @@ test "a refusal says what the limit is" {
 
 test "a strip of thousands of slides is as quick as a list" {
   slides = List.filled_by(40_000, at => Box("{at}", Rect(at * 100, 0, 100, 20)))
-  strip = Box { name: "strip", rect: Rect(0, 0, limit, 20), children: slides, stays_in: :nothing }
-  expect report(760, 779, _ => strip).is_empty()
+  root = Box { name: "strip", rect: Rect(0, 0, limit, 20), children: slides, stays_in: :nothing }
+  expect report(760, 779, _ => root).is_empty()
+}
+
+fn strip(width: Int, take children: List<Box>) -> Box {
+  Box { name: "strip", rect: Rect(0, 0, width, 240), children, across: :scrolls }
+}
+
+test "a strip is as quick with a title or a second row" {
+  rows = each(1, 2)
+  var boxes =
+    List.filled_by(10_000, at => Box("{at}", Rect(at / rows * 100, 40 + at % rows * 100, 100, 100)))
+  if rows == 1 { boxes.push(Box("title", Rect(0, 0, 100, 40))) }
+  expect report(320, 419, width => strip(width, boxes)).is_empty()
 }
 
 test "a sticker on each of thousands of cards doesn't slow the sweep" {
