@@ -53,6 +53,25 @@ test "a strip is as quick with a title or a second row" {
   expect report(320, 419, width => strip(width, boxes)).is_empty()
 }
 
+test "a strip of any shape is quick while it grows with the width, and a jump in it is found" {
+  (rows, unevenness, is_rounded_up) = (each(1, 2, 3), each(0, 9), each(false, true))
+  faults = report(765, 770, width => {
+    height = if is_rounded_up { width.ceil_div(2) } else { width / 2 }
+    slides = List.filled_by(30_000, at => {
+      slot = if width == 768 and (at == 0 or at == rows) { rows - at } else { at }
+      dip = slot * 7 % (unevenness + 1)
+      top = 40 + slot % rows * (width / 2) + dip
+      Box("{at}", Rect(slot / rows * width, top, width, height - dip))
+    })
+
+    title = Box("title", Rect(width / 2, 0, 100, 40))
+    track = Box("track", Rect(0, 1900, limit, 2))
+    Box { ..strip(width, [title] + slides + [track]), rect: Rect(0, 0, width, 2000) }
+  }, tolerance: 1)
+
+  expect faults == ["768: strip briefly rearranges 0, {rows} (2 boxes)"]
+}
+
 test "a sticker on each of thousands of cards doesn't slow the sweep" {
   boxes = List.filled_by(20_000, at => Box("{at}", Rect(0, at * 20, 100, 20))).flat_map(card => {
     rect = Rect { ..card.rect, width: 9, height: 9 }
