@@ -6,6 +6,9 @@
   pixel too. The rows only jump as if they touched if those count as one above the other, so they do,
   when either has such a collision at that edge. With no collision they're still side by side, since
   the ticket keeps every other answer.
+- **Where a drift and rule 9 disagree, which wins?** With a nudge of 25 px, an overlap that goes from
+  1 px to 26 has drifted, but one that goes from touching to 26 hasn't. The drift wins, so the first
+  gives the jumps that going from touching to 25 does.
 
 ## Rules that must always hold
 1. The fault is there at every width of the range that I'm given, and isn't at the tested widths

@@ -141,7 +141,7 @@ Wherever there's an `a` and a `b`, they're in order of their names.
 ## Failures and speed
 Both calls pass on your layout's own failure. They fail with `BadRange` for an empty or negative range, and with `BadBox` for a repeated name, a negative size or an edge more than a billion pixels out.
 
-Over 1,600 widths, finding the faults takes about 0.3 s for a page of 1,000 boxes and 4 s for one of 10,000 (bench/main.stet), whether they go down the page or across it. Fifty stacked scrollers of 200 rows take no longer. A tolerance adds little, unless thousands of slight faults each hide a deeper one. Then 10,000 boxes take nearly twice as long, and 120 MB in place of 30. It's slower if one page has both a list and a row of thousands, or where thousands of siblings vanish or change order at once: hiding a list of 10,000 adds about 10 s. Where nested cutters each cut off the next, the time grows with the cube of their number: 20 take 0.03 s, and 200 take about 15 s. Every pair of siblings has relations, so tracking those takes 2 s for a list of 250, and 35 s and 500 MB for a list of 1,000.
+Over 1,600 widths, finding the faults takes about 0.3 s for a page of 1,000 boxes and 4 s for one of 10,000 (bench/main.stet), whether they go down the page or across it, even with a title or in a few rows. Fifty stacked scrollers of 200 rows take no longer. A tolerance adds little, unless thousands of slight faults each hide a deeper one, or slight faults take thousands of boxes further off their screen than it allows. Then 10,000 boxes take nearly twice as long, and 120 MB in place of 30. It's slower if one page has both a list and a row of thousands, or where thousands of siblings vanish or change order at once: hiding a list of 10,000 adds about 10 s. Where nested cutters each cut off the next, the time grows with the cube of their number: 20 take 0.03 s, and 200 take about 15 s. Every pair of siblings has relations, so tracking those takes 2 s for a list of 250, and 35 s and 500 MB for a list of 1,000.
 
 ## What's proved
 These rules are proved for collisions, spills and cut-offs, from the trees that your function returns to the list that `find_faults` gives you. They aren't proved for wraps or jumps. src/rules.stet defines the three problems, and src/reports.stet has the rules in full.
@@ -167,10 +167,10 @@ The proof is about calls that return a list, and about a layout function that ha
 
 ## What's only tested
 - Wraps, jumps and everything about `track_relations` are compared with slow models on random layouts, and have examples. So are collisions, spills and cut-offs, as a check on their definitions. Faults are compared at tolerances from 0 to 3. That cutters change no relations has only an example.
-- Random grids whose cells overlap a little are compared with the same grids touching. A box that drifts at random never jumps.
+- Random grids whose cells overlap a little are compared with the same grids touching. A box that drifts at random never jumps. Random rows have the same wraps once a parked box is added.
 - Chains of four nested boxes check the rule for carrying: mending the faults brings each box that stays in the viewport back into it, and none is blamed for a holder's spill.
 - Cards that name a wider backdrop, on it or off it, are compared with the same cards alone. So are cards where they and a sticker or a backdrop name each other.
-- Long lists, grids, rows, stickers, menus, stacked scrollers and slight faults are swept within a limit on steps.
+- Long lists, grids, strips, stickers, menus, stacked scrollers and slight faults are swept within a limit on steps.
 - Which trees are refused, passing on your layout's failure, calling it once for each width, `Rect.rounded` and the wording of reports have examples. That `related` is sorted and has no repeats is compared with the model.
 - test/importer.sh proves and runs a separate program that imports the package.
 

@@ -1,5 +1,5 @@
 // Times a sweep of a large page. Its argument is the number of cards in a shop, each of four boxes,
-// or of stacked scrollers, each of 200 rows.
+// of stacked scrollers, each of 200 rows, or of slides in a strip with a title and two rows.
 import layouts { Box, Rect }
 
 const card_width = 150
@@ -33,6 +33,13 @@ fn scrollers(width: Int, count: Size) -> Box {
   Box("page", Rect(0, 0, width, count * 100), lists)
 }
 
+fn strip(width: Int, count: Size) -> Box {
+  var children =
+    List.filled_by(count, at => Box("slide {at}", Rect(at / 2 * 100, 40 + at % 2 * 100, 100, 100)))
+  children.push(Box("title", Rect(0, 0, 100, 40)))
+  Box { name: "strip", rect: Rect(0, 0, width, 240), children, across: :scrolls }
+}
+
 fn main() -> u8 {
   [job, number] = Env.args() else return usage()
   count = Size.of(number.to_int() else return usage()) else return usage()
@@ -42,6 +49,8 @@ fn main() -> u8 {
     layouts.find_faults(320, 1920, width => shop(width, count)).size
   } else if job == "scrollers" {
     layouts.find_faults(320, 1920, width => scrollers(width, count)).size
+  } else if job == "strip" {
+    layouts.find_faults(320, 1920, width => strip(width, count)).size
   } else if job == "relations" {
     layouts.track_relations(320, 1920, width => shop(width, count)).size
   } else {
@@ -53,6 +62,6 @@ fn main() -> u8 {
 }
 
 fn usage() -> u8 {
-  Log.line("usage: bench faults|relations|scrollers COUNT")
+  Log.line("usage: bench faults|relations|scrollers|strip COUNT")
   2
 }

@@ -345,8 +345,15 @@ pub fn Frame.cutter_around(self, at: Size) -> Size {
   @cutters[at]
 }
 
-// The position of the box with this name, if it has an area and is a child of the one at `parent`.
-pub fn Frame.shown_child(self, parent: Size, name: Str) -> Size? {
-  at = try @position(name)
+// The position of the box that's at `at` in another frame. It's usually the same, which saves a
+// search.
+pub fn Frame.counterpart(self, other: Frame, at: Size) -> Size? {
+  name = other.nodes[at].name
+  if @nodes.get(at) is some(node) and node.name == name { at } else { @position(name) }
+}
+
+// The same, if the box has an area here and is a child of the one at `parent`.
+pub fn Frame.shown_child(self, parent: Size, other: Frame, other_at: Size) -> Size? {
+  at = try @counterpart(other, other_at)
   if @nodes[at].parent == parent and not @nodes[at].edges.is_empty() { at } else { none }
 }

@@ -5,8 +5,8 @@
 import ./collisions
 import ./contacts { Contacts }
 import ./faults { Finding }
-import ./frames { Frame, Node, Width }
-import ./geometry { Edges }
+import ./frames { Frame, Width }
+import ./moves { Move, each_rearranged_pair }
 import ./placements { Outline, Pair, is_same_arrangement, placement }
 import ./timelines { Sighting }
 
@@ -37,8 +37,8 @@ pub fn JumpFinder.observe(
   outlines = placements.outlines_in(frame, overlapping, contacts, @tolerance)
   next = Snapshot { frame, contacts, outlines }
   if @recent.last() is some(previous) {
-    for parent in previous.frame.nodes {
-      for jump in @ended_jumps(previous, parent, next) {
+    for at, parent in previous.frame.nodes {
+      for jump in @ended_jumps(previous, at, next) {
         for width in jump.widths {
           @displaced.get_or_insert((width, parent.name), Set()).extend(jump.boxes)
         }
@@ -65,26 +65,19 @@ pub fn JumpFinder.findings(self) -> List<(Width, Finding)> {
 
 data Jump { widths: List<Width>, boxes: List<Text> }
 
-// A child that's shown in one frame, and its outline in the next if it's still shown there.
-data Move { name: Str, before: Outline, after: Outline? }
-
 // The jumps among one parent's children that are there in `previous` and gone in `next`.
-fn JumpFinder.ended_jumps(self, previous: Snapshot, parent: Node, next: Snapshot) -> List<Jump> {
-  next_parent = next.frame.position(parent.name)
-  var moves = parent.children.filter_map(at => {
-    child = previous.frame.nodes[at]
-    if child.edges.is_empty() { return none }
+fn JumpFinder.ended_jumps(self, previous: Snapshot, parent_at: Size, next: Snapshot) -> List<Jump> {
+  parent = previous.frame.nodes[parent_at]
+  next_parent = next.frame.counterpart(previous.frame, parent_at)
+  moves = parent.children.filter_map(at => {
+    if previous.frame.nodes[at].edges.is_empty() { return none }
     next_at = if next_parent is some(holder) {
-      next.frame.shown_child(holder, child.name)
+      next.frame.shown_child(holder, previous.frame, at)
     } else {
       none
     }
 
-    Move {
-      name: child.name,
-      before: previous.outlines[at],
-      after: next_at.map(to => next.outlines[to]),
-    }
+    Move { before: previous.outlines[at], after: next_at.map(to => next.outlines[to]) }
   })
 
   var jumps = List<Jump>()
@@ -101,18 +94,19 @@ fn JumpFinder.ended_jumps(self, previous: Snapshot, parent: Node, next: Snapshot
     jumps.push(Jump { widths: @widths_where(brief.from, _ => true), boxes: changed })
   }
 
-  each_rearranged_pair(edit moves, (a, b) => {
-    brief =
-      @brief_state(next, seen => pair_in(seen, parent.name, a, b), is_same_arrangement) else return
+  each_rearranged_pair(moves, (one, other) => {
+    (a, b) = (one.before.at, other.before.at)
+    brief = @brief_state(next, seen => pair_in(seen, previous.frame, a, b), is_same_arrangement)
+      else return
     if not brief.neighbors.any(pair => pair.is_arranged()) { return }
 
     // A collision that's deeper than the tolerance is a fault of its own.
     widths = @widths_where(brief.from, seen => {
-      pair = pair_in(seen, parent.name, a, b) else panic("an arrangement has both its boxes")
+      pair = pair_in(seen, previous.frame, a, b) else panic("an arrangement has both its boxes")
       pair.is_arranged() and pair.collision_depth <= @tolerance
     })
 
-    jumps.push(Jump { widths, boxes: [a, b] })
+    jumps.push(Jump { widths, boxes: [previous.frame.nodes[a].name, previous.frame.nodes[b].name] })
   })
 
   jumps
@@ -122,55 +116,6 @@ fn JumpFinder.widths_where(self, from: Width, is_wanted: fn(Snapshot) -> Bool) -
   @recent.filter_map(seen => {
     if seen.frame.width >= from and is_wanted(seen) { seen.frame.width } else { none }
   })
-}
-
-// Most pairs in a long list are one above the other in both frames. Going down the page lets those
-// be skipped together, so that the time doesn't grow with the square of the list's length.
-fn each_rearranged_pair(edit moves: [Move], visit: fn(Str, Str)) {
-  if moves.size < 2 { return }
-
-  // A long row is skipped in the same way, once it's turned into a column.
-  is_row =
-    are_level(moves.map(move => move.before)) and are_level(moves.filter_map(move => move.after))
-  moves.sort_by_int(move => turned(move.before, is_row).top)
-
-  // The highest that any box from each position on is in the next frame. One that's gone from it
-  // counts as highest of all, so that it's never skipped.
-  var highest: List<Int> = moves.map(move => {
-    if move.after is some(after) { turned(after, is_row).top } else { Int.min_value() }
-  })
-
-  for at in reverse 1..highest.size { highest[at - 1] = min(highest[at - 1], highest[at]) }
-
-  for first, a in moves {
-    for second in first + 1..moves.size {
-      b = moves[second]
-      if a.after is some(a_after) {
-        if turned(a.before, is_row).bottom <= turned(b.before, is_row).top
-            and turned(a_after, is_row).bottom <= highest[second] {
-          break
-        }
-
-        // An overlap that lasts can still stop being intended.
-        before = placement(a.before, b.before)
-        if before != :over and b.after is some(b_after) and placement(a_after, b_after) == before {
-          continue
-        }
-      }
-
-      visit(a.name, b.name)
-    }
-  }
-}
-
-fn turned(outline: Outline, is_row: Bool) -> Edges {
-  if is_row { outline.edges.transposed() } else { outline.edges }
-}
-
-// Whether one horizontal line passes through all of these, and through none of their seams.
-fn are_level(boxes: [Outline]) -> Bool {
-  line = boxes.map(box => box.edges.top + box.top_seam).max() else return true
-  boxes.all(box => box.edges.bottom - box.bottom_seam > line)
 }
 
 // A state that held from `from` to the latest width, and the states on either side of it.
@@ -215,16 +160,14 @@ fn shown_children(frame: Frame, parent: Str) -> Set<Text>? {
   names
 }
 
-fn pair_in(snapshot: Snapshot, parent: Str, first: Str, second: Str) -> Pair? {
+// The positions are those of two siblings in `latest`.
+fn pair_in(snapshot: Snapshot, latest: Frame, first: Size, second: Size) -> Pair? {
   Snapshot { frame, contacts, outlines } = snapshot
-  at = try frame.position(parent)
-  (one, other) = (try frame.shown_child(at, first), try frame.shown_child(at, second))
+  at = try frame.counterpart(latest, latest.nodes[first].parent)
+  (one, other) =
+    (try frame.shown_child(at, latest, first), try frame.shown_child(at, latest, second))
   (a, b) = (frame.nodes[one].edges, frame.nodes[other].edges)
-  collision_depth = if collisions.collide(frame, contacts, one, other) {
-    a.shared_depth(b)
-  } else {
-    0
-  }
-
+  do_collide = a.overlaps(b) and collisions.collide(frame, contacts, one, other)
+  collision_depth = if do_collide { a.shared_depth(b) } else { 0 }
   Pair { a, b, placement: placement(outlines[one], outlines[other]), collision_depth }
 }

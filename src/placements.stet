@@ -7,9 +7,9 @@ import ./geometry { Coordinate, Edges }
 
 pub type Placement = above | below | left | right | over
 
-// A box's edges, and how deep its seams are. A seam is a collision with a sibling above or below,
-// within both the tolerance and a nudge.
-pub data Outline { edges: Edges, top_seam: Coordinate = 0, bottom_seam: Coordinate = 0 }
+// A box's position in its frame, its edges, and how deep its seams are. A seam is a collision with
+// a sibling above or below, within both the tolerance and a nudge.
+pub data Outline { at: Size, edges: Edges, top_seam: Coordinate = 0, bottom_seam: Coordinate = 0 }
 
 // Returns an outline for each of the frame's nodes. `overlapping` has the pairs that share a pixel.
 pub fn outlines_in(
@@ -18,7 +18,8 @@ pub fn outlines_in(
   contacts: Contacts,
   tolerance: Size,
 ) -> List<Outline> {
-  var outlines = frame.nodes.map(node => Outline { edges: node.edges })
+  var outlines =
+    List.filled_by(frame.nodes.size, at => Outline { at, edges: frame.nodes[at].edges })
   for (a, b) in overlapping {
     if frame.nodes[a].parent != frame.nodes[b].parent { continue }
     for (upper, lower) in [(a, b), (b, a)] {
@@ -96,14 +97,11 @@ fn distance_to(side: Placement, a: Edges, b: Edges) -> Int {
 
 // How far an edge may drift past another. It's more than a pixel, since rounding adds up down a
 // column.
-fn nudge(side: Placement, a: Edges, b: Edges) -> Int {
-  size = if side is :left | :right {
-    min(a.width(), b.width())
-  } else {
-    min(a.height(), b.height())
-  }
+pub fn nudge_for(size: Int) -> Int { max(1, size / 4) }
 
-  max(1, size / 4)
+fn nudge(side: Placement, a: Edges, b: Edges) -> Int {
+  if side is :left | :right { return nudge_for(min(a.width(), b.width())) }
+  nudge_for(min(a.height(), b.height()))
 }
 
 // Two siblings at one width, and where `a` is as seen from `b`. The depth is 0 unless they collide.
