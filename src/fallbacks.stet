@@ -46,7 +46,6 @@ pub fn find(
   }
 
   for rank, side in Side.all {
-    invariant are_real(frame, found, tolerance) and has_pairs(frame, found, tolerance)
     invariant every each: Side {
       if Int(each) < rank { has_boxes(frame, found, frame.nodes.size, each, tolerance) }
     }
@@ -66,9 +65,6 @@ fn for_boxes(frame: Frame, side: Side, tolerance: Size) -> List<Fallback> {
 
   var found = List<Fallback>()
   for box in 1..frame.nodes.size {
-    invariant every fallback in found { rules.is_for_its_boxes(frame, fallback, tolerance) }
-    invariant has_boxes(frame, found, box, side, tolerance)
-
     next = for_box(frame, box, side, tolerance) else continue
     if edit found.last() is some(last)
         and last.problem == next.problem

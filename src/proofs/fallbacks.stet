@@ -183,11 +183,4 @@ proof fn a_fallback_can_be_shared(
       rules.is_box_fallback(frame, both, box, side, tolerance)
     }
   }
-
-  prove every box: Size, side: Side {
-    if rules.is_box_fallback(frame, one, box, side, tolerance)
-        or rules.is_box_fallback(frame, other, box, side, tolerance) {
-      rules.is_box_fallback(frame, both, box, side, tolerance)
-    }
-  }
 }

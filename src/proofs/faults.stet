@@ -335,6 +335,7 @@ proof fn faults_list_what_their_runs_do(
     fault.lists(box.name, box.side, width) and not log.is_slight(fault)
   }
 
+  // Each fault comes from a run that's wanted, and each run that's wanted has a fault.
   prove every fault in faults {
     if fault.lists(box.name, box.side, width) and not log.is_slight(fault) {
       is_listed(log, needed, box, width)

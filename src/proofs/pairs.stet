@@ -70,6 +70,8 @@ proof fn no_pair_is_missed(frame: Frame, groups: [List<Piece>], pairs: [(Size, S
     at = nearest_hider(frame, a, x, y)
     rules.a_remnant_is_what_shows(frame, a, b, x, y)
     rules.a_remnant_is_what_shows(frame, b, a, x, y)
+
+    // No nearer cutter hides the pixel in `a`.
     rules.a_remnant_is_what_shows(frame, a, at, x, y)
 
     // A cutter that hides the pixel in `b` holds `a` too, and so is no nearer.

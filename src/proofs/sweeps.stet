@@ -24,6 +24,7 @@ proof fn the_log_gives_a_report(
     }
   } by {
     if log.stands(fault.problem, fault.from) {
+      // What stands in the log stands in the frames.
       the_log_knows_what_stands(log, frames, fault.problem, fault.from, tolerance)
       what_is_borne_out_is_true(log, frames, fault, tolerance)
     } else {
@@ -270,9 +271,9 @@ proof fn a_box_fallback_matters(
       or reports.tells_of_a_loss(frame, fallback.problem, frame.nodes[box].name, side, tolerance))
   claim does_matter
 
-  prove tolerance > 0 and rules.must_be_told(frame, box, side, tolerance)
   prove if rules.distance(frame, box, side) > 0 { rules.tells_of(frame, box, box, side, tolerance) }
 
+  // If even the best teller is shallow, then so is the box, which must be deeply lost instead.
   prove every best in 0..=box {
     if rules.is_best_teller(frame, best, box, side, tolerance)
         and rules.spill_of(frame, best, side) == fallback.problem {
@@ -460,8 +461,6 @@ proof fn a_box_is_named(
 proof fn a_spill_has_a_cause(frame: Frame, box: Size, side: Side, tolerance: Size) {
   require rules.distance(frame, box, side) > 0
   claim has_cause(frame, box, side, tolerance)
-
-  prove rules.tells_of(frame, box, box, side, tolerance)
 }
 
 // Going up through holders that reach as far out as the box has to end at one that carries it.
