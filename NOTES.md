@@ -8,7 +8,7 @@
   the ticket keeps every other answer.
 - **Where a drift and rule 9 disagree, which wins?** With a nudge of 25 px, an overlap that goes from
   1 px to 26 has drifted, but one that goes from touching to 26 hasn't. The drift wins, so the first
-  gives the jumps that going from touching to 25 does.
+  is one arrangement, though the second is two.
 
 ## Rules that must always hold
 1. The fault is there at every width of the range that I'm given, and isn't at the tested widths
