@@ -1,10 +1,6 @@
 // Boxes that clip or scroll what sticks out of them.
 import layouts { Box, Fault, Overflow, Rect }
-import ./helpers { report }
-
-fn page(width: Int, take children: List<Box>) -> Box {
-  Box("page", Rect(0, 0, width, 5000), children)
-}
+import ./helpers { cropped, on_screen, page, report }
 
 test "a table is scrolled to, cut off or spilled, as its pane changes with the width" {
   expect report(320, 500, width => {
@@ -54,14 +50,6 @@ test "a box that stays in nothing is cropped on purpose" {
   var pane = map_in_pane(each(Overflow.all), each(Overflow.all))
   pane.children[0].stays_in = :nothing
   expect report(320, 320, _ => pane).is_empty()
-}
-
-fn on_screen(take name: Text, rect: Rect, take children: List<Box> = []) -> Box {
-  Box { name, rect, children, stays_in: :viewport }
-}
-
-fn cropped(take name: Text, rect: Rect, take children: List<Box>) -> Box {
-  Box { name, rect, children, stays_in: :nothing }
 }
 
 fn clipping(take name: Text, rect: Rect, take children: List<Box>) -> Box {
@@ -141,14 +129,14 @@ fn carried_by_card(take children: List<Box>) -> List<Text> {
 
 test "a box is carried unless it's cut away on the fault's own axis" {
   expect carried_by_card([
-    cropped("sliver", Rect(399, 0, 50, 10), []),
-    cropped("touching", Rect(400, 10, 50, 10), []),
-    cropped("below", Rect(350, 500, 50, 10), []),
+    cropped("sliver", Rect(399, 0, 50, 10)),
+    cropped("touching", Rect(400, 10, 50, 10)),
+    cropped("below", Rect(350, 500, 50, 10)),
   ]) == ["below", "sliver"]
 }
 
 test "a box with no width is carried unless it's beyond its cutter's edge" {
-  expect carried_by_card([399, 400, 401].map(x => cropped("at {x}", Rect(x, 0, 0, 10), [])))
+  expect carried_by_card([399, 400, 401].map(x => cropped("at {x}", Rect(x, 0, 0, 10))))
     == ["at 399", "at 400"]
 }
 

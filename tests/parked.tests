@@ -1,29 +1,19 @@
 // Boxes that stay in nothing, and are wholly off their screen where nobody can scroll.
 import layouts { Box, Fault, Overflow, Rect }
 import random
-import ./helpers { page, report }
+import ./helpers { c_wraps, cards, cropped, page, report }
 import ./scenes { Item, Scene, layout_of, names, random_piles, random_rows }
-
-fn loose(take name: Text, rect: Rect) -> Box { Box { name, rect, stays_in: :nothing } }
-
-fn cards(width: Int) -> List<Box> {
-  columns = width / 200
-  List.filled_by(
-    3,
-    at => Box("abc"[at..at + 1], Rect(at % columns * 200, at / columns * 100, 200, 100)),
-  )
-}
 
 test "a parked toast neither hides a wrap nor makes one up" {
   expect report(320, 1440, width => {
-    page(width, cards(width) + [loose("toast", Rect(width, 120, 200, 40))])
-  }) == ["400-599: c wraps alone below a, b (worst at 400: a row of 2)"]
+    page(width, cards(width) + [cropped("toast", Rect(width, 120, 200, 40))])
+  }) == [c_wraps]
 }
 
 test "a parked skip link doesn't make a row with the logo" {
   expect report(320, 1440, width => page(width, [
     Box("logo", Rect(0, 0, 100, 40)),
-    loose("skip", Rect(-9999, 0, 100, 40)),
+    cropped("skip", Rect(-9999, 0, 100, 40)),
     Box("nav", if width < 400 { Rect(0, 40, 300, 40) } else { Rect(100, 0, 300, 40) }),
   ])) == []
 }
@@ -40,7 +30,7 @@ test "a box is still in its row if a pixel of it is on the screen, or it can be 
   expect count
     == report(400, 600, width => {
       toasts: List<Box> = if width < 600 {
-        [loose("toast", Rect(width - inset, 120, 200, 40))]
+        [cropped("toast", Rect(width - inset, 120, 200, 40))]
       } else {
         []
       }
@@ -52,9 +42,9 @@ test "a box is still in its row if a pixel of it is on the screen, or it can be 
 test "parked boxes still collide and jump" {
   expect report(760, 780, width => page(width, [
     Box("logo", Rect(0, 0, 100, 40)),
-    loose("drawer", Rect(if width == 768 { width } else { -100 }, 0, 100, 40)),
-    loose("skip", Rect(-9999, 50, 100, 40)),
-    loose("tip", Rect(-9999, 50, 100, 40)),
+    cropped("drawer", Rect(if width == 768 { width } else { -100 }, 0, 100, 40)),
+    cropped("skip", Rect(-9999, 50, 100, 40)),
+    cropped("tip", Rect(-9999, 50, 100, 40)),
   ]))
     == [
       "760-780: skip collides with tip (worst at 760: 4000 px²)",

@@ -1,11 +1,7 @@
 // Jumps and wraps among siblings that overlap a little at one edge.
 import layouts { Box, Fault, Rect }
 import random
-import ./helpers { report }
-
-fn page(width: Int, take children: List<Box>) -> Box {
-  Box("page", Rect(0, 0, width, 5000), children)
-}
+import ./helpers { c_wraps, cards, page, report }
 
 const jump_at_768 = "768: page briefly rearranges a, b (2 boxes)"
 
@@ -59,19 +55,10 @@ test "boxes that briefly stack into each other jump only if that's within the to
   )
 }
 
-const c_wraps = "400-599: c wraps alone below a, b (worst at 400: a row of 2)"
-
-// Cards that are 200 wide, in rows that start 100 apart.
-fn cards(width: Int, count: Size, height: Int) -> List<Box> {
-  columns = width / 200
-  List.filled_by(count, at => {
-    Box("abcde"[at..at + 1], Rect(at % columns * 200, at / columns * 100, 200, height))
-  })
-}
-
 test "rows that overlap are separate if that's within the tolerance" {
-  expect report(320, 1440, width => page(width, cards(width, 3, 101)), tolerance: 1) == [c_wraps]
-  expect report(320, 1440, width => page(width, cards(width, 3, 102)), tolerance: 1)
+  expect report(320, 1440, width => page(width, cards(width, height: 101)), tolerance: 1)
+    == [c_wraps]
+  expect report(320, 1440, width => page(width, cards(width, height: 102)), tolerance: 1)
     .all(fault => fault.contains("collides"))
 }
 
@@ -90,7 +77,7 @@ test "squares that are rounded up have one wrap" {
 }
 
 test "a wrap is below the nearest row, though all the rows overlap" {
-  expect report(320, 1440, width => page(width, cards(width, 5, 101)), tolerance: 1) == [
+  expect report(320, 1440, width => page(width, cards(width, 5, height: 101)), tolerance: 1) == [
     "400-599: e wraps alone below c, d (worst at 400: a row of 2)",
     "800-999: e wraps alone below a, b, c, d (worst at 800: a row of 4)",
   ]
@@ -98,7 +85,8 @@ test "a wrap is below the nearest row, though all the rows overlap" {
 
 test "no tolerance parts boxes that have the same top and bottom" {
   (height, tolerance) = (each(1, 2, 3, 100), each(1, 2, 50, 100, 1 << 56))
-  expect report(320, 600, width => page(width, cards(width, 3, height)), tolerance) == [c_wraps]
+  expect report(320, 600, width => page(width, cards(width, height: height)), tolerance)
+    == [c_wraps]
 }
 
 test "a line of one pixel that runs into a card's top or bottom isn't in its row" {
@@ -106,7 +94,7 @@ test "a line of one pixel that runs into a card's top or bottom isn't in its row
   expect [c_wraps] == report(
     320,
     600,
-    width => page(width, cards(width, 3, 100) + if width < 400 { [line] } else { [] }),
+    width => page(width, cards(width) + if width < 400 { [line] } else { [] }),
     tolerance: 1,
   )
 }
@@ -115,7 +103,7 @@ test "a sticker on a card's bottom edge hides no wrap at any tolerance" {
   (top, height) = each((99, 1), (80, 20), (90, 20))
   expect [c_wraps] == report(320, 600, width => {
     sticker = Box { name: "sticker", rect: Rect(0, top, 20, height), may_overlap: ["page"] }
-    page(width, cards(width, 3, 100) + [sticker])
+    page(width, cards(width) + [sticker])
   }, tolerance: each(1, 10, 500))
 }
 

@@ -1,5 +1,5 @@
 import layouts { Box, Fault, Rect }
-import ./helpers { page, report }
+import ./helpers { on_screen, page, report }
 
 test "a spill ends at the width where the box just fits" {
   faults = layouts.find_faults(300, 500, width => page(width, [Box("table", Rect(20, 0, 380, 50))]))
@@ -57,10 +57,6 @@ test "a strip that scrolls may spill, but its slides have to stay in it" {
   slides = [Box("one", Rect(0, 0, 500, 90)), Box("two", Rect(500, 0, 500, 101))]
   expect report(300, 400, width => page(width, [strip(slides)]))
     == ["300-400: two spills past the bottom of strip (worst at 300: 1 px)"]
-}
-
-fn on_screen(take name: Text, rect: Rect, take children: List<Box> = []) -> Box {
-  Box { name, rect, children, stays_in: :viewport }
 }
 
 test "a tip that's off the screen has its own fault when the strip that holds it has none" {

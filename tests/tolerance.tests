@@ -1,10 +1,6 @@
 // Faults that are no deeper than a tolerance.
 import layouts { Bounds, Box, Overflow, Rect }
-import ./helpers { report }
-
-fn page(width: Int, take children: List<Box>) -> Box {
-  Box("page", Rect(0, 0, width, 5000), children)
-}
+import ./helpers { c_wraps, cards, page, report }
 
 fn report_of(boxes: List<Box>, tolerance: Size) -> List<Text> {
   report(320, 600, width => page(width, boxes), tolerance)
@@ -84,16 +80,8 @@ test "what a cutter hides adds nothing to a collision's depth" {
   expect report_of([rail, aside], 1).is_empty()
 }
 
-fn cards(width: Int) -> Box {
-  per_row = width / 200
-  page(width, List.filled_by(3, at => {
-    Box(["a", "b", "c"][at], Rect(at % per_row * 200, at / per_row * 100, 200, 100))
-  }))
-}
-
 test "a wrap is never slight" {
-  expect report(320, 600, cards, tolerance: 500)
-    == ["400-599: c wraps alone below a, b (worst at 400: a row of 2)"]
+  expect report(320, 600, width => page(width, cards(width)), tolerance: 500) == [c_wraps]
 }
 
 fn flicker(width: Int) -> Box {

@@ -1,6 +1,6 @@
 import layouts { Box, Rect }
 import random
-import ./helpers { flow, page, report }
+import ./helpers { c_wraps, cards, flow, page, report }
 
 test "a box wraps alone, but not when another goes with it or they all stack" {
   expect report(100, 600, width => page(width, flow(["a", "b", "c", "d", "e"], width))) == [
@@ -50,9 +50,9 @@ test "a tall sibling or an empty one doesn't hide a wrap" {
 test "a sticker on a card neither makes a row nor hides a wrap" {
   card = each(0, 1, 2)
   expect report(100, 310, width => {
-    cards = flow(["a", "b", "c"], width)
-    rect = Rect { ..cards[card].rect, width: 9, height: 9 }
-    page(width, cards + [Box { name: "sticker", rect, may_overlap: [cards[card].name] }])
+    boxes = flow(["a", "b", "c"], width)
+    rect = Rect { ..boxes[card].rect, width: 9, height: 9 }
+    page(width, boxes + [Box { name: "sticker", rect, may_overlap: [boxes[card].name] }])
   }) == ["200-299: c wraps alone below a, b (worst at 200: a row of 2)"]
 }
 
@@ -84,8 +84,8 @@ test "a wrap's range stops where the box is below a row that it's never part of"
 
 test "cards that lie over a backdrop still wrap" {
   expect report(200, 400, width => {
-    cards = flow(["a", "b", "c"], width).map(card => Box { ..card, may_overlap: ["backdrop"] })
-    page(width, [Box("backdrop", Rect(0, 0, width, 300))] + cards)
+    boxes = flow(["a", "b", "c"], width).map(card => Box { ..card, may_overlap: ["backdrop"] })
+    page(width, [Box("backdrop", Rect(0, 0, width, 300))] + boxes)
   }) == ["200-299: c wraps alone below a, b (worst at 200: a row of 2)"]
 }
 
@@ -105,9 +105,9 @@ test "a flow has the same faults when it's given a backdrop, stickers or a tuck"
   plain = report(290, 410, width => page(width, flow(names[..count], width)))
   expect not plain.is_empty()
   expect plain == report(290, 410, width => {
-    var cards = flow(names[..count], width), extras = List<Box>()
+    var boxes = flow(names[..count], width), extras = List<Box>()
     under: List<Text> = if does_backdrop_ask { [] } else { ["backdrop"] }
-    for at, edit card in cards {
+    for at, edit card in boxes {
       card.rect.x -= card.rect.x / 100 * tuck
       card.may_overlap = under
       if at > 0 { card.may_overlap.push(names[at - 1]) }
@@ -122,36 +122,36 @@ test "a flow has the same faults when it's given a backdrop, stickers or a tuck"
       extras.push(Box { name: "backdrop", rect: Rect(0, 0, width, 300), may_overlap })
     }
 
-    page(width, cards + extras)
-  })
-}
-
-// Cards of 200 by 100 that fill rows from `top`, and all name the same boxes.
-fn cards_from(top: Int, count: Size, width: Int, may_overlap: [Text] = []) -> List<Box> {
-  columns = width / 200
-  List.filled_by(count, at => {
-    rect = Rect(at % columns * 200, top + at / columns * 100, 200, 100)
-    Box { name: "abcdefg"[at..at + 1], rect, may_overlap }
+    page(width, boxes + extras)
   })
 }
 
 test "a card that drops clear of the hero that its row hangs over has wrapped" {
   expect report(320, 700, width => {
-    page(width, [Box("hero", Rect(0, 0, width, 300))] + cards_from(250, 3, width, ["hero"]))
-  }) == ["400-599: c wraps alone below a, b (worst at 400: a row of 2)"]
+    page(
+      width,
+      [Box("hero", Rect(0, 0, width, 300))] + cards(width, top: 250, may_overlap: ["hero"]),
+    )
+  }) == [c_wraps]
 }
 
 test "a band behind some of the columns neither hides a wrap nor makes one up" {
   expect report(600, 1100, width => {
-    page(width, [Box("band", Rect(250, 0, width - 250, 300))] + cards_from(0, 5, width, ["band"]))
+    page(
+      width,
+      [Box("band", Rect(250, 0, width - 250, 300))] + cards(width, 5, may_overlap: ["band"]),
+    )
   }) == ["800-999: e wraps alone below a, b, c, d (worst at 800: a row of 4)"]
 }
 
 test "cards that name a hero's photo wrap across the hero's edge" {
   expect report(320, 700, width => {
     rect = Rect(0, 0, width, 300)
-    page(width, [Box("hero", rect, [Box("photo", rect)])] + cards_from(250, 3, width, ["photo"]))
-  }) == ["400-599: c wraps alone below a, b (worst at 400: a row of 2)"]
+    page(
+      width,
+      [Box("hero", rect, [Box("photo", rect)])] + cards(width, top: 250, may_overlap: ["photo"]),
+    )
+  }) == [c_wraps]
 }
 
 test "cards that name a wider backdrop have the wraps that they'd have without it" (seed: u32) {
@@ -167,10 +167,10 @@ test "cards that name a wider backdrop have the wraps that they'd have without i
     names = List.filled_by(count, _ => rng.sample(choices, rng.between(1, 2)))
     place = rng.between(0, count)
 
-    plain = report(590, 810, width => page(width, cards_from(0, count, width)))
+    plain = report(590, 810, width => page(width, cards(width, count)))
     expect not plain.is_empty()
     expect plain == report(590, 810, width => {
-      var boxes = cards_from(0, count, width)
+      var boxes = cards(width, count)
       for at, edit card in boxes { card.may_overlap = names[at] }
       boxes.insert(place, backdrop)
       page(width, boxes)
@@ -181,52 +181,48 @@ test "cards that name a wider backdrop have the wraps that they'd have without i
 test "a card that's tucked against a wider one with a sticker stays in its row" {
   name = each("a", "page")
   expect report(400, 700, width => {
-    var cards = cards_from(0, 3, width)
-    cards[0].rect.width = 220
-    cards[1].may_overlap = [name]
-    page(width, cards + [Box { name: "sticker", rect: Rect(10, 10, 20, 20), may_overlap: ["a"] }])
-  }) == ["400-599: c wraps alone below a, b (worst at 400: a row of 2)"]
+    var boxes = cards(width)
+    boxes[0].rect.width = 220
+    boxes[1].may_overlap = [name]
+    page(width, boxes + [Box { name: "sticker", rect: Rect(10, 10, 20, 20), may_overlap: ["a"] }])
+  }) == [c_wraps]
 }
 
 test "a card that's wider than the backdrop that it's on shares a row with narrower ones" {
   expect report(400, 700, width => {
-    var cards = cards_from(0, 3, width, ["band"])
-    cards[0].rect = Rect(-600, 0, 800, 100)
-    cards[0].stays_in = :nothing
-    page(width, [Box("band", Rect(0, 0, width, 300))] + cards)
-  }) == ["400-599: c wraps alone below a, b (worst at 400: a row of 2)"]
+    var boxes = cards(width, may_overlap: ["band"])
+    boxes[0].rect = Rect(-600, 0, 800, 100)
+    boxes[0].stays_in = :nothing
+    page(width, [Box("band", Rect(0, 0, width, 300))] + boxes)
+  }) == [c_wraps]
 }
 
 test "a card that collides with its neighbor stays in the row, though it names a link there" {
   expect report(400, 700, width => {
-    var cards = cards_from(0, 3, width)
-    cards[0].children = [Box("link", Rect(0, 0, 50, 20))]
-    cards[1] = Box { name: "b", rect: Rect(190, 0, 200, 90), may_overlap: ["link"] }
-    page(width, cards)
-  })
-    == [
-      "400-599: c wraps alone below a, b (worst at 400: a row of 2)",
-      "400-700: a collides with b (worst at 400: 900 px²)",
-    ]
+    var boxes = cards(width)
+    boxes[0].children = [Box("link", Rect(0, 0, 50, 20))]
+    boxes[1] = Box { name: "b", rect: Rect(190, 0, 200, 90), may_overlap: ["link"] }
+    page(width, boxes)
+  }) == [c_wraps, "400-700: a collides with b (worst at 400: 900 px²)"]
 }
 
 test "a card still wraps when it and its sticker name each other" {
   expect report(320, 700, width => {
-    var cards = cards_from(0, 3, width)
-    cards[2].may_overlap = ["sticker"]
-    rect = Rect(cards[2].rect.x + 10, cards[2].rect.y + 10, 20, 20)
-    page(width, cards + [Box { name: "sticker", rect, may_overlap: ["c"] }])
-  }) == ["400-599: c wraps alone below a, b (worst at 400: a row of 2)"]
+    var boxes = cards(width)
+    boxes[2].may_overlap = ["sticker"]
+    rect = Rect(boxes[2].rect.x + 10, boxes[2].rect.y + 10, 20, 20)
+    page(width, boxes + [Box { name: "sticker", rect, may_overlap: ["c"] }])
+  }) == [c_wraps]
 }
 
 test "it changes no wraps when a box names back the narrower ones that lie over it" {
   (stickered, sticker_width) = (each(0..3), each(20, 199))
   (card_answer, band_answer) = (each("", "sticker", "star"), each("", "a", "c", "page"))
   is_reversed = each(false, true)
-  plain = report(590, 610, width => page(width, cards_from(0, 3, width)))
+  plain = report(590, 610, width => page(width, cards(width)))
   expect not plain.is_empty()
   expect plain == report(590, 610, width => {
-    var boxes = cards_from(0, 3, width, ["band", card_answer])
+    var boxes = cards(width, may_overlap: ["band", card_answer])
     rect = Rect { ..boxes[stickered].rect, width: sticker_width }
     may_overlap: List<Text> = ["band", boxes[stickered].name]
     boxes.push(Box { name: "sticker", rect, children: [Box("star", rect)], may_overlap })
@@ -248,7 +244,7 @@ test "of two boxes in one place in a row, just the one underneath wraps" {
   )
 
   faults = report(590, 610, width => {
-    var boxes = cards_from(0, 3, width)
+    var boxes = cards(width)
     rect = Rect { ..boxes[2].rect, width: cover_width }
     boxes.push(Box { name: "cover", rect, stays_in: :nothing })
     if does_card_ask { boxes[2].may_overlap = ["cover"] }
@@ -267,19 +263,15 @@ test "of two boxes in one place in a row, just the one underneath wraps" {
 
 test "a narrower card that names one with a sticker is taken for another sticker" {
   expect report(400, 700, width => {
-    var cards = cards_from(0, 3, width, ["a"])
-    cards[2].rect.width = 199
-    page(width, cards + [Box { name: "sticker", rect: Rect(10, 10, 20, 20), may_overlap: ["a"] }])
+    var boxes = cards(width, may_overlap: ["a"])
+    boxes[2].rect.width = 199
+    page(width, boxes + [Box { name: "sticker", rect: Rect(10, 10, 20, 20), may_overlap: ["a"] }])
   }).is_empty()
 }
 
 test "stickers that name the page wrap along with their cards" {
-  expect report(400, 700, width => page(width, cards_from(0, 3, width).flat_map(card => {
+  expect report(400, 700, width => page(width, cards(width).flat_map(card => {
     rect = Rect { ..card.rect, width: 20, height: 20 }
     [card, Box { name: "on {card.name}", rect, may_overlap: ["page"] }]
-  })))
-    == [
-      "400-599: c wraps alone below a, b (worst at 400: a row of 2)",
-      "400-599: on c wraps alone below on a, on b (worst at 400: a row of 2)",
-    ]
+  }))) == [c_wraps, "400-599: on c wraps alone below on a, on b (worst at 400: a row of 2)"]
 }
