@@ -202,3 +202,34 @@ test "an intended overlap that comes and goes with rounding isn't a jump" {
     Box { name: "b", rect: Rect(width / 2, 0, width / 2, 50), may_overlap: ["a"] },
   ])).is_empty()
 }
+
+// The rest are limits that README.md gives.
+
+test "boxes that appear for good a few widths apart make a jump" {
+  expect report(320, 1440, width => {
+    var boxes: List<Box> = [Box("a", Rect(0, 0, 100, 40))]
+    if width >= 768 { boxes.push(Box("b", Rect(100, 0, 100, 40))) }
+    if width >= 770 { boxes.push(Box("c", Rect(200, 0, 100, 40))) }
+    page(width, boxes)
+  }) == ["768-769: page briefly rearranges b, c (worst at 768: 2 boxes)"]
+}
+
+test "two jumps that are close together join" {
+  expect report(320, 1440, width => page(width, [
+    Box("a", Rect(0, 0, 100, 40)),
+    Box("b", if width is 768 | 774 { Rect(0, 40, 100, 40) } else { Rect(100, 0, 100, 40) }),
+  ])) == ["768-774: page briefly rearranges a, b (worst at 768: 2 boxes)"]
+}
+
+test "a line that rounds to nothing at some widths is one long jump" {
+  faults = layouts.find_faults(320, 1440, width => {
+    (across, down) = (F64(width), F64(width) * 9.0 / 16.0)
+    page(width, [
+      Box("photo", Rect.rounded(0.0, 0.0, across, down)),
+      Box("line", Rect.rounded(0.0, down, across, 0.5)),
+    ])
+  })
+
+  expect faults.map(fault => "{fault}")
+    == ["321-1438: page briefly rearranges line (worst at 321: 1 box)"]
+}

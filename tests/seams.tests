@@ -55,6 +55,30 @@ test "boxes that briefly stack into each other jump only if that's within the to
   )
 }
 
+test "a box that's level with another by a pixel is above it only if one has a seam there" {
+  (has_seam, moved) = each((false, "a, b"), (true, "b, c"))
+  expect report(320, 1440, width => {
+    b = Box("b", Rect(if width == 768 { 0 } else { 200 }, 40, 100, 40))
+    var boxes: List<Box> = [Box("a", Rect(100, 0, 100, 41)), b]
+    if has_seam { boxes.push(Box("c", Rect(100, 40, 100, 40))) }
+    page(width, boxes)
+  }, tolerance: 1) == ["768: page briefly rearranges {moved} (2 boxes)"]
+}
+
+// b is below a until 768, at `x` for two widths, and then 26 px into a.
+fn closing_in(width: Int, x: Int) -> Box {
+  buttons(width, (0, 0), if width < 768 { (0, 40) } else if width < 770 { (x, 0) } else { (74, 0) })
+}
+
+test "a drift outranks the rule that a slight overlap is as good as touching" {
+  expect report(320, 1440, width => closing_in(width, 99), tolerance: 1)
+    == ["768-1440: a collides with b (worst at 770: 1040 px²)"]
+  expect report(320, 1440, width => closing_in(width, 100), tolerance: 1) == [
+    "768-769: page briefly rearranges a, b (worst at 768: 2 boxes)",
+    "770-1440: a collides with b (worst at 770: 1040 px²)",
+  ]
+}
+
 test "rows that overlap are separate if that's within the tolerance" {
   expect report(320, 1440, width => page(width, cards(width, height: 101)), tolerance: 1)
     == [c_wraps]
@@ -87,6 +111,20 @@ test "no tolerance parts boxes that have the same top and bottom" {
   (height, tolerance) = (each(1, 2, 3, 100), each(1, 2, 50, 100, 1 << 56))
   expect report(320, 600, width => page(width, cards(width, height: height)), tolerance)
     == [c_wraps]
+}
+
+fn short_box_beside_tall_ones(width: Int) -> Box {
+  page(width, [
+    Box("a", Rect(0, 0, 100, 100)),
+    Box("b", Rect(100, 0, 100, 100)),
+    Box("c", Rect(200, if width < 500 { 60 } else { 0 }, 100, 40)),
+  ])
+}
+
+test "a large tolerance puts a short box in a row of its own" {
+  expect report(320, 1440, short_box_beside_tall_ones, tolerance: 39).is_empty()
+  expect report(320, 1440, short_box_beside_tall_ones, tolerance: 40)
+    == ["320-499: c wraps alone below a, b (worst at 320: a row of 2)"]
 }
 
 test "a line of one pixel that runs into a card's top or bottom isn't in its row" {

@@ -175,6 +175,19 @@ fn creeping(width: Int) -> Box {
   page(width, [Box("a", Rect(0, 0, width + 2, 100), [Box("b", Rect(0, 0, width + 4, 100), [c])])])
 }
 
+fn clipping_across(box: Box) -> Box {
+  Box { ..box, across: :clips, children: box.children.map(clipping_across) }
+}
+
+test "slight cut-offs don't add up where each box is the next one's screen" {
+  expect report(320, 1440, width => clipping_across(creeping(width)), tolerance: 2).is_empty()
+  expect report(320, 1440, width => clipping_across(creeping(width)), tolerance: 1) == [
+    "320-1440: a is cut off at the right of page, carrying b, c (worst at 320: 2 px)",
+    "320-1440: b is cut off at the right of a, carrying c (worst at 320: 2 px)",
+    "320-1440: c is cut off at the right of b (worst at 320: 2 px)",
+  ]
+}
+
 // The row carries c only at the widths where c isn't rounded up past it.
 test "a slight spill isn't kept for a box that a deeper fault already has in its list" {
   (across, verb) = each((Overflow.shows, "spills past"), (Overflow.clips, "is cut off at"))

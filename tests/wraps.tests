@@ -259,7 +259,19 @@ test "of two boxes in one place in a row, just the one underneath wraps" {
   }
 }
 
-// The next two are the limits that README.md gives.
+// The rest are limits that README.md gives.
+
+test "a divider between rows hides a wrap" {
+  expect report(320, 1440, width => page(width, spaced_cards(width))) == [c_wraps]
+  expect report(320, 1440, width => {
+    page(width, spaced_cards(width) + [Box("line", Rect(0, 104, width, 1))])
+  }).is_empty()
+}
+
+// There are 10 px between the rows.
+fn spaced_cards(width: Int) -> List<Box> {
+  cards(width).map(card => Box { ..card, rect: Rect { ..card.rect, y: card.rect.y / 100 * 110 } })
+}
 
 test "a narrower card that names one with a sticker is taken for another sticker" {
   expect report(400, 700, width => {
