@@ -2,7 +2,7 @@
 import layouts { Box, Fault, Overflow, Rect }
 import random
 import ./helpers { c_wraps, cards, cropped, page, report }
-import ./scenes { Item, Scene, layout_of, names, random_piles, random_rows }
+import ./scenes { Item, Scene, names, random_piles, random_rows, sweep }
 
 test "a parked toast neither hides a wrap nor makes one up" {
   expect report(320, 1440, width => {
@@ -53,9 +53,7 @@ test "parked boxes still collide and jump" {
 }
 
 fn wraps(scenes: [Scene], tolerance: Size) -> List<Fault> {
-  layouts
-    .find_faults(6, 5 + scenes.size, width => layout_of(scenes, width), tolerance: tolerance)
-    .filter(fault => fault.problem is :lone_wrap(_))
+  sweep(scenes, tolerance: tolerance).filter(fault => fault.problem is :lone_wrap(_))
 }
 
 // Somewhere that touches a side of the screen for the root's children, or is just past it.

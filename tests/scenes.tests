@@ -1,6 +1,6 @@
 // Random layouts for the comparisons with a model. They're a few pixels across, so that boxes often
 // touch, line up and overlap.
-import layouts { Bounds, Box, Overflow, Rect }
+import layouts { Bounds, Box, Fault, Overflow, Rect }
 import random
 
 pub data Item {
@@ -226,6 +226,11 @@ pub fn Scene.tree(self, item: Item) -> Box {
 pub fn layout_of(scenes: [Scene], width: Int) -> Box {
   scene = scenes[width - scenes[0].width]
   scene.tree(scene.items[0])
+}
+
+pub fn sweep(scenes: [Scene], longest_jump: Size = 5, tolerance: Size = 0) -> List<Fault> {
+  (from, to) = (scenes[0].width, scenes[scenes.size - 1].width)
+  layouts.find_faults(from, to, width => layout_of(scenes, width), longest_jump, tolerance)
 }
 
 pub fn Scene.rect(self, name: Str) -> Rect {
