@@ -172,6 +172,6 @@ The proof is about calls that return a list, and about a layout function that ha
 - Cards that name a wider backdrop, on it or off it, are compared with the same cards alone. So are cards where they and a sticker or a backdrop name each other.
 - Long lists, grids, strips, stickers, menus, stacked scrollers and slight faults are swept within a limit on steps.
 - Which trees are refused, passing on your layout's failure, calling it once for each width, `Rect.rounded` and the wording of reports have examples. That `related` is sorted and has no repeats is compared with the model.
-- slow/importer.sh proves and runs a separate program that imports the package. It takes over a minute, so `stet test` leaves it out. Run it from this folder after changing a claim or a proof.
+- test/importer.sh runs a separate program that imports the package, and slow/importer.sh proves it. The proof takes over a minute, so `stet test` leaves it out. Run it from this folder after changing a claim or a proof.
 
 Indexes into the flattened tree and lookups in it are checked at run time, and so is the rule that each problem is recorded once at a width, in rising order.
