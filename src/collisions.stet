@@ -1,7 +1,8 @@
 // Finds the boxes that overlap without meaning to.
 import ./contacts { Contacts, are_all_contacts }
 import ./cutters
-import ./faults { Finding, Problem }
+import ./faults { Problem }
+import ./findings { Finding }
 import ./frames { Frame }
 import ./pairs { are_all_pairs }
 import ./rules

@@ -8,13 +8,55 @@ part proofs/fallbacks
 import ./collisions
 import ./contacts { Contacts, are_all_contacts }
 import ./cutters
-import ./faults { Fallback, Finding, Problem }
+import ./faults { Problem }
+import ./findings { Finding }
 import ./frames { Frame }
 import ./geometry { Side }
 import ./listings { BoxSide }
 import ./pairs { are_all_pairs }
 import ./rules
 import ./spills
+
+// Something at one width that has to be told, and the problems whose faults would tell of it. If
+// none of those stands, the fault of `problem` is reported, even if it's an echo or slight. But a
+// slight one isn't, where faults that aren't slight have all the `boxes` in their lists.
+pub data Fallback { problem: Problem, tellers: List<Problem>, boxes: List<BoxSide> = [] }
+
+pub type FallbackLog {
+  pub readonly widths: Map<Fallback, List<Int>> = Map(),
+  by_width: ProofOnly<SpecMap<Int, List<Fallback>>> = proof_only(SpecMap()),
+}
+  claim every fallback: Fallback, width: Int {
+    (@widths.get(fallback) is some(all) and all.has(width))
+      == (@by_width.get(width) is some(found) and found.has(fallback))
+  }
+
+pub fn FallbackLog.new() -> FallbackLog {
+  claim every width: Int { result.at(width).is_empty() }
+
+  FallbackLog {}
+}
+
+pub spec fn FallbackLog.at(self, width: Int) -> [Fallback] { @by_width.get(width) else [] }
+
+pub fn FallbackLog.record(edit self, width: Int, found: List<Fallback>) {
+  proved require @at(width).is_empty()
+  claim identical(@at(width), found)
+  claim every other: Int {
+    other == width or identical(@at(other), (old self).at(other))
+  }
+
+  for done, fallback in found {
+    invariant every each: Fallback, other: Int {
+      (@widths.get(each) is some(all) and all.has(other))
+        == if other == width { found[..done].has(each) } else { (old self).at(other).has(each) }
+    }
+
+    @widths.get_or_insert(fallback, []).push(width)
+  }
+
+  @by_width = proof_only(@by_width.with_entry(width, found))
+}
 
 // `collided` and `spilled` are this frame's findings. Only a shallow one calls for a search.
 pub fn find(

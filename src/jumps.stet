@@ -4,7 +4,7 @@
 // placed. Pairs are timed separately, so that unrelated changes a few widths apart aren't a jump.
 import ./collisions
 import ./contacts { Contacts }
-import ./faults { Finding }
+import ./findings { Finding }
 import ./frames { Frame, Width }
 import ./moves { Move, each_rearranged_pair }
 import ./placements { Outline, Pair, is_same_arrangement, placement }

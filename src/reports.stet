@@ -1,6 +1,7 @@
 // What a list of faults has to say about the frames that were swept, in the words that the claims
 // use. It covers collisions, spills and cut-offs, which are what src/rules.stet defines.
-import ./faults { Fallback, Fault, Problem, has_fault, has_no_repeats, is_in_order }
+import ./fallbacks { Fallback }
+import ./faults { Fault, Problem, has_fault, has_no_repeats, is_in_order }
 import ./frames { Frame }
 import ./geometry { Edges, Side }
 import ./rules

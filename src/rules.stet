@@ -3,7 +3,8 @@
 part proofs/rules
 
 import ./boxes { Overflow }
-import ./faults { Fallback, Problem }
+import ./fallbacks { Fallback }
+import ./faults { Problem }
 import ./frames { Frame, Node }
 import ./geometry { Edges, Side }
 import ./listings { BoxSide }

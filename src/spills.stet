@@ -1,6 +1,7 @@
 // Finds the boxes that stick out of what they have to stay in, and so spill or are cut off.
 import ./cutters
-import ./faults { Finding, Problem }
+import ./faults { Problem }
+import ./findings { Finding }
 import ./frames { Frame, Node }
 import ./geometry { Side }
 import ./rules

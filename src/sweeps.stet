@@ -3,20 +3,22 @@ part proofs/sweeps
 
 import ./collisions
 import ./contacts { find_contacts }
-import ./fallbacks
-import ./faults { Fallback, FallbackLog, Fault, FaultLog, Problem, has_fault }
+import ./fallbacks { Fallback, FallbackLog }
+import ./faults { Fault, Problem, has_fault }
+import ./findings { FindingLog }
 import ./frames { Frame }
 import ./geometry { Side }
 import ./jumps { JumpFinder }
 import ./pairs { overlapping_pairs }
 import ./reports
 import ./rules
+import ./selection
 import ./spills
 import ./wraps { WrapFinder }
 
 pub type Sweep {
   pub readonly tolerance: Size,
-  log: FaultLog,
+  log: FindingLog,
   noted: FallbackLog,
   wrap_finder: WrapFinder,
   jump_finder: JumpFinder,
@@ -30,7 +32,7 @@ pub fn Sweep.new(longest_jump: Size, tolerance: Size) -> Sweep {
 
   Sweep {
     tolerance,
-    log: FaultLog(),
+    log: FindingLog(),
     noted: FallbackLog(),
     wrap_finder: WrapFinder(tolerance),
     jump_finder: JumpFinder(longest_jump, tolerance),
@@ -72,14 +74,14 @@ pub fn Sweep.finish(take self) -> List<Fault> {
 
   for (width, finding) in @jump_finder.findings() { log.record(width, [finding]) }
 
-  found = log.faults(@noted)
+  found = selection.faults_to_report(log, @noted)
   proof the_log_gives_a_report(log, before.noted, before.frames, found, before.tolerance)
   found
 }
 
 // Whether a log has just the collisions, spills and cut-offs of these frames, whose widths are
 // consecutive.
-spec fn is_log_of(log: FaultLog, frames: [Frame], tolerance: Size) -> Bool {
+spec fn is_log_of(log: FindingLog, frames: [Frame], tolerance: Size) -> Bool {
   (every at, frame in frames {
     frame.width == frames[0].width + at and has_logged(log, frame, tolerance)
   })
@@ -90,7 +92,7 @@ spec fn is_log_of(log: FaultLog, frames: [Frame], tolerance: Size) -> Bool {
     }
 }
 
-spec fn has_logged(log: FaultLog, frame: Frame, tolerance: Size) -> Bool {
+spec fn has_logged(log: FindingLog, frame: Frame, tolerance: Size) -> Bool {
   every problem: Problem {
     if reports.is_defined(problem) {
       if log.seen(problem, frame.width) is some(sighting) {

@@ -1,7 +1,7 @@
 // Finds the boxes that have dropped out of a row, and sit alone below it.
 import ./contacts { Contacts }
 import ./cutters
-import ./faults { Finding }
+import ./findings { Finding }
 import ./frames { Frame, Node, Width }
 import ./geometry { Side }
 import ./layers

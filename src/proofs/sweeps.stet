@@ -1,7 +1,7 @@
 part of sweeps
 
 proof fn the_log_gives_a_report(
-  log: FaultLog,
+  log: FindingLog,
   noted: FallbackLog,
   frames: [Frame],
   found: [Fault],
@@ -11,10 +11,10 @@ proof fn the_log_gives_a_report(
   require every fault in found { log.bears_out(fault) }
   require every fault in found {
     log.stands(fault.problem, fault.from)
-      or any width in fault.from..=fault.to { log.needs(noted, fault.problem, width) }
+      or any width in fault.from..=fault.to { selection.needs(log, noted, fault.problem, width) }
   }
 
-  require keeps_enough(log, noted, found) and log.has_no_noise(noted, found)
+  require keeps_enough(log, noted, found) and selection.has_no_noise(log, noted, found)
   require faults.has_no_repeats(found) and faults.is_in_order(found)
   claim reports.is_report_of(found, frames, tolerance)
 
@@ -66,13 +66,18 @@ proof fn the_log_gives_a_report(
   }
 }
 
-spec fn keeps_enough(log: FaultLog, noted: FallbackLog, found: [Fault]) -> Bool {
-  log.meets_all(noted, found) and every problem: Problem, width: Int {
+spec fn keeps_enough(log: FindingLog, noted: FallbackLog, found: [Fault]) -> Bool {
+  selection.meets_all(log, noted, found) and every problem: Problem, width: Int {
     if log.stands(problem, width) { has_fault(found, problem, width) }
   }
 }
 
-proof fn what_is_borne_out_is_true(log: FaultLog, frames: [Frame], fault: Fault, tolerance: Size) {
+proof fn what_is_borne_out_is_true(
+  log: FindingLog,
+  frames: [Frame],
+  fault: Fault,
+  tolerance: Size,
+) {
   require is_log_of(log, frames, tolerance)
     and log.bears_out(fault)
     and reports.is_defined(fault.problem)
@@ -92,7 +97,7 @@ proof fn what_is_borne_out_is_true(log: FaultLog, frames: [Frame], fault: Fault,
 }
 
 proof fn the_log_knows_what_stands(
-  log: FaultLog,
+  log: FindingLog,
   frames: [Frame],
   problem: Problem,
   width: Int,
@@ -109,7 +114,7 @@ proof fn the_log_knows_what_stands(
   } by {
     prove reports.is_defined(problem)
     prove log.stands_over(problem, from, to)
-    faults.what_was_seen_makes_a_run_stand(log, problem, from, to, width)
+    findings.what_was_seen_makes_a_run_stand(log, problem, from, to, width)
   }
 
   prove every from: Int, to: Int {
@@ -126,22 +131,24 @@ proof fn the_log_knows_what_stands(
     }
   }
 
-  if log.stands(problem, width) { faults.a_run_stands_by_what_was_seen(log, problem, width) }
+  if log.stands(problem, width) { findings.a_run_stands_by_what_was_seen(log, problem, width) }
 }
 
 proof fn what_the_log_needs_is_needed(
-  log: FaultLog,
+  log: FindingLog,
   noted: FallbackLog,
   frames: [Frame],
   fault: Fault,
   tolerance: Size,
 ) {
   require is_log_of(log, frames, tolerance) and has_fallbacks_of(noted, frames, tolerance)
-  require any width in fault.from..=fault.to { log.needs(noted, fault.problem, width) }
+  require any width in fault.from..=fault.to { selection.needs(log, noted, fault.problem, width) }
   claim reports.is_needed(fault, frames, tolerance)
 
   prove every width in fault.from..=fault.to {
-    if log.needs(noted, fault.problem, width) { reports.is_needed(fault, frames, tolerance) }
+    if selection.needs(log, noted, fault.problem, width) {
+      reports.is_needed(fault, frames, tolerance)
+    }
   } by {
     frame = frames[width - frames[0].width]
     prove every teller: Problem {
@@ -159,7 +166,7 @@ proof fn what_the_log_needs_is_needed(
 }
 
 proof fn the_log_knows_what_is_slight(
-  log: FaultLog,
+  log: FindingLog,
   frames: [Frame],
   fault: Fault,
   tolerance: Size,
@@ -181,7 +188,7 @@ proof fn the_log_knows_what_is_slight(
 }
 
 proof fn what_is_no_noise_matters(
-  log: FaultLog,
+  log: FindingLog,
   noted: FallbackLog,
   frames: [Frame],
   found: [Fault],
@@ -189,7 +196,7 @@ proof fn what_is_no_noise_matters(
   tolerance: Size,
 ) {
   require is_log_of(log, frames, tolerance) and has_fallbacks_of(noted, frames, tolerance)
-  require log.has_no_noise(noted, found) and found.has(fault)
+  require selection.has_no_noise(log, noted, found) and found.has(fault)
   require every other in found { log.bears_out(other) }
   require reports.is_defined(fault.problem)
   claim reports.matters(fault, found, frames, tolerance)
@@ -205,7 +212,7 @@ proof fn what_is_no_noise_matters(
   prove every width in fault.from..=fault.to {
     every fallback in noted.at(width) {
       if fallback.problem == fault.problem
-          and log.leaves_unlisted(found, fallback.boxes, width)
+          and selection.leaves_unlisted(log, found, fallback.boxes, width)
           and reports.is_slight(fault, frames, tolerance) {
         reports.matters(fault, found, frames, tolerance)
       }
@@ -292,13 +299,13 @@ spec fn heeds(found: [Fault], frame: Frame, noted: [Fallback], tolerance: Size) 
     and fallbacks.are_all_fallbacks(frame, noted, tolerance)
     and every fallback in noted {
       has_fault(found, fallback.problem, frame.width)
-        or faults.list_all(found, fallback.boxes, frame.width)
+        or selection.list_all(found, fallback.boxes, frame.width)
         or any teller in fallback.tellers { has_fault(found, teller, frame.width) }
     }
 }
 
 proof fn a_frame_is_heeded(
-  log: FaultLog,
+  log: FindingLog,
   noted: FallbackLog,
   found: [Fault],
   frame: Frame,
@@ -316,12 +323,12 @@ proof fn a_frame_is_heeded(
     prove log.seen(problem, frame.width) is some(sighting)
       and not sighting.is_echo
       and not sighting.is_shallow
-    faults.what_was_seen_makes_a_run_stand(log, problem, frame.width, frame.width, frame.width)
+    findings.what_was_seen_makes_a_run_stand(log, problem, frame.width, frame.width, frame.width)
   }
 
   prove every fallback in noted.at(frame.width) {
     has_fault(found, fallback.problem, frame.width)
-      or faults.list_all(found, fallback.boxes, frame.width)
+      or selection.list_all(found, fallback.boxes, frame.width)
       or any teller in fallback.tellers { log.stands(teller, frame.width) }
   } by {
     a_fallback_matters(frame, fallback, tolerance)

@@ -1,6 +1,6 @@
-part of faults
+part of selection
 
-proof fn a_run_is_borne_out(log: FaultLog, timeline: Timeline, at: Size, fault: Fault) {
+proof fn a_run_is_borne_out(log: FindingLog, timeline: Timeline, at: Size, fault: Fault) {
   require log.timelines.get(fault.problem) is some(kept) and identical(kept, timeline)
   require at < timeline.runs.size and reports(fault, timeline.runs[at])
   claim log.bears_out(fault) and is_fault_of(log, fault, timeline.runs[at])
@@ -27,7 +27,7 @@ proof fn a_run_is_borne_out(log: FaultLog, timeline: Timeline, at: Size, fault: 
   unfold log.bears_out(fault)
 }
 
-spec fn is_fault_of(log: FaultLog, fault: Fault, run: Run) -> Bool {
+spec fn is_fault_of(log: FindingLog, fault: Fault, run: Run) -> Bool {
   opaque
 
   claim if result {
@@ -39,7 +39,7 @@ spec fn is_fault_of(log: FaultLog, fault: Fault, run: Run) -> Bool {
 
 // Whether each of these runs is among the faults, if it stands or is needed.
 spec fn has_runs(
-  log: FaultLog,
+  log: FindingLog,
   faults: [Fault],
   problem: Problem,
   runs: [Run],
@@ -51,11 +51,11 @@ spec fn has_runs(
   }
 }
 
-spec fn are_wanted(log: FaultLog, faults: [Fault], needed: Set<(Problem, Int)>) -> Bool {
+spec fn are_wanted(log: FindingLog, faults: [Fault], needed: Set<(Problem, Int)>) -> Bool {
   every fault in faults { is_wanted(log, fault, needed) }
 }
 
-spec fn is_wanted(log: FaultLog, fault: Fault, needed: Set<(Problem, Int)>) -> Bool {
+spec fn is_wanted(log: FindingLog, fault: Fault, needed: Set<(Problem, Int)>) -> Bool {
   opaque
 
   any run in log.runs(fault.problem) {
@@ -64,7 +64,7 @@ spec fn is_wanted(log: FaultLog, fault: Fault, needed: Set<(Problem, Int)>) -> B
 }
 
 // Whether a run that's reported, and isn't slight, has a box in its list.
-spec fn is_listed(log: FaultLog, needed: Set<(Problem, Int)>, box: BoxSide, width: Int) -> Bool {
+spec fn is_listed(log: FindingLog, needed: Set<(Problem, Int)>, box: BoxSide, width: Int) -> Bool {
   opaque
 
   any problem: Problem { any_lists(problem, log.runs(problem), needed, box, width) }
@@ -87,7 +87,7 @@ spec fn any_lists(
 
 // Whether `needed` has just the slight runs that have to be fallen back on, or else the others.
 spec fn is_round(
-  log: FaultLog,
+  log: FindingLog,
   fallbacks: FallbackLog,
   listed: Listings,
   is_slight: Bool,
@@ -102,7 +102,7 @@ spec fn is_round(
 }
 
 spec fn are_needed(
-  log: FaultLog,
+  log: FindingLog,
   fallbacks: FallbackLog,
   listed: Listings,
   is_slight: Bool,
@@ -112,7 +112,7 @@ spec fn are_needed(
 }
 
 spec fn is_needed(
-  log: FaultLog,
+  log: FindingLog,
   fallbacks: FallbackLog,
   listed: Listings,
   is_slight: Bool,
@@ -129,7 +129,7 @@ spec fn is_needed(
 }
 
 spec fn is_unlisted(
-  log: FaultLog,
+  log: FindingLog,
   fallbacks: FallbackLog,
   listed: Listings,
   problem: Problem,
@@ -137,9 +137,9 @@ spec fn is_unlisted(
 ) -> Bool {
   opaque
 
-  claim if result { log.needs(fallbacks, problem, width) }
+  claim if result { needs(log, fallbacks, problem, width) }
 
-  log.needs(fallbacks, problem, width) and any fallback in fallbacks.at(width) {
+  needs(log, fallbacks, problem, width) and any fallback in fallbacks.at(width) {
     fallback.problem == problem and not are_in(listed, fallback.boxes, width)
   }
 }
@@ -149,7 +149,7 @@ spec fn are_in(listed: Listings, boxes: [BoxSide], width: Int) -> Bool {
 }
 
 spec fn is_met(
-  log: FaultLog,
+  log: FindingLog,
   listed: Listings,
   is_slight: Bool,
   needed: Set<(Problem, Int)>,
@@ -168,7 +168,7 @@ spec fn is_met(
 // Whether `needed` has just the runs that have to be fallen back on, and `listed` has what those
 // that aren't slight list.
 spec fn is_all_that_is_needed(
-  log: FaultLog,
+  log: FindingLog,
   fallbacks: FallbackLog,
   listed: Listings,
   needed: Set<(Problem, Int)>,
@@ -190,20 +190,20 @@ spec fn is_all_that_is_needed(
 }
 
 spec fn is_called_for(
-  log: FaultLog,
+  log: FindingLog,
   fallbacks: FallbackLog,
   listed: Listings,
   problem: Problem,
   run: Run,
 ) -> Bool {
   any width in run.from..=run.to {
-    log.needs(fallbacks, problem, width)
+    needs(log, fallbacks, problem, width)
       and (not run.is_slight or is_unlisted(log, fallbacks, listed, problem, width))
   }
 }
 
 proof fn two_rounds_find_what_is_needed(
-  log: FaultLog,
+  log: FindingLog,
   fallbacks: FallbackLog,
   empty: Listings,
   deep: Set<(Problem, Int)>,
@@ -252,7 +252,7 @@ proof fn two_rounds_find_what_is_needed(
 }
 
 proof fn the_wanted_runs_will_do(
-  log: FaultLog,
+  log: FindingLog,
   fallbacks: FallbackLog,
   listed: Listings,
   needed: Set<(Problem, Int)>,
@@ -265,7 +265,7 @@ proof fn the_wanted_runs_will_do(
 
   claim every fault in faults {
     log.stands(fault.problem, fault.from)
-      or any width in fault.from..=fault.to { log.needs(fallbacks, fault.problem, width) }
+      or any width in fault.from..=fault.to { needs(log, fallbacks, fault.problem, width) }
   } by {
     prove is_wanted(log, fault, needed)
   }
@@ -274,14 +274,14 @@ proof fn the_wanted_runs_will_do(
     if log.stands(problem, width) { has_fault(faults, problem, width) }
   }
 
-  claim log.meets_all(fallbacks, faults) and log.has_no_noise(fallbacks, faults)
+  claim meets_all(log, fallbacks, faults) and has_no_noise(log, fallbacks, faults)
 
   prove every width: Int {
     every fallback in fallbacks.at(width) {
       if are_in(listed, fallback.boxes, width) {
         list_all(faults, fallback.boxes, width)
       } else {
-        log.leaves_unlisted(faults, fallback.boxes, width)
+        leaves_unlisted(log, faults, fallback.boxes, width)
       }
     }
   } by {
@@ -320,7 +320,7 @@ proof fn the_wanted_runs_will_do(
 }
 
 proof fn faults_list_what_their_runs_do(
-  log: FaultLog,
+  log: FindingLog,
   needed: Set<(Problem, Int)>,
   faults: [Fault],
   box: BoxSide,
@@ -353,33 +353,5 @@ proof fn faults_list_what_their_runs_do(
     }
   } by {
     prove has_runs(log, faults, problem, log.runs(problem), needed)
-  }
-}
-
-pub proof fn a_run_stands_by_what_was_seen(log: FaultLog, problem: Problem, width: Int) {
-  require log.stands(problem, width)
-  claim any from: Int, to: Int { from <= width <= to and log.stands_over(problem, from, to) }
-
-  prove every run in log.runs(problem) {
-    if run.stands() { log.stands_over(problem, run.from, run.to) }
-  }
-}
-
-// An unbroken stretch of widths is all in one run.
-pub proof fn what_was_seen_makes_a_run_stand(
-  log: FaultLog,
-  problem: Problem,
-  from: Int,
-  to: Int,
-  width: Int,
-) {
-  require from <= width <= to and log.stands_over(problem, from, to)
-  claim log.stands(problem, width)
-
-  prove log.seen(problem, width) is not none
-  prove every run in log.runs(problem) {
-    if run.from <= width <= run.to { run.stands() }
-  } by {
-    prove log.seen(problem, run.from - 1) is none and log.seen(problem, run.to + 1) is none
   }
 }
