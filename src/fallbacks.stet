@@ -18,10 +18,17 @@ import ./rules
 import ./spills
 
 // Something at one width that has to be told, and the problems whose faults would tell of it. If
-// none of those stands, the fault of `problem` is reported, even if it's an echo or slight. But a
-// slight one isn't, where faults that aren't slight have all the `boxes` in their lists.
-pub data Fallback { problem: Problem, tellers: List<Problem>, boxes: List<BoxSide> = [] }
+// none of those stands, the fault of `problem` is reported, even if it's an echo or slight.
+pub data Fallback { subject: Subject, problem: Problem, tellers: List<Problem> }
 
+pub type Subject =
+  // The fallback's own problem, which is a deep collision inside shallow ones.
+  | buried_collision
+  // Boxes that have to be named or listed. They don't bring out a slight fault where deep ones have
+  // them all in their lists.
+  | boxes(List<BoxSide>)
+
+// Remembers the widths at which each fallback was found, until the sweep is over.
 pub type FallbackLog {
   pub readonly widths: Map<Fallback, List<Int>> = Map(),
   by_width: ProofOnly<SpecMap<Int, List<Fallback>>> = proof_only(SpecMap()),
@@ -112,7 +119,7 @@ fn for_boxes(frame: Frame, side: Side, tolerance: Size) -> List<Fallback> {
         and last.problem == next.problem
         and last.tellers == next.tellers {
       spec before = last
-      last.boxes.extend(next.boxes)
+      last.subject.add_boxes_of(next.subject)
       proof a_fallback_can_be_shared(frame, before, next, last, tolerance)
     } else {
       found.push(next)
@@ -120,6 +127,12 @@ fn for_boxes(frame: Frame, side: Side, tolerance: Size) -> List<Fallback> {
   }
 
   found
+}
+
+fn Subject.add_boxes_of(edit self, other: Subject) {
+  proved require self is :boxes(_) and other is :boxes(_)
+
+  if edit self is :boxes(boxes) and other is :boxes(more) { boxes.extend(more) }
 }
 
 fn is_shallow_on(finding: Finding, side: Side) -> Bool {
@@ -164,7 +177,12 @@ fn for_pair(frame: Frame, contacts: Contacts, a: Size, b: Size, tolerance: Size)
     }
   }
 
-  fallback = Fallback { problem: collisions.problem_of(frame, a, b), tellers }
+  fallback = Fallback {
+    subject: :buried_collision,
+    problem: collisions.problem_of(frame, a, b),
+    tellers,
+  }
+
   proof checked_pairs_make_a_fallback(frame, fallback, ones, others, a, b, tolerance)
   fallback
 }
@@ -196,9 +214,9 @@ fn for_box(frame: Frame, box: Size, side: Side, tolerance: Size) -> Fallback? {
   best = best_of(frame, tellers, side, tolerance)
   prove rules.is_best_teller(frame, best, box, side, tolerance)
   Fallback {
+    subject: :boxes([BoxSide { name: frame.nodes[box].name, side }]),
     problem: spills.problem_of(frame, best, side),
     tellers: tellers.map(outer => spills.problem_of(frame, outer, side)),
-    boxes: [BoxSide { name: frame.nodes[box].name, side }],
   }
 }
 

@@ -18,11 +18,10 @@ pub spec fn Listings.has(self, box: BoxSide, width: Int) -> Bool {
   @ranges.get(box) is some(ranges) and any range in ranges { range.0 <= width <= range.1 }
 }
 
-// Whether there are any boxes, and each is listed.
 pub fn Listings.has_all(self, boxes: [BoxSide], width: Int) -> Bool {
-  claim result == (not boxes.is_empty() and every box in boxes { @has(box, width) })
+  claim result == every box in boxes { @has(box, width) }
 
-  not boxes.is_empty() and boxes.all(box => {
+  boxes.all(box => {
     @ranges.get(box) is some(ranges) and ranges.any(((from, to)) => from <= width <= to)
   })
 }

@@ -405,7 +405,8 @@ pub spec fn is_box_fallback(
   opaque
 
   must_be_told(frame, box, side, tolerance)
-    and fallback.boxes.has(BoxSide { name: frame.nodes[box].name, side })
+    and fallback.subject is :boxes(boxes)
+    and boxes.has(BoxSide { name: frame.nodes[box].name, side })
     and has_shallow_teller(frame, box, side, tolerance)
     and (any best in 0..=box {
       is_best_teller(frame, best, box, side, tolerance)
@@ -456,7 +457,7 @@ pub spec fn is_pair_fallback(
   opaque
 
   is_buried(frame, a, b, tolerance)
-    and fallback.boxes.is_empty()
+    and fallback.subject is :buried_collision
     and fallback.problem == collision_of(frame.nodes[a], frame.nodes[b])
     and (every x in 0..=a {
       every y in 0..=b {
@@ -484,7 +485,7 @@ pub spec fn is_fallback(frame: Frame, fallback: Fallback, tolerance: Size) -> Bo
 pub spec fn is_for_its_boxes(frame: Frame, fallback: Fallback, tolerance: Size) -> Bool {
   opaque
 
-  not fallback.boxes.is_empty() and every box in fallback.boxes {
+  fallback.subject is :boxes(boxes) and not boxes.is_empty() and every box in boxes {
     frame.position(box.name) is some(at)
       and is_box_fallback(frame, fallback, at, box.side, tolerance)
   }

@@ -1,7 +1,7 @@
 // Chooses which runs are reported as faults, once the sweep is over.
 part proofs/selection
 
-import ./fallbacks { Fallback, FallbackLog }
+import ./fallbacks { Fallback, FallbackLog, Subject }
 import ./faults { Fault, Problem, has_fault, has_no_repeats, is_in_order }
 import ./findings { FindingLog }
 import ./listings { BoxSide, Listings }
@@ -94,7 +94,7 @@ fn needed_runs(
       run = log.run_at(fallback.problem, width) else continue
       if run.is_slight != is_slight
           or is_told(log, fallback, width)
-          or listed.has_all(fallback.boxes, width) {
+          or (fallback.subject is :boxes(boxes) and listed.has_all(boxes, width)) {
         continue
       }
 
@@ -186,13 +186,13 @@ pub spec fn meets_all(log: FindingLog, fallbacks: FallbackLog, faults: [Fault]) 
       log.seen(fallback.problem, width) is none
         or has_fault(faults, fallback.problem, width)
         or (any teller in fallback.tellers { log.stands(teller, width) })
-        or list_all(faults, fallback.boxes, width)
+        or list_all(faults, fallback.subject, width)
     }
   }
 }
 
-pub spec fn list_all(faults: [Fault], boxes: [BoxSide], width: Int) -> Bool {
-  not boxes.is_empty() and every box in boxes {
+pub spec fn list_all(faults: [Fault], subject: Subject, width: Int) -> Bool {
+  subject is :boxes(boxes) and every box in boxes {
     any fault in faults { fault.lists(box.name, box.side, width) }
   }
 }
@@ -204,7 +204,7 @@ pub spec fn has_no_noise(log: FindingLog, fallbacks: FallbackLog, faults: [Fault
   every fault in faults {
     not log.is_slight(fault) or any width in fault.from..=fault.to {
       any fallback in fallbacks.at(width) {
-        fallback.problem == fault.problem and leaves_unlisted(log, faults, fallback.boxes, width)
+        fallback.problem == fault.problem and leaves_unlisted(log, faults, fallback.subject, width)
       }
     }
   }
@@ -213,12 +213,13 @@ pub spec fn has_no_noise(log: FindingLog, fallbacks: FallbackLog, faults: [Fault
 pub spec fn leaves_unlisted(
   log: FindingLog,
   faults: [Fault],
-  boxes: [BoxSide],
+  subject: Subject,
   width: Int,
 ) -> Bool {
   opaque
 
-  boxes.is_empty() or any box in boxes {
+  :boxes(boxes) = subject else return true
+  any box in boxes {
     every fault in faults {
       if fault.lists(box.name, box.side, width) { log.is_slight(fault) }
     }

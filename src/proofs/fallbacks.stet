@@ -147,7 +147,7 @@ proof fn checked_pairs_make_a_fallback(
     every y in others { is_checked(frame, fallback.tellers, x, y, a, b, tolerance) }
   }
 
-  require fallback.boxes.is_empty()
+  require fallback.subject is :buried_collision
   require fallback.problem == rules.collision_of(frame.nodes[a], frame.nodes[b])
   claim rules.is_pair_fallback(frame, fallback, a, b, tolerance)
 
@@ -175,7 +175,10 @@ proof fn a_fallback_can_be_shared(
     and rules.is_for_its_boxes(frame, other, tolerance)
   require both.problem == one.problem and both.problem == other.problem
   require both.tellers == one.tellers and both.tellers == other.tellers
-  require both.boxes == one.boxes + other.boxes
+  require one.subject is :boxes(first)
+    and other.subject is :boxes(second)
+    and both.subject is :boxes(all)
+    and all == first + second
   claim rules.is_for_its_boxes(frame, both, tolerance)
   claim every box: Size, side: Side {
     if rules.is_box_fallback(frame, one, box, side, tolerance)

@@ -140,12 +140,12 @@ spec fn is_unlisted(
   claim if result { needs(log, fallbacks, problem, width) }
 
   needs(log, fallbacks, problem, width) and any fallback in fallbacks.at(width) {
-    fallback.problem == problem and not are_in(listed, fallback.boxes, width)
+    fallback.problem == problem and not are_in(listed, fallback.subject, width)
   }
 }
 
-spec fn are_in(listed: Listings, boxes: [BoxSide], width: Int) -> Bool {
-  not boxes.is_empty() and every box in boxes { listed.has(box, width) }
+spec fn are_in(listed: Listings, subject: Subject, width: Int) -> Bool {
+  subject is :boxes(boxes) and every box in boxes { listed.has(box, width) }
 }
 
 spec fn is_met(
@@ -157,7 +157,7 @@ spec fn is_met(
   width: Int,
 ) -> Bool {
   (any teller in fallback.tellers { log.stands(teller, width) })
-    or are_in(listed, fallback.boxes, width)
+    or are_in(listed, fallback.subject, width)
     or every run in log.runs(fallback.problem) {
       if run.from <= width <= run.to and run.is_slight == is_slight {
         needed.has((fallback.problem, run.from))
@@ -278,10 +278,10 @@ proof fn the_wanted_runs_will_do(
 
   prove every width: Int {
     every fallback in fallbacks.at(width) {
-      if are_in(listed, fallback.boxes, width) {
-        list_all(faults, fallback.boxes, width)
+      if are_in(listed, fallback.subject, width) {
+        list_all(faults, fallback.subject, width)
       } else {
-        leaves_unlisted(log, faults, fallback.boxes, width)
+        leaves_unlisted(log, faults, fallback.subject, width)
       }
     }
   } by {
@@ -297,7 +297,7 @@ proof fn the_wanted_runs_will_do(
   prove every width: Int {
     every fallback in fallbacks.at(width) {
       if log.seen(fallback.problem, width) is not none
-          and not are_in(listed, fallback.boxes, width)
+          and not are_in(listed, fallback.subject, width)
           and every teller in fallback.tellers { not log.stands(teller, width) } {
         has_fault(faults, fallback.problem, width)
       }

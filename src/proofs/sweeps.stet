@@ -212,7 +212,7 @@ proof fn what_is_no_noise_matters(
   prove every width in fault.from..=fault.to {
     every fallback in noted.at(width) {
       if fallback.problem == fault.problem
-          and selection.leaves_unlisted(log, found, fallback.boxes, width)
+          and selection.leaves_unlisted(log, found, fallback.subject, width)
           and reports.is_slight(fault, frames, tolerance) {
         reports.matters(fault, found, frames, tolerance)
       }
@@ -221,7 +221,7 @@ proof fn what_is_no_noise_matters(
     frame = frames[width - frames[0].width]
     prove frame.width == width and rules.depth(frame, fault.problem) <= tolerance
     a_fallback_matters(frame, fallback, tolerance)
-    prove any box in fallback.boxes {
+    prove fallback.subject is :boxes(boxes) and any box in boxes {
       reports.tells_of_a_loss(frame, fault.problem, box.name, box.side, tolerance)
         and every other in found {
           if other.lists(box.name, box.side, width) { reports.is_slight(other, frames, tolerance) }
@@ -236,14 +236,15 @@ proof fn a_fallback_matters(frame: Frame, fallback: Fallback, tolerance: Size) {
 
   require rules.is_fallback(frame, fallback, tolerance)
 
-  claim is_there and (is_deep or not fallback.boxes.is_empty())
-  claim is_deep or every box in fallback.boxes {
-    reports.tells_of_a_loss(frame, fallback.problem, box.name, box.side, tolerance)
-  }
+  claim is_there
+  claim is_deep
+    or (fallback.subject is :boxes(boxes) and not boxes.is_empty() and every box in boxes {
+      reports.tells_of_a_loss(frame, fallback.problem, box.name, box.side, tolerance)
+    })
 
-  if rules.is_for_its_boxes(frame, fallback, tolerance) {
-    prove not fallback.boxes.is_empty()
-    prove every box in fallback.boxes {
+  if fallback.subject is :boxes(boxes) {
+    prove rules.is_for_its_boxes(frame, fallback, tolerance) and not boxes.is_empty()
+    prove every box in boxes {
       is_there
         and (is_deep
           or reports.tells_of_a_loss(frame, fallback.problem, box.name, box.side, tolerance))
@@ -299,7 +300,7 @@ spec fn heeds(found: [Fault], frame: Frame, noted: [Fallback], tolerance: Size) 
     and fallbacks.are_all_fallbacks(frame, noted, tolerance)
     and every fallback in noted {
       has_fault(found, fallback.problem, frame.width)
-        or selection.list_all(found, fallback.boxes, frame.width)
+        or selection.list_all(found, fallback.subject, frame.width)
         or any teller in fallback.tellers { has_fault(found, teller, frame.width) }
     }
 }
@@ -328,7 +329,7 @@ proof fn a_frame_is_heeded(
 
   prove every fallback in noted.at(frame.width) {
     has_fault(found, fallback.problem, frame.width)
-      or selection.list_all(found, fallback.boxes, frame.width)
+      or selection.list_all(found, fallback.subject, frame.width)
       or any teller in fallback.tellers { log.stands(teller, frame.width) }
   } by {
     a_fallback_matters(frame, fallback, tolerance)
