@@ -1,4 +1,10 @@
-// Chooses which runs are reported as faults, once the sweep is over.
+// Chooses which runs are reported as faults, once the sweep is over. There are three sorts:
+//
+// 1. Those that stand, being neither echoes nor slight.
+// 2. Deep ones that a fallback needs, since none of its tellers stands.
+// 3. Slight ones that a fallback needs, unless the first two sorts list all its boxes.
+//
+// Each sort depends only on those before it, so they're found in that order.
 part proofs/selection
 
 import ./fallbacks { Fallback, FallbackLog, Subject }
@@ -6,6 +12,9 @@ import ./faults { Fault, Problem, has_fault, has_no_repeats, is_in_order }
 import ./findings { FindingLog }
 import ./listings { BoxSide, Listings }
 import ./timelines { Run, Timeline }
+
+// No two runs of one problem start at the same width.
+data RunId { problem: Problem, from: Int }
 
 // Echoes and slight faults are dropped as whole ranges, and not width by width, which would cut a
 // range short while its problem is still there.
@@ -25,20 +34,13 @@ pub fn faults_to_report(log: FindingLog, fallbacks: FallbackLog) -> List<Fault> 
   claim meets_all(log, fallbacks, result) and has_no_noise(log, fallbacks, result)
   claim has_no_repeats(result) and is_in_order(result)
 
-  // Which slight runs are needed depends on what all the others list.
-  deep = needed_runs(log, fallbacks, Listings(), is_slight: false)
-  listed = if fallbacks.widths.is_empty() { Listings() } else { listings_of(log, deep) }
-  slight = needed_runs(log, fallbacks, listed, is_slight: true)
-  spec first = deep
-  needed = deep.union(slight)
-  proof two_rounds_find_what_is_needed(log, fallbacks, Listings(), first, listed, slight, needed)
-
+  needed = needed_runs(log, fallbacks)
   var faults = List<Fault>()
   for problem, timeline in log.timelines {
     invariant every fault in faults { log.bears_out(fault) and not _rest.has(fault.problem) }
-    invariant has_no_repeats(faults) and are_wanted(log, faults, needed)
+    invariant has_no_repeats(faults) and are_all_chosen(log, fallbacks, faults)
     invariant every done, earlier in log.timelines {
-      _rest.has(done) or has_runs(log, faults, done, earlier.runs, needed)
+      _rest.has(done) or has_chosen_runs(log, fallbacks, faults, done, earlier.runs)
     }
 
     spec before = faults
@@ -49,94 +51,141 @@ pub fn faults_to_report(log: FindingLog, fallbacks: FallbackLog) -> List<Fault> 
         fault.problem == problem and at > 0 and fault.from <= timeline.runs[at - 1].to
       }
 
-      invariant has_no_repeats(faults) and are_wanted(log, faults, needed)
-      invariant has_runs(log, faults, problem, timeline.runs[..at], needed)
+      invariant has_no_repeats(faults) and are_all_chosen(log, fallbacks, faults)
+      invariant has_chosen_runs(log, fallbacks, faults, problem, timeline.runs[..at])
 
-      if not run.stands() and not needed.has((problem, run.from)) { continue }
+      if not run.stands() and not needed.has(RunId { problem, from: run.from }) { continue }
       fault = fault_of(problem, run)
       proof a_run_is_borne_out(log, timeline, at, fault)
-      prove is_wanted(log, fault, needed)
+      prove is_from_a_chosen_run(log, fallbacks, fault)
       faults.push(fault)
     }
   }
 
   faults.sort_by(fault => (fault.from, fault.to))
-  proof the_wanted_runs_will_do(log, fallbacks, listed, needed, faults)
+  proof the_chosen_runs_will_do(log, fallbacks, faults)
   faults
 }
 
-// The problem and first width of each slight run that has to be fallen back on, or else of each
-// other one.
-fn needed_runs(
-  log: FindingLog,
-  fallbacks: FallbackLog,
-  listed: Listings,
-  is_slight: Bool,
-) -> Set<(Problem, Int)> {
-  claim is_round(log, fallbacks, listed, is_slight, result)
+// The runs that are reported for a fallback's sake.
+fn needed_runs(log: FindingLog, fallbacks: FallbackLog) -> Set<RunId> {
+  claim every problem: Problem {
+    every run in log.runs(problem) {
+      result.has(RunId { problem, from: run.from })
+        == (is_needed_deep_run(log, fallbacks, problem, run)
+          or is_needed_slight_run(log, fallbacks, problem, run))
+    }
+  }
 
-  var needed = Set<(Problem, Int)>()
+  // Most sweeps have no fallbacks, and can skip the listings.
+  if fallbacks.widths.is_empty() { return Set() }
+  deep = needed_deep_runs(log, fallbacks)
+  listings = listings_of(log, deep)
+  proof listings_are_of_the_deep_faults(log, fallbacks, deep, listings)
+  deep.union(needed_slight_runs(log, fallbacks, listings))
+}
+
+fn needed_deep_runs(log: FindingLog, fallbacks: FallbackLog) -> Set<RunId> {
+  claim are_the_needed_deep_runs(log, fallbacks, result)
+
+  var needed = Set<RunId>()
   for fallback, widths in fallbacks.widths {
-    invariant are_needed(log, fallbacks, listed, is_slight, needed)
+    invariant has_only_needed_deep_runs(log, fallbacks, needed)
     invariant every earlier, all in fallbacks.widths {
-      _rest.has(earlier)
-        or every width in all { is_met(log, listed, is_slight, needed, earlier, width) }
+      _rest.has(earlier) or every width in all { has_deep_run_for(log, needed, earlier, width) }
     }
 
+    timeline = log.timelines.get(fallback.problem) else continue
     spec before = needed
     for done, width in widths {
-      invariant are_needed(log, fallbacks, listed, is_slight, needed)
-        and every key in before { needed.has(key) }
-      invariant every earlier in widths[..done] {
-        is_met(log, listed, is_slight, needed, fallback, earlier)
-      }
+      invariant has_only_needed_deep_runs(log, fallbacks, needed)
+      invariant every id in before { needed.has(id) }
+      invariant every earlier in widths[..done] { has_deep_run_for(log, needed, fallback, earlier) }
 
-      run = log.run_at(fallback.problem, width) else continue
-      if run.is_slight != is_slight
-          or is_told(log, fallback, width)
-          or (fallback.subject is :boxes(boxes) and listed.has_all(boxes, width)) {
-        continue
-      }
-
+      run = timeline.run_at(width) else continue
+      if run.is_slight or is_told(log, fallback, width) { continue }
       prove fallbacks.at(width).has(fallback)
-      prove is_unlisted(log, fallbacks, listed, fallback.problem, width)
-      prove is_needed(log, fallbacks, listed, is_slight, fallback.problem, run.from)
-      needed.add((fallback.problem, run.from))
+      prove needs(log, fallbacks, fallback.problem, width)
+      prove is_needed_deep_run(log, fallbacks, fallback.problem, run)
+      needed.add(RunId { problem: fallback.problem, from: run.from })
+    }
+  }
+
+  prove every width: Int {
+    every fallback in fallbacks.at(width) { has_deep_run_for(log, needed, fallback, width) }
+  }
+
+  needed
+}
+
+fn needed_slight_runs(log: FindingLog, fallbacks: FallbackLog, listings: Listings) -> Set<RunId> {
+  proved require are_the_deep_listings(log, fallbacks, listings)
+  claim every problem: Problem {
+    every run in log.runs(problem) {
+      result.has(RunId { problem, from: run.from })
+        == is_needed_slight_run(log, fallbacks, problem, run)
+    }
+  }
+
+  var needed = Set<RunId>()
+  for fallback, widths in fallbacks.widths {
+    invariant has_only_needed_slight_runs(log, fallbacks, needed)
+    invariant every earlier, all in fallbacks.widths {
+      _rest.has(earlier)
+        or every width in all { has_slight_run_for(log, fallbacks, needed, earlier, width) }
+    }
+
+    timeline = log.timelines.get(fallback.problem) else continue
+    spec before = needed
+    for done, width in widths {
+      invariant has_only_needed_slight_runs(log, fallbacks, needed)
+      invariant every id in before { needed.has(id) }
+      invariant every earlier in widths[..done] {
+        has_slight_run_for(log, fallbacks, needed, fallback, earlier)
+      }
+
+      run = timeline.run_at(width) else continue
+      if not run.is_slight or is_told(log, fallback, width) { continue }
+      if fallback.subject is :boxes(boxes) and listings.has_all(boxes, width) { continue }
+      prove fallbacks.at(width).has(fallback)
+      prove is_needed_slight_run(log, fallbacks, fallback.problem, run)
+      needed.add(RunId { problem: fallback.problem, from: run.from })
     }
   }
 
   needed
 }
 
-// What's listed by the runs that aren't slight, and that stand or are needed.
-fn listings_of(log: FindingLog, needed: Set<(Problem, Int)>) -> Listings {
+// What's listed by the deep runs that stand or are needed.
+fn listings_of(log: FindingLog, needed: Set<RunId>) -> Listings {
   claim every box: BoxSide, width: Int {
-    result.has(box, width) == is_listed(log, needed, box, width)
+    result.has(box, width)
+      == any problem: Problem { any_lists(problem, log.runs(problem), needed, box, width) }
   }
 
-  var listed = Listings()
+  var listings = Listings()
   for problem, timeline in log.timelines {
     invariant every box: BoxSide, width: Int {
-      listed.has(box, width) == any done: Problem {
+      listings.has(box, width) == any done: Problem {
         not _rest.has(done) and any_lists(done, log.runs(done), needed, box, width)
       }
     }
 
     :spill(_, _, side) | :cut_off(_, _, side) = problem else continue
-    spec before = listed
+    spec before = listings
     for at, run in timeline.runs {
       invariant every box: BoxSide, width: Int {
-        listed.has(box, width)
+        listings.has(box, width)
           == (before.has(box, width) or any_lists(problem, timeline.runs[..at], needed, box, width))
       }
 
-      if not run.is_slight and (run.stands() or needed.has((problem, run.from))) {
-        listed.add(run, side)
+      if not run.is_slight and (run.stands() or needed.has(RunId { problem, from: run.from })) {
+        listings.add(run, side)
       }
     }
   }
 
-  listed
+  listings
 }
 
 fn is_told(log: FindingLog, fallback: Fallback, width: Int) -> Bool {

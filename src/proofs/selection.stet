@@ -1,5 +1,190 @@
 part of selection
 
+// First, which runs are to be reported. These follow the three sorts that the module begins with.
+
+spec fn is_chosen(log: FindingLog, fallbacks: FallbackLog, problem: Problem, run: Run) -> Bool {
+  run.stands()
+    or is_needed_deep_run(log, fallbacks, problem, run)
+    or is_needed_slight_run(log, fallbacks, problem, run)
+}
+
+spec fn is_needed_deep_run(
+  log: FindingLog,
+  fallbacks: FallbackLog,
+  problem: Problem,
+  run: Run,
+) -> Bool {
+  opaque
+
+  claim if result { not run.is_slight }
+
+  not run.is_slight and any width in run.from..=run.to { needs(log, fallbacks, problem, width) }
+}
+
+spec fn is_needed_slight_run(
+  log: FindingLog,
+  fallbacks: FallbackLog,
+  problem: Problem,
+  run: Run,
+) -> Bool {
+  opaque
+
+  claim if result { run.is_slight }
+
+  run.is_slight and any width in run.from..=run.to {
+    any fallback in fallbacks.at(width) {
+      fallback.problem == problem
+        and has_no_standing_teller(log, fallback, width)
+        and not is_all_in_deep_lists(log, fallbacks, fallback.subject, width)
+    }
+  }
+}
+
+spec fn has_no_standing_teller(log: FindingLog, fallback: Fallback, width: Int) -> Bool {
+  every teller in fallback.tellers { not log.stands(teller, width) }
+}
+
+spec fn is_all_in_deep_lists(
+  log: FindingLog,
+  fallbacks: FallbackLog,
+  subject: Subject,
+  width: Int,
+) -> Bool {
+  subject is :boxes(boxes) and every box in boxes { is_in_a_deep_list(log, fallbacks, box, width) }
+}
+
+// Whether a deep run that stands or is needed has a box in its list.
+spec fn is_in_a_deep_list(
+  log: FindingLog,
+  fallbacks: FallbackLog,
+  box: BoxSide,
+  width: Int,
+) -> Bool {
+  opaque
+
+  any problem: Problem {
+    any run in log.runs(problem) {
+      is_deep_and_lists(problem, run, box, width)
+        and (run.stands() or is_needed_deep_run(log, fallbacks, problem, run))
+    }
+  }
+}
+
+spec fn is_deep_and_lists(problem: Problem, run: Run, box: BoxSide, width: Int) -> Bool {
+  problem is :spill(_, _, side) | :cut_off(_, _, side)
+    and side == box.side
+    and run.from <= width <= run.to
+    and run.related.has(box.name)
+    and not run.is_slight
+}
+
+// Next, what the searches have found, when they're done and on the way.
+
+spec fn are_the_needed_deep_runs(
+  log: FindingLog,
+  fallbacks: FallbackLog,
+  needed: Set<RunId>,
+) -> Bool {
+  every problem: Problem {
+    every run in log.runs(problem) {
+      needed.has(RunId { problem, from: run.from })
+        == is_needed_deep_run(log, fallbacks, problem, run)
+    }
+  }
+}
+
+spec fn has_only_needed_deep_runs(
+  log: FindingLog,
+  fallbacks: FallbackLog,
+  needed: Set<RunId>,
+) -> Bool {
+  every id in needed {
+    any run in log.runs(id.problem) {
+      run.from == id.from and is_needed_deep_run(log, fallbacks, id.problem, run)
+    }
+  }
+}
+
+spec fn has_only_needed_slight_runs(
+  log: FindingLog,
+  fallbacks: FallbackLog,
+  needed: Set<RunId>,
+) -> Bool {
+  every id in needed {
+    any run in log.runs(id.problem) {
+      run.from == id.from and is_needed_slight_run(log, fallbacks, id.problem, run)
+    }
+  }
+}
+
+// Whether `needed` has any deep run that this fallback needs at this width.
+spec fn has_deep_run_for(
+  log: FindingLog,
+  needed: Set<RunId>,
+  fallback: Fallback,
+  width: Int,
+) -> Bool {
+  not has_no_standing_teller(log, fallback, width) or every run in log.runs(fallback.problem) {
+    if run.from <= width <= run.to and not run.is_slight {
+      needed.has(RunId { problem: fallback.problem, from: run.from })
+    }
+  }
+}
+
+// The same for a slight one.
+spec fn has_slight_run_for(
+  log: FindingLog,
+  fallbacks: FallbackLog,
+  needed: Set<RunId>,
+  fallback: Fallback,
+  width: Int,
+) -> Bool {
+  not has_no_standing_teller(log, fallback, width)
+    or is_all_in_deep_lists(log, fallbacks, fallback.subject, width)
+    or every run in log.runs(fallback.problem) {
+      if run.from <= width <= run.to and run.is_slight {
+        needed.has(RunId { problem: fallback.problem, from: run.from })
+      }
+    }
+}
+
+// Whether one of these runs is deep, has a box in its list, and stands or is in `needed`.
+spec fn any_lists(
+  problem: Problem,
+  runs: [Run],
+  needed: Set<RunId>,
+  box: BoxSide,
+  width: Int,
+) -> Bool {
+  any run in runs {
+    is_deep_and_lists(problem, run, box, width)
+      and (run.stands() or needed.has(RunId { problem, from: run.from }))
+  }
+}
+
+spec fn are_the_deep_listings(log: FindingLog, fallbacks: FallbackLog, listings: Listings) -> Bool {
+  every box: BoxSide, width: Int {
+    listings.has(box, width) == is_in_a_deep_list(log, fallbacks, box, width)
+  }
+}
+
+proof fn listings_are_of_the_deep_faults(
+  log: FindingLog,
+  fallbacks: FallbackLog,
+  deep: Set<RunId>,
+  listings: Listings,
+) {
+  require are_the_needed_deep_runs(log, fallbacks, deep)
+  require every box: BoxSide, width: Int {
+    listings.has(box, width)
+      == any problem: Problem { any_lists(problem, log.runs(problem), deep, box, width) }
+  }
+
+  claim are_the_deep_listings(log, fallbacks, listings)
+}
+
+// Last, that the chosen runs make the right faults.
+
 proof fn a_run_is_borne_out(log: FindingLog, timeline: Timeline, at: Size, fault: Fault) {
   require log.timelines.get(fault.problem) is some(kept) and identical(kept, timeline)
   require at < timeline.runs.size and reports(fault, timeline.runs[at])
@@ -37,237 +222,43 @@ spec fn is_fault_of(log: FindingLog, fault: Fault, run: Run) -> Bool {
   reports(fault, run) and log.is_slight(fault) == run.is_slight
 }
 
-// Whether each of these runs is among the faults, if it stands or is needed.
-spec fn has_runs(
+// Whether each of these runs that's chosen has its fault.
+spec fn has_chosen_runs(
   log: FindingLog,
+  fallbacks: FallbackLog,
   faults: [Fault],
   problem: Problem,
   runs: [Run],
-  needed: Set<(Problem, Int)>,
 ) -> Bool {
   every run in runs {
-    not (run.stands() or needed.has((problem, run.from)))
+    not is_chosen(log, fallbacks, problem, run)
       or any fault in faults { fault.problem == problem and is_fault_of(log, fault, run) }
   }
 }
 
-spec fn are_wanted(log: FindingLog, faults: [Fault], needed: Set<(Problem, Int)>) -> Bool {
-  every fault in faults { is_wanted(log, fault, needed) }
+spec fn are_all_chosen(log: FindingLog, fallbacks: FallbackLog, faults: [Fault]) -> Bool {
+  every fault in faults { is_from_a_chosen_run(log, fallbacks, fault) }
 }
 
-spec fn is_wanted(log: FindingLog, fault: Fault, needed: Set<(Problem, Int)>) -> Bool {
+spec fn is_from_a_chosen_run(log: FindingLog, fallbacks: FallbackLog, fault: Fault) -> Bool {
   opaque
 
   any run in log.runs(fault.problem) {
-    is_fault_of(log, fault, run) and (run.stands() or needed.has((fault.problem, run.from)))
+    is_fault_of(log, fault, run) and is_chosen(log, fallbacks, fault.problem, run)
   }
 }
 
-// Whether a run that's reported, and isn't slight, has a box in its list.
-spec fn is_listed(log: FindingLog, needed: Set<(Problem, Int)>, box: BoxSide, width: Int) -> Bool {
-  opaque
-
-  any problem: Problem { any_lists(problem, log.runs(problem), needed, box, width) }
-}
-
-spec fn any_lists(
-  problem: Problem,
-  runs: [Run],
-  needed: Set<(Problem, Int)>,
-  box: BoxSide,
-  width: Int,
-) -> Bool {
-  problem is :spill(_, _, side) | :cut_off(_, _, side) and side == box.side and any run in runs {
-    run.from <= width <= run.to
-      and run.related.has(box.name)
-      and not run.is_slight
-      and (run.stands() or needed.has((problem, run.from)))
-  }
-}
-
-// Whether `needed` has just the slight runs that have to be fallen back on, or else the others.
-spec fn is_round(
-  log: FindingLog,
-  fallbacks: FallbackLog,
-  listed: Listings,
-  is_slight: Bool,
-  needed: Set<(Problem, Int)>,
-) -> Bool {
-  opaque
-
-  are_needed(log, fallbacks, listed, is_slight, needed)
-    and every fallback, widths in fallbacks.widths {
-      every width in widths { is_met(log, listed, is_slight, needed, fallback, width) }
-    }
-}
-
-spec fn are_needed(
-  log: FindingLog,
-  fallbacks: FallbackLog,
-  listed: Listings,
-  is_slight: Bool,
-  needed: Set<(Problem, Int)>,
-) -> Bool {
-  every key in needed { is_needed(log, fallbacks, listed, is_slight, key.0, key.1) }
-}
-
-spec fn is_needed(
-  log: FindingLog,
-  fallbacks: FallbackLog,
-  listed: Listings,
-  is_slight: Bool,
-  problem: Problem,
-  from: Int,
-) -> Bool {
-  opaque
-
-  any run in log.runs(problem) {
-    run.from == from
-      and run.is_slight == is_slight
-      and any width in run.from..=run.to { is_unlisted(log, fallbacks, listed, problem, width) }
-  }
-}
-
-spec fn is_unlisted(
-  log: FindingLog,
-  fallbacks: FallbackLog,
-  listed: Listings,
-  problem: Problem,
-  width: Int,
-) -> Bool {
-  opaque
-
-  claim if result { needs(log, fallbacks, problem, width) }
-
-  needs(log, fallbacks, problem, width) and any fallback in fallbacks.at(width) {
-    fallback.problem == problem and not are_in(listed, fallback.subject, width)
-  }
-}
-
-spec fn are_in(listed: Listings, subject: Subject, width: Int) -> Bool {
-  subject is :boxes(boxes) and every box in boxes { listed.has(box, width) }
-}
-
-spec fn is_met(
-  log: FindingLog,
-  listed: Listings,
-  is_slight: Bool,
-  needed: Set<(Problem, Int)>,
-  fallback: Fallback,
-  width: Int,
-) -> Bool {
-  (any teller in fallback.tellers { log.stands(teller, width) })
-    or are_in(listed, fallback.subject, width)
-    or every run in log.runs(fallback.problem) {
-      if run.from <= width <= run.to and run.is_slight == is_slight {
-        needed.has((fallback.problem, run.from))
-      }
-    }
-}
-
-// Whether `needed` has just the runs that have to be fallen back on, and `listed` has what those
-// that aren't slight list.
-spec fn is_all_that_is_needed(
-  log: FindingLog,
-  fallbacks: FallbackLog,
-  listed: Listings,
-  needed: Set<(Problem, Int)>,
-) -> Bool {
-  opaque
-
-  (every problem: Problem {
-    every run in log.runs(problem) {
-      if needed.has((problem, run.from)) { is_called_for(log, fallbacks, listed, problem, run) }
-    }
-  })
-    and every width: Int {
-      every fallback in fallbacks.at(width) {
-        is_met(log, listed, true, needed, fallback, width)
-          and is_met(log, listed, false, needed, fallback, width)
-          and every box: BoxSide { listed.has(box, width) == is_listed(log, needed, box, width) }
-      }
-    }
-}
-
-spec fn is_called_for(
-  log: FindingLog,
-  fallbacks: FallbackLog,
-  listed: Listings,
-  problem: Problem,
-  run: Run,
-) -> Bool {
-  any width in run.from..=run.to {
-    needs(log, fallbacks, problem, width)
-      and (not run.is_slight or is_unlisted(log, fallbacks, listed, problem, width))
-  }
-}
-
-proof fn two_rounds_find_what_is_needed(
-  log: FindingLog,
-  fallbacks: FallbackLog,
-  empty: Listings,
-  deep: Set<(Problem, Int)>,
-  listed: Listings,
-  slight: Set<(Problem, Int)>,
-  needed: Set<(Problem, Int)>,
-) {
-  require is_round(log, fallbacks, empty, false, deep)
-    and is_round(log, fallbacks, listed, true, slight)
-  require every key: (Problem, Int) { needed.has(key) == (deep.has(key) or slight.has(key)) }
-  require every box: BoxSide, width: Int {
-    not empty.has(box, width)
-      and (fallbacks.widths.is_empty()
-        or listed.has(box, width) == is_listed(log, deep, box, width))
-  }
-
-  claim is_all_that_is_needed(log, fallbacks, listed, needed)
-
-  prove every problem: Problem {
-    every run in log.runs(problem) {
-      if needed.has((problem, run.from)) {
-        is_called_for(log, fallbacks, listed, problem, run)
-          and (run.is_slight or deep.has((problem, run.from)))
-      }
-    }
-  } by {
-    prove every other in log.runs(problem) { other.from != run.from or identical(other, run) }
-    if deep.has((problem, run.from)) {
-      prove is_needed(log, fallbacks, empty, false, problem, run.from)
-    } else {
-      prove is_needed(log, fallbacks, listed, true, problem, run.from)
-    }
-  }
-
-  prove every box: BoxSide, width: Int {
-    is_listed(log, deep, box, width) == is_listed(log, needed, box, width)
-  }
-
-  prove every width: Int {
-    every fallback in fallbacks.at(width) {
-      is_met(log, listed, true, slight, fallback, width)
-        and is_met(log, empty, false, deep, fallback, width)
-        and not fallbacks.widths.is_empty()
-    }
-  }
-}
-
-proof fn the_wanted_runs_will_do(
-  log: FindingLog,
-  fallbacks: FallbackLog,
-  listed: Listings,
-  needed: Set<(Problem, Int)>,
-  faults: [Fault],
-) {
-  require are_wanted(log, faults, needed) and is_all_that_is_needed(log, fallbacks, listed, needed)
+proof fn the_chosen_runs_will_do(log: FindingLog, fallbacks: FallbackLog, faults: [Fault]) {
+  require are_all_chosen(log, fallbacks, faults)
   require every problem, timeline in log.timelines {
-    has_runs(log, faults, problem, timeline.runs, needed)
+    has_chosen_runs(log, fallbacks, faults, problem, timeline.runs)
   }
 
   claim every fault in faults {
     log.stands(fault.problem, fault.from)
       or any width in fault.from..=fault.to { needs(log, fallbacks, fault.problem, width) }
   } by {
-    prove is_wanted(log, fault, needed)
+    prove is_from_a_chosen_run(log, fallbacks, fault)
   }
 
   claim every problem: Problem, width: Int {
@@ -278,7 +269,7 @@ proof fn the_wanted_runs_will_do(
 
   prove every width: Int {
     every fallback in fallbacks.at(width) {
-      if are_in(listed, fallback.subject, width) {
+      if is_all_in_deep_lists(log, fallbacks, fallback.subject, width) {
         list_all(faults, fallback.subject, width)
       } else {
         leaves_unlisted(log, faults, fallback.subject, width)
@@ -286,72 +277,77 @@ proof fn the_wanted_runs_will_do(
     }
   } by {
     prove every box: BoxSide {
-      listed.has(box, width) == any fault in faults {
+      is_in_a_deep_list(log, fallbacks, box, width) == any fault in faults {
         fault.lists(box.name, box.side, width) and not log.is_slight(fault)
       }
     } by {
-      faults_list_what_their_runs_do(log, needed, faults, box, width)
+      faults_list_what_their_runs_do(log, fallbacks, faults, box, width)
     }
   }
 
   prove every width: Int {
     every fallback in fallbacks.at(width) {
       if log.seen(fallback.problem, width) is not none
-          and not are_in(listed, fallback.subject, width)
-          and every teller in fallback.tellers { not log.stands(teller, width) } {
+          and not is_all_in_deep_lists(log, fallbacks, fallback.subject, width)
+          and has_no_standing_teller(log, fallback, width) {
         has_fault(faults, fallback.problem, width)
       }
     }
   } by {
+    prove needs(log, fallbacks, fallback.problem, width)
     prove any run in log.runs(fallback.problem) {
-      run.from <= width <= run.to and needed.has((fallback.problem, run.from))
+      run.from <= width <= run.to and is_chosen(log, fallbacks, fallback.problem, run)
     }
   }
 
   prove every fault in faults {
     if log.is_slight(fault) {
       any width in fault.from..=fault.to {
-        is_unlisted(log, fallbacks, listed, fault.problem, width)
+        any fallback in fallbacks.at(width) {
+          fallback.problem == fault.problem
+            and not is_all_in_deep_lists(log, fallbacks, fallback.subject, width)
+        }
       }
     }
   } by {
-    prove is_wanted(log, fault, needed)
+    prove is_from_a_chosen_run(log, fallbacks, fault)
   }
 }
 
 proof fn faults_list_what_their_runs_do(
   log: FindingLog,
-  needed: Set<(Problem, Int)>,
+  fallbacks: FallbackLog,
   faults: [Fault],
   box: BoxSide,
   width: Int,
 ) {
-  require are_wanted(log, faults, needed)
+  require are_all_chosen(log, fallbacks, faults)
   require every problem, timeline in log.timelines {
-    has_runs(log, faults, problem, timeline.runs, needed)
+    has_chosen_runs(log, fallbacks, faults, problem, timeline.runs)
   }
 
-  claim is_listed(log, needed, box, width) == any fault in faults {
+  claim is_in_a_deep_list(log, fallbacks, box, width) == any fault in faults {
     fault.lists(box.name, box.side, width) and not log.is_slight(fault)
   }
 
-  // Each fault comes from a run that's wanted, and each run that's wanted has a fault.
+  // Each fault comes from a run that's chosen, and each run that's chosen has a fault.
   prove every fault in faults {
     if fault.lists(box.name, box.side, width) and not log.is_slight(fault) {
-      is_listed(log, needed, box, width)
+      is_in_a_deep_list(log, fallbacks, box, width)
     }
   } by {
-    prove is_wanted(log, fault, needed)
-    prove any_lists(fault.problem, log.runs(fault.problem), needed, box, width)
+    prove is_from_a_chosen_run(log, fallbacks, fault)
   }
 
   prove every problem: Problem {
-    if any_lists(problem, log.runs(problem), needed, box, width) {
-      any fault in faults {
-        fault.lists(box.name, box.side, width) and not log.is_slight(fault)
+    every run in log.runs(problem) {
+      if is_deep_and_lists(problem, run, box, width) and is_chosen(log, fallbacks, problem, run) {
+        any fault in faults {
+          fault.lists(box.name, box.side, width) and not log.is_slight(fault)
+        }
       }
     }
   } by {
-    prove has_runs(log, faults, problem, log.runs(problem), needed)
+    prove has_chosen_runs(log, fallbacks, faults, problem, log.runs(problem))
   }
 }
