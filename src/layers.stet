@@ -4,6 +4,7 @@ import ./collisions
 import ./contacts { Contacts }
 import ./frames { Frame }
 import ./geometry { Edges }
+import ./leeway
 import ./overlaps
 
 pub fn among(
@@ -17,7 +18,7 @@ pub fn among(
   edges = siblings.map(at => frame.nodes[at].edges)
   var overlapped = List.filled(siblings.size, Overlapped {}), under_narrower = Set<Size>()
   for (first, second) in overlaps.pairs_in(edges) {
-    if are_in_separate_rows(edges[first], edges[second], tolerance) { continue }
+    if barely_overlap(edges[first], edges[second], tolerance) { continue }
     for (one, other) in [(first, second), (second, first)] {
       if are_tucked(edges[one], edges[other]) {
         overlapped[one].tucked.push(siblings[other])
@@ -54,11 +55,10 @@ fn is_on_top(frame: Frame, contacts: Contacts, box: Size, sibling: Size) -> Bool
     and not (is_wider and collisions.may_overlap(frame, contacts, sibling, box))
 }
 
-// Whether two boxes that overlap are as good as touching at a top or a bottom. A sticker that's
-// half on its card still lies over it, however large the tolerance.
-fn are_in_separate_rows(a: Edges, b: Edges, tolerance: Size) -> Bool {
-  shared = a.intersection(b).height()
-  shared <= tolerance and 2 * shared < min(a.height(), b.height())
+// Whether two boxes that overlap are as good as touching at a top or a bottom, and so neither lies
+// over the other.
+fn barely_overlap(a: Edges, b: Edges, tolerance: Size) -> Bool {
+  a.intersection(b).height() <= leeway.within_a_layer(a, b, tolerance)
 }
 
 // Whether two boxes that overlap are side by side in one row, and so neither lies over the other.

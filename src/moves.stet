@@ -1,6 +1,7 @@
 // Finds the siblings that may be rearranged from one frame to the next, without comparing every
 // pair.
 import ./geometry { Edges }
+import ./leeway
 import ./placements { Outline, placement }
 
 // A child that's shown in one frame, and its outline in the next if it's still shown there.
@@ -44,9 +45,7 @@ fn each_pair_that_comes_level(moves: [Move], visit: fn(Size, Size)) {
   var seam = 0, nudge = Int.max_value()
   for move in moves {
     seam = max(seam, max(move.before.top_seam, move.before.bottom_seam))
-    if move.after is some(after) {
-      nudge = min(nudge, placements.nudge_for(after.edges.height()))
-    }
+    if move.after is some(after) { nudge = min(nudge, leeway.nudge_for(after.edges.height())) }
   }
 
   slots = Column(moves, edges => edges).slots

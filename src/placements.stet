@@ -4,6 +4,7 @@ import ./collisions
 import ./contacts { Contacts }
 import ./frames { Frame }
 import ./geometry { Coordinate, Edges }
+import ./leeway { nudge_for }
 
 pub type Placement = above | below | left | right | over
 
@@ -22,20 +23,22 @@ pub fn outlines_in(
     List.filled_by(frame.nodes.size, at => Outline { at, edges: frame.nodes[at].edges })
   for (a, b) in overlapping {
     if frame.nodes[a].parent != frame.nodes[b].parent { continue }
-    for (upper, lower) in [(a, b), (b, a)] {
-      (one, other) = (outlines[upper].edges, outlines[lower].edges)
-      depth = distance_to(:above, one, other)
-      if depth <= tolerance
-          and nearest_side(one, other) == :above
-          and collisions.collide(frame, contacts, a, b) {
-        outlines[upper].bottom_seam = max(outlines[upper].bottom_seam, depth)
-        outlines[lower].top_seam = max(outlines[lower].top_seam, depth)
-      }
+    (upper, lower) = if is_higher(outlines[a].edges, outlines[b].edges) { (a, b) } else { (b, a) }
+    (one, other) = (outlines[upper].edges, outlines[lower].edges)
+    depth = distance_to(:above, one, other)
+    if depth <= leeway.at_a_seam(one, other, tolerance)
+        and nearest_side(one, other) == :above
+        and collisions.collide(frame, contacts, a, b) {
+      outlines[upper].bottom_seam = max(outlines[upper].bottom_seam, depth)
+      outlines[lower].top_seam = max(outlines[lower].top_seam, depth)
     }
   }
 
   outlines
 }
+
+// It goes by their middles.
+fn is_higher(a: Edges, b: Edges) -> Bool { a.top + a.bottom < b.top + b.bottom }
 
 // Where `a` is, as seen from `b`.
 pub fn placement(a: Outline, b: Outline) -> Placement {
@@ -94,10 +97,6 @@ fn distance_to(side: Placement, a: Edges, b: Edges) -> Int {
     :over => 0
   }
 }
-
-// How far an edge may drift past another. It's more than a pixel, since rounding adds up down a
-// column.
-pub fn nudge_for(size: Int) -> Int { max(1, size / 4) }
 
 fn nudge(side: Placement, a: Edges, b: Edges) -> Int {
   if side is :left | :right { return nudge_for(min(a.width(), b.width())) }

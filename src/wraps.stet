@@ -5,6 +5,7 @@ import ./findings { Finding }
 import ./frames { Frame, Node, Width }
 import ./geometry { Side }
 import ./layers
+import ./leeway
 import ./spills
 import ./timelines { Sighting }
 
@@ -92,32 +93,44 @@ pub fn WrapFinder.wraps(self) -> List<Wrap> {
 // backdrop is, belongs to neither, or it would join them into one.
 fn rows_of(siblings: [read Node], tolerance: Size) -> List<List<Text>> {
   var bands = siblings.filter_map(node => band_of(node, tolerance))
-  bands.sort_by_int(band => band.top)
-  bottoms = bands.map(band => band.bottom).sorted()
+  bands.sort_by_int(band => band.first)
+  lasts = bands.map(band => band.last).sorted()
 
-  var rows = List<List<Text>>(), row_bottom = Int.min_value()
+  var rows = List<List<Text>>(), row_last = Int.min_value()
   for band in bands {
-    first_bottom = bottoms[bottoms.partition_point(bottom => bottom <= band.top)]
-    next_row = bands.get(bands.partition_point(other => other.top < first_bottom))
-    if next_row is some(next) and next.top < band.bottom { continue }
+    // It's level with two rows if one band that's level with it ends before another starts.
+    soonest_last = lasts[lasts.partition_point(last => last < band.first)]
+    next_row = bands.get(bands.partition_point(other => other.first <= soonest_last))
+    if next_row is some(next) and next.first <= band.last { continue }
 
-    if band.top >= row_bottom { rows.push([]) }
+    if band.first > row_last { rows.push([]) }
     rows[rows.size - 1].push(band.name)
-    row_bottom = max(row_bottom, band.bottom)
+    row_last = max(row_last, band.last)
   }
 
   rows
 }
 
-// The part of a box's height that decides its row, in half pixels.
-data Band { name: Str, top: Int, bottom: Int } where top < bottom
+// Going down the page, lines of pixels alternate with the edges between them. A level numbers both
+// in that order: edge 0, pixel 0, edge 1, pixel 1 and so on.
+type Level = Int
 
-// The tolerance comes off a box's bottom, up to half its height. That leaves nothing of a line of
-// one pixel, so a half pixel is kept free above each whole one for those.
+fn edge_level(y: Int) -> Level { 2 * y }
+
+fn pixel_level(y: Int) -> Level { 2 * y + 1 }
+
+// The part of a box's height that decides its row. Boxes are level if their bands share a level.
+data Band { name: Str, first: Level, last: Level } where first <= last
+
+// The leeway is trimmed off a box's bottom. That leaves a box of one pixel with only its top edge,
+// where it's level with others like it, and with any box that goes across that edge.
 fn band_of(node: Node, tolerance: Size) -> Band? {
   if node.edges.is_empty() { return none }
-  top = 2 * node.edges.top
-  bottom = 2 * (node.edges.bottom - min(tolerance, node.edges.height().ceil_div(2)))
-  if top == bottom { return Band { name: node.name, top: top - 1, bottom } }
-  Band { name: node.name, top, bottom: bottom - 1 }
+  top = node.edges.top
+  bottom = node.edges.bottom - leeway.between_rows(node.edges, tolerance)
+  if bottom == top {
+    return Band { name: node.name, first: edge_level(top), last: edge_level(top) }
+  }
+
+  Band { name: node.name, first: pixel_level(top), last: pixel_level(bottom - 1) }
 }
