@@ -70,12 +70,9 @@ fn finding_for(
 
   // If the box that holds one of them collides with the other, that's the fault to mend.
   is_echo = pairs.has((one.parent, b)) or pairs.has((a, other.parent))
-  (rest, other_rest) = (cutters.remnant(frame, a, b), cutters.remnant(frame, b, a))
-  is_shallow = rest.shared_depth(other_rest) <= tolerance
-  Finding {
-    problem: problem_of(frame, a, b),
-    sighting: Sighting { severity: rest.shared_area(other_rest), is_echo, is_shallow },
-  }
+  overlap = cutters.overlap(frame, a, b)
+  sighting = Sighting { severity: overlap.area, is_echo, is_shallow: overlap.depth <= tolerance }
+  Finding { problem: problem_of(frame, a, b), sighting }
 }
 
 pub fn problem_of(frame: Frame, a: Size, b: Size) -> Problem {
@@ -109,9 +106,16 @@ fn colliding_pairs(
 pub fn collide(frame: Frame, contacts: Contacts, a: Size, b: Size) -> Bool {
   claim if are_all_contacts(frame, contacts) { result == rules.collides(frame, a, b) }
 
-  not frame.are_kin(a, b)
-    and cutters.shared_area(frame, a, b) > 0
-    and not is_intended(frame, contacts, a, b)
+  depth(frame, contacts, a, b) > 0
+}
+
+// How deeply two boxes collide, which is 0 if they don't.
+pub fn depth(frame: Frame, contacts: Contacts, a: Size, b: Size) -> Int {
+  claim if are_all_contacts(frame, contacts) { result == rules.collision_depth(frame, a, b) }
+
+  if frame.are_kin(a, b) { return 0 }
+  overlap = cutters.overlap(frame, a, b)
+  if overlap.area == 0 or is_intended(frame, contacts, a, b) { 0 } else { overlap.depth }
 }
 
 fn is_intended(frame: Frame, contacts: Contacts, a: Size, b: Size) -> Bool {

@@ -22,11 +22,16 @@ pub fn screen_of(frame: Frame, box: Size, side: Side) -> Size {
   at
 }
 
-// The number of pixels that are in what's left of both boxes.
-pub fn shared_area(frame: Frame, a: Size, b: Size) -> Int {
-  claim (result > 0) == rules.share_a_pixel(frame, a, b)
+// The number of pixels that two boxes share, and the width or the height of those, whichever is
+// less. Both are 0 if they share none.
+pub data Overlap { area: Int, depth: Int }
 
-  remnant(frame, a, b).shared_area(remnant(frame, b, a))
+// It goes by what's left of each box.
+pub fn overlap(frame: Frame, a: Size, b: Size) -> Overlap {
+  claim (result.area > 0) == rules.share_a_pixel(frame, a, b)
+
+  (one, other) = (remnant(frame, a, b), remnant(frame, b, a))
+  Overlap { area: one.shared_area(other), depth: one.shared_depth(other) }
 }
 
 // What's left of `box` once it's cut by each cutter that holds it and doesn't hold `other`.

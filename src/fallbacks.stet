@@ -151,11 +151,12 @@ fn for_pair(frame: Frame, contacts: Contacts, a: Size, b: Size, tolerance: Size)
   }
 
   parents_depth = max(
-    depth(frame, contacts, frame.nodes[a].parent, b),
-    depth(frame, contacts, a, frame.nodes[b].parent),
+    collisions.depth(frame, contacts, frame.nodes[a].parent, b),
+    collisions.depth(frame, contacts, a, frame.nodes[b].parent),
   )
 
-  if not 0 < parents_depth <= tolerance or depth(frame, contacts, a, b) <= tolerance { return none }
+  if not 0 < parents_depth <= tolerance { return none }
+  if collisions.depth(frame, contacts, a, b) <= tolerance { return none }
 
   var tellers = List<Problem>()
   (ones, others) = (frame.lineage(a), frame.lineage(b))
@@ -170,9 +171,10 @@ fn for_pair(frame: Frame, contacts: Contacts, a: Size, b: Size, tolerance: Size)
       invariant every teller in tellers { rules.is_collision_around(frame, teller, a, b) }
       invariant every other in others[..j] { is_checked(frame, tellers, x, other, a, b, tolerance) }
 
-      if not collisions.collide(frame, contacts, x, y) { continue }
+      depth = collisions.depth(frame, contacts, x, y)
+      if depth == 0 { continue }
       proof deep_holders_bury_nothing(frame, x, y, a, b, tolerance)
-      if (x, y) != (a, b) and depth(frame, contacts, x, y) > tolerance { return none }
+      if (x, y) != (a, b) and depth > tolerance { return none }
       tellers.push(collisions.problem_of(frame, x, y))
     }
   }
@@ -185,14 +187,6 @@ fn for_pair(frame: Frame, contacts: Contacts, a: Size, b: Size, tolerance: Size)
 
   proof checked_pairs_make_a_fallback(frame, fallback, ones, others, a, b, tolerance)
   fallback
-}
-
-fn depth(frame: Frame, contacts: Contacts, a: Size, b: Size) -> Int {
-  proved require are_all_contacts(frame, contacts)
-  claim result == rules.collision_depth(frame, a, b)
-
-  if not collisions.collide(frame, contacts, a, b) { return 0 }
-  cutters.remnant(frame, a, b).shared_depth(cutters.remnant(frame, b, a))
 }
 
 // There's one if a box has to be named or listed, and a shallow problem would tell of it.

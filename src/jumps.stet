@@ -167,7 +167,6 @@ fn pair_in(snapshot: Snapshot, latest: Frame, first: Size, second: Size) -> Pair
   (one, other) =
     (try frame.shown_child(at, latest, first), try frame.shown_child(at, latest, second))
   (a, b) = (frame.nodes[one].edges, frame.nodes[other].edges)
-  do_collide = a.overlaps(b) and collisions.collide(frame, contacts, one, other)
-  collision_depth = if do_collide { a.shared_depth(b) } else { 0 }
+  collision_depth = if a.overlaps(b) { collisions.depth(frame, contacts, one, other) } else { 0 }
   Pair { a, b, placement: placement(outlines[one], outlines[other]), collision_depth }
 }
