@@ -6,7 +6,7 @@ import ./collisions
 import ./contacts { Contacts }
 import ./findings { Finding }
 import ./frames { Frame, Width }
-import ./moves { Move, each_rearranged_pair }
+import ./moves { Move, each_candidate_pair }
 import ./placements { Outline, Pair, is_same_arrangement, placement }
 import ./timelines { Sighting }
 
@@ -94,7 +94,7 @@ fn JumpFinder.ended_jumps(self, previous: Snapshot, parent_at: Size, next: Snaps
     jumps.push(Jump { widths: @widths_where(brief.from, _ => true), boxes: changed })
   }
 
-  each_rearranged_pair(moves, (one, other) => {
+  each_candidate_pair(moves, (one, other) => {
     (a, b) = (one.before.at, other.before.at)
     brief = @brief_state(next, seen => pair_in(seen, previous.frame, a, b), is_same_arrangement)
       else return

@@ -35,9 +35,9 @@ test "no rearranged pair is skipped, going down or across" (seed: u32) {
   })
 
   var down = Set<(Size, Size)>(), across = Set<(Size, Size)>()
-  each_rearranged_pair(moves, (a, b) => { down.add((a.before.at, b.before.at)) })
-  turned = Column(moves, edges => edges.transposed())
-  each_pair_going_across(moves, turned, (a, b) => { across.add((a.before.at, b.before.at)) })
+  each_candidate_pair(moves, (a, b) => { down.add((a.before.at, b.before.at)) })
+  lineup = Lineup(moves, :across)
+  each_candidate_going_across(moves, lineup, (a, b) => { across.add((a.before.at, b.before.at)) })
   for b in 0..moves.size {
     for a in 0..b {
       if not is_rearranged(moves[a], moves[b]) { continue }
