@@ -1,7 +1,8 @@
 // Finds the arrangements that last for only a few widths.
 //
-// Two things are watched for each parent: which children it shows, and how each pair of them is
-// placed. Pairs are timed separately, so that unrelated changes a few widths apart aren't a jump.
+// Two things are watched for each parent: its *cast*, which is the children that it shows, and how
+// each pair of them is placed. Pairs are timed separately, so that unrelated changes a few widths
+// apart aren't a jump.
 import ./collisions
 import ./contacts { Contacts }
 import ./findings { Finding }
@@ -67,9 +68,35 @@ data Jump { widths: List<Width>, boxes: List<Text> }
 
 // The jumps among one parent's children that are there in `previous` and gone in `next`.
 fn JumpFinder.ended_jumps(self, previous: Snapshot, parent_at: Size, next: Snapshot) -> List<Jump> {
-  parent = previous.frame.nodes[parent_at]
   next_parent = next.frame.counterpart(previous.frame, parent_at)
-  moves = parent.children.filter_map(at => {
+  moves = moves_of_children(previous, parent_at, next, next_parent)
+  is_surely_same_cast = next_parent is some(holder)
+    and next.frame.nodes[holder].children.size == moves.size
+    and moves.all(move => move.after is not none)
+
+  var jumps = List<Jump>()
+  if not is_surely_same_cast
+      and @ended_cast_jump(previous.frame.nodes[parent_at].name, next) is some(jump) {
+    jumps.push(jump)
+  }
+
+  each_candidate_pair(moves, (one, other) => {
+    if @ended_pair_jump(previous.frame, one.before.at, other.before.at, next) is some(jump) {
+      jumps.push(jump)
+    }
+  })
+
+  jumps
+}
+
+// Where each child that a parent shows has gone. `next_parent` is that parent's position in `next`.
+fn moves_of_children(
+  previous: Snapshot,
+  parent_at: Size,
+  next: Snapshot,
+  next_parent: Size?,
+) -> List<Move> {
+  previous.frame.nodes[parent_at].children.filter_map(at => {
     if previous.frame.nodes[at].edges.is_empty() { return none }
     next_at = if next_parent is some(holder) {
       next.frame.shown_child(holder, previous.frame, at)
@@ -79,37 +106,30 @@ fn JumpFinder.ended_jumps(self, previous: Snapshot, parent_at: Size, next: Snaps
 
     Move { before: previous.outlines[at], after: next_at.map(to => next.outlines[to]) }
   })
+}
 
-  var jumps = List<Jump>()
-  is_same_cast = next_parent is some(holder)
-    and next.frame.nodes[holder].children.size == moves.size
-    and moves.all(move => move.after is not none)
-  if not is_same_cast
-      and @brief_state(next, seen => shown_children(seen.frame, parent.name), (a, b) => a == b)
-        is some(brief) {
-    changed = brief.neighbors.flat_map(neighbor => {
-      neighbor.difference(brief.state).union(brief.state.difference(neighbor)).keys()
-    })
-
-    jumps.push(Jump { widths: @widths_where(brief.from, _ => true), boxes: changed })
-  }
-
-  each_candidate_pair(moves, (one, other) => {
-    (a, b) = (one.before.at, other.before.at)
-    brief = @brief_state(next, seen => pair_in(seen, previous.frame, a, b), is_same_arrangement)
-      else return
-    if not brief.neighbors.any(pair => pair.is_arranged()) { return }
-
-    // A collision that's deeper than the tolerance is a fault of its own.
-    widths = @widths_where(brief.from, seen => {
-      pair = pair_in(seen, previous.frame, a, b) else panic("an arrangement has both its boxes")
-      pair.is_arranged() and pair.collision_depth <= @tolerance
-    })
-
-    jumps.push(Jump { widths, boxes: [previous.frame.nodes[a].name, previous.frame.nodes[b].name] })
+// The boxes that came or went, if a parent's cast has been brief and changes in `next`.
+fn JumpFinder.ended_cast_jump(self, parent: Str, next: Snapshot) -> Jump? {
+  brief = try @brief_state(next, seen => shown_children(seen.frame, parent), (a, b) => a == b)
+  changed = brief.neighbors.flat_map(neighbor => {
+    neighbor.difference(brief.state).union(brief.state.difference(neighbor)).keys()
   })
 
-  jumps
+  Jump { widths: @widths_where(brief.from, _ => true), boxes: changed }
+}
+
+// Two siblings in `latest`, if their arrangement has been brief and changes in `next`.
+fn JumpFinder.ended_pair_jump(self, latest: Frame, a: Size, b: Size, next: Snapshot) -> Jump? {
+  brief = try @brief_state(next, seen => pair_in(seen, latest, a, b), is_same_arrangement)
+  if not brief.neighbors.any(pair => pair.is_arranged()) { return none }
+
+  // A collision that's deeper than the tolerance is a fault of its own.
+  widths = @widths_where(brief.from, seen => {
+    pair = pair_in(seen, latest, a, b) else panic("an arrangement has both its boxes")
+    pair.is_arranged() and pair.collision_depth <= @tolerance
+  })
+
+  Jump { widths, boxes: [latest.nodes[a].name, latest.nodes[b].name] }
 }
 
 fn JumpFinder.widths_where(self, from: Width, is_wanted: fn(Snapshot) -> Bool) -> List<Width> {
