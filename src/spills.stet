@@ -1,4 +1,6 @@
 // Finds the boxes that stick out of what they have to stay in, and so spill or are cut off.
+part proofs/spills
+
 import ./cutters
 import ./faults { Problem }
 import ./findings { Finding }
@@ -17,10 +19,10 @@ pub fn find(frame: Frame, tolerance: Size) -> List<Finding> {
     }
   }
 
-  var findings = List<Finding>(), listed = Set<(Size, Side)>()
+  var findings = List<Finding>(), echoes = Set<(Size, Side)>(), carried = List<Size>()
   for at, node in frame.nodes {
-    // Holders come before their contents, so a box is in `listed` by the time that it's reached.
-    invariant every side: Side { lists_up_to(frame, listed, at, side) }
+    // Holders come before their contents, so a box is in `echoes` by the time that it's reached.
+    invariant every side: Side { has_echoes_up_to(frame, echoes, at, side) }
 
     if node.stays_in == :parent and node.edges.is_inside(frame.nodes[node.parent].edges) {
       continue
@@ -36,11 +38,16 @@ pub fn find(frame: Frame, tolerance: Size) -> List<Finding> {
       }
 
       invariant every each: Side {
-        lists_up_to(frame, listed, if Int(each) < rank { at + 1 } else { at }, each)
+        has_echoes_up_to(frame, echoes, if Int(each) < rank { at + 1 } else { at }, each)
       }
 
       container = container_of(frame, at, side) else continue
-      findings.push(spill(frame, at, container, side, tolerance, edit listed) else continue)
+      if distance_from(node, container, side) == 0 { continue }
+      gather_carried(edit carried, frame, at, container, side)
+      is_echo = echoes.has((at, side))
+      proof echoes_are_carried(frame, echoes, at, side)
+      findings.push(finding_for(frame, at, container, side, carried, is_echo, tolerance))
+      if not is_echo { mark_echoes(edit echoes, frame, at, side, carried) }
     }
   }
 
@@ -95,88 +102,84 @@ pub fn names_or_lists(frame: Frame, outer: Size, box: Size, side: Side) -> Bool 
     and (outer == box or carries(frame, outer, container, box, side))
 }
 
-// `listed` has the spills that another fault already accounts for. It isn't enough that a box is
-// within its parent, since mending a parent that may scroll doesn't bring it onto the screen.
-fn spill(
+fn finding_for(
   frame: Frame,
   at: Size,
   container: Node,
   side: Side,
+  carried: [Size],
+  is_echo: Bool,
   tolerance: Size,
-  edit listed: Set<(Size, Side)>,
-) -> Finding? {
-  proved require rules.container(frame, at, side) is some(around)
-    and identical(container, frame.nodes[around])
-  proved require lists_up_to(frame, listed, at, side)
+) -> Finding {
+  proved require sticks_out_of(frame, at, container, side)
+  proved require are_all_carried(frame, at, side, carried)
+  proved require is_echo == rules.is_carried(frame, at, side)
+  claim result.problem == rules.sticking_out(frame.nodes[at], container, side)
+  claim rules.is_as_seen(frame, result.problem, result.sighting, tolerance)
 
-  claim (result is not none) == (rules.distance(frame, at, side) > 0)
-  claim if result is some(found) {
-    found.problem == rules.sticking_out(frame.nodes[at], container, side)
-      and rules.is_as_seen(frame, found.problem, found.sighting, tolerance)
+  severity = distance_from(frame.nodes[at], container, side)
+  related = carried.map(inner => frame.nodes[inner].name)
+  Finding {
+    problem: sticking_out(frame.nodes[at], container, side),
+    sighting: Sighting { severity, related, is_echo, is_shallow: severity <= tolerance },
   }
+}
 
-  claim lists_up_to(frame, listed, at + 1, side)
+// Marks the spills that mending this box's would mend too. It isn't enough that they're carried,
+// since mending a box that may scroll off its screen doesn't bring them onto it.
+fn mark_echoes(
+  edit echoes: Set<(Size, Side)>,
+  frame: Frame,
+  at: Size,
+  side: Side,
+  carried: [Size],
+) {
+  proved require at < frame.nodes.size and are_all_carried(frame, at, side, carried)
+  proved require has_echoes_up_to(frame, echoes, at, side) and not rules.is_carried(frame, at, side)
+  claim has_echoes_up_to(frame, echoes, at + 1, side)
   claim every inner: Size, other: Side {
-    other == side or listed.has((inner, other)) == (old listed).has((inner, other))
+    other == side or echoes.has((inner, other)) == (old echoes).has((inner, other))
   }
 
-  node = frame.nodes[at]
-  severity = distance_from(node, container, side)
-  if severity == 0 { return none }
-  problem = sticking_out(node, container, side)
-
-  is_echo = listed.has((at, side))
-  prove every outer in 0..at {
-    if rules.carries(frame, outer, at, side) and rules.screen(frame, at, side) < outer {
-      node.stays_in == :viewport
-    }
-  } by {
-    rules.carrying_in_one_screen(frame, outer, at, side)
-  }
-
-  prove is_echo == rules.is_carried(frame, at, side)
-  is_cause = not is_echo and not scrolls_off(frame, at, side)
-  var related = List<Text>()
-  for inner_at in at + 1..node.end {
-    invariant every name in related {
-      frame.position(name) is some(inner) and rules.carries(frame, at, inner, side)
-    }
-
-    invariant every done in 0..inner_at {
-      if rules.carries(frame, at, done, side) { related.has(frame.nodes[done].name) }
-    }
-
+  if carried.is_empty() or scrolls_off(frame, at, side) { return }
+  for done, inner in carried {
     invariant every each: Size, other: Side {
-      listed.has((each, other))
-        == ((old listed).has((each, other))
+      echoes.has((each, other))
+        == ((old echoes).has((each, other))
           or (other == side
-            and is_cause
-            and each < inner_at
-            and rules.carries(frame, at, each, side)
-            and rules.screen(frame, each, side) < at
-            and frame.nodes[each].stays_in == :viewport))
+            and carried[..done].has(each)
+            and frame.nodes[each].stays_in == :viewport
+            and rules.screen(frame, each, side) < at))
     }
-
-    if not carries(frame, at, container, inner_at, side) { continue }
-    inner = frame.nodes[inner_at]
-    related.push(inner.name)
 
     // Any other box that's within its parent has no spill of its own. And moving a cutter doesn't
     // mend what's wrong inside it.
-    if is_cause and inner.stays_in == :viewport and cutters.screen_of(frame, inner_at, side) < at {
-      listed.add((inner_at, side))
+    if frame.nodes[inner].stays_in == :viewport and cutters.screen_of(frame, inner, side) < at {
+      echoes.add((inner, side))
     }
   }
+}
 
-  is_shallow = severity <= tolerance
-  Finding { problem, sighting: Sighting { severity, related, is_echo, is_shallow } }
+// Fills `carried` with the positions of the descendants that a faulty box carries. The list is
+// reused, to save making one for each of thousands of spills.
+fn gather_carried(edit carried: List<Size>, frame: Frame, at: Size, container: Node, side: Side) {
+  proved require sticks_out_of(frame, at, container, side)
+  claim are_all_carried(frame, at, side, carried)
+
+  carried.clear()
+  for inner in at + 1..frame.nodes[at].end {
+    invariant every each in carried { rules.carries(frame, at, each, side) }
+    invariant every done in 0..inner {
+      if rules.carries(frame, at, done, side) { carried.has(done) }
+    }
+
+    if carries(frame, at, container, inner, side) { carried.push(inner) }
+  }
 }
 
 // Whether a faulty box takes what it leaves of a descendant past one side of its container.
 fn carries(frame: Frame, at: Size, container: Node, inner_at: Size, side: Side) -> Bool {
-  proved require rules.container(frame, at, side) is some(around)
-    and identical(container, frame.nodes[around])
-  proved require rules.distance(frame, at, side) > 0 and at < inner_at < frame.nodes[at].end
+  proved require sticks_out_of(frame, at, container, side) and at < inner_at < frame.nodes[at].end
   claim result == rules.carries(frame, at, inner_at, side)
 
   outer = frame.nodes[at]
@@ -214,32 +217,4 @@ pub fn scrolls_off(frame: Frame, box: Size, side: Side) -> Bool {
   }
 
   false
-}
-
-spec fn are_spills(frame: Frame, findings: [Finding], tolerance: Size) -> Bool {
-  every finding in findings {
-    finding.problem is :spill(_, _, _) | :cut_off(_, _, _)
-      and rules.is_as_seen(frame, finding.problem, finding.sighting, tolerance)
-  }
-}
-
-spec fn is_noted(frame: Frame, findings: [Finding], at: Size, side: Side) -> Bool {
-  around = rules.container(frame, at, side) else return true
-  rules.distance(frame, at, side) == 0 or any finding in findings {
-    finding.problem == rules.sticking_out(frame.nodes[at], frame.nodes[around], side)
-  }
-}
-
-// Whether `listed` has just the boxes that stay in the viewport, and that the faults of those
-// before `end` account for on one side.
-spec fn lists_up_to(frame: Frame, listed: Set<(Size, Side)>, end: Size, side: Side) -> Bool {
-  every inner, node in frame.nodes {
-    listed.has((inner, side))
-      == (node.stays_in == :viewport and any outer in 0..end {
-        rules.carries(frame, outer, inner, side)
-          and rules.screen(frame, inner, side) < outer
-          and not rules.is_carried(frame, outer, side)
-          and not rules.scrolls_off(frame, outer, side)
-      })
-  }
 }
