@@ -33,11 +33,11 @@ pub fn among(
   }
 
   backdrops = Backdrops(frame, under_narrower.keys())
-  var layers = Map<List<Run>, List<Size>>()
+  var layers = Map<List<RankRange>, List<Size>>()
   for index, at in siblings {
     Overlapped { tucked, covered } = overlapped[index]
     var beneath = backdrops.named_by(frame, at, tucked)
-    for sibling in covered { beneath.push(Run.only(backdrops.rank(sibling))) }
+    for sibling in covered { beneath.push(RankRange.only(backdrops.rank(sibling))) }
     layers.get_or_insert(merged(beneath), []).push(at)
   }
 
@@ -91,17 +91,17 @@ fn Backdrops.rank(self, sibling: Size) -> Size {
 
 // The backdrops that a box counts as lying over, whether it's on them or off them: the wider ones
 // that it names and isn't tucked against.
-fn Backdrops.named_by(self, frame: Frame, box: Size, tucked: [Size]) -> List<Run> {
+fn Backdrops.named_by(self, frame: Frame, box: Size, tucked: [Size]) -> List<RankRange> {
   node = frame.nodes[box]
   wider = @widths_by_rank.partition_point(width => width > node.edges.width())
   if wider == 0 { return [] }
 
   named = node.may_overlap.filter_map(name => frame.position(name))
   gaps = tucked.map(at => @rank(at)).filter(rank => rank < wider)
-  if named.any(at => frame.holds(at, node.parent)) { return runs_around(gaps, wider) }
+  if named.any(at => frame.holds(at, node.parent)) { return ranges_around(gaps, wider) }
   named.filter_map(at => {
     rank = @rank(try @holding(frame, at))
-    if rank < wider and not gaps.has(rank) { Run.only(rank) } else { none }
+    if rank < wider and not gaps.has(rank) { RankRange.only(rank) } else { none }
   })
 }
 
@@ -113,30 +113,31 @@ fn Backdrops.holding(self, frame: Frame, box: Size) -> Size? {
 
 // The siblings whose ranks go from `from` up to, but not including, `to`. Each of thousands of
 // stickers that name the page lies over thousands of cards, which would be too many to list.
-data Run { from: Size, to: Size }
+data RankRange { from: Size, to: Size }
 
-fn Run.only(rank: Size) -> Run { Run { from: rank, to: rank + 1 } }
+fn RankRange.only(rank: Size) -> RankRange { RankRange { from: rank, to: rank + 1 } }
 
-// The runs that have every rank below `end` except these.
-fn runs_around(gaps: [Size], end: Size) -> List<Run> {
-  var runs = List<Run>(), from = 0
+// Every rank below `end` except these.
+fn ranges_around(gaps: [Size], end: Size) -> List<RankRange> {
+  var ranges = List<RankRange>(), from = 0
   for gap in gaps.sorted() + [end] {
-    if from < gap { runs.push(Run { from, to: gap }) }
+    if from < gap { ranges.push(RankRange { from, to: gap }) }
     from = gap + 1
   }
 
-  runs
+  ranges
 }
 
-// Sorts runs and joins those that meet, so that the same siblings always give the same list.
-fn merged(take runs: List<Run>) -> List<Run> {
-  if runs.size < 2 { return runs }
-  var joined = List<Run>()
-  for run in runs.sorted_by(run => run.from) {
-    if edit joined.last() is some(last) and run.from <= last.to {
-      last.to = max(last.to, run.to)
+// Sorts ranges of ranks and joins those that meet, so that the same siblings always give the same
+// list.
+fn merged(take ranges: List<RankRange>) -> List<RankRange> {
+  if ranges.size < 2 { return ranges }
+  var joined = List<RankRange>()
+  for range in ranges.sorted_by(range => range.from) {
+    if edit joined.last() is some(last) and range.from <= last.to {
+      last.to = max(last.to, range.to)
     } else {
-      joined.push(run)
+      joined.push(range)
     }
   }
 
