@@ -27,7 +27,7 @@ pub fn screen_of(frame: Frame, box: Size, side: Side) -> Size {
 pub data Overlap { area: Int, depth: Int }
 
 // It goes by what's left of each box.
-pub fn overlap(frame: Frame, a: Size, b: Size) -> Overlap {
+pub inline fn overlap(frame: Frame, a: Size, b: Size) -> Overlap {
   claim (result.area > 0) == rules.share_a_pixel(frame, a, b)
 
   (one, other) = (remnant(frame, a, b), remnant(frame, b, a))

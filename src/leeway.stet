@@ -14,17 +14,17 @@
 import ./geometry { Edges }
 
 // It goes by the upper box alone, so that each box can be trimmed once for all those below it.
-pub fn between_rows(upper: Edges, tolerance: Size) -> Int {
+pub inline fn between_rows(upper: Edges, tolerance: Size) -> Int {
   min(tolerance, upper.height().ceil_div(2))
 }
 
 // A sticker that's half on its card still lies over it.
-pub fn within_a_layer(a: Edges, b: Edges, tolerance: Size) -> Int {
+pub inline fn within_a_layer(a: Edges, b: Edges, tolerance: Size) -> Int {
   min(tolerance, (min(a.height(), b.height()) - 1) / 2)
 }
 
 // Boxes that overlap by more than a nudge have no sides to keep.
-pub fn at_a_seam(a: Edges, b: Edges, tolerance: Size) -> Int {
+pub inline fn at_a_seam(a: Edges, b: Edges, tolerance: Size) -> Int {
   min(tolerance, nudge_for(min(a.height(), b.height())))
 }
 

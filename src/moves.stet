@@ -141,7 +141,7 @@ data Slot {
 }
 
 // A box that's gone from the next frame counts as filling it, so that it's never skipped.
-fn Lineup.new(moves: [Move], axis: Axis) -> Lineup {
+inline fn Lineup.new(moves: [Move], axis: Axis) -> Lineup {
   var slots = List.filled_by(moves.size, at => {
     move = moves[at]
     (start, end) = axis.extent(move.before.edges)
