@@ -233,3 +233,10 @@ test "a line that rounds to nothing at some widths is one long jump" {
   expect faults.map(fault => "{fault}")
     == ["321-1438: page briefly rearranges line (worst at 321: 1 box)"]
 }
+
+test "a move that changes no sides is no jump" {
+  expect report(760, 780, width => page(width, [
+    Box("title", Rect(0, 0, 300, 40)),
+    Box("button", Rect(if width == 768 { 300 } else { width - 100 }, 0, 100, 40)),
+  ])).is_empty()
+}

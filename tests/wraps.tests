@@ -273,6 +273,23 @@ fn spaced_cards(width: Int) -> List<Box> {
   cards(width).map(card => Box { ..card, rect: Rect { ..card.rect, y: card.rect.y / 100 * 110 } })
 }
 
+test "columns of siblings that grow apart make up a wrap" {
+  expect report(320, 1440, width => {
+    half = width / 2
+    photos = List.filled_by(4, at => Box("photo {at}", Rect(0, at * half, half, half)))
+    notes = List.filled_by(4, at => Box("note {at}", Rect(half, at * 200, half, 200)))
+    page(width, photos + notes)
+  }).has("600-601: photo 3 wraps alone below note 3, photo 2 (worst at 600: a row of 2)")
+}
+
+test "a box that spans two rows makes up a wrap of the one beside it" {
+  expect report(320, 600, width => {
+    var boxes = flow(["a", "b", "c", "d", "e"], if width < 500 { 200 } else { 500 })
+    if width < 500 { boxes[3].rect.height = 40 }
+    page(width, boxes)
+  }) == ["320-499: c wraps alone below a, b (worst at 320: a row of 2)"]
+}
+
 test "a narrower card that names one with a sticker is taken for another sticker" {
   expect report(400, 700, width => {
     var boxes = cards(width, may_overlap: ["a"])
