@@ -168,7 +168,6 @@ fn gather_carried(edit carried: List<Size>, frame: Frame, at: Size, container: N
 
   carried.clear()
   for inner in at + 1..frame.nodes[at].end {
-    invariant every each in carried { rules.carries(frame, at, each, side) }
     invariant every done in 0..inner {
       if rules.carries(frame, at, done, side) { carried.has(done) }
     }

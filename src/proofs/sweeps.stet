@@ -279,6 +279,7 @@ proof fn a_box_fallback_matters(
       or reports.tells_of_a_loss(frame, fallback.problem, frame.nodes[box].name, side, tolerance))
   claim does_matter
 
+  // A box that sticks out is one of its own tellers.
   prove if rules.distance(frame, box, side) > 0 { rules.tells_of(frame, box, box, side, tolerance) }
 
   // If even the best teller is shallow, then so is the box, which must be deeply lost instead.
@@ -288,6 +289,7 @@ proof fn a_box_fallback_matters(
       does_matter
     }
   } by {
+    // The best teller's problem is really there, and names or lists the box.
     rules.a_spill_is_a_problem(frame, best, side)
     prove best == box or rules.is_related(frame, fallback.problem, frame.nodes[box].name)
   }
