@@ -102,7 +102,7 @@ The proof is about calls that return a list, and about a layout function that ha
 - Cards that may overlap a wider box behind them are compared with the same cards alone. So are cards where they and a box on top or behind name each other.
 - Long lists, grids, strips, menus and stacked scrollers, and thousands of intended overlaps or slight faults, are swept within a limit on steps.
 - There are examples of which trees are refused, passing on your layout's failure, calling it once for each width, rounding fractions and the wording of reports.
-- test/importer.sh runs a separate program that imports the package, and test/readme.sh runs this page's examples. slow/importer.sh proves that separate program, which takes over a minute, so `stet test --scripts` leaves it out.
+- test/importer.sh runs a separate program that imports the package, and test/readme.sh runs this page's examples. slow/importer.sh proves that separate program, which can take over a minute, so `stet test --scripts` leaves it out.
 
 ## The fine points
 ### Fractions
